@@ -21,7 +21,7 @@ const quarter_turn: Angle = 1 << 30
 
 // Returns the nearest fixed-point number.
 pub fn from_float(value: F64) -> Int {
-  (value * F64(one)).round().to_int() else panic("a sine or a coordinate is at most 1")
+  (value * F64(one)).round().to_int() else panic("the number is small")
 }
 
 pub fn to_float(value: Int) -> F64 { F64(value) / F64(one) }

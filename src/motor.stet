@@ -1,0 +1,58 @@
+// A stepper motor and its limits. A position counts steps from where the motor is parked, and
+// keeps counting past a full turn, so it also says how far the cable is wound.
+import math { tau }
+import ./fixed { Angle }
+
+// These two limits keep the fixed-point arithmetic within 64 bits.
+pub const max_steps = 1 << 24
+pub const max_cable_turns = 100
+
+pub type Steps = Int where 1 <= it <= max_steps
+pub type Position = Int where -max_cable_turns * max_steps <= it <= max_cable_turns * max_steps
+
+pub type Motor {
+  pub readonly turn: Steps,    // The steps in one turn of the axis.
+  pub readonly speed: Steps,   // The most steps in one tick.
+  pub readonly low: Position,  // The ends of the cable, which the motor may reach but not pass.
+  pub readonly high: Position,
+  step_angle: Int,  // In units of 2^-56 of a turn, which saves a division on each tick.
+} where low <= 0 <= high
+
+pub fn Motor.new(turn: Steps, speed: Steps, low: Position, high: Position) -> Motor {
+  require low <= 0 <= high
+
+  Motor { turn, speed, low, high, step_angle: (1 << 56) / turn }
+}
+
+pub fn Motor.allows(self, position: Int) -> Bool { @low <= position <= @high }
+
+// Returns where the axis points. Whole turns are dropped before anything is rounded, so that the
+// winding of the cable can't change the answer.
+pub fn Motor.angle_at(self, position: Int) -> Angle {
+  u32((position.floor_mod(@turn) * @step_angle) >> 24)
+}
+
+pub proof fn winding_is_ignored(motor: Motor, position: Position, other: Position) {
+  require position.floor_mod(motor.turn) == other.floor_mod(motor.turn)
+
+  claim motor.angle_at(position) == motor.angle_at(other)
+}
+
+// Returns the step of the first turn that points nearest to an angle.
+pub fn Motor.nearest_step(self, angle: Angle) -> Int {
+  claim 0 <= result < @turn
+
+  ((Int(angle) * @turn + (1 << 31)) >> 32) % @turn
+}
+
+// Returns the size of some steps in fixed-point radians, rounded up.
+pub fn Motor.radians(self, steps: Int) -> Int { (steps * radians_in_turn).ceil_div(@turn) }
+
+const radians_in_turn = fixed.from_float(tau) + 1
+
+// Returns the fewest ticks in which the motor can get from one position to another.
+pub fn Motor.ticks_between(self, from: Position, to: Position) -> Int {
+  claim (result - 1) * @speed < (to - from).abs() <= result * @speed
+
+  (to - from).abs().ceil_div(@speed)
+}
