@@ -6,3 +6,21 @@ pub fn local_time(date: Str, clock: Str) -> LocalTime {
     clock: calendar.parse_clock(clock) else panic("it's a time"),
   }
 }
+
+// Returns how far north, east and up a point of the ball appears. It uses the textbook's spherical
+// trigonometry in floating point, and none of the program's code. Angles are in radians, and `axes`
+// has the latitude, daily, precession, pan and tilt angles.
+pub fn textbook_beam(axes: [F64], obliquity: F64) -> (F64, F64, F64) {
+  [latitude, sidereal_time, precession, pan, tilt] = axes else panic("a beam has five axes")
+  longitude = pan + precession
+  sin_declination = tilt.sin() * obliquity.cos() + tilt.cos() * obliquity.sin() * longitude.sin()
+  y = tilt.cos() * longitude.sin() * obliquity.cos() - tilt.sin() * obliquity.sin()
+  x = tilt.cos() * longitude.cos()
+  cos_declination = x.hypot(y)
+  hour_angle = sidereal_time - y.atan2(x)
+  (
+    sin_declination * latitude.cos() - cos_declination * latitude.sin() * hour_angle.cos(),
+    -cos_declination * hour_angle.sin(),
+    sin_declination * latitude.sin() + cos_declination * latitude.cos() * hour_angle.cos(),
+  )
+}

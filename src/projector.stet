@@ -1,0 +1,114 @@
+// The simulated machine. It knows only where its motors are, and nothing about dates or orbits, so
+// what it says about a beam is what the real one would do.
+//
+// The latitude axis carries the daily axis, which carries the precession axis at a fixed lean. That
+// one carries the star ball, and beside it a mirror for each lamp, with a pan and a tilt motor.
+import ./drive { Drive }
+import ./fixed { Angle, Direction, Rotation }
+import ./motor { Motor, Position }
+
+// Every list of motors has the ball's three first, and then two for each lamp.
+pub const latitude_axis = 0
+pub const daily_axis = 1
+pub const precession_axis = 2
+
+pub fn pan_axis(lamp: Size) -> Int { 3 + 2 * lamp }
+
+pub fn tilt_axis(lamp: Size) -> Int { 4 + 2 * lamp }
+
+// A height is the sine of an altitude. This is 3 seconds of arc, which is several times all the
+// rounding in a beam's height.
+const rounding_margin = fixed.one >> 16
+
+type Clearance = Int where it >= rounding_margin
+
+pub type Lamp {
+  pub readonly is_open: Bool = false,
+  // How high the beam has to end a tick of this move, to have been above the horizon throughout.
+  clearance: Clearance = rounding_margin,
+}
+
+pub type Lighting = lit | dark
+
+pub type Projector {
+  pub readonly drives: List<Drive>,
+  pub readonly lamps: List<Lamp>,
+  lean: Rotation,
+  lighting: Lighting = :dark,
+} where drives.size == 3 + 2 * lamps.size
+
+pub fn Projector.parked(motors: [Motor], obliquity: Angle) -> Projector {
+  require motors.size >= 3, motors.size % 2 == 1
+
+  Projector {
+    drives: motors.map(Drive.parked),
+    lamps: List.filled((motors.size - 3) / 2, Lamp {}),
+    lean: Rotation(obliquity),
+  }
+}
+
+// Sets every motor off toward its target, so that they all arrive after this many ticks.
+pub fn Projector.begin_move(edit self, targets: [Position], ticks: Size, lighting: Lighting) {
+  require targets.size == @drives.size
+
+  for axis, target in targets { @drives[axis].head_for(target, ticks) }
+  @lighting = lighting
+
+  // However the steps fall within a tick, a beam can't swing further than its five axes together.
+  ball_swing = @swing(latitude_axis) + @swing(daily_axis) + @swing(precession_axis)
+  for lamp in 0..@lamps.size {
+    swing = ball_swing + @swing(pan_axis(lamp)) + @swing(tilt_axis(lamp))
+    @lamps[lamp].clearance = rounding_margin + swing
+  }
+}
+
+// Returns the furthest that an axis turns in a tick of this move, in fixed-point radians.
+fn Projector.swing(self, axis: Int) -> Int {
+  @drives[axis].motor.radians(@drives[axis].most_steps())
+}
+
+// Runs one tick. Afterward the lamps say how their shutters had to be set for the whole of it.
+pub fn Projector.advance(edit self) {
+  claim never allocates
+
+  for edit drive in @drives { drive.advance() }
+  zenith = @zenith()
+  for lamp in 0..@lamps.size {
+    height = @beam(lamp).dot(zenith)
+    @lamps[lamp].is_open = @lighting == :lit and height > @lamps[lamp].clearance
+  }
+}
+
+fn Projector.angle(self, axis: Int) -> Angle {
+  @drives[axis].motor.angle_at(@drives[axis].position)
+}
+
+// Returns where a lamp points, in the ball's frame.
+pub fn Projector.beam(self, lamp: Size) -> Direction {
+  Direction(@angle(pan_axis(lamp)), @angle(tilt_axis(lamp)))
+}
+
+// The dome's directions, in the ball's frame. Turning these three onto the ball is much cheaper
+// than turning every star and beam onto the dome, and a tick only needs the zenith.
+pub data Compass { north: Direction, east: Direction, zenith: Direction }
+
+pub fn Projector.compass(self) -> Compass {
+  latitude = Rotation(@angle(latitude_axis))
+  Compass {
+    north: @onto_ball(Direction { x: -latitude.sin, y: 0, z: latitude.cos }),
+    east: @onto_ball(Direction { x: 0, y: fixed.one, z: 0 }),
+    zenith: @zenith(),
+  }
+}
+
+fn Projector.zenith(self) -> Direction {
+  latitude = Rotation(@angle(latitude_axis))
+  @onto_ball(Direction { x: latitude.cos, y: 0, z: latitude.sin })
+}
+
+// Takes a direction whose z is along the daily axis, and whose y is east.
+fn Projector.onto_ball(self, direction: Direction) -> Direction {
+  direction.about_z(Rotation(@angle(daily_axis)))
+    .about_x(@lean.inverse())
+    .about_z(Rotation(@angle(precession_axis)).inverse())
+}

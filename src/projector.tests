@@ -1,0 +1,75 @@
+import math { tau }
+import ./helpers { textbook_beam }
+
+// Each motor has 65,536 steps in a turn, so an i16 is a position.
+fn one_lamp(obliquity: Angle) -> Projector {
+  Projector.parked(List.filled(5, Motor(1 << 16, 1 << 16, -(1 << 15), 1 << 15)), obliquity)
+}
+
+fn Projector.go_to(edit self, positions: [Position]) {
+  for _ in 0..2 {  // The second tick stands still.
+    @begin_move(positions, 1, :lit)
+    @advance()
+  }
+}
+
+fn Projector.radians(self) -> List<F64> {
+  @drives.map(drive => tau * F64(drive.position) / 65_536.0)
+}
+
+fn positions(axes: [i16]) -> List<Position> { axes.map(axis => Position(axis)) }
+
+test "a beam lands where the textbook says, well within the margin" (axes: [i16; 5], lean: Angle) {
+  var projector = one_lamp(lean)
+  projector.go_to(positions(axes))
+  (north, east, up) = textbook_beam(projector.radians(), tau * F64(Int(lean)) / F64(1 << 32))
+  compass = projector.compass()
+  error = fixed.to_float(rounding_margin) / 4.0
+  expect (fixed.to_float(projector.beam(0).dot(compass.north)) - north).abs() < error
+  expect (fixed.to_float(projector.beam(0).dot(compass.east)) - east).abs() < error
+  expect (fixed.to_float(projector.beam(0).dot(compass.zenith)) - up).abs() < error
+}
+
+test "at rest, a lamp is open one step above the horizon, and shut on it" {
+  var projector = one_lamp(0)
+  (tilt, is_open) = each((1, true), (0, false), (-1, false))
+  projector.go_to([1 << 14, 0, 0, 0, tilt])
+  expect projector.lamps[0].is_open == is_open
+}
+
+test "a lamp stays shut if it passes below the horizon within one tick" {
+  var projector = one_lamp(0)
+  projector.go_to([0, -(1 << 15), 0, -(1 << 15), 0])
+  expect projector.lamps[0].is_open
+  projector.begin_move([0, 1 << 15, 0, -(1 << 15), 0], 1, :lit)
+  projector.advance()
+  expect not projector.lamps[0].is_open
+}
+
+test "a dark move shuts a lamp that's overhead" {
+  var projector = one_lamp(0)
+  projector.begin_move([0, 0, 0, 0, 0], 1, each(Lighting.all))
+  projector.advance()
+  expect projector.lamps[0].is_open == (projector.lighting == :lit)
+}
+
+test "an open lamp is above the horizon whichever motors step first" (
+  from: [i16; 5],
+  to: [i16; 5],
+  spare_ticks: u8,
+) {
+  var projector = one_lamp(1 << 28)
+  projector.go_to(positions(from))
+  projector.begin_move(positions(to), 1 + spare_ticks / 2, :lit)
+  for _ in 0..1 + spare_ticks / 2 {
+    before = projector.radians()
+    projector.advance()
+    if not projector.lamps[0].is_open { continue }
+    after = projector.radians()
+    for moved in 0..32 {
+      axes =
+        List.filled_by(5, axis => if (moved >> axis) & 1 == 1 { after[axis] } else { before[axis] })
+      expect textbook_beam(axes, tau / 16.0).2 > 0.0
+    }
+  }
+}
