@@ -24,3 +24,13 @@ pub fn textbook_beam(axes: [F64], obliquity: F64) -> (F64, F64, F64) {
     sin_declination * latitude.sin() + cos_declination * latitude.cos() * hour_angle.cos(),
   )
 }
+
+// Five lines that give every axis a motor with a step for each degree.
+pub const degree_motors = """
+  motor latitude steps 360 speed 10 cable -90..90
+  motor daily steps 360 speed 30 cable -270..270
+  motor precession steps 360 speed 5 cable -180..180
+  motor pan steps 360 speed 20 cable -200..200
+  motor tilt steps 360 speed 2 cable -30..30
+
+  """

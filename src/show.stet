@@ -1,0 +1,225 @@
+// What a show file describes, and how it's read. README.md has the format.
+import random
+import time
+import ./calendar { Date, LocalTime }
+import ./motor { Motor }
+import ./sky { Home, Orbit }
+import ./statement { Mistake, Statement, whole_in }
+
+pub table Color | rgb: [u8; 3] {
+  white         | [255, 255, 255]
+  blue          | [150, 185, 255]
+  green         | [130, 240, 170]
+  yellow        | [255, 230, 140]
+  orange        | [255, 175, 100]
+  red           | [255, 110, 90]
+  violet        | [205, 150, 255]
+}
+
+// Its coordinates are in degrees, at the epoch.
+pub data Star { name: Text?, right_ascension: F64, declination: F64, magnitude: F64, color: Color }
+
+// Anything that has a lamp of its own, which includes the sun.
+pub data Planet { name: Text, orbit: Orbit, color: Color }
+
+pub data Axis { name: Text, motor: Motor }
+
+pub type Hold = Int where 1 <= it <= 1 << 40
+pub data Cue { name: Text, line: Int, when: LocalTime, latitude: F64, hold_ticks: Hold }
+
+pub data Show {
+  rate: Int,  // Ticks in a second.
+  home: Home,
+  axes: List<Axis>,  // In the projector's order.
+  planets: List<Planet>,
+  stars: List<Star>,
+  cues: List<Cue>,
+}
+
+// What's been read so far.
+type Draft {
+  rate: Int? = none,
+  home: Home? = none,
+  motors: Map<Text, (Motor, Int)> = Map(),  // Each has the line that it's on.
+  planets: Map<Text, Planet> = Map(),
+  stars: List<Star> = [],
+  cues: List<Cue> = [],
+  cue_indexes: Map<Text, Int> = Map(),
+}
+
+const default_rate = 50
+
+pub fn Show.parse(text: Str) -> Show {
+  var draft = Draft {}
+  for index, line in text.trim_prefix("\u{feff}").lines() {
+    var statement = Statement.parse(index + 1, line) else continue
+    draft.add(edit statement)
+    statement.finish()
+  }
+
+  axes = draft.axes()
+  if draft.cues.is_empty() { fail Mistake { line: none, message: "the show has no cues" } }
+  Show {
+    rate: draft.rate else default_rate,
+    home: draft.home else sky.earth,
+    axes,
+    planets: draft.planets.values(),
+    stars: take draft.stars,
+    cues: take draft.cues,
+  }
+}
+
+fn Draft.add(edit self, edit statement: Statement) {
+  match statement.keyword {
+    :rate => {
+      if @rate is not none or not @cues.is_empty() {
+        fail statement.mistake("the rate may only be given once, before the cues")
+      }
+
+      @rate = statement.whole_subject(1, 1_000_000)
+    }
+    :home => {
+      if @home is not none { fail statement.mistake("home may only be given once") }
+      @home = read_home(edit statement)
+    }
+    :motor => {
+      if @motors.has(statement.subject) { fail duplicate(statement) }
+      entry = (read_motor(edit statement), statement.line)
+      @motors[statement.subject] = entry
+    }
+    :sun | :planet => {
+      name = statement.name()
+      if @planets.has(name) { fail duplicate(statement) }
+      orbit = if statement.keyword == :sun { sky.sun } else { read_orbit(edit statement) }
+      @planets[name] = Planet { name, orbit, color: read_color(edit statement) }
+    }
+    :star => @stars.push(read_star(edit statement))
+    :scatter => @stars.append(scatter(edit statement))
+    :cue => {
+      if @cue_indexes.has(statement.subject) { fail duplicate(statement) }
+      @cue_indexes[statement.subject] = @cues.size
+      @cues.push(read_cue(edit statement, @rate else default_rate))
+    }
+    :revisit => {
+      index = @cue_indexes.get(statement.subject)
+        else fail statement.mistake("no earlier cue is called \"{statement.subject}\"")
+
+      hold_ticks = read_hold(edit statement, @rate else default_rate)
+      @cues.push(Cue { ..@cues[index], line: statement.line, hold_ticks })
+    }
+  }
+}
+
+fn duplicate(statement: Statement) -> Mistake {
+  statement.mistake("the name \"{statement.subject}\" is already taken")
+}
+
+// Gives each axis its motor. A mirror uses `pan` and `tilt` unless it has motors of its own.
+fn Draft.axes(self) -> List<Axis> {
+  var names: List<Text> = ["latitude", "daily", "precession"]
+  for planet, _ in @planets { names.extend(["{planet}.pan", "{planet}.tilt"]) }
+  known = Set.of(names + ["pan", "tilt"])
+  for name, (_, line) in @motors {
+    if not known.has(name) {
+      fail Mistake { line, message: "there's no axis called \"{name}\"" }
+    }
+  }
+
+  names.map(name => {
+    shared_name = name.cut('.').1 else name
+    (motor, _) = @motors.get(name)
+      else @motors.get(shared_name)
+      else fail Mistake { line: none, message: "the show has no motor for {name}" }
+
+    Axis { name, motor }
+  })
+}
+
+fn read_motor(edit statement: Statement) -> Motor {
+  turn = statement.whole("steps", 1, motor.max_steps)
+  speed = statement.whole("speed", 1, motor.max_steps)
+  limit = 360 * motor.max_cable_turns
+  expected = "two whole angles either side of 0 and within {limit}, such as -270..270"
+  (low, high) = statement.setting<(Int, Int)>("cable", expected, none, text => {
+    (low_text, high_text) = text.cut_text("..")
+    (try whole_in(low_text, -limit, 0), try whole_in(try high_text, 0, limit))
+  })
+
+  // Division rounds toward 0, so neither end is rounded past the cable's.
+  Motor(turn, speed, low * turn / 360, high * turn / 360)
+}
+
+// Radii and periods may be anything that keeps the arithmetic finite.
+const smallest = 1e-6
+const largest = 1e12
+
+fn read_home(edit statement: Statement) -> Home {
+  Home {
+    orbit: Orbit {
+      radius: statement.number("radius", smallest, largest, sky.earth.orbit.radius),
+      period: statement.number("period", smallest, largest, sky.earth.orbit.period),
+      phase: statement.number("phase", -360.0, 360.0, sky.earth.orbit.phase),
+    },
+    obliquity: statement.number("obliquity", 0.0, 180.0, sky.earth.obliquity),
+    precession: statement.number("precession", smallest, largest, sky.earth.precession),
+  }
+}
+
+fn read_orbit(edit statement: Statement) -> Orbit {
+  Orbit {
+    radius: statement.number("radius", smallest, largest),
+    period: statement.number("period", smallest, largest),
+    phase: statement.number("phase", -360.0, 360.0, 0.0),
+    inclination: statement.number("inclination", 0.0, 180.0, 0.0),
+    node: statement.number("node", -360.0, 360.0, 0.0),
+  }
+}
+
+fn read_color(edit statement: Statement) -> Color {
+  names = Color.all.map(color => color.name).join(", ")
+  statement.setting<Color>("color", "one of {names}", :white, Color.from_name)
+}
+
+fn read_star(edit statement: Statement) -> Star {
+  Star {
+    name: if statement.subject == "-" { none } else { statement.name() },
+    right_ascension: statement.number("ra", 0.0, 360.0),
+    declination: statement.number("dec", -90.0, 90.0),
+    magnitude: statement.number("magnitude", -30.0, 30.0, 2.0),
+    color: read_color(edit statement),
+  }
+}
+
+// Invents background stars, spread evenly over the ball. As in a real sky, most are faint.
+fn scatter(edit statement: Statement) -> List<Star> {
+  count = statement.whole_subject(0, 1_000_000)
+  var rng = random.new(statement.whole("seed", 0, Int.max_value(), 0))
+  colors = [Color.white, :white, :white, :blue, :blue, :yellow, :orange]
+  List.filled_by(count, _ => Star {
+    name: none,
+    right_ascension: 360.0 * rng.float(),
+    declination: (2.0 * rng.float() - 1.0).asin().to_degrees(),
+    magnitude: 6.0 + 2.0 * (0.01 + 0.99 * rng.float()).log10(),
+    color: colors[rng.below(colors.size)],
+  })
+}
+
+fn read_cue(edit statement: Statement, rate: Int) -> Cue {
+  midnight = time.TimeOfDay.from_ms_since_midnight(0)
+  Cue {
+    name: statement.name(),
+    line: statement.line,
+    when: LocalTime {
+      date: statement.setting<Date>("date", "a date such as 2027-01-08", none, Date.parse),
+      clock: statement.setting("time", "a time such as 21:30", midnight, calendar.parse_clock),
+    },
+    latitude: statement.number("latitude", -90.0, 90.0),
+    hold_ticks: read_hold(edit statement, rate),
+  }
+}
+
+// Every cue stands still for at least a tick, so that its shutters don't depend on the jump to it.
+fn read_hold(edit statement: Statement, rate: Int) -> Hold {
+  ticks = statement.number("hold", 0.0, 1e6, 5.0) * F64(rate)
+  max(ticks.round().to_int() else panic("the hold is in range"), 1)
+}

@@ -1,0 +1,82 @@
+import ./helpers { degree_motors }
+
+const one_cue = "cue a date 2027-01-08 latitude 52\n"
+
+fn mistake_in(text: Str) -> Text {
+  _ = Show.parse(text) catch mistake { return "{mistake}" }
+  "none"
+}
+
+test "every kind of statement is read" {
+  show = Show.parse(
+    degree_motors + """
+      rate 20
+      home period 400 obliquity 30
+      motor Ember.tilt steps 1000 speed 7 cable -10..20
+      sun Sol color yellow
+      planet Ember radius 1.5 period 687 phase 10 inclination 2 node 50 color red
+      star Anvil ra 80 dec -20.5 magnitude 0.5 color blue
+      star - ra 1 dec 2
+      scatter 3 seed 9
+      cue dusk date 2027-01-08 time 17:30 latitude -33.5 hold 1.5
+      revisit dusk hold 0
+      """
+  )
+  expect show.rate == 20 and show.home.obliquity == 30.0 and show.home.orbit.radius == 1.0
+  expect show.axes.map(axis => axis.name).join(" ")
+    == "latitude daily precession Sol.pan Sol.tilt Ember.pan Ember.tilt"
+  expect show.axes[4].motor == Motor(360, 2, -30, 30)
+  expect show.axes[6].motor == Motor(1000, 7, -27, 55)
+  expect show.planets[1].orbit
+    == Orbit { radius: 1.5, period: 687.0, phase: 10.0, inclination: 2.0, node: 50.0 }
+  expect show.stars.size == 5 and show.stars[1].name is none
+  expect show.stars[0] == Star {
+    name: "Anvil",
+    right_ascension: 80.0,
+    declination: -20.5,
+    magnitude: 0.5,
+    color: :blue,
+  }
+
+  expect show.cues.map(cue => "{cue.name} {cue.when} {cue.latitude} {cue.hold_ticks}")
+    == ["dusk 2027-01-08 17:30 -33.5 30", "dusk 2027-01-08 17:30 -33.5 1"]
+}
+
+test "what's left out has a default" {
+  show = Show.parse("\u{feff}" + degree_motors + one_cue)
+  expect show.rate == 50 and show.home == sky.earth
+  expect "{show.cues[0].when} {show.cues[0].hold_ticks}" == "2027-01-08 00:00 250"
+}
+
+test "a seed always scatters the same stars" {
+  stars = [1, 1, 2].map(seed => Show.parse("{degree_motors}{one_cue}scatter 9 seed {seed}").stars)
+  expect stars[0] == stars[1] and stars[1] != stars[2]
+}
+
+test "what's missing from the whole show is named" {
+  expect mistake_in(degree_motors) == "the show has no cues"
+  expect mistake_in(one_cue) == "the show has no motor for latitude"
+  expect mistake_in(degree_motors.replace("motor tilt", "#") + "sun Sol")
+    == "the show has no motor for Sol.tilt"
+}
+
+test "a wrong line is named" {
+  (line, message) = each(
+    ("rate 10", "the rate may only be given once, before the cues"),
+    ("home\nhome", "home may only be given once"),
+    ("motor pan steps 1 speed 1 cable 0..0", `the name "pan" is already taken`),
+    ("motor Ash.pan steps 1 speed 1 cable 0..0", `there's no axis called "Ash.pan"`),
+    ("motor x steps 1 speed 0 cable 0..0", "speed must be a whole number from 1 to 16777216"),
+    ("motor x steps 1 speed 1 cable 10..20", "cable must be two whole angles either side of 0"),
+    ("sun Sol\nplanet Sol radius 1 period 1", `the name "Sol" is already taken`),
+    ("planet Ash radius 1 period 0", "period must be a number from"),
+    ("sun Sol color plaid", "color must be one of white, blue,"),
+    ("cue a date 2027-01-08 latitude 0", `the name "a" is already taken`),
+    ("cue b date 2027-02-29 latitude 0", "date must be a date such as"),
+    ("cue b date 2027-02-28 latitude 91", "latitude must be a number from -90 to 90"),
+    ("revisit b", `no earlier cue is called "b"`),
+    ("revisit a latitude 3", `revisit has no setting called "latitude"`),
+  )
+  expect mistake_in(degree_motors + one_cue + line)
+    .starts_with("line {6 + line.lines().size}: {message}")
+}
