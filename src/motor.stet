@@ -45,6 +45,8 @@ pub fn Motor.nearest_step(self, angle: Angle) -> Int {
   ((Int(angle) * @turn + (1 << 31)) >> 32) % @turn
 }
 
+pub fn Motor.degrees(self, steps: Int) -> F64 { 360.0 * F64(steps) / F64(@turn) }
+
 // Returns the size of some steps in fixed-point radians, rounded up.
 pub fn Motor.radians(self, steps: Int) -> Int { (steps * radians_in_turn).ceil_div(@turn) }
 

@@ -36,6 +36,8 @@ pub data Show {
   cues: List<Cue>,
 }
 
+pub fn Show.motors(self) -> List<Motor> { @axes.map(axis => axis.motor) }
+
 // What's been read so far.
 type Draft {
   rate: Int? = none,

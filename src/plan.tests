@@ -1,0 +1,114 @@
+import math { tau }
+import ./helpers { degree_motors, textbook_beam }
+
+fn legs_in(cues: Str) -> List<Leg> { legs_of(Show.parse(degree_motors + cues)) }
+
+test "each jump is paced by its slowest axis, and the show ends parked" {
+  legs = legs_in("""
+    cue start date 2000-01-01 time 12:00 latitude 0 hold 1
+    cue north date 2000-01-01 time 14:00 latitude 45 hold 0
+    cue again date 2000-01-01 time 14:00 latitude 45 hold 0
+    """)
+  expect legs.map(leg => "{leg.name()} {leg.targets} {leg.arrival()} {leg.end()}") == [
+    "start [0, -80, 0] 3 53",
+    "north [45, -49, 0] 58 59",
+    "again [45, -49, 0] 59 60",
+    "(park) [0, 0, 0] 65 66",
+  ]
+  expect legs.map(leg => leg.jump.slowest else 9) == [1, 0, 9, 0]
+}
+
+test "a cue that can't be shown is refused" {
+  expect legs_in(
+    "planet Ash radius 2 period 9 phase 100.46 inclination 60 node 190.46\n"
+      + "cue a date 2000-01-01 time 12:00 latitude 0"
+  ) fails Mistake { line: 7, message: "the cable of Ash.tilt doesn't reach -90.00 degrees" }
+  expect legs_in(
+    "planet Twin radius 1 period 9 phase 100.46\ncue a date 2000-01-01 time 12:00 latitude 0"
+  ) fails Mistake { line: 7, message: "Twin collides with the home world" }
+}
+
+// Returns the altitude and azimuth of the first lamp at the first cue, in whole degrees.
+fn sighting(planet_and_cue: Str) -> (F64, F64) {
+  show = Show.parse(degree_motors.replace("steps 360 speed", "steps 36000 speed") + planet_and_cue)
+  var found = List<(F64, F64)>()
+  play(show, legs_of(show), (machine, span) => {
+    if not span.is_hold { return }
+    (beam, compass) = (machine.beam(0), machine.compass())
+    azimuth = F64(beam.dot(compass.east)).atan2(F64(beam.dot(compass.north)))
+    altitude = fixed.to_float(beam.dot(compass.zenith)).asin()
+    found.push((altitude.to_degrees().round(), azimuth.to_degrees().round()))
+  })
+
+  found[0]
+}
+
+test "the sun keeps its seasons, even after half a cycle of precession" {
+  expect sighting("sun Sol\ncue a date 2027-06-22 time 12:00 latitude 52").0 == 61.0
+  expect sighting("sun Sol\ncue a date 2027-12-22 time 12:00 latitude 52").0 == 15.0
+  expect sighting("sun Sol\ncue a date 2027-06-22 time 00:00 latitude 90").0 == 23.0
+  expect sighting("sun Sol\ncue a date 2027-03-23 time 06:00 latitude 0") == (0.0, 90.0)
+  expect sighting("sun Sol\ncue a date 2027-03-23 time 12:00 latitude -30") == (60.0, 0.0)
+  expect sighting("sun Sol\ncue a date 15000-06-18 time 12:00 latitude 52").0 == 61.0
+}
+
+data DrawnMotor { turn: u8, speed: u8, below: u16, spare: u8 }
+data DrawnCue { year: i16, hour: u8, latitude: i8 }
+type DrawnCues = List<DrawnCue> where 1 <= it.size <= 6
+
+// Writes a show that ends by revisiting each cue. Its cables are all long enough for any angle.
+fn drawn_show(motors: [DrawnMotor; 5], cues: DrawnCues) -> Show {
+  var text = "sun Sol\nplanet Ash radius 1.3 period 500 inclination 70 node 20\n"
+  for index, name in ["latitude", "daily", "precession", "pan", "tilt"] {
+    drawn = motors[index]
+    below = Int(drawn.below) % 720
+    above = max(480 - below, 0) + drawn.spare
+    text += "motor {name} steps {Int(drawn.turn) + 6} speed {drawn.speed % 20 + 1}"
+    text += " cable -{below}..{above}\n"
+  }
+
+  for index, cue in cues {
+    text += "cue c{index} date {cue.year}-0{cue.hour % 9 + 1}-15 time {(cue.hour % 24).zero_pad(2)}:00"
+    text += " latitude {cue.latitude % 91} hold 0.04\n"
+  }
+
+  for index in 0..cues.size { text += "revisit c{index}\n" }
+  Show.parse(text)
+}
+
+test "no tick harms a motor, or lights the audience" (motors: [DrawnMotor; 5], cues: DrawnCues) {
+  show = drawn_show(motors, cues)
+  var previous = List.filled(7, 0), next_tick = 1
+  play(show, legs_of(show), (machine, span) => {
+    expect span.first_tick == next_tick
+    next_tick += span.ticks
+    for axis, drive in machine.drives {
+      motor = show.axes[axis].motor
+      expect motor.low <= drive.position <= motor.high
+      expect (drive.position - previous[axis]).abs() <= if span.is_hold { 0 } else { motor.speed }
+      previous[axis] = drive.position
+    }
+
+    angles = machine.drives.map(drive => tau * F64(drive.position) / F64(drive.motor.turn))
+    for index, lamp in machine.lamps {
+      axes = angles[..3] + angles[3 + 2 * index..5 + 2 * index]
+      height = textbook_beam(axes, 23.44.to_radians()).2
+      if height <= 0.0 or span.leg.cue is none { expect not lamp.is_open }
+      if height > 1e-4 and span.is_hold and span.leg.cue is not none { expect lamp.is_open }
+    }
+  })
+
+  expect previous == List.filled(7, 0)
+}
+
+test "a revisited cue is exactly as it was" (motors: [DrawnMotor; 5], cues: DrawnCues) {
+  show = drawn_show(motors, cues)
+  var scenes = List<Text>()
+  play(show, legs_of(show), (machine, span) => {
+    if not span.is_hold { return }
+    shutters = machine.lamps.map(lamp => lamp.is_open)
+    scenes.push("{machine.compass()} {machine.beam(0)} {machine.beam(1)} {shutters}")
+  })
+
+  expect scenes[..cues.size] == scenes[cues.size..2 * cues.size]
+}
