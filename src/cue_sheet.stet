@@ -1,0 +1,53 @@
+// The summary of a plan that a presenter would keep at the console.
+import unicode
+import ./plan { Leg }
+import ./show { Show }
+
+pub fn cue_sheet(show: Show, legs: [Leg]) -> Text {
+  last = legs.last() else panic("every plan ends by parking")
+  total = "The show takes {seconds(show, last.end())} s, or {last.end()} ticks.\n"
+  [cue_table(show, legs), motor_table(show, legs), total].join("\n")
+}
+
+fn seconds(show: Show, ticks: Int) -> Text { (F64(ticks) / F64(show.rate)).to_fixed(2) }
+
+fn cue_table(show: Show, legs: [Leg]) -> Text {
+  var rows: List<List<Text>> = [
+    ["cue", "date", "latitude", "jump s", "paced by", "arrives s", "hold s"],
+  ]
+
+  for leg in legs {
+    rows.push([
+      leg.name(),
+      leg.cue.map(cue => "{cue.when}") else "",
+      leg.cue.map(cue => "{cue.latitude}") else "",
+      seconds(show, leg.jump.ticks),
+      if leg.jump.slowest is some(axis) { show.axes[axis].name } else { "-" },
+      seconds(show, leg.arrival()),
+      seconds(show, leg.hold_ticks),
+    ])
+  }
+
+  unicode.format_table(rows, [:left, :right, :right, :right, :left, :right, :right])
+}
+
+// Says how much of each cable the show uses, in degrees.
+fn motor_table(show: Show, legs: [Leg]) -> Text {
+  var rows: List<List<Text>> = [["motor", "cable", "used", "travel"]]
+  for index, axis in show.axes {
+    var position = 0, lowest = 0, highest = 0, travel = 0
+    for leg in legs {
+      travel += (leg.targets[index] - position).abs()
+      position = leg.targets[index]
+      lowest = min(lowest, position)
+      highest = max(highest, position)
+    }
+
+    degrees = [Int(axis.motor.low), axis.motor.high, lowest, highest, travel].map(
+      steps => axis.motor.degrees(steps).to_fixed(1)
+    )
+    rows.push([axis.name, degrees[..2].join(".."), degrees[2..4].join(".."), degrees[4]])
+  }
+
+  unicode.format_table(rows, [:left, :right, :right, :right])
+}
