@@ -6,12 +6,14 @@ import ./cue_sheet { cue_sheet }
 import ./plan
 import ./show { Show }
 import ./statement { Mistake }
+import ./timeline
 
 // Plans a show for a planetarium projector.
 data Options { command: Command }
 
 type Command =
-  | plan(show: cli.File)  // print when each cue arrives, and how much cable the show uses
+  | plan(show: cli.File)      // print when each cue arrives, and how much cable the show uses
+  | timeline(show: cli.File)  // print each tick's motor positions and shutters, as CSV
 
 Options is cli.Cli { command as "COMMAND" }
 
@@ -26,6 +28,10 @@ fn run(command: Command) {
     :plan(file) => {
       (show, legs) = read_show(file)
       io.write_stdout(cue_sheet(show, legs))
+    }
+    :timeline(file) => {
+      (show, legs) = read_show(file)
+      timeline.write(show, legs, bytes => io.write_stdout(bytes))
     }
   }
 }

@@ -43,6 +43,15 @@ test "plan prints the cue sheet" with scenarios {
   })
 }
 
+const small_timeline: [u8] = embed "../test/small.csv"
+
+test "timeline prints a row for each tick" with scenarios {
+  with_tool(() => {
+    expect run_command("timeline small.show")
+      == CommandResult { stdout: small_timeline.utf8_lossy() }
+  })
+}
+
 test "a mistake in the show exits with 1, and other failures with 2" with scenarios {
   with_tool(() => {
     write_file("bad.show", small_show + "\nrevisit dawn")
