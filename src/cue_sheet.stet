@@ -4,8 +4,8 @@ import ./plan { Leg }
 import ./show { Show }
 
 pub fn cue_sheet(show: Show, legs: [Leg]) -> Text {
-  last = legs.last() else panic("every plan ends by parking")
-  total = "The show takes {seconds(show, last.end())} s, or {last.end()} ticks.\n"
+  ticks = plan.total_ticks(legs)
+  total = "The show takes {seconds(show, ticks)} s, or {ticks} ticks.\n"
   [cue_table(show, legs), motor_table(show, legs), total].join("\n")
 }
 

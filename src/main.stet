@@ -3,6 +3,7 @@ import cli
 import io
 import system
 import ./cue_sheet { cue_sheet }
+import ./picture
 import ./plan
 import ./show { Show }
 import ./statement { Mistake }
@@ -12,10 +13,18 @@ import ./timeline
 data Options { command: Command }
 
 type Command =
-  | plan(show: cli.File)      // print when each cue arrives, and how much cable the show uses
+  | plan(show: cli.File)  // print when each cue arrives, and how much cable the show uses
   | timeline(show: cli.File)  // print each tick's motor positions and shutters, as CSV
+  | pictures(show: cli.File, folder: cli.File, Pictures)  // save a PNG of the dome at each cue
+
+type Interval = Int where it >= 1, "must be at least 1"
+
+data Pictures {
+  interval: Interval?,  // save one for every so many ticks instead
+}
 
 Options is cli.Cli { command as "COMMAND" }
+Pictures is cli.Cli { interval as "--every TICKS" }
 
 fn read_show(file: cli.File) -> (Show, List<plan.Leg>) {
   show = Show.parse(io.read_text(file.path()))
@@ -32,6 +41,13 @@ fn run(command: Command) {
     :timeline(file) => {
       (show, legs) = read_show(file)
       timeline.write(show, legs, bytes => io.write_stdout(bytes))
+    }
+    :pictures(file, folder, options) => {
+      (show, legs) = read_show(file)
+      io.make_folders(folder.path())
+      picture.each_picture(show, legs, options.interval, (name, png) => {
+        io.save("{folder.path()}/{name}", png, durable: false)
+      })
     }
   }
 }

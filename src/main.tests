@@ -1,5 +1,5 @@
 // These tests run the real main on a simulated machine.
-import server/scenarios { CommandResult, run_command, write_file }
+import server/scenarios { CommandResult, read_file_bytes, run_command, write_file }
 import ./helpers { degree_motors }
 
 const small_show = degree_motors + """
@@ -52,6 +52,19 @@ test "timeline prints a row for each tick" with scenarios {
   })
 }
 
+fn picture(name: Str) -> List<u8> {
+  read_file_bytes("dome/{name}") else panic("{name} is missing")
+}
+
+test "pictures saves one for each cue, and a revisit's is the same" with scenarios {
+  set_time_limit(120s)
+  with_tool(() => {
+    expect run_command("pictures small.show dome") == CommandResult {}
+    expect picture("06-noon.png") == picture("21-noon.png")
+    expect picture("06-noon.png") != picture("14-night.png")
+  })
+}
+
 test "a mistake in the show exits with 1, and other failures with 2" with scenarios {
   with_tool(() => {
     write_file("bad.show", small_show + "\nrevisit dawn")
@@ -62,6 +75,7 @@ test "a mistake in the show exits with 1, and other failures with 2" with scenar
 
     expect run_command("plan x")
       == CommandResult { exit_code: 2, stderr: "planetarium: \"x\": no such file or folder\n" }
+    expect run_command("pictures small.show dome --every 0").exit_code == 2
     expect run_command("dance small.show").exit_code == 2
     expect run_command("--help").stdout.contains("usage")
   })

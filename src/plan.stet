@@ -25,6 +25,11 @@ pub fn Leg.arrival(self) -> Int { @start + @jump.ticks }
 
 pub fn Leg.end(self) -> Int { @arrival() + @hold_ticks }
 
+pub fn total_ticks(legs: [Leg]) -> Int {
+  last = legs.last() else panic("every plan ends by parking")
+  last.end()
+}
+
 // How long a jump takes, and which axis needs all of that time. It has none if nothing moves.
 pub data Pace { ticks: Size, slowest: Size? }
 

@@ -1,0 +1,148 @@
+// Draws the dome as it looks to someone lying under it, with north at the top and east on the left.
+// The middle is the zenith, and distance from there is proportional to angle, as in a dome master.
+//
+// Everything is placed from the simulated projector's motors, and never from a cue's date.
+import math { pi }
+import ./canvas { Canvas, Point, Rgb }
+import ./fixed { Direction }
+import ./plan { Span }
+import ./projector { Compass, Projector }
+import ./show { Show }
+import ./sky
+
+const side = 1024
+const center = Point { x: 512.0, y: 512.0 }
+const dome_radius = 470.0
+const lettering: Rgb = [150, 165, 195]
+const star_lettering: Rgb = [85, 100, 130]
+
+// What's the same in all of a show's pictures.
+pub type Painter { show: read Show, backdrop: Canvas, star_directions: List<Direction> }
+
+pub fn Painter.new(show: Show) -> Painter {
+  var backdrop = Canvas(side, empty_dome)
+  for (name, x, y) in [("N", 505, 10), ("E", 12, 502), ("S", 505, 993), ("W", 997, 502)] {
+    backdrop.add_text(x, y, 3, lettering, name)
+  }
+
+  star_directions =
+    show.stars.map(star => show.home.star_direction(star.right_ascension, star.declination))
+  Painter { show, backdrop, star_directions }
+}
+
+// The dome glows a little toward the horizon, and has a faint ring at every 30 degrees of altitude.
+fn empty_dome(point: Point) -> Rgb {
+  distance = point.distance_to(center)
+  ring = (3.0 * distance / dome_radius).round()
+  on_ring = max(1.0 - (distance - ring * dome_radius / 3.0).abs(), 0.0)
+  line = on_ring * (if ring == 3.0 { 70.0 } else if ring < 3.0 { 10.0 } else { 0.0 })
+  glow = if distance < dome_radius { 6.0 + 14.0 * (distance / dome_radius).powi(6) } else { 0.0 }
+  [level(0.6 * glow + line), level(glow + 1.2 * line), level(2.4 * glow + 1.6 * line)]
+}
+
+fn level(light: F64) -> u8 { u8(light.to_int_clamped(0, 255)) }
+
+// Returns none for what's below the horizon, where a cup around the star ball blocks its light.
+fn place(compass: Compass, direction: Direction) -> Point? {
+  up = F64(direction.dot(compass.zenith))
+  if up <= 0.0 { return none }
+  north = F64(direction.dot(compass.north))
+  east = F64(direction.dot(compass.east))
+  distance = dome_radius * north.hypot(east).atan2(up) / (pi / 2.0)
+  azimuth = east.atan2(north)
+  Point { x: center.x - distance * azimuth.sin(), y: center.y - distance * azimuth.cos() }
+}
+
+pub fn Painter.paint(self, machine: Projector, span: Span) -> Canvas {
+  var picture = copy @backdrop, labels = Labels {}
+  compass = machine.compass()
+  for index, planet in @show.planets {
+    if not machine.lamps[index].is_open { continue }
+    point = place(compass, machine.beam(index)) else panic("an open lamp is above the horizon")
+    radius = if planet.orbit == sky.sun { 24.0 } else { 10.0 }
+    picture.add_spot(point, radius, planet.color.rgb, 3.5)
+    picture.add_spot(point, 3.0 * radius, planet.color.rgb, 0.35)
+    labels.add(edit picture, point, radius, planet.color.rgb, planet.name)
+  }
+
+  for index, star in @show.stars {
+    point = place(compass, @star_directions[index]) else continue
+    brightness = (6.5 - star.magnitude).clamp(0.3, 9.0)
+    radius = 1.5 + 0.07 * brightness * brightness + 0.2 * brightness
+    picture.add_spot(point, radius, star.color.rgb, 0.25 + 0.45 * brightness)
+    if star.name is some(name) {
+      labels.add(edit picture, point, radius, star_lettering, name)
+    }
+  }
+
+  add_caption(edit picture, span)
+  picture
+}
+
+// The tick is left to the file's name, so that a revisited cue's picture is the same to the byte.
+fn add_caption(edit picture: Canvas, span: Span) {
+  picture.add_text(20, 20, 3, lettering, "{if span.is_hold { "" } else { "to " }}{span.leg.name()}")
+  if span.is_hold and span.leg.cue is some(cue) {
+    picture.add_text(20, 54, 2, lettering, "{cue.when}")
+    picture.add_text(20, 78, 2, lettering, "latitude {cue.latitude}")
+  }
+}
+
+const label_scale = 2
+const label_height = label_scale * canvas.glyph_height + 4
+
+data Label { left: Int, top: Int, width: Int }
+
+fn Label.overlaps(self, other: Label) -> Bool {
+  (@top - other.top).abs() < label_height
+    and @left < other.left + other.width
+    and other.left < @left + @width
+}
+
+type Labels { written: List<Label> = [] }
+
+// Writes a name beside a spot, on a side that's clear of other names. If none is, it's left out.
+fn Labels.add(edit self, edit picture: Canvas, point: Point, radius: F64, color: Rgb, name: Str) {
+  (x, y) = (point.x.to_int_clamped(0, side), point.y.to_int_clamped(0, side))
+  gap = radius.to_int_clamped(0, side) + 4
+  width = name.size * label_scale * canvas.glyph_width
+  choices = [
+    Label { left: x + gap, top: y - 7, width },
+    Label { left: x - gap - width, top: y - 7, width },
+    Label { left: x - width / 2, top: y + gap, width },
+    Label { left: x - width / 2, top: y - gap - label_height, width },
+  ]
+
+  label = choices.first_where(choice => {
+    0 <= choice.left <= side - width and not @written.any(other => choice.overlaps(other))
+  }) else return
+
+  picture.add_text(label.left, label.top, label_scale, color, name)
+  @written.push(label)
+}
+
+// Calls `save` with a file name and a PNG for each cue, or else for every so many ticks. The names
+// begin with the tick, so they sort in the order of the show.
+pub fn each_picture<E>(show: Show, legs: [plan.Leg], interval: Int?, save: fn(Str, [u8]) fails E) {
+  painter = Painter(show)
+  digits = "{plan.total_ticks(legs)}".size
+  plan.play(show, legs, (machine, span) => {
+    ticks = ticks_to_draw(span, interval)
+    if ticks.is_empty() { return }
+    file = painter.paint(machine, span).png()
+    for tick in ticks { save("{tick.zero_pad(digits)}-{span.leg.name()}.png", file) }
+  })
+}
+
+fn ticks_to_draw(span: Span, interval: Int?) -> List<Int> {
+  var ticks = List<Int>()
+  if interval is some(step) {
+    for multiple in span.first_tick.ceil_div(step)..=(span.first_tick + span.ticks - 1) / step {
+      ticks.push(multiple * step)
+    }
+  } else if span.is_hold and span.leg.cue is not none {
+    ticks.push(span.first_tick)
+  }
+
+  ticks
+}
