@@ -7,7 +7,7 @@ import ./canvas { Canvas, Point, Rgb }
 import ./fixed { Direction }
 import ./plan { Span }
 import ./projector { Compass, Projector }
-import ./show { Show }
+import ./show { Planet, Show }
 import ./sky
 
 const side = 1024
@@ -55,6 +55,7 @@ fn place(compass: Compass, direction: Direction) -> Point? {
 
 pub fn Painter.paint(self, machine: Projector, span: Span) -> Canvas {
   var picture = copy @backdrop, labels = Labels {}
+  var lit = List<(Point, F64, Planet)>()
   compass = machine.compass()
   for index, planet in @show.planets {
     if not machine.lamps[index].is_open { continue }
@@ -62,6 +63,11 @@ pub fn Painter.paint(self, machine: Projector, span: Span) -> Canvas {
     radius = if planet.orbit == sky.sun { 24.0 } else { 10.0 }
     picture.add_spot(point, radius, planet.color.rgb, 3.5)
     picture.add_spot(point, 3.0 * radius, planet.color.rgb, 0.35)
+    labels.keep_clear(point, radius)
+    lit.push((point, radius, planet))
+  }
+
+  for (point, radius, planet) in lit {
     labels.add(edit picture, point, radius, planet.color.rgb, planet.name)
   }
 
@@ -91,34 +97,44 @@ fn add_caption(edit picture: Canvas, span: Span) {
 const label_scale = 2
 const label_height = label_scale * canvas.glyph_height + 4
 
-data Label { left: Int, top: Int, width: Int }
+data Area { left: Int, top: Int, width: Int, height: Int = label_height }
 
-fn Label.overlaps(self, other: Label) -> Bool {
-  (@top - other.top).abs() < label_height
-    and @left < other.left + other.width
-    and other.left < @left + @width
+fn Area.around(point: Point, radius: F64) -> Area {
+  (x, y) = (point.x.to_int_clamped(0, side), point.y.to_int_clamped(0, side))
+  reach = radius.to_int_clamped(0, side)
+  Area { left: x - reach, top: y - reach, width: 2 * reach, height: 2 * reach }
 }
 
-type Labels { written: List<Label> = [] }
+fn Area.overlaps(self, other: Area) -> Bool {
+  shares_columns = @left < other.left + other.width and other.left < @left + @width
+  shares_columns and @top < other.top + other.height and other.top < @top + @height
+}
 
-// Writes a name beside a spot, on a side that's clear of other names. If none is, it's left out.
+type Labels { taken: List<Area> = [] }
+
+fn Labels.keep_clear(edit self, point: Point, radius: F64) {
+  @taken.push(Area.around(point, radius))
+}
+
+// Writes a name beside a spot, clear of the planets and other names. If it can't, it leaves it out.
 fn Labels.add(edit self, edit picture: Canvas, point: Point, radius: F64, color: Rgb, name: Str) {
-  (x, y) = (point.x.to_int_clamped(0, side), point.y.to_int_clamped(0, side))
-  gap = radius.to_int_clamped(0, side) + 4
+  spot = Area.around(point, radius + 4.0)
   width = name.size * label_scale * canvas.glyph_width
+  beside = spot.top + spot.height / 2 - label_scale * canvas.glyph_height / 2
+  centered = spot.left + (spot.width - width) / 2
   choices = [
-    Label { left: x + gap, top: y - 7, width },
-    Label { left: x - gap - width, top: y - 7, width },
-    Label { left: x - width / 2, top: y + gap, width },
-    Label { left: x - width / 2, top: y - gap - label_height, width },
+    Area { left: spot.left + spot.width, top: beside, width },
+    Area { left: spot.left - width, top: beside, width },
+    Area { left: centered, top: spot.top + spot.height, width },
+    Area { left: centered, top: spot.top - label_height, width },
   ]
 
   label = choices.first_where(choice => {
-    0 <= choice.left <= side - width and not @written.any(other => choice.overlaps(other))
+    0 <= choice.left <= side - width and not @taken.any(other => choice.overlaps(other))
   }) else return
 
   picture.add_text(label.left, label.top, label_scale, color, name)
-  @written.push(label)
+  @taken.push(label)
 }
 
 // Calls `save` with a file name and a PNG for each cue, or else for every so many ticks. The names

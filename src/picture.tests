@@ -32,6 +32,13 @@ test "nothing below the horizon is drawn" {
 test "names that would overlap move aside" {
   var picture = Canvas(side, _ => [0, 0, 0]), labels = Labels {}
   for _ in 0..5 { labels.add(edit picture, center, 10.0, lettering, "Ember") }
-  expect labels.written.map(label => (label.left, label.top))
+  expect labels.taken.map(label => (label.left, label.top))
     == [(526, 505), (438, 505), (482, 526), (482, 480)]
+}
+
+test "a name doesn't cover a neighboring planet" {
+  var picture = Canvas(side, _ => [0, 0, 0]), labels = Labels {}
+  labels.keep_clear(Point { x: 560.0, y: 520.0 }, 10.0)
+  labels.add(edit picture, center, 10.0, lettering, "Ember")
+  expect labels.taken[1].left == 438
 }
