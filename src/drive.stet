@@ -1,4 +1,5 @@
 // Moves one motor, a tick at a time. Every position in a timeline comes from a Drive.
+import ./fixed { Angle }
 import ./motor { Motor, Position }
 
 // A move spreads its steps evenly over its ticks, as Bresenham's algorithm draws a line. Each tick
@@ -26,6 +27,8 @@ pub type Drive {
   claim -@motor.speed <= @stride and @stride + min(@remainder, 1) <= @motor.speed
 
 pub fn Drive.parked(motor: Motor) -> Drive { Drive { motor } }
+
+pub fn Drive.angle(self) -> Angle { @motor.angle_at(@position) }
 
 // Begins a move that will take exactly this many ticks.
 pub fn Drive.head_for(edit self, target: Position, ticks: Size) {

@@ -16,7 +16,7 @@ pub type Motor {
   pub readonly low: Position,  // The ends of the cable, which the motor may reach but not pass.
   pub readonly high: Position,
   step_angle: Int,  // In units of 2^-56 of a turn, which saves a division on each tick.
-} where low <= 0 <= high
+} where low <= 0 <= high and step_angle == (1 << 56) / turn
 
 pub fn Motor.new(turn: Steps, speed: Steps, low: Position, high: Position) -> Motor {
   require low <= 0 <= high
@@ -41,6 +41,10 @@ pub proof fn winding_is_ignored(motor: Motor, position: Position, other: Positio
 // Returns the step of the first turn that points nearest to an angle.
 pub fn Motor.nearest_step(self, angle: Angle) -> Int {
   claim 0 <= result < @turn
+
+  // It's within half a step, either in this turn or at the start of the next.
+  spec error = result * (1 << 32) - Int(angle) * @turn
+  claim error.abs() <= 1 << 31 or (error + @turn * (1 << 32)).abs() <= 1 << 31
 
   ((Int(angle) * @turn + (1 << 31)) >> 32) % @turn
 }

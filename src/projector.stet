@@ -71,44 +71,64 @@ fn Projector.swing(self, axis: Int) -> Int {
 pub fn Projector.advance(edit self) {
   claim never allocates
 
+  // No motor exceeds its speed.
+  claim every axis, drive in @drives {
+    (drive.position - (old @drives)[axis].position).abs() <= drive.motor.speed
+  }
+
+  // A lamp is open exactly when the show is lit and its beam clears the horizon.
+  claim every index, lamp in @lamps {
+    lamp.is_open
+      == (@lighting == :lit
+        and beam_of(@drives, index).dot(zenith_of(@drives, @lean)) > lamp.clearance)
+  }
+
+  // So no lamp is open with its beam on the horizon or below it.
+  claim every index, lamp in @lamps {
+    if lamp.is_open { beam_of(@drives, index).dot(zenith_of(@drives, @lean)) > 0 }
+  }
+
   for edit drive in @drives { drive.advance() }
-  zenith = @zenith()
+  zenith = zenith_of(@drives, @lean)
   for lamp in 0..@lamps.size {
-    height = @beam(lamp).dot(zenith)
+    invariant every done in 0..lamp {
+      @lamps[done].is_open
+        == (@lighting == :lit and beam_of(@drives, done).dot(zenith) > @lamps[done].clearance)
+    }
+
+    height = beam_of(@drives, lamp).dot(zenith)
     @lamps[lamp].is_open = @lighting == :lit and height > @lamps[lamp].clearance
   }
 }
 
-fn Projector.angle(self, axis: Int) -> Angle {
-  @drives[axis].motor.angle_at(@drives[axis].position)
-}
-
 // Returns where a lamp points, in the ball's frame.
-pub fn Projector.beam(self, lamp: Size) -> Direction {
-  Direction(@angle(pan_axis(lamp)), @angle(tilt_axis(lamp)))
-}
+pub fn Projector.beam(self, lamp: Size) -> Direction { beam_of(@drives, lamp) }
 
 // The dome's directions, in the ball's frame. Turning these three onto the ball is much cheaper
 // than turning every star and beam onto the dome, and a tick only needs the zenith.
 pub data Compass { north: Direction, east: Direction, zenith: Direction }
 
 pub fn Projector.compass(self) -> Compass {
-  latitude = Rotation(@angle(latitude_axis))
+  latitude = Rotation(@drives[latitude_axis].angle())
   Compass {
-    north: @onto_ball(Direction { x: -latitude.sin, y: 0, z: latitude.cos }),
-    east: @onto_ball(Direction { x: 0, y: fixed.one, z: 0 }),
-    zenith: @zenith(),
+    north: onto_ball(@drives, @lean, Direction { x: -latitude.sin, y: 0, z: latitude.cos }),
+    east: onto_ball(@drives, @lean, Direction { x: 0, y: fixed.one, z: 0 }),
+    zenith: zenith_of(@drives, @lean),
   }
 }
 
-fn Projector.zenith(self) -> Direction {
-  latitude = Rotation(@angle(latitude_axis))
-  @onto_ball(Direction { x: latitude.cos, y: 0, z: latitude.sin })
+fn beam_of(drives: [Drive], lamp: Size) -> Direction {
+  Direction(drives[pan_axis(lamp)].angle(), drives[tilt_axis(lamp)].angle())
+}
+
+fn zenith_of(drives: [Drive], lean: Rotation) -> Direction {
+  latitude = Rotation(drives[latitude_axis].angle())
+  onto_ball(drives, lean, Direction { x: latitude.cos, y: 0, z: latitude.sin })
 }
 
 // Takes a direction whose z is along the daily axis, and whose y is east.
-fn Projector.onto_ball(self, direction: Direction) -> Direction {
-  direction.about_z(Rotation(@angle(daily_axis)))
-    .about_x(@lean.inverse())
-    .about_z(Rotation(@angle(precession_axis)).inverse())
+fn onto_ball(drives: [Drive], lean: Rotation, direction: Direction) -> Direction {
+  direction.about_z(Rotation(drives[daily_axis].angle()))
+    .about_x(lean.inverse())
+    .about_z(Rotation(drives[precession_axis].angle()).inverse())
 }

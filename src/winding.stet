@@ -84,7 +84,11 @@ fn next_position(motor: Motor, from: Position, step: Position, prefers_up: Bool)
   if down < motor.low or (prefers_up and up <= motor.high) { up } else { down }
 }
 
-fn is_in_reach(motor: Motor, step: Position) -> Bool { lowest_position(motor, step) <= motor.high }
+fn is_in_reach(motor: Motor, step: Position) -> Bool {
+  claim result == any position in motor.low..=motor.high { same_angle(motor, position, step) }
+
+  lowest_position(motor, step) <= motor.high
+}
 
 // Returns the first position from the cable's low end that has a step's angle.
 fn lowest_position(motor: Motor, step: Position) -> Int {
