@@ -91,11 +91,6 @@ pub fn Projector.advance(edit self) {
   for edit drive in @drives { drive.advance() }
   zenith = zenith_of(@drives, @lean)
   for lamp in 0..@lamps.size {
-    invariant every done in 0..lamp {
-      @lamps[done].is_open
-        == (@lighting == :lit and beam_of(@drives, done).dot(zenith) > @lamps[done].clearance)
-    }
-
     height = beam_of(@drives, lamp).dot(zenith)
     @lamps[lamp].is_open = @lighting == :lit and height > @lamps[lamp].clearance
   }

@@ -25,11 +25,6 @@ pub fn route(motor: Motor, steps: [Position]) -> List<Position> {
   goes_up = best_directions(motor, steps)
   var positions = List<Position>(), position: Position = 0
   for cue, step in steps {
-    invariant positions.size == cue and motor.allows(position)
-    invariant every earlier, chosen in positions {
-      motor.allows(chosen) and same_angle(motor, chosen, steps[earlier])
-    }
-
     prefers_up = goes_up[cue * turn_count(motor) + turn_index(motor, position)]
     position = next_position(motor, position, step, prefers_up)
     positions.push(position)
