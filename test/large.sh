@@ -1,0 +1,37 @@
+#!/bin/sh
+# Runs large shows, with numbers at the ends of their ranges, through the built program.
+set -eu
+
+# Takes each motor's steps and speed, and the numbers of planets and of cues.
+show() {
+  for axis in latitude daily precession pan tilt; do
+    echo "motor $axis steps $1 speed $2 cable -36000..36000"
+  done
+  awk -v planets="$3" -v cues="$4" 'BEGIN {
+    print "planet near radius 0.000001 period 0.000001"
+    print "planet far radius 1e12 period 1e12 inclination 180"
+    for (i = 0; i < planets; i++) print "planet p" i, "radius", 2 + i, "period", 700 + 91 * i, "inclination", i % 180
+    for (i = 0; i < cues; i++) print "cue c" i, "date", (i * 7919) % 1999999 - 999999 "-06-15 latitude", i % 181 - 90, "hold 0"
+  }'
+}
+
+# The timeline has a row for each tick that the plan counts.
+check_timeline() {
+  ticks=$("$PROGRAM" plan "$1" | sed -n 's/^The show takes .* or \([0-9]*\) ticks\.$/\1/p')
+  test "$("$PROGRAM" timeline "$1" | wc -l)" -eq $((ticks + 1))
+}
+
+show 16777216 16777216 8 20000 > many-cues.show
+check_timeline many-cues.show
+show 1 16777216 2000 20 > many-planets.show
+check_timeline many-planets.show
+show 1000000 1 2 3 > slow-motors.show
+check_timeline slow-motors.show
+
+{ show 16777216 4096 200 1; echo "scatter 1000000"; } > many-stars.show
+"$PROGRAM" pictures many-stars.show dome
+test -s dome/*-c0.png
+
+{ echo "rate 1000000"; show 360 1 0 1; echo "revisit c0 hold 1000000"; } > long-hold.show
+"$PROGRAM" pictures long-hold.show held
+cmp held/*.png
