@@ -36,11 +36,11 @@ fn run(command: Command) {
   match command {
     :plan(file) => {
       (show, legs) = read_show(file)
-      io.write_stdout(cue_sheet(show, legs))
+      io.with_stdout(add => add(cue_sheet(show, legs)))
     }
     :timeline(file) => {
       (show, legs) = read_show(file)
-      timeline.write(show, legs, bytes => io.write_stdout(bytes))
+      io.with_stdout(add => timeline.write(show, legs, add))
     }
     :pictures(file, folder, options) => {
       (show, legs) = read_show(file)

@@ -1,5 +1,5 @@
 // These tests run the real main on a simulated machine.
-import server/scenarios { CommandResult, read_file_bytes, run_command, write_file }
+import server/scenarios { CommandResult, read_file_bytes, run_command, start_command, write_file }
 import ./helpers { degree_motors }
 
 const small_show = degree_motors + """
@@ -78,5 +78,13 @@ test "a mistake in the show exits with 1, and other failures with 2" with scenar
     expect run_command("pictures small.show dome --every 0").exit_code == 2
     expect run_command("dance small.show").exit_code == 2
     expect run_command("--help").stdout.contains("usage")
+  })
+}
+
+test "a reader that goes away ends the timeline with 141" with scenarios {
+  with_tool(() => {
+    process = start_command("timeline small.show")
+    process.close_output()
+    expect process.wait_for_exit(1m) == 141
   })
 }
