@@ -12,3 +12,16 @@
 4. In a jump all the motors keep pace and arrive together, as soon as the slowest one can.
 5. Revisiting a cue puts every star and planet in exactly the same place, however the cables are wound.
 6. At a cue, the dome shows the sky of that date and latitude, to the nearest step of each motor.
+
+## Other rules that a user would notice
+- A show ends with a leg called `(park)`, with every lamp shut, so each cable has to include 0. Lamps may be open on the way to the first cue.
+- A lamp shuts early in a jump, by as far as its five axes could swing it in one tick. At rest it shuts within 3 seconds of arc of the horizon.
+- The star ball has no shutter in the timeline. A cup is taken to block the stars below the horizon, and the sun doesn't dim them.
+- The ball and the mirrors are all taken to be at the dome's center, so there's no parallax.
+- A jump goes straight to its cue. It doesn't play through the dates between, and no axis turns a whole turn or more except to park.
+- Of two routes with equal travel, the one that stays nearer to park wins. Routes are chosen for each motor alone, so they needn't give the shortest show.
+- A hold is rounded to whole ticks, and lasts at least one.
+- A show is refused, before anything is written, if a cable can't reach a cue or a planet is at the home world's own position.
+- Dates are Gregorian, with 24-hour days and a year 0, whatever the home world's period is.
+- To keep the arithmetic in range, a motor has at most 16,777,216 steps in a turn or a tick, a cable 100 turns each way, a year six digits, and a radius or a period is from 1e-6 to 1e12. A rate, a hold and a scatter are each at most a million.
+- Pictures are named for their tick and cue. They replace files of the same name, and others in the folder stay. A name with no room beside its object is left out.
