@@ -26,7 +26,11 @@ pub type Drive {
   claim @stride * @ticks + @remainder == @target - @start and 0 <= @remainder < @ticks
   claim -@motor.speed <= @stride and @stride + min(@remainder, 1) <= @motor.speed
 
-pub fn Drive.parked(motor: Motor) -> Drive { Drive { motor } }
+pub fn Drive.standing(motor: Motor, position: Position) -> Drive {
+  require motor.allows(position)
+
+  Drive { motor, position, start: position, target: position }
+}
 
 pub fn Drive.angle(self) -> Angle { @motor.angle_at(@position) }
 
@@ -73,4 +77,24 @@ pub fn Drive.advance(edit self) {
   @position += @stride + Int(overflows)
   @carry += @remainder - (if overflows { @ticks } else { 0 })
   @ticks_done += 1
+}
+
+// Returns the drive as it will be after this many more ticks of its move.
+pub fn Drive.after(self, ticks: Size) -> Drive {
+  require @ticks_done + ticks <= @ticks
+  claim identical(result, Drive {
+    ..self,
+    position: result.position,
+    ticks_done: @ticks_done + ticks,
+    carry: result.carry,
+  })
+
+  // On the longest move that a cable allows, this is too large for an Int.
+  carried = u64(@carry) + u64(@remainder) * u64(ticks)
+  Drive {
+    ..self,
+    position: @position + @stride * ticks + Int(carried / u64(@ticks)),
+    ticks_done: @ticks_done + ticks,
+    carry: Int(carried % u64(@ticks)),
+  }
 }

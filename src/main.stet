@@ -3,7 +3,7 @@ import cli
 import io
 import system
 import ./cue_sheet { cue_sheet }
-import ./picture
+import ./film
 import ./plan
 import ./show { Show }
 import ./statement { Mistake }
@@ -45,7 +45,7 @@ fn run(command: Command) {
     :pictures(file, folder, options) => {
       (show, legs) = read_show(file)
       io.make_folders(folder.path())
-      picture.each_picture(show, legs, options.interval, (name, png) => {
+      film.each_picture(show, legs, options.interval, (name, png) => {
         io.save("{folder.path()}/{name}", png, durable: false)
       })
     }

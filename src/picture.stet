@@ -5,7 +5,7 @@
 import math { pi }
 import ./canvas { Canvas, Point, Rgb }
 import ./fixed { Direction }
-import ./plan { Span }
+import ./plan { Leg }
 import ./projector { Compass, Projector }
 import ./show { Planet, Show }
 import ./sky
@@ -53,7 +53,7 @@ fn place(compass: Compass, direction: Direction) -> Point? {
   Point { x: center.x - distance * azimuth.sin(), y: center.y - distance * azimuth.cos() }
 }
 
-pub fn Painter.paint(self, machine: Projector, span: Span) -> Canvas {
+pub fn Painter.paint(self, machine: Projector, leg: Leg, is_hold: Bool) -> Canvas {
   var picture = copy @backdrop, labels = Labels {}
   var lit = List<(Point, F64, Planet)>()
   compass = machine.compass()
@@ -81,14 +81,14 @@ pub fn Painter.paint(self, machine: Projector, span: Span) -> Canvas {
     }
   }
 
-  add_caption(edit picture, span)
+  add_caption(edit picture, leg, is_hold)
   picture
 }
 
 // The tick is left to the file's name, so that a revisited cue's picture is the same to the byte.
-fn add_caption(edit picture: Canvas, span: Span) {
-  picture.add_text(20, 20, 3, lettering, "{if span.is_hold { "" } else { "to " }}{span.leg.name()}")
-  if span.is_hold and span.leg.cue is some(cue) {
+fn add_caption(edit picture: Canvas, leg: Leg, is_hold: Bool) {
+  picture.add_text(20, 20, 3, lettering, "{if is_hold { "" } else { "to " }}{leg.name()}")
+  if is_hold and leg.cue is some(cue) {
     picture.add_text(20, 54, 2, lettering, "{cue.when}")
     picture.add_text(20, 78, 2, lettering, "latitude {cue.latitude}")
   }
@@ -135,30 +135,4 @@ fn Labels.add(edit self, edit picture: Canvas, point: Point, radius: F64, color:
 
   picture.add_text(label.left, label.top, label_scale, color, name)
   @taken.push(label)
-}
-
-// Calls `save` with a file name and a PNG for each cue, or else for every so many ticks. The names
-// begin with the tick, so they sort in the order of the show.
-pub fn each_picture<E>(show: Show, legs: [plan.Leg], interval: Int?, save: fn(Str, [u8]) fails E) {
-  painter = Painter(show)
-  digits = "{plan.total_ticks(legs)}".size
-  plan.play(show, legs, (machine, span) => {
-    ticks = ticks_to_draw(span, interval)
-    if ticks.is_empty() { return }
-    file = painter.paint(machine, span).png()
-    for tick in ticks { save("{tick.zero_pad(digits)}-{span.leg.name()}.png", file) }
-  })
-}
-
-fn ticks_to_draw(span: Span, interval: Int?) -> List<Int> {
-  var ticks = List<Int>()
-  if interval is some(step) {
-    for multiple in span.first_tick.ceil_div(step)..=(span.first_tick + span.ticks - 1) / step {
-      ticks.push(multiple * step)
-    }
-  } else if span.is_hold and span.leg.cue is not none {
-    ticks.push(span.first_tick)
-  }
-
-  ticks
 }

@@ -3,13 +3,8 @@ import ./helpers { degree_motors }
 // Returns the first cue's picture.
 fn painted(statements: Str) -> Canvas {
   show = Show.parse(degree_motors.replace("steps 360 ", "steps 3600 ") + statements)
-  painter = Painter(show)
-  var pictures = List<Canvas>()
-  plan.play(show, plan.legs_of(show), (machine, span) => {
-    if span.is_hold and pictures.is_empty() { pictures.push(painter.paint(machine, span)) }
-  })
-
-  pictures[0]
+  legs = plan.legs_of(show)
+  Painter(show).paint(plan.projector_at(show, legs, legs[0].end()), legs[0], true)
 }
 
 // The sidereal time is 280.46 degrees.

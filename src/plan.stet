@@ -25,6 +25,8 @@ pub fn Leg.arrival(self) -> Int { @start + @jump.ticks }
 
 pub fn Leg.end(self) -> Int { @arrival() + @hold_ticks }
 
+pub fn Leg.is_hold(self, tick: Int) -> Bool { tick > @arrival() }
+
 pub fn total_ticks(legs: [Leg]) -> Int {
   last = legs.last() else panic("every plan ends by parking")
   last.end()
@@ -104,12 +106,36 @@ fn route(show: Show, index: Size, aims: [List<Angle>]) -> List<Position> {
   }
 }
 
+// Returns the index of the leg that a tick is in. Ticks count from 1.
+pub fn leg_at(legs: [Leg], tick: Int) -> Size { legs.partition_point(leg => leg.end() < tick) }
+
+// Returns the projector as it is after a tick, without running the ticks before it.
+pub fn projector_at(show: Show, legs: [Leg], tick: Int) -> Projector {
+  index = leg_at(legs, tick)
+  leg = legs[index]
+
+  // A hold is a move that goes nowhere, which sets the shutters for standing still. The first leg
+  // starts where the last one ends, at park.
+  (from, ticks, ticks_done) = if leg.is_hold(tick) {
+    (index, 1, 1)
+  } else {
+    ((index - 1).floor_mod(legs.size), leg.jump.ticks, tick - leg.start)
+  }
+
+  obliquity = sky.degrees(show.home.obliquity)
+  var machine = Projector.standing(show.motors(), legs[from].targets, obliquity)
+  machine.begin_move(leg.targets, ticks, if leg.cue is none { :dark } else { :lit })
+  machine.advance_by(ticks_done)
+  machine
+}
+
 // Ticks for which the projector is in one state: a single tick of a jump, or the whole of a hold.
 pub data Span { leg: read Leg, first_tick: Int, ticks: Int, is_hold: Bool }
 
 // Runs the show, and calls `visit` with the projector's state for each span. Ticks count from 1.
 pub fn play<E>(show: Show, legs: [Leg], visit: fn(Projector, Span) fails E) {
-  var machine = Projector.parked(show.motors(), sky.degrees(show.home.obliquity))
+  parked = List<Position>.filled(show.axes.size, 0)
+  var machine = Projector.standing(show.motors(), parked, sky.degrees(show.home.obliquity))
   for leg in legs {
     lighting: projector.Lighting = if leg.cue is none { :dark } else { :lit }
     if leg.jump.ticks > 0 { machine.begin_move(leg.targets, leg.jump.ticks, lighting) }

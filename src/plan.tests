@@ -112,3 +112,13 @@ test "a revisited cue is exactly as it was" (motors: [DrawnMotor; 5], cues: Draw
 
   expect scenes[..cues.size] == scenes[cues.size..2 * cues.size]
 }
+
+test "any tick is the same as it is in a whole run" (motors: [DrawnMotor; 5], cues: DrawnCues) {
+  show = drawn_show(motors, cues)
+  legs = legs_of(show)
+  play(show, legs, (machine, span) => {
+    for tick in [span.first_tick, span.first_tick + span.ticks - 1] {
+      expect projector_at(show, legs, tick) == machine
+    }
+  })
+}

@@ -37,11 +37,11 @@ pub type Projector {
   lighting: Lighting = :dark,
 } where drives.size == 3 + 2 * lamps.size
 
-pub fn Projector.parked(motors: [Motor], obliquity: Angle) -> Projector {
-  require motors.size >= 3, motors.size % 2 == 1
+pub fn Projector.standing(motors: [Motor], positions: [Position], obliquity: Angle) -> Projector {
+  require motors.size >= 3, motors.size % 2 == 1, positions.size == motors.size
 
   Projector {
-    drives: motors.map(Drive.parked),
+    drives: List.filled_by(motors.size, axis => Drive.standing(motors[axis], positions[axis])),
     lamps: List.filled((motors.size - 3) / 2, Lamp {}),
     lean: Rotation(obliquity),
   }
@@ -94,6 +94,14 @@ pub fn Projector.advance(edit self) {
     height = beam_of(@drives, lamp).dot(zenith)
     @lamps[lamp].is_open = @lighting == :lit and height > @lamps[lamp].clearance
   }
+}
+
+// Runs this many ticks, in the time of one.
+pub fn Projector.advance_by(edit self, ticks: Size) {
+  require ticks > 0
+
+  for edit drive in @drives { drive = drive.after(ticks - 1) }
+  @advance()
 }
 
 // Returns where a lamp points, in the ball's frame.

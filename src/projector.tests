@@ -3,7 +3,8 @@ import ./helpers { textbook_beam }
 
 // Each motor has 65,536 steps in a turn, so an i16 is a position.
 fn one_lamp(obliquity: Angle) -> Projector {
-  Projector.parked(List.filled(5, Motor(1 << 16, 1 << 16, -(1 << 15), 1 << 15)), obliquity)
+  motors = List.filled(5, Motor(1 << 16, 1 << 16, -(1 << 15), 1 << 15))
+  Projector.standing(motors, [0, 0, 0, 0, 0], obliquity)
 }
 
 fn Projector.go_to(edit self, positions: [Position]) {
