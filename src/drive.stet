@@ -13,7 +13,7 @@ pub type Drive {
   pub readonly ticks_done: Size = 1,
   stride: Int = 0,
   remainder: Int = 0,
-  carry: Int = 0,
+  pub readonly carry: Int = 0,
 }
   // The motor is never past either end of its cable.
   claim @motor.low <= @position <= @motor.high

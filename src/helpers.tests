@@ -1,4 +1,5 @@
 import ./calendar { Date, LocalTime }
+import ./show { Show }
 
 pub fn local_time(date: Str, clock: Str) -> LocalTime {
   LocalTime {
@@ -34,3 +35,27 @@ pub const degree_motors = """
   motor tilt steps 360 speed 2 cable -30..30
 
   """
+
+pub data DrawnMotor { turn: u8, speed: u8, below: u16, spare: u8 }
+pub data DrawnCue { year: i16, hour: u8, latitude: i8 }
+pub type DrawnCues = List<DrawnCue> where 1 <= it.size <= 6
+
+// Writes a show that ends by revisiting each cue. Its cables are all long enough for any angle.
+pub fn drawn_show(motors: [DrawnMotor; 5], cues: DrawnCues) -> Show {
+  var text = "sun Sol\nplanet Ash radius 1.3 period 500 inclination 70 node 20\n"
+  for index, name in ["latitude", "daily", "precession", "pan", "tilt"] {
+    drawn = motors[index]
+    below = Int(drawn.below) % 720
+    above = max(480 - below, 0) + drawn.spare
+    text += "motor {name} steps {Int(drawn.turn) + 6} speed {drawn.speed % 20 + 1}"
+    text += " cable -{below}..{above}\n"
+  }
+
+  for index, cue in cues {
+    text += "cue c{index} date {cue.year}-0{cue.hour % 9 + 1}-15 time {(cue.hour % 24).zero_pad(2)}:00"
+    text += " latitude {cue.latitude % 91} hold 0.04\n"
+  }
+
+  for index in 0..cues.size { text += "revisit c{index}\n" }
+  Show.parse(text)
+}

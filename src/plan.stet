@@ -128,30 +128,3 @@ pub fn projector_at(show: Show, legs: [Leg], tick: Int) -> Projector {
   machine.advance_by(ticks_done)
   machine
 }
-
-// Ticks for which the projector is in one state: a single tick of a jump, or the whole of a hold.
-pub data Span { leg: read Leg, first_tick: Int, ticks: Int, is_hold: Bool }
-
-// Runs the show, and calls `visit` with the projector's state for each span. Ticks count from 1.
-pub fn play<E>(show: Show, legs: [Leg], visit: fn(Projector, Span) fails E) {
-  parked = List<Position>.filled(show.axes.size, 0)
-  var machine = Projector.standing(show.motors(), parked, sky.degrees(show.home.obliquity))
-  for leg in legs {
-    lighting: projector.Lighting = if leg.cue is none { :dark } else { :lit }
-    if leg.jump.ticks > 0 { machine.begin_move(leg.targets, leg.jump.ticks, lighting) }
-    for tick in leg.start + 1..=leg.arrival() {
-      machine.advance()
-      visit(machine, Span { leg, first_tick: tick, ticks: 1, is_hold: false })
-    }
-
-    // A move that goes nowhere sets the shutters for standing still.
-    machine.begin_move(leg.targets, 1, lighting)
-    machine.advance()
-    visit(machine, Span {
-      leg,
-      first_tick: leg.arrival() + 1,
-      ticks: leg.hold_ticks,
-      is_hold: true,
-    })
-  }
-}

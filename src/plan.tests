@@ -1,5 +1,6 @@
 import math { tau }
-import ./helpers { degree_motors, textbook_beam }
+import ./helpers { DrawnCues, DrawnMotor, degree_motors, drawn_show, textbook_beam }
+import ./plain_timeline { play }
 
 fn legs_in(cues: Str) -> List<Leg> { legs_of(Show.parse(degree_motors + cues)) }
 
@@ -50,30 +51,6 @@ test "the sun keeps its seasons, even after half a cycle of precession" {
   expect sighting("sun Sol\ncue a date 2027-03-23 time 06:00 latitude 0") == (0.0, 90.0)
   expect sighting("sun Sol\ncue a date 2027-03-23 time 12:00 latitude -30") == (60.0, 0.0)
   expect sighting("sun Sol\ncue a date 15000-06-18 time 12:00 latitude 52").0 == 61.0
-}
-
-data DrawnMotor { turn: u8, speed: u8, below: u16, spare: u8 }
-data DrawnCue { year: i16, hour: u8, latitude: i8 }
-type DrawnCues = List<DrawnCue> where 1 <= it.size <= 6
-
-// Writes a show that ends by revisiting each cue. Its cables are all long enough for any angle.
-fn drawn_show(motors: [DrawnMotor; 5], cues: DrawnCues) -> Show {
-  var text = "sun Sol\nplanet Ash radius 1.3 period 500 inclination 70 node 20\n"
-  for index, name in ["latitude", "daily", "precession", "pan", "tilt"] {
-    drawn = motors[index]
-    below = Int(drawn.below) % 720
-    above = max(480 - below, 0) + drawn.spare
-    text += "motor {name} steps {Int(drawn.turn) + 6} speed {drawn.speed % 20 + 1}"
-    text += " cable -{below}..{above}\n"
-  }
-
-  for index, cue in cues {
-    text += "cue c{index} date {cue.year}-0{cue.hour % 9 + 1}-15 time {(cue.hour % 24).zero_pad(2)}:00"
-    text += " latitude {cue.latitude % 91} hold 0.04\n"
-  }
-
-  for index in 0..cues.size { text += "revisit c{index}\n" }
-  Show.parse(text)
 }
 
 test "no tick harms a motor, or lights the audience" (motors: [DrawnMotor; 5], cues: DrawnCues) {

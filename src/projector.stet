@@ -3,6 +3,7 @@
 //
 // The latitude axis carries the daily axis, which carries the precession axis at a fixed lean. That
 // one carries the star ball, and beside it a mirror for each lamp, with a pan and a tilt motor.
+import arrays
 import ./drive { Drive }
 import ./fixed { Angle, Direction, Rotation }
 import ./motor { Motor, Position }
@@ -102,6 +103,44 @@ pub fn Projector.advance_by(edit self, ticks: Size) {
 
   for edit drive in @drives { drive = drive.after(ticks - 1) }
   @advance()
+}
+
+// Returns for how many more ticks of this move, up to `limit`, every shutter stays as it is.
+pub fn Projector.steady_ticks(self, limit: Size) -> Size {
+  if @lighting == :dark { return limit }
+
+  // The lamps take turns, so that none is followed far past the tick at which another changes.
+  var known_until = List.filled(@lamps.size, 0), ahead = 0
+  while ahead <= limit {
+    var soonest = limit
+    for index, lamp in @lamps {
+      if known_until[index] <= ahead {
+        height = @height_after(index, ahead)
+        if (height > lamp.clearance) != lamp.is_open { return ahead - 1 }
+        known_until[index] = ahead + 1 + lamp.ticks_on_same_side(height, limit)
+      }
+
+      soonest = min(soonest, known_until[index] - 1)
+    }
+
+    ahead = soonest + 1
+  }
+
+  limit
+}
+
+// Returns a number of ticks in which a beam at this height can't get to the lamp's clearance. The
+// margin covers the rounding in this height and in the later ones.
+fn Lamp.ticks_on_same_side(self, height: Int, limit: Size) -> Size {
+  swing = @clearance - rounding_margin
+  if swing == 0 { return limit }
+  max((height - @clearance).abs() - rounding_margin, 0) / swing
+}
+
+fn Projector.height_after(self, lamp: Size, ticks: Size) -> Int {
+  axes = [latitude_axis, daily_axis, precession_axis, pan_axis(lamp), tilt_axis(lamp)]
+  drives = arrays.map(axes, axis => @drives[axis].after(ticks))
+  beam_of(drives, 0).dot(zenith_of(drives, @lean))
 }
 
 // Returns where a lamp points, in the ball's frame.

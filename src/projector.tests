@@ -74,3 +74,29 @@ test "an open lamp is above the horizon whichever motors step first" (
     }
   }
 }
+
+test "the shutters stay steady for exactly as long as it says" (
+  from: [i16; 7],
+  to: [i16; 7],
+  drift: u8,
+) {
+  // Each lamp swings slowly, or all but stands still, or doesn't move at all.
+  motors = List.filled(7, Motor(1 << 16, 1 << 16, -(1 << 15), 1 << 15))
+  targets = List<Position>.filled_by(
+    7,
+    axis => from[axis] + (Int(to[axis]) - from[axis]) / (1 << (drift % 18)),
+  )
+  var projector = Projector.standing(motors, positions(from), 1 << 28), ticks_left = 500
+  projector.begin_move(targets, ticks_left + 1, :lit)
+  projector.advance()
+  while ticks_left > 0 {
+    lamps = copy projector.lamps
+    steady = projector.steady_ticks(ticks_left)
+    for tick in 1..=min(steady + 1, ticks_left) {
+      projector.advance()
+      expect (projector.lamps == lamps) == (tick <= steady)
+    }
+
+    ticks_left -= steady + 1
+  }
+}
