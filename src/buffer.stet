@@ -6,6 +6,11 @@ pub const widest_store = 64
 
 pub fn Buffer.contents(self) -> [u8] { @bytes[..@size] }
 
+// Sets aside memory, which isn't touched until it's used, so that growing needn't move the bytes.
+pub fn Buffer.reserve(edit self, size: Size) {
+  @bytes.reserve_exact(max(size + widest_store - @bytes.size, 0))
+}
+
 pub fn Buffer.make_room(edit self, more: Size) { @bytes.grow_to(@size + more + widest_store, 0) }
 
 pub fn Buffer.extend(edit self, more: [u8]) {

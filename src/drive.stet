@@ -80,7 +80,7 @@ pub fn Drive.advance(edit self) {
 }
 
 // Returns the drive as it will be after this many more ticks of its move.
-pub fn Drive.after(self, ticks: Size) -> Drive {
+pub inline fn Drive.after(self, ticks: Size) -> Drive {
   require @ticks_done + ticks <= @ticks
   claim identical(result, Drive {
     ..self,
@@ -98,3 +98,5 @@ pub fn Drive.after(self, ticks: Size) -> Drive {
     carry: Int(carried % u64(@ticks)),
   }
 }
+
+pub inline fn Drive.angle_after(self, ticks: Size) -> Angle { @after(ticks).angle() }

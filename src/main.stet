@@ -32,15 +32,17 @@ fn read_show(file: cli.File) -> (Show, List<plan.Leg>) {
   (show, legs)
 }
 
+fn print(text: [u8]) { io.with_stdout(add => add(text)) }
+
 fn run(command: Command) {
   match command {
     :plan(file) => {
       (show, legs) = read_show(file)
-      io.with_stdout(add => add(cue_sheet(show, legs)))
+      print(cue_sheet(show, legs))
     }
     :timeline(file) => {
       (show, legs) = read_show(file)
-      io.with_stdout(add => timeline.write(show, legs, add))
+      timeline.write(show, legs, print)
     }
     :pictures(file, folder, options) => {
       (show, legs) = read_show(file)

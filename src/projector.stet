@@ -3,7 +3,6 @@
 //
 // The latitude axis carries the daily axis, which carries the precession axis at a fixed lean. That
 // one carries the star ball, and beside it a mirror for each lamp, with a pan and a tilt motor.
-import arrays
 import ./drive { Drive }
 import ./fixed { Angle, Direction, Rotation }
 import ./motor { Motor, Position }
@@ -112,10 +111,11 @@ pub fn Projector.steady_ticks(self, limit: Size) -> Size {
   // The lamps take turns, so that none is followed far past the tick at which another changes.
   var known_until = List.filled(@lamps.size, 0), ahead = 0
   while ahead <= limit {
+    zenith = @zenith_after(ahead)
     var soonest = limit
     for index, lamp in @lamps {
       if known_until[index] <= ahead {
-        height = @height_after(index, ahead)
+        height = @beam_after(index, ahead).dot(zenith)
         if (height > lamp.clearance) != lamp.is_open { return ahead - 1 }
         known_until[index] = ahead + 1 + lamp.ticks_on_same_side(height, limit)
       }
@@ -137,10 +137,18 @@ fn Lamp.ticks_on_same_side(self, height: Int, limit: Size) -> Size {
   max((height - @clearance).abs() - rounding_margin, 0) / swing
 }
 
-fn Projector.height_after(self, lamp: Size, ticks: Size) -> Int {
-  axes = [latitude_axis, daily_axis, precession_axis, pan_axis(lamp), tilt_axis(lamp)]
-  drives = arrays.map(axes, axis => @drives[axis].after(ticks))
-  beam_of(drives, 0).dot(zenith_of(drives, @lean))
+fn Projector.zenith_after(self, ticks: Size) -> Direction {
+  latitude = Rotation(@drives[latitude_axis].angle_after(ticks))
+  turned(
+    Direction { x: latitude.cos, y: 0, z: latitude.sin },
+    @drives[daily_axis].angle_after(ticks),
+    @lean,
+    @drives[precession_axis].angle_after(ticks),
+  )
+}
+
+fn Projector.beam_after(self, lamp: Size, ticks: Size) -> Direction {
+  Direction(@drives[pan_axis(lamp)].angle_after(ticks), @drives[tilt_axis(lamp)].angle_after(ticks))
 }
 
 // Returns where a lamp points, in the ball's frame.
@@ -170,7 +178,9 @@ fn zenith_of(drives: [Drive], lean: Rotation) -> Direction {
 
 // Takes a direction whose z is along the daily axis, and whose y is east.
 fn onto_ball(drives: [Drive], lean: Rotation, direction: Direction) -> Direction {
-  direction.about_z(Rotation(drives[daily_axis].angle()))
-    .about_x(lean.inverse())
-    .about_z(Rotation(drives[precession_axis].angle()).inverse())
+  turned(direction, drives[daily_axis].angle(), lean, drives[precession_axis].angle())
+}
+
+fn turned(direction: Direction, daily: Angle, lean: Rotation, precession: Angle) -> Direction {
+  direction.about_z(Rotation(daily)).about_x(lean.inverse()).about_z(Rotation(precession).inverse())
 }

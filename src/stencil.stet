@@ -133,6 +133,7 @@ simd fn fill(edit out: [u8], pattern: [u8], edit groups: [Group], rows: Size) {
           pattern[start..start + block],
           digits,
         )
+        out.prefetch(row_start + start + 16 * block)
         start += block
         if start >= group.end { break }
       }

@@ -1,24 +1,81 @@
 // Writes the motor timeline as CSV, with a row for each tick. A row has the position that each
 // motor reaches by the end of that tick, and 1 for each lamp that's open throughout it.
+import cores
 import ./buffer { Buffer }
 import ./plan { Leg }
 import ./projector { Projector }
 import ./ramp { Ramp }
 import ./show { Show }
+import ./spares { Spares }
 import ./stencil { Stencil }
 
-const chunk_ticks = 1000
+// Smaller chunks make a file slower to write, and larger ones only take more memory.
+const usual_chunk_bytes = 1 << 19
 
-// Passes the text to `add` a piece at a time, so a long show needs no more memory than a short one.
-pub fn write<E>(show: Show, legs: [Leg], add: fn([u8]) fails E) {
+// Passes the text to `add` a chunk at a time, in order, while other cores print the next chunks.
+pub fn write<E: Copy>(
+  show: Show,
+  legs: [Leg],
+  add: concurrent fn([u8]) fails E,
+  chunk_bytes: Size = usual_chunk_bytes,
+) {
   add(header(show))
   total = plan.total_ticks(legs)
-  var chunk = Buffer {}
-  for first in 0..=total by chunk_ticks {
-    chunk.size = 0
-    add_rows(edit chunk, show, legs, max(first, 1), min(first + chunk_ticks - 1, total))
-    add(chunk.contents())
+  row_bytes = longest_row(legs)
+  chunk_ticks = max(chunk_bytes / row_bytes, 1)
+  if total <= chunk_ticks {
+    var only = Buffer {}
+    add_rows(edit only, show, legs, 1, total)
+    add(only.contents())
+    return
   }
+
+  // Each core can be printing a chunk while one is being written and another is ready.
+  with Spares = spares.Pool(cores.count() + 2) {
+    (_, next_tick) = cores.fold_stream(
+      1,
+      (edit first) => {
+        if first > total { return none }
+        chunk = Chunk {
+          first,
+          last: min(first + chunk_ticks - 1, total),
+          text: try spares.wait_for_buffer(),
+        }
+
+        first = chunk.last + 1
+        chunk
+      },
+      :in_order,
+      (),
+      (take chunk) => {
+        chunk.text.reserve(chunk_ticks * row_bytes)
+        add_rows(edit chunk.text, show, legs, chunk.first, chunk.last)
+        take chunk.text
+      },
+      (edit _, take text) => {
+        add(text.contents())
+        Spares.give_back(text)
+      },
+    )
+
+    if next_tick <= total { panic("only a failure cancels the wait for a buffer") }
+  }
+}
+
+data Chunk { first: Int, last: Int, text: Buffer }
+
+// Returns a length that no row exceeds. A motor is furthest from park at a cue.
+fn longest_row(legs: [Leg]) -> Size {
+  motors = legs[0].targets.size
+  var length = "{plan.total_ticks(legs)},,jump,".size + motors
+  length += legs.map(leg => leg.name().size).max() else 0
+  for axis in 0..motors {
+    var furthest = 0
+    for leg in legs { furthest = max(furthest, leg.targets[axis].abs()) }
+    length += "-{furthest},".size
+  }
+
+  length
 }
 
 fn header(show: Show) -> List<u8> {

@@ -1,11 +1,21 @@
 import ./helpers { DrawnCues, DrawnMotor, degree_motors, drawn_show }
 import ./plain_timeline
 
-fn check_against_plain(show: Show) {
+type Reader { text: List<u8> = [] }
+
+fn Reader.add(edit self, chunk: [u8]) { @text.extend(chunk) }
+
+fn Reader.all(self) -> List<u8> { @text }
+
+locked port Output = Reader { add, all }
+
+// The chunks are small, so that there are many for the cores to share.
+fn check_against_plain(show: Show, chunk_bytes: Size = 10_000) {
   legs = plan.legs_of(show)
-  var text = List<u8>()
-  write(show, legs, piece => text.extend(piece))
-  expect text == concat([header(show), plain_timeline.rows(show, legs)])
+  with Output = Reader {} {
+    write(show, legs, chunk => Output.add(chunk), chunk_bytes)
+    expect Output.all() == concat([header(show), plain_timeline.rows(show, legs)])
+  }
 }
 
 test "generated shows match the plain timeline" (motors: [DrawnMotor; 5], cues: DrawnCues) {
@@ -30,4 +40,9 @@ test "so do shows with no lamps, long names and long positions" {
         """
     )
   )
+}
+
+test "the rows keep their order, however the cores take turns" {
+  show = Show.parse(degree_motors + "sun Sol\ncue a date 2000-01-01 latitude 80 hold 0.2")
+  simulate(() => check_against_plain(show, chunk_bytes: 1))
 }
