@@ -1,5 +1,6 @@
 // A square picture that light is added to, as it is on a dome.
 import ./png
+import ./scanline
 
 pub type Rgb = [u8; 3]
 
@@ -88,4 +89,18 @@ pub fn Canvas.add_text(edit self, left: Int, top: Int, scale: Int, color: Rgb, t
   }
 }
 
-pub fn Canvas.png(self) -> List<u8> { png.encode(@side, @side, @pixels) }
+pub fn Canvas.baselines(self) -> List<scanline.Baseline> {
+  @pixels.chunks(3 * @side).map(scanline.Baseline.new)
+}
+
+pub fn Canvas.png(self, baselines: [scanline.Baseline]) -> List<u8> {
+  var encoder = png.Encoder(), line = [u8(0); scanline.line_size]
+  encoder.begin(u32(@side))
+  for y, baseline in baselines {
+    line[scanline.first_pixel..scanline.pixels_end].copy_from(@pixels.chunk(y, 3 * @side))
+    encoder.add_line(edit line, baseline)
+  }
+
+  encoder.finish()
+  copy encoder.contents()
+}

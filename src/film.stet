@@ -29,7 +29,7 @@ pub fn each_picture<E>(show: Show, legs: [Leg], interval: Int?, save: fn(Str, [u
   while shot_after(legs, interval, done) is some(shot) {
     leg = legs[plan.leg_at(legs, shot.first_tick)]
     machine = plan.projector_at(show, legs, shot.first_tick)
-    file = painter.paint(machine, leg, leg.is_hold(shot.first_tick)).png()
+    file = painter.paint(machine, leg, leg.is_hold(shot.first_tick)).png(painter.baselines)
     for tick in shot.first_tick..=shot.last_tick by shot.interval {
       save("{tick.zero_pad(digits)}-{leg.name()}.png", file)
     }

@@ -6,6 +6,7 @@ import math { pi }
 import ./canvas { Canvas, Point, Rgb }
 import ./fixed { Direction }
 import ./plan { Leg }
+import ./scanline
 import ./projector { Compass, Projector }
 import ./show { Planet, Show }
 import ./sky
@@ -17,7 +18,12 @@ const lettering: Rgb = [150, 165, 195]
 const star_lettering: Rgb = [85, 100, 130]
 
 // What's the same in all of a show's pictures.
-pub type Painter { show: read Show, backdrop: Canvas, star_directions: List<Direction> }
+pub type Painter {
+  show: read Show,
+  backdrop: Canvas,
+  pub readonly baselines: List<scanline.Baseline>,
+  star_directions: List<Direction>,
+}
 
 pub fn Painter.new(show: Show) -> Painter {
   var backdrop = Canvas(side, empty_dome)
@@ -27,7 +33,7 @@ pub fn Painter.new(show: Show) -> Painter {
 
   star_directions =
     show.stars.map(star => show.home.star_direction(star.right_ascension, star.declination))
-  Painter { show, backdrop, star_directions }
+  Painter { show, baselines: backdrop.baselines(), backdrop, star_directions }
 }
 
 // The dome glows a little toward the horizon, and has a faint ring at every 30 degrees of altitude.

@@ -21,7 +21,7 @@ test "the pole is to the north, a rising star to the left, and the noon sun to t
 test "nothing below the horizon is drawn" {
   hidden = "star Low ra 0 dec -90\nplanet Ash radius 2 period 9 phase 100.46"
   cue = epoch_noon.replace("45", "1")
-  expect painted(cue + hidden).png() == painted(cue).png()
+  expect painted(cue + hidden) == painted(cue)
 }
 
 test "names that would overlap move aside" {

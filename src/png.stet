@@ -1,107 +1,120 @@
-// Writes a PNG file. A night sky is mostly runs of one color, so the only compression is to say
-// that a pixel repeats, in DEFLATE's fixed codes (RFC 1951, section 3.2.6).
+// Writes a PNG file, a row at a time from the top.
+import arrays
 import crc
-import cursor/low_bits { Writer }
+import cpu/simd512
+import ./buffer { Buffer }
+import ./deflate { Packer, lanes, pixel_bytes }
+import ./scanline {
+  Baseline, Line, Progress, Tokens, filter_at, first_pixel, pixels_end, row_size, width,
+}
 
-// Takes the rows from the top, with a red, a green and a blue byte for each pixel.
-pub fn encode(width: Size, height: Size, pixels: [u8]) -> List<u8> {
-  require width > 0, height > 0, pixels.size == 3 * width * height
+pub type Encoder {
+  file: Buffer = Buffer {},
+  packer: Packer = Packer(),
+  tokens: Tokens = [0; row_size + 4 * lanes],  // Those that are yet to be packed.
+  progress: Progress = Progress { count: 0, done: 0 },
+  last_pixel: [u8; pixel_bytes]? = none,
+  sum: Int = 0,  // These are the two halves of an Adler-32 checksum.
+  sum_of_sums: Int = 0,
+}
 
-  var header = List<u8>()
-  header.put_be32(u32(width))
-  header.put_be32(u32(height))
-  header.extend([8, 2, 0, 0, 0])  // 8 bits for each of red, green and blue, and no interlacing.
+pub fn Encoder.new() -> Encoder { Encoder {} }
 
-  var rows = List<u8>()
-  for row in pixels.chunks(3 * width) {
-    rows.push(0)  // The row isn't filtered.
-    rows.extend(row)
+const header_size = 33
+const adler_modulus = 65_521
+
+// Starts a file, in the memory of the last one.
+pub fn Encoder.begin(edit self, height: u32) {
+  @file.size = 0
+  @file.extend([0x89, 'P', 'N', 'G', '\r', '\n', 0x1a, '\n'])
+
+  // There are 8 bits for each of red, green and blue, and no interlacing.
+  add_chunk(edit @file, concat(["IHDR", u32(width).be_bytes(), height.be_bytes(), [8, 2, 0, 0, 0]]))
+  @file.extend(concat(["size", "IDAT", [0x78, 0x01]]))  // The size is filled in at the end.
+  @tokens[0] = deflate.start_of_block
+  @progress = Progress { count: 1, done: filter_at }
+  (@last_pixel, @sum, @sum_of_sums) = (none, 1, 0)
+}
+
+// Only changes the line's margin.
+pub fn Encoder.add_line(edit self, edit line: Line, baseline: Baseline) {
+  line[filter_at] = 0
+  if @last_pixel is some(pixel) {
+    line[filter_at - pixel_bytes..filter_at].copy_from(pixel)
+  } else {
+    // The first three bytes have nothing to repeat.
+    for byte in line[filter_at..][..pixel_bytes] { @progress.add_byte(edit @tokens, byte) }
   }
 
-  var file: List<u8> = [0x89, 'P', 'N', 'G', '\r', '\n', 0x1a, '\n']
-  add_chunk(edit file, "IHDR", header)
-  add_chunk(edit file, "IDAT", zlib(rows))
-  add_chunk(edit file, "IEND", [])
-  file
+  @progress = @progress.after_line(edit @tokens, line, baseline)
+  @progress.add_longest_runs(edit @tokens, pixels_end)
+  @progress.done -= row_size
+  @last_pixel = [line[pixels_end - 3], line[pixels_end - 2], line[pixels_end - 1]]
+
+  packed = @progress.count.round_down(lanes)
+  @packer.add(edit @file, @tokens[..packed])
+  @tokens.copy_items(packed, 0, lanes)
+  @progress.count -= packed
+
+  (sum, weighted) = sums_of(line[first_pixel..pixels_end])
+  @sum_of_sums = (@sum_of_sums + row_size * @sum + weighted) % adler_modulus
+  @sum = (@sum + sum) % adler_modulus
 }
 
-fn add_chunk(edit file: List<u8>, kind: Str, body: [u8]) {
-  file.put_be32(u32(body.size))
-  file.extend(kind)
-  file.extend(body)
-  file.put_be32(crc.crc32(crc.crc32(0, kind), body))
+pub fn Encoder.finish(edit self) {
+  // Only the last pixel is left of the line that the last run ends in.
+  last_pixel = @last_pixel else panic("a picture has a row")
+  @progress.done += pixel_bytes - filter_at
+  @progress.add_repeats(edit @tokens, last_pixel, pixel_bytes)
+  @tokens[@progress.count] = deflate.end_of_block
+  @packer.finish(edit @file, @tokens[..@progress.count + 1])
+  @file.extend(u32((@sum_of_sums << 16) + @sum).be_bytes())
+
+  @file.bytes.store_be32(header_size, u32(@file.size - header_size - 8))
+  @file.extend(crc.crc32(0, @file.contents()[header_size + 4..]).be_bytes())
+  add_chunk(edit @file, "IEND")
 }
 
-const pixel_bytes = 3
-const shortest_run = 3
-const longest_run = 257  // DEFLATE allows one more, but as a special case.
-const end_of_block = 256
+pub fn Encoder.contents(self) -> [u8] { @file.contents() }
 
-fn zlib(bytes: [u8]) -> List<u8> {
-  var bits = Writer.append_to([0x78, 0x01]), at = 0
-  bits.put(0b011, 3)  // This is the last block, and it has the fixed codes.
-  while at < bytes.size {
-    run = run_at(bytes, at)
-    if run >= shortest_run {
-      put_run(edit bits, run)
-      at += run
-    } else {
-      put_symbol(edit bits, bytes[at])
-      at += 1
+// `chunk` has its kind, and then its body.
+fn add_chunk(edit file: Buffer, chunk: [u8]) {
+  file.extend(concat([u32(chunk.size - 4).be_bytes(), chunk, crc.crc32(0, chunk).be_bytes()]))
+}
+
+// Returns the sum of a row's bytes, and the sum with each weighted by its distance from the end.
+simd fn sums_of(bytes: [u8]) -> (Int, Int) {
+  require bytes.size == pixel_bytes * width
+
+  simd512.enable()
+  var sums = [i32(0); 16], earlier = [i32(0); 16], weighted = [i32(0); 16]
+  for block in 0..pixel_bytes * width / 64 {
+    var row = [u8(0); 64]
+    for at in 0..64 { row[at] = bytes[64 * block + at] }
+    for lane in 0..16 {
+      earlier[lane] = earlier[lane] +% sums[lane]
+      sums[lane] = sums[lane] +% dot(row, ones, lane)
+      weighted[lane] = weighted[lane] +% dot(row, countdown, lane)
     }
   }
 
-  put_symbol(edit bits, end_of_block)
-  var stream = bits.finish()
-  stream.put_be32(adler32(bytes))
-  stream
-}
-
-// Counts the bytes from here that are the same as in the pixel before.
-fn run_at(bytes: [u8], at: Size) -> Int {
-  if at < pixel_bytes { return 0 }
-  limit = min(at + longest_run, bytes.size)
-  var end = at
-  while end < limit and bytes[end] == bytes[end - pixel_bytes] { end += 1 }
-  end - at
-}
-
-// A length's symbol holds its top three bits, and the rest follow it.
-fn put_run(edit bits: Writer, length: Int) {
-  excess = length - shortest_run
-  extra_bits = max(u32(excess).bit_width() - 3, 0)
-  put_symbol(edit bits, 257 + 4 * extra_bits + (excess >> extra_bits))
-  bits.put(excess % (1 << extra_bits), extra_bits)
-  put_code(edit bits, pixel_bytes - 1, 5)  // The distance.
-}
-
-fn put_symbol(edit bits: Writer, symbol: Int) {
-  (code, width) = match symbol {
-    0..=143 => (0b0011_0000 + symbol, 8)
-    144..=255 => (0b1_1001_0000 + symbol - 144, 9)
-    256..=279 => (symbol - 256, 7)
-    else => (0b1100_0000 + symbol - 280, 8)
+  var sum = 0, total = 0
+  for lane in 0..16 {
+    sum += sums[lane]
+    total += 64 * Int(earlier[lane]) + weighted[lane]
   }
 
-  put_code(edit bits, code, width)
+  (sum, total)
 }
 
-// Unlike everything else in the stream, a code goes highest bit first.
-fn put_code(edit bits: Writer, code: Int, width: Int) {
-  bits.put(u16(code).reverse_bits() >> (16 - width), width)
-}
+const ones = [i8(1); 64]
+const countdown: [i8; 64] = arrays.filled_by(at => i8(64 - at))
 
-fn adler32(bytes: [u8]) -> u32 {
-  var sum = 1, sum_of_sums = 0
-  for block in bytes.chunks(1 << 16) {
-    for byte in block {
-      sum += byte
-      sum_of_sums += sum
-    }
+inline fn dot(bytes: [u8; 64], weights: [i8; 64], lane: Size) -> i32 {
+  require lane < 16
 
-    sum %= 65_521
-    sum_of_sums %= 65_521
-  }
-
-  u32((sum_of_sums << 16) + sum)
+  i32(bytes[4 * lane]) * i32(weights[4 * lane])
+    + i32(bytes[4 * lane + 1]) * i32(weights[4 * lane + 1])
+    + i32(bytes[4 * lane + 2]) * i32(weights[4 * lane + 2])
+    + i32(bytes[4 * lane + 3]) * i32(weights[4 * lane + 3])
 }

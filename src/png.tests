@@ -1,4 +1,7 @@
 import codec
+import random
+import cursor/low_bits
+import ./plain_png { adler32, encode, zlib }
 
 // Reads back what `zlib` writes, with the table of lengths that RFC 1951 gives.
 fn inflate(stream: [u8]) -> List<u8> {
@@ -49,4 +52,55 @@ test "a file has a header, its pixels and an end" {
     == "89504e470d0a1a0a0000000d49484452000000020000000108020000007b40e8dd"
   expect inflate(file[41..]) == [0, 255, 0, 0, 255, 0, 0]
   expect codec.hex(file.last_items(12)) == "0000000049454e44ae426082"
+}
+
+const row_bytes = pixel_bytes * width
+
+fn check_against_plain(pixels: [u8], backdrop: [u8]) {
+  height = pixels.size / row_bytes
+  var encoder = Encoder(), line = [u8(0xee); scanline.line_size]
+  for _ in 0..2 {  // The second file is written over the first.
+    encoder.begin(u32(height))
+    for y in 0..height {
+      line[first_pixel..pixels_end].copy_from(pixels.chunk(y, row_bytes))
+      encoder.add_line(edit line, Baseline(backdrop.chunk(y, row_bytes)))
+    }
+
+    encoder.finish()
+    expect encoder.contents() == encode(width, height, pixels)
+  }
+}
+
+// Changes some stretches of bytes, often at the ends of a row, to noise, to one color, or in only
+// one channel. Few values are used, so that short runs come up by chance.
+fn scribble(edit pixels: [u8], edit rng: random.Rng) {
+  levels = [u8(0), 1, 143, 144, 255]
+  for _ in 0..rng.below(1 << rng.below(9)) {
+    near_edge = row_bytes * rng.below(4) + rng.below(12) - 8
+    start =
+      (if rng.below(4) == 0 { near_edge } else { rng.below(pixels.size) }).floor_mod(pixels.size)
+    end = min(start + 1 + rng.below(1 << rng.below(11)), pixels.size)
+    (kind, level) = (rng.below(3), levels[rng.below(5)])
+    for at in start..end by (if kind == 2 { pixel_bytes } else { 1 }) {
+      pixels[at] = if kind == 0 { levels[rng.below(5)] } else { level }
+    }
+  }
+}
+
+test "any picture over any backdrop has the plain encoder's bytes" (seed: u32) {
+  var rng = random.new(seed), backdrop = List.filled(3 * row_bytes, u8(0))
+  scribble(edit backdrop, edit rng)
+  var pixels = copy backdrop
+  scribble(edit pixels, edit rng)
+  check_against_plain(pixels, backdrop)
+}
+
+test "so do a run of many rows, the widest codes and the most edges" {
+  black = List.filled(40 * row_bytes, u8(0))
+  check_against_plain(black, black)
+  widest = List.filled_by(2 * row_bytes, at => u8(255 - at % 2))
+  check_against_plain(widest, black)
+  check_against_plain(widest, widest)
+  check_against_plain(List.filled_by(row_bytes, at => u8(at / 3 % 2)), black)
+  check_against_plain(List.filled_by(row_bytes, at => u8(1 - at / 3 % 2)), black)
 }
