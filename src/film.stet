@@ -1,5 +1,5 @@
 // Chooses the ticks of a show that get a picture, and names their files.
-import ./picture { Painter }
+import ./picture { Easel, Painter }
 import ./plan { Leg }
 import ./show { Show }
 
@@ -25,13 +25,13 @@ fn shot_after(legs: [Leg], interval: Int?, tick: Int) -> Shot? {
 pub fn each_picture<E>(show: Show, legs: [Leg], interval: Int?, save: fn(Str, [u8]) fails E) {
   painter = Painter(show)
   digits = "{plan.total_ticks(legs)}".size
-  var done = 0
+  var easel = Easel(), done = 0
   while shot_after(legs, interval, done) is some(shot) {
     leg = legs[plan.leg_at(legs, shot.first_tick)]
     machine = plan.projector_at(show, legs, shot.first_tick)
-    file = painter.paint(machine, leg, leg.is_hold(shot.first_tick)).png(painter.baselines)
+    painter.paint(edit easel, machine, leg, leg.is_hold(shot.first_tick))
     for tick in shot.first_tick..=shot.last_tick by shot.interval {
-      save("{tick.zero_pad(digits)}-{leg.name()}.png", file)
+      save("{tick.zero_pad(digits)}-{leg.name()}.png", easel.png())
     }
 
     done = shot.last_tick

@@ -3,15 +3,17 @@
 //
 // Everything is placed from the simulated projector's motors, and never from a cue's date.
 import math { pi }
-import ./canvas { Canvas, Point, Rgb }
+import cpu/simd512
+import ./canvas { Band, Estimate, Glow, Lettering, Point, Rgb, Spot, band_height }
 import ./fixed { Direction }
 import ./plan { Leg }
-import ./scanline
+import ./png { Encoder }
 import ./projector { Compass, Projector }
-import ./show { Planet, Show }
+import ./scanline { Baseline }
+import ./show { Show, Star }
 import ./sky
 
-const side = 1024
+const side = scanline.width
 const center = Point { x: 512.0, y: 512.0 }
 const dome_radius = 470.0
 const lettering: Rgb = [150, 165, 195]
@@ -20,20 +22,33 @@ const star_lettering: Rgb = [85, 100, 130]
 // What's the same in all of a show's pictures.
 pub type Painter {
   show: read Show,
-  backdrop: Canvas,
-  pub readonly baselines: List<scanline.Baseline>,
+  upper_half: List<Baseline>,  // The empty dome's rows. The lower half is their mirror image.
   star_directions: List<Direction>,
+  star_glows: List<Glow>,
 }
 
 pub fn Painter.new(show: Show) -> Painter {
-  var backdrop = Canvas(side, empty_dome)
-  for (name, x, y) in [("N", 505, 10), ("E", 12, 502), ("S", 505, 993), ("W", 997, 502)] {
-    backdrop.add_text(x, y, 3, lettering, name)
+  Painter {
+    show,
+    upper_half: List.filled_by(side / 2, empty_row),
+    star_directions: show.stars.map(
+      star => show.home.star_direction(star.right_ascension, star.declination)
+    ),
+    star_glows: show.stars.map(star => glow_of(star_spot(star, center))),
+  }
+}
+
+fn Painter.baseline(self, y: Int) -> read Baseline { @upper_half[min(y, side - 1 - y)] }
+
+fn empty_row(y: Int) -> Baseline {
+  var pixels = [u8(0); 3 * side]
+  for x in 0..side / 2 {
+    color = empty_dome(canvas.middle(x, y))
+    pixels.chunk(x, 3).copy_from(color)
+    pixels.chunk(side - 1 - x, 3).copy_from(color)
   }
 
-  star_directions =
-    show.stars.map(star => show.home.star_direction(star.right_ascension, star.declination))
-  Painter { show, baselines: backdrop.baselines(), backdrop, star_directions }
+  Baseline(pixels)
 }
 
 // The dome glows a little toward the horizon, and has a faint ring at every 30 degrees of altitude.
@@ -59,44 +74,141 @@ fn place(compass: Compass, direction: Direction) -> Point? {
   Point { x: center.x - distance * azimuth.sin(), y: center.y - distance * azimuth.cos() }
 }
 
-pub fn Painter.paint(self, machine: Projector, leg: Leg, is_hold: Bool) -> Canvas {
-  var picture = copy @backdrop, labels = Labels {}
-  var lit = List<(Point, F64, Planet)>()
+fn star_spot(star: Star, point: Point) -> Spot {
+  brightness = (6.5 - star.magnitude).clamp(0.3, 9.0)
+  radius = 1.5 + 0.07 * brightness * brightness + 0.2 * brightness
+  Spot { center: point, radius, color: star.color.rgb, strength: 0.25 + 0.45 * brightness }
+}
+
+fn Painter.exact_star(self, compass: Compass, index: Size) -> Spot {
+  point = place(compass, @star_directions[index]) else panic("the star is above the horizon")
+  star_spot(@show.stars[index], point)
+}
+
+fn glow_of(spot: Spot) -> Glow { Glow(spot.radius, spot.color, spot.strength) }
+
+// Everything that's in a picture. Each band lists the marks that reach it, in the order to draw
+// them.
+type Scene {
+  star_count: Size = 0,
+  others: List<Figure> = [],
+  bands: List<List<Mark>> = List.filled(side / band_height, []),
+}
+
+type Figure = spot(Spot) | text(Lettering)
+
+// The index is a star's, or after those, another figure's.
+data Mark { index: u32, center: Estimate }
+
+fn Scene.clear(edit self, star_count: Size) {
+  @star_count = star_count
+  @others.clear()
+  for edit marks in @bands { marks.clear() }
+}
+
+inline fn Scene.mark(edit self, mark: Mark, rows: (Int, Int)) {
+  for band in max(rows.0, 0) / band_height..=min(rows.1, side - 1) / band_height {
+    @bands[band].push(mark)
+  }
+}
+
+fn Scene.add(edit self, take figure: Figure) {
+  index = u32(@star_count + @others.size)
+  match figure {
+    :spot(spot) => {
+      estimate = Estimate.of(spot.center)
+      @mark(Mark { index, center: estimate }, glow_of(spot).extent(estimate.y))
+    }
+    :text(text) =>
+      @mark(Mark { index, center: Estimate { x: 0, y: 0 } }, (text.top, text.bottom() - 1))
+  }
+
+  @others.push(figure)
+}
+
+fn Scene.add_text(edit self, left: Size, top: Int, scale: Int, color: Rgb, text: Str) {
+  @add(:text(Lettering { left, top, scale, color, text }))
+}
+
+// The memory that a picture is made in, which is kept for the next one.
+pub type Easel { scene: Scene = Scene {}, band: Band = Band(), encoder: Encoder = Encoder() }
+
+pub fn Easel.new() -> Easel { Easel {} }
+
+pub fn Easel.png(self) -> [u8] { @encoder.contents() }
+
+pub fn Painter.paint(self, edit easel: Easel, machine: Projector, leg: Leg, is_hold: Bool) {
+  compass = machine.compass()
+  @compose(edit easel.scene, machine, leg, is_hold)
+  easel.encoder.begin(side)
+  for top in 0..side by band_height {
+    @paint_band(edit easel.band, top, easel.scene, compass)
+    for row in 0..band_height {
+      easel.encoder.add_line(edit easel.band.lines[row], @baseline(top + row))
+    }
+  }
+
+  easel.encoder.finish()
+}
+
+simd fn Painter.paint_band(self, edit band: Band, top: Size, scene: Scene, compass: Compass) {
+  simd512.enable()
+  band.top = top
+  for row in 0..band_height { band.lines[row] = @baseline(top + row).line }
+  for mark in scene.bands[top / band_height] {
+    if mark.index < @star_glows.size {
+      band.add_spot(mark.center, @star_glows[mark.index], () => @exact_star(compass, mark.index))
+      continue
+    }
+
+    match scene.others[mark.index - @star_glows.size] {
+      :spot(spot) => band.add_spot(mark.center, glow_of(spot), () => spot)
+      :text(text) => band.add_text(text)
+    }
+  }
+}
+
+fn Painter.compose(self, edit scene: Scene, machine: Projector, leg: Leg, is_hold: Bool) {
+  scene.clear(@show.stars.size)
+  for (name, x, y) in [("N", 505, 10), ("E", 12, 502), ("S", 505, 993), ("W", 997, 502)] {
+    scene.add_text(x, y, 3, lettering, name)
+  }
+
+  var labels = Labels {}, lit = List<(Spot, Str)>()
   compass = machine.compass()
   for index, planet in @show.planets {
     if not machine.lamps[index].is_open { continue }
     point = place(compass, machine.beam(index)) else panic("an open lamp is above the horizon")
     radius = if planet.orbit == sky.sun { 24.0 } else { 10.0 }
-    picture.add_spot(point, radius, planet.color.rgb, 3.5)
-    picture.add_spot(point, 3.0 * radius, planet.color.rgb, 0.35)
+    disk = Spot { center: point, radius, color: planet.color.rgb, strength: 3.5 }
+    scene.add(:spot(disk))
+    scene.add(:spot(Spot { ..disk, radius: 3.0 * radius, strength: 0.35 }))
     labels.keep_clear(point, radius)
-    lit.push((point, radius, planet))
+    lit.push((disk, planet.name))
   }
 
-  for (point, radius, planet) in lit {
-    labels.add(edit picture, point, radius, planet.color.rgb, planet.name)
+  for (disk, name) in lit {
+    labels.add(edit scene, disk.center, disk.radius, disk.color, name)
   }
 
   for index, star in @show.stars {
     point = place(compass, @star_directions[index]) else continue
-    brightness = (6.5 - star.magnitude).clamp(0.3, 9.0)
-    radius = 1.5 + 0.07 * brightness * brightness + 0.2 * brightness
-    picture.add_spot(point, radius, star.color.rgb, 0.25 + 0.45 * brightness)
+    estimate = Estimate.of(point)
+    scene.mark(Mark { index: u32(index), center: estimate }, @star_glows[index].extent(estimate.y))
     if star.name is some(name) {
-      labels.add(edit picture, point, radius, star_lettering, name)
+      labels.add(edit scene, point, star_spot(star, point).radius, star_lettering, name)
     }
   }
 
-  add_caption(edit picture, leg, is_hold)
-  picture
+  add_caption(edit scene, leg, is_hold)
 }
 
 // The tick is left to the file's name, so that a revisited cue's picture is the same to the byte.
-fn add_caption(edit picture: Canvas, leg: Leg, is_hold: Bool) {
-  picture.add_text(20, 20, 3, lettering, "{if is_hold { "" } else { "to " }}{leg.name()}")
+fn add_caption(edit scene: Scene, leg: Leg, is_hold: Bool) {
+  scene.add_text(20, 20, 3, lettering, "{if is_hold { "" } else { "to " }}{leg.name()}")
   if is_hold and leg.cue is some(cue) {
-    picture.add_text(20, 54, 2, lettering, "{cue.when}")
-    picture.add_text(20, 78, 2, lettering, "latitude {cue.latitude}")
+    scene.add_text(20, 54, 2, lettering, "{cue.when}")
+    scene.add_text(20, 78, 2, lettering, "latitude {cue.latitude}")
   }
 }
 
@@ -123,7 +235,7 @@ fn Labels.keep_clear(edit self, point: Point, radius: F64) {
 }
 
 // Writes a name beside a spot, clear of the planets and other names. If it can't, it leaves it out.
-fn Labels.add(edit self, edit picture: Canvas, point: Point, radius: F64, color: Rgb, name: Str) {
+fn Labels.add(edit self, edit scene: Scene, point: Point, radius: F64, color: Rgb, name: Str) {
   spot = Area.around(point, radius + 4.0)
   width = name.size * label_scale * canvas.glyph_width
   beside = spot.top + spot.height / 2 - label_scale * canvas.glyph_height / 2
@@ -139,6 +251,6 @@ fn Labels.add(edit self, edit picture: Canvas, point: Point, radius: F64, color:
     0 <= choice.left <= side - width and not @taken.any(other => choice.overlaps(other))
   }) else return
 
-  picture.add_text(label.left, label.top, label_scale, color, name)
+  scene.add_text(label.left, label.top, label_scale, color, name)
   @taken.push(label)
 }

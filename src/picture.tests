@@ -1,10 +1,30 @@
 import ./helpers { degree_motors }
+import ./plain_picture
+import ./plan
+
+fn show_of(statements: Str) -> Show {
+  Show.parse(degree_motors.replace("steps 360 ", "steps 3600 ") + statements)
+}
+
+type Picture { bands: List<Band> }
+
+fn Picture.color_at(self, x: Int, y: Int) -> [u8] {
+  @bands[y / band_height].lines[y % band_height][scanline.first_pixel + 3 * x..][..3]
+}
 
 // Returns the first cue's picture.
-fn painted(statements: Str) -> Canvas {
-  show = Show.parse(degree_motors.replace("steps 360 ", "steps 3600 ") + statements)
+fn painted(statements: Str) -> Picture {
+  show = show_of(statements)
   legs = plan.legs_of(show)
-  Painter(show).paint(plan.projector_at(show, legs, legs[0].end()), legs[0], true)
+  machine = plan.projector_at(show, legs, legs[0].end())
+  painter = Painter(show)
+  var scene = Scene {}, bands = List.filled(side / band_height, Band())
+  painter.compose(edit scene, machine, legs[0], true)
+  for index in 0..bands.size {
+    painter.paint_band(edit bands[index], index * band_height, scene, machine.compass())
+  }
+
+  Picture { bands }
 }
 
 // The sidereal time is 280.46 degrees.
@@ -25,15 +45,45 @@ test "nothing below the horizon is drawn" {
 }
 
 test "names that would overlap move aside" {
-  var picture = Canvas(side, _ => [0, 0, 0]), labels = Labels {}
-  for _ in 0..5 { labels.add(edit picture, center, 10.0, lettering, "Ember") }
+  var scene = Scene {}, labels = Labels {}
+  for _ in 0..5 { labels.add(edit scene, center, 10.0, lettering, "Ember") }
   expect labels.taken.map(label => (label.left, label.top))
     == [(526, 505), (438, 505), (482, 526), (482, 480)]
 }
 
 test "a name doesn't cover a neighboring planet" {
-  var picture = Canvas(side, _ => [0, 0, 0]), labels = Labels {}
+  var scene = Scene {}, labels = Labels {}
   labels.keep_clear(Point { x: 560.0, y: 520.0 }, 10.0)
-  labels.add(edit picture, center, 10.0, lettering, "Ember")
+  labels.add(edit scene, center, 10.0, lettering, "Ember")
   expect labels.taken[1].left == 438
+}
+
+fn check_against_plain(show: Show, ticks: [Int]) {
+  legs = plan.legs_of(show)
+  (painter, plain) = (Painter(show), plain_picture.Painter(show))
+  var easel = Easel()
+  for tick in ticks {
+    (machine, leg) = (plan.projector_at(show, legs, tick), legs[plan.leg_at(legs, tick)])
+    painter.paint(edit easel, machine, leg, leg.is_hold(tick))
+    expect easel.png() == plain.paint(machine, leg, leg.is_hold(tick)).png()
+  }
+}
+
+const tour: Str = embed "../shows/tour.show"
+
+test "the example's pictures are the plain painter's, in a jump, at a cue and at park" {
+  set_time_limit(120s)
+  check_against_plain(Show.parse(tour), [100, 2737, 6995])
+}
+
+test "so is one whose light and caption run off its edges" {
+  set_time_limit(120s)
+  name = "Wide_".repeat(13)
+  show = show_of("""
+    sun Sol
+    star {name} ra 0 dec 3 magnitude -30
+    scatter 300
+    cue {name} date 2027-03-23 time {each("06:10", "17:50")} latitude 0
+    """)
+  check_against_plain(show, [plan.legs_of(show)[0].end()])
 }
