@@ -1,11 +1,10 @@
-// Draws the dome as it looks to someone lying under it, with north at the top and east on the left.
-// The middle is the zenith, and distance from there is proportional to angle, as in a dome master.
+// Draws the dome as it looks to someone lying under it.
 //
 // Everything is placed from the simulated projector's motors, and never from a cue's date.
-import math { pi }
+import masks
 import cpu/simd512
 import ./canvas { Band, Estimate, Glow, Lettering, Point, Rgb, Spot, band_height }
-import ./fixed { Direction }
+import ./dome { Batch, batch_size, center, place }
 import ./plan { Leg }
 import ./png { Encoder }
 import ./projector { Compass, Projector }
@@ -14,8 +13,6 @@ import ./show { Show, Star }
 import ./sky
 
 const side = scanline.width
-const center = Point { x: 512.0, y: 512.0 }
-const dome_radius = 470.0
 const lettering: Rgb = [150, 165, 195]
 const star_lettering: Rgb = [85, 100, 130]
 
@@ -23,7 +20,8 @@ const star_lettering: Rgb = [85, 100, 130]
 pub type Painter {
   show: read Show,
   upper_half: List<Baseline>,  // The empty dome's rows. The lower half is their mirror image.
-  star_directions: List<Direction>,
+  star_batches: List<Batch>,
+  named_stars: List<u64>,  // A bit for each star of a batch that has a name.
   star_glows: List<Glow>,
 }
 
@@ -31,9 +29,12 @@ pub fn Painter.new(show: Show) -> Painter {
   Painter {
     show,
     upper_half: List.filled_by(side / 2, empty_row),
-    star_directions: show.stars.map(
-      star => show.home.star_direction(star.right_ascension, star.declination)
-    ),
+    star_batches: show.stars.chunks(batch_size).map(stars => {
+      Batch(stars.map(star => show.home.star_direction(star.right_ascension, star.declination)))
+    }),
+    named_stars: show.stars.chunks(batch_size).map(stars => {
+      masks.bitmask_x64(index => stars.get(index)?.name is not none)
+    }),
     star_glows: show.stars.map(star => glow_of(star_spot(star, center))),
   }
 }
@@ -54,25 +55,14 @@ fn empty_row(y: Int) -> Baseline {
 // The dome glows a little toward the horizon, and has a faint ring at every 30 degrees of altitude.
 fn empty_dome(point: Point) -> Rgb {
   distance = point.distance_to(center)
-  ring = (3.0 * distance / dome_radius).round()
-  on_ring = max(1.0 - (distance - ring * dome_radius / 3.0).abs(), 0.0)
+  ring = (3.0 * distance / dome.radius).round()
+  on_ring = max(1.0 - (distance - ring * dome.radius / 3.0).abs(), 0.0)
   line = on_ring * (if ring == 3.0 { 70.0 } else if ring < 3.0 { 10.0 } else { 0.0 })
-  glow = if distance < dome_radius { 6.0 + 14.0 * (distance / dome_radius).powi(6) } else { 0.0 }
+  glow = if distance < dome.radius { 6.0 + 14.0 * (distance / dome.radius).powi(6) } else { 0.0 }
   [level(0.6 * glow + line), level(glow + 1.2 * line), level(2.4 * glow + 1.6 * line)]
 }
 
 fn level(light: F64) -> u8 { u8(light.to_int_clamped(0, 255)) }
-
-// Returns none for what's below the horizon, where a cup around the star ball blocks its light.
-fn place(compass: Compass, direction: Direction) -> Point? {
-  up = F64(direction.dot(compass.zenith))
-  if up <= 0.0 { return none }
-  north = F64(direction.dot(compass.north))
-  east = F64(direction.dot(compass.east))
-  distance = dome_radius * north.hypot(east).atan2(up) / (pi / 2.0)
-  azimuth = east.atan2(north)
-  Point { x: center.x - distance * azimuth.sin(), y: center.y - distance * azimuth.cos() }
-}
 
 fn star_spot(star: Star, point: Point) -> Spot {
   brightness = (6.5 - star.magnitude).clamp(0.3, 9.0)
@@ -81,7 +71,8 @@ fn star_spot(star: Star, point: Point) -> Spot {
 }
 
 fn Painter.exact_star(self, compass: Compass, index: Size) -> Spot {
-  point = place(compass, @star_directions[index]) else panic("the star is above the horizon")
+  direction = @star_batches[index / batch_size].direction(index % batch_size)
+  point = place(compass, direction) else panic("the star is above the horizon")
   star_spot(@show.stars[index], point)
 }
 
@@ -191,16 +182,30 @@ fn Painter.compose(self, edit scene: Scene, machine: Projector, leg: Leg, is_hol
     labels.add(edit scene, disk.center, disk.radius, disk.color, name)
   }
 
-  for index, star in @show.stars {
-    point = place(compass, @star_directions[index]) else continue
-    estimate = Estimate.of(point)
-    scene.mark(Mark { index: u32(index), center: estimate }, @star_glows[index].extent(estimate.y))
-    if star.name is some(name) {
-      labels.add(edit scene, point, star_spot(star, point).radius, star_lettering, name)
+  @add_stars(edit scene, edit labels, compass)
+  add_caption(edit scene, leg, is_hold)
+}
+
+simd fn Painter.add_stars(self, edit scene: Scene, edit labels: Labels, compass: Compass) {
+  for number, batch in @star_batches {
+    placed = batch.place(compass)
+    named = @named_stars[number]
+    var visible = placed.visible
+    while visible != 0 {
+      lane = masks.first_set_bit(visible)
+      (index, estimate) = (number * batch_size + lane, placed.estimate(lane))
+      scene.mark(
+        Mark { index: u32(index), center: estimate },
+        @star_glows[index].extent(estimate.y),
+      )
+      if (named >> lane) & 1 == 1 and @show.stars[index].name is some(name) {
+        spot = @exact_star(compass, index)
+        labels.add(edit scene, spot.center, spot.radius, star_lettering, name)
+      }
+
+      visible = masks.clear_first_set_bit(visible)
     }
   }
-
-  add_caption(edit scene, leg, is_hold)
 }
 
 // The tick is left to the file's name, so that a revisited cue's picture is the same to the byte.
