@@ -1,10 +1,14 @@
 // Chooses the ticks of a show that get a picture, and names their files.
+import cores
 import ./picture { Easel, Painter }
 import ./plan { Leg }
 import ./show { Show }
 
 // Ticks that share one picture: a single tick of a jump, or some of a hold.
 data Shot { first_tick: Int, last_tick: Int, interval: Int }
+
+// A longer hold is painted again, so that the cores share the work of saving it.
+const most_files = 64
 
 // Returns the first shot after a tick. There's one for each cue, or else for every so many ticks.
 fn shot_after(legs: [Leg], interval: Int?, tick: Int) -> Shot? {
@@ -16,24 +20,53 @@ fn shot_after(legs: [Leg], interval: Int?, tick: Int) -> Shot? {
 
   first_tick = (tick / step + 1) * step
   leg = try legs.get(plan.leg_at(legs, first_tick))
-  last_tick = if leg.is_hold(first_tick) { leg.end().round_down(step) } else { first_tick }
+  repeats = if leg.is_hold(first_tick) { (leg.end() - first_tick) / step } else { 0 }
+  last_tick = first_tick + step * min(repeats, most_files - 1)
   Shot { first_tick, last_tick, interval: step }
 }
 
-// Calls `save` with a file name and a PNG for each tick that gets one. The names begin with the
-// tick, so they sort in the order of the show.
-pub fn each_picture<E>(show: Show, legs: [Leg], interval: Int?, save: fn(Str, [u8]) fails E) {
+// The easels that no core is painting on.
+type Idle { easels: List<Easel> = [] }
+
+fn Idle.borrow(edit self) -> Easel? { @easels.pop() }
+
+fn Idle.give_back(edit self, take easel: Easel) { @easels.push(easel) }
+
+locked port Easels = Idle { borrow, give_back }
+
+// Calls `save`, from any core, with a file name and a PNG for each tick that gets one. The names
+// begin with the tick, so they sort in the order of the show. If several calls fail, this fails as
+// the earliest tick's did.
+pub fn each_picture<E: Copy>(
+  show: Show,
+  legs: [Leg],
+  interval: Int?,
+  save: concurrent fn(Str, [u8]) fails E,
+) {
   painter = Painter(show)
   digits = "{plan.total_ticks(legs)}".size
-  var easel = Easel(), done = 0
-  while shot_after(legs, interval, done) is some(shot) {
-    leg = legs[plan.leg_at(legs, shot.first_tick)]
-    machine = plan.projector_at(show, legs, shot.first_tick)
-    painter.paint(edit easel, machine, leg, leg.is_hold(shot.first_tick))
-    for tick in shot.first_tick..=shot.last_tick by shot.interval {
-      save("{tick.zero_pad(digits)}-{leg.name()}.png", easel.png())
-    }
+  with Easels = Idle {} {
+    _ = cores.fold_stream(
+      0,
+      (edit done) => {
+        shot = try shot_after(legs, interval, done)
+        done = shot.last_tick
+        shot
+      },
+      :in_order,
+      (),
+      (take shot) => {
+        var easel = Easels.borrow() else Easel()
+        leg = legs[plan.leg_at(legs, shot.first_tick)]
+        machine = plan.projector_at(show, legs, shot.first_tick)
+        painter.paint(edit easel, machine, leg, leg.is_hold(shot.first_tick))
+        for tick in shot.first_tick..=shot.last_tick by shot.interval {
+          save("{tick.zero_pad(digits)}-{leg.name()}.png", easel.png())
+        }
 
-    done = shot.last_tick
+        Easels.give_back(easel)
+      },
+      (edit _, take _) => {},
+    )
   }
 }

@@ -1,3 +1,4 @@
+import crc
 import ./helpers { degree_motors }
 
 // The holds are ticks 4 to 53, 59 and 60, and the show is parked at 66.
@@ -8,8 +9,8 @@ const three_cues = degree_motors + """
   """
 
 // Returns the first and last tick of each shot.
-fn shots(interval: Int?) -> List<(Int, Int)> {
-  legs = plan.legs_of(Show.parse(three_cues))
+fn shots(interval: Int?, cues: Str = three_cues) -> List<(Int, Int)> {
+  legs = plan.legs_of(Show.parse(cues))
   var found = List<(Int, Int)>()
   while shot_after(legs, interval, found.last()?.1 else 0) is some(shot) {
     found.push((shot.first_tick, shot.last_tick))
@@ -22,3 +23,49 @@ expect shots(none) == [(4, 4), (59, 59), (60, 60)]
 expect shots(3) == [(3, 3), (6, 51), (54, 54), (57, 57), (60, 60), (63, 63), (66, 66)]
 expect shots(66) == [(66, 66)]
 expect shots(each(67, Int.max_value())).is_empty()
+expect shots(1, three_cues.replace("hold 1", "hold 3"))[3..6] == [(4, 67), (68, 131), (132, 153)]
+
+// Keeps each file's checksum, and refuses a name that begins with a 5 if it's `faulty`.
+type Folder { faulty: Bool, files: Map<Text, u32> = Map() }
+
+fn Folder.save(edit self, name: Str, file: [u8]) -> Bool {
+  if @faulty and name.starts_with("5") { return false }
+  expect not @files.has(name)
+  @files[name] = crc.crc32(0, file)
+  true
+}
+
+fn Folder.list(self) -> Map<Text, u32> { @files }
+
+locked port Saved = Folder { save, list }
+
+data Refused { name: Text }
+
+fn save_every_sixth(show: Show) {
+  each_picture(show, plan.legs_of(show), 6, (name, file) => {
+    if not Saved.save(name, file) { fail Refused { name } }
+  })
+}
+
+test "cores that share the easels save each picture once, as it is when painted alone" {
+  set_time_limit(120s)
+  show = Show.parse("scatter 20\n" + three_cues)
+  (legs, painter) = (plan.legs_of(show), Painter(show))
+  with Saved = Folder { faulty: false } {
+    save_every_sixth(show)
+    expect Saved.list().size == 11
+    for tick in 6..=66 by 6 {
+      var easel = Easel()
+      leg = legs[plan.leg_at(legs, tick)]
+      painter.paint(edit easel, plan.projector_at(show, legs, tick), leg, leg.is_hold(tick))
+      expect Saved.list().get("{tick.zero_pad(2)}-{leg.name()}.png") == crc.crc32(0, easel.png())
+    }
+  }
+}
+
+test "a failure stops it, after all the earlier pictures are saved"
+    with Saved = Folder { faulty: true } {
+  set_time_limit(120s)
+  expect save_every_sixth(Show.parse(three_cues)) fails Refused { name: "54-north.png" }
+  expect Saved.list().has("48-start.png")
+}

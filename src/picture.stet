@@ -2,6 +2,7 @@
 //
 // Everything is placed from the simulated projector's motors, and never from a cue's date.
 import masks
+import parallel
 import cpu/simd512
 import ./canvas { Band, Estimate, Glow, Lettering, Point, Rgb, Spot, band_height }
 import ./dome { Batch, batch_size, center, place }
@@ -28,7 +29,7 @@ pub type Painter {
 pub fn Painter.new(show: Show) -> Painter {
   Painter {
     show,
-    upper_half: List.filled_by(side / 2, empty_row),
+    upper_half: parallel.filled_by(side / 2, empty_row),
     star_batches: show.stars.chunks(batch_size).map(stars => {
       Batch(stars.map(star => show.home.star_direction(star.right_ascension, star.declination)))
     }),
