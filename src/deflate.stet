@@ -81,12 +81,14 @@ simd fn Packer.pack(edit self, edit out: [u8], tokens: [Token]) -> Size {
   for first in 0..tokens.size / lanes {
     (fours, widths) = join_in_fours(tokens[lanes * first..][..lanes])
     ends = running_totals(widths)
-    var words = [u64(0); 8], places = [u64(0); 8], left_over = [u64(0); 8]
+
+    // Wider places are slower to read back from the vector.
+    var words = [u64(0); 8], places = [u32(0); 8], left_over = [u64(0); 8]
     for lane in 0..8 {
       start = count +% ends[lane] -% widths[lane]
       words[lane] = fours[lane] <<% (start & 7)
       left_over[lane] = words[lane] >> (((start & 7) +% widths[lane]) & 56)
-      places[lane] = start >> 3
+      places[lane] = u32.wrap(start >> 3)
     }
 
     for lane in 0..8 {

@@ -147,7 +147,9 @@ simd fn Painter.paint_band(self, edit band: Band, top: Size, scene: Scene, compa
   simd512.enable()
   band.top = top
   for row in 0..band_height { band.lines[row] = @baseline(top + row).line }
-  for mark in scene.bands[top / band_height] {
+  marks = scene.bands[top / band_height]
+  for position, mark in marks {
+    if marks.get(position + 6) is some(later) { @star_glows.prefetch(later.index) }
     if mark.index < @star_glows.size {
       band.add_spot(mark.center, @star_glows[mark.index], () => @exact_star(compass, mark.index))
       continue

@@ -26,6 +26,7 @@ const adler_modulus = 65_521
 // Starts a file, in the memory of the last one.
 pub fn Encoder.begin(edit self, height: u32) {
   @file.size = 0
+  @file.reserve(Int(height) * row_size)
   @file.extend([0x89, 'P', 'N', 'G', '\r', '\n', 0x1a, '\n'])
 
   // There are 8 bits for each of red, green and blue, and no interlacing.

@@ -72,6 +72,14 @@ pub fn Baseline.new(pixels: [u8]) -> Baseline {
   }
 }
 
+// The baselines are too large to stay in the cache from one picture to the next.
+inline fn Baseline.prefetch(self) {
+  for index in 0..line_words by 8 { @break_masks.prefetch(index) }
+  for index in 0..line_words by 32 { @breaks_before.prefetch(index) }
+  for index in 0..@breaks.size by 16 { @breaks.prefetch(index) }
+  for index in 0..@tokens.size by 32 { @tokens.prefetch(index) }
+}
+
 inline fn Baseline.count_breaks(self, before: Int) -> Int {
   below = (u64(1) << (before & 63)) - 1
   Int(@breaks_before[before >> 6]) + (@break_masks[before >> 6] & below).count_ones()
@@ -100,7 +108,8 @@ pub inline fn Progress.add_longest_runs(edit self, edit tokens: Tokens, end: Int
 
 // Adds the bytes before `end`, which all repeat, unless the last one or two are too few for a run.
 inline fn Progress.add_runs(edit self, edit tokens: Tokens, end: Int) {
-  @add_longest_runs(edit tokens, end)
+  // The test looks redundant, but it saves setting up the unrolled loop.
+  if end - @done > longest_run { @add_longest_runs(edit tokens, end) }
   length = end - @done
   tokens[@count..@count + 2].copy_from(run_tokens[length])
   is_run = Int(length >= shortest_run)
@@ -111,7 +120,10 @@ inline fn Progress.add_runs(edit self, edit tokens: Tokens, end: Int) {
 // Adds the bytes before `end`, which all repeat.
 pub inline fn Progress.add_repeats(edit self, edit tokens: Tokens, line: [u8], end: Int) {
   @add_runs(edit tokens, end)
-  while @done < end { @add_byte(edit tokens, line[@done]) }
+  if @done < end {
+    @add_byte(edit tokens, line[@done])
+    if @done < end { @add_byte(edit tokens, line[@done]) }
+  }
 }
 
 inline fn Progress.add_break(edit self, edit tokens: Tokens, line: Line, at: Int) {
@@ -183,6 +195,8 @@ pub simd fn Progress.after_line(
       if line[byte] != line[byte - pixel_bytes] { progress.add_break(edit tokens, line, byte) }
     }
   }
+
+  baseline.prefetch()
 
   // A pixel past the end stops the search.
   var changes = [u8(0); width / 8 + 8], pixel = 0

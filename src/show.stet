@@ -96,7 +96,7 @@ fn Draft.add(edit self, edit statement: Statement) {
       @planets[name] = Planet { name, orbit, color: read_color(edit statement) }
     }
     :star => @stars.push(read_star(edit statement))
-    :scatter => @stars.append(scatter(edit statement))
+    :scatter => scatter(edit statement, edit @stars)
     :cue => {
       if @cue_indexes.has(statement.subject) { fail duplicate(statement) }
       @cue_indexes[statement.subject] = @cues.size
@@ -193,17 +193,20 @@ fn read_star(edit statement: Statement) -> Star {
 }
 
 // Invents background stars, spread evenly over the ball. As in a real sky, most are faint.
-fn scatter(edit statement: Statement) -> List<Star> {
+fn scatter(edit statement: Statement, edit stars: List<Star>) {
   count = statement.whole_subject(0, 1_000_000)
   var rng = random.new(statement.whole("seed", 0, Int.max_value(), 0))
   colors = [Color.white, :white, :white, :blue, :blue, :yellow, :orange]
-  List.filled_by(count, _ => Star {
-    name: none,
-    right_ascension: 360.0 * rng.float(),
-    declination: (2.0 * rng.float() - 1.0).asin().to_degrees(),
-    magnitude: 6.0 + 2.0 * (0.01 + 0.99 * rng.float()).log10(),
-    color: colors[rng.below(colors.size)],
-  })
+  stars.reserve(count)
+  for _ in 0..count {
+    stars.push(Star {
+      name: none,
+      right_ascension: 360.0 * rng.float(),
+      declination: (2.0 * rng.float() - 1.0).asin().to_degrees(),
+      magnitude: 6.0 + 2.0 * (0.01 + 0.99 * rng.float()).log10(),
+      color: colors[rng.below(colors.size)],
+    })
+  }
 }
 
 fn read_cue(edit statement: Statement, rate: Int) -> Cue {
