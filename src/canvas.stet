@@ -1,7 +1,5 @@
 // A band of a picture's rows, which light is added to, as it is on a dome. A picture is painted a
 // band at a time, so that its pixels stay in the processor's cache.
-import arrays
-import hint
 import masks
 import ./scanline { Line, first_pixel, line_size, width }
 
@@ -32,7 +30,6 @@ pub data Spot { center: Point, radius: F64, color: Rgb, strength: F64 }
 
 // This is the rule for a spot's light. A channel that's full stays full.
 fn Band.add_exact_tile(edit self, left: Int, top: Int, spot: Spot) {
-  hint.no_inline()
   for y in top..top + tile {
     for x in left..left + tile {
       inside = 1.0 - middle(x, y).distance_to(spot.center) / spot.radius
@@ -75,8 +72,9 @@ pub fn Glow.new(radius: F64, color: Rgb, strength: F64) -> Glow {
   // In roundings of an F32, the arithmetic adds up to 6.25, and the center's error to 14.3 /
   // radius.
   error = brightest * (8.0 + 16.0 / radius) / F64(1 << 24)
+  unit = strength * 65_536.0
   Glow {
-    peaks: arrays.map(color, level => F32(F64(level) * strength * 65_536.0)),
+    peaks: [F32(unit * F64(color[0])), F32(unit * F64(color[1])), F32(unit * F64(color[2]))],
     inverse_radius: F32(1.0 / (radius * F64(fine_pixel))),
     reach: fine(radius * max(1.0 - 0.999 / brightest.sqrt(), 0.0) + 1e-5),
     tolerance: u16((error * 65_536.0).ceil().to_int() else panic("a spot's light is finite")),
@@ -107,17 +105,20 @@ pub inline fn Band.add_spot(edit self, center: Estimate, glow: Glow, exact: fn()
   }
 }
 
+// The rest of a tile is then in range too.
+type Offset = i32 where it < (512 - tile) * fine_pixel
+
 // Returns how far a pixel's middle is from a center, in fine units.
-inline fn offset(pixel: Int, center: i32) -> i32 {
+inline fn offset(pixel: Int, center: i32) -> Offset {
   i32((2 * pixel + 1 - width) * (fine_pixel / 2) - center)
 }
 
 // Returns each pixel's red, green and blue light, from the low byte up, and whether it's all sure.
-inline fn Glow.estimate_tile(self, left: i32, top: i32) -> ([u32; tile * tile], Bool) {
+inline fn Glow.estimate_tile(self, left: Offset, top: Offset) -> ([u32; tile * tile], Bool) {
   var light = [u32(0); tile * tile], nearest = [u32(0); tile * tile]
   for pixel in 0..tile * tile {
-    x = F32(left +% i32(pixel % tile * fine_pixel))
-    y = F32(top +% i32(pixel / tile * fine_pixel))
+    x = F32(left + i32(pixel % tile * fine_pixel))
+    y = F32(top + i32(pixel / tile * fine_pixel))
     inside = 1.0 - (x * x + y * y).sqrt() * @inverse_radius
     share = if inside > 0.0 { inside * inside } else { 0.0 }
     (red, green, blue) = (@least(share, 0), @least(share, 1), @least(share, 2))
@@ -189,9 +190,14 @@ pub data Lettering { left: Size, top: Int, scale: Scale, color: Rgb, text: Text 
 
 pub fn Lettering.bottom(self) -> Int { @top + @scale * glyph_height }
 
-// For each scale less one, the bit of the dot that each byte of a glyph's row is in.
-const dot_bits: [[u8; 64]; 4] =
-  arrays.filled_by(scale => arrays.filled_by(at => u8.wrap(1 << (at / (3 * scale + 3)))))
+const dot_bits = [dot_bits_at(1), dot_bits_at(2), dot_bits_at(3), dot_bits_at(4)]
+
+// Returns the bit of the dot that each byte of a glyph's row is in.
+fn dot_bits_at(scale: Scale) -> [u8; 64] {
+  var bits = [u8(0); 64]
+  for at in 0..3 * scale * (glyph_width - 1) { bits[at] = u8(1 << (at / (3 * scale))) }
+  bits
+}
 
 // Adds the part of some lettering that's in this band.
 pub simd fn Band.add_text(edit self, lettering: Lettering) {

@@ -68,11 +68,8 @@ pub simd fn Batch.place(self, compass: Compass) -> Placed {
 
 const fine_per_half_radian = -2.0 * radius / (pi / 2.0) * F64(fine_pixel)
 
-// This is `Direction.dot`, without the guards that would keep it out of a vector. Both directions
-// have a length of one, so nothing wraps.
 inline fn Batch.along(self, index: Size, other: Direction) -> i32 {
-  sum = Int(@x[index]) * other.x +% Int(@y[index]) * other.y +% Int(@z[index]) * other.z
-  i32.wrap(sum >> fixed.fraction_bits)
+  i32(@direction(index).dot(other))
 }
 
 // Only what's below the horizon is clamped.

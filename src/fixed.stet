@@ -5,7 +5,7 @@ import math { tau }
 pub type Angle = u32
 
 // Sines and coordinates have 30 bits after the point.
-pub const fraction_bits = 30
+const fraction_bits = 30
 pub const one = 1 << fraction_bits
 
 // The top 12 bits of an angle pick an entry of the table, and the rest interpolate to the next.

@@ -11,14 +11,16 @@ pub const lane_limit = 100_000_000
 pub const bias: u8 = 256 - 10
 const every_byte: u64 = 0x0101_0101_0101_0101
 
+type Slack = Int where 0 <= it < 1 << 57
+
 pub type Odometer {
   pub readonly digits: [u64; lanes] = [0; lanes],
   // A row adds one of these two, as in a Drive. Ten's complement counts down.
   short_step: [u64; lanes] = [0; lanes],
   long_step: [u64; lanes] = [0; lanes],
-  remainder: [Int; lanes] = [0; lanes],
-  period: [Int; lanes] = [0; lanes],
-  excess: [Int; lanes] = [0; lanes],  // The carry less the period.
+  remainder: [Size; lanes] = [0; lanes],
+  shortfall: [Size; lanes] = [0; lanes],  // What the remainder lacks of the period.
+  slack: [Slack; lanes] = [0; lanes],     // How much more the carry can take without overflowing.
 }
 
 pub fn Odometer.new() -> Odometer { Odometer {} }
@@ -31,8 +33,8 @@ pub fn Odometer.set(edit self, lane: Size, ramp: Ramp) {
   @short_step[lane] = digits_of(sign * stride)
   @long_step[lane] = digits_of(sign * (stride + 1))
   @remainder[lane] = ramp.distance - stride * ramp.period
-  @period[lane] = ramp.period
-  @excess[lane] = ramp.carry - ramp.period
+  @shortfall[lane] = ramp.period - @remainder[lane]
+  @slack[lane] = ramp.period - 1 - ramp.carry
 }
 
 // Splits a number into fours, then pairs and then digits, dividing all the parts at once.
@@ -44,17 +46,20 @@ fn digits_of(number: Int) -> u64 {
 }
 
 pub inline fn Odometer.advance(edit self) {
-  var digits = @digits, excess = @excess
+  var digits = @digits, slack = @slack
   for lane in 0..lanes {
-    sum = excess[lane] +% @remainder[lane]
-    (short, long, period) = (@short_step[lane], @long_step[lane], @period[lane])
-    excess[lane] = if sum < 0 { sum } else { sum -% period }
-    added = digits[lane] +% (if sum < 0 { short } else { long })
+    (short, long) = (@short_step[lane], @long_step[lane])
+    (remainder, shortfall) = (@remainder[lane], @shortfall[lane])
+    overflows = slack[lane] < remainder
+    slack[lane] = if overflows { slack[lane] + shortfall } else { slack[lane] - remainder }
+
+    // The lane is meant to wrap, as ten's complement does.
+    added = digits[lane] +% (if overflows { long } else { short })
 
     // A byte that overflowed has lost its bias, and its high four bits.
     lost = ~added & (every_byte * 0xf0)
     digits[lane] = added +% (lost | ((lost >> 4) & (every_byte * 0x06)))
   }
 
-  (@digits, @excess) = (digits, excess)
+  (@digits, @slack) = (digits, slack)
 }

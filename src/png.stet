@@ -1,5 +1,4 @@
 // Writes a PNG file, a row at a time from the top.
-import arrays
 import crc
 import cpu/simd512
 import ./buffer { Buffer }
@@ -93,9 +92,9 @@ simd fn sums_of(bytes: [u8]) -> (Int, Int) {
     var row = [u8(0); 64]
     for at in 0..64 { row[at] = bytes[64 * block + at] }
     for lane in 0..16 {
-      earlier[lane] = earlier[lane] +% sums[lane]
-      sums[lane] = sums[lane] +% dot(row, ones, lane)
-      weighted[lane] = weighted[lane] +% dot(row, countdown, lane)
+      earlier[lane] = earlier[lane] + sums[lane]
+      sums[lane] = sums[lane] + dot(row, ones, lane)
+      weighted[lane] = weighted[lane] + dot(row, countdown, lane)
     }
   }
 
@@ -109,7 +108,13 @@ simd fn sums_of(bytes: [u8]) -> (Int, Int) {
 }
 
 const ones = [i8(1); 64]
-const countdown: [i8; 64] = arrays.filled_by(at => i8(64 - at))
+const countdown = count_down()
+
+fn count_down() -> [i8; 64] {
+  var weights = [i8(0); 64]
+  for at in 0..64 { weights[at] = i8(64 - at) }
+  weights
+}
 
 inline fn dot(bytes: [u8; 64], weights: [i8; 64], lane: Size) -> i32 {
   require lane < 16
