@@ -62,27 +62,51 @@ and violet.
 ## The output
 A timeline's row has the tick, the cue, `jump` or `hold`, each motor's position in steps from park,
 and 1 for each lamp that's open. To play a row, set the shutters, and then step the motors to their
-positions within the tick, in any order. Working out and printing a tick of 13 motors takes about
-0.4 microseconds.
+positions within the tick, in any order.
 
 A picture shows the dome from below, with north at the top and east on the left. It's drawn from the
 motors' positions, so coarse gears show in it.
 
+## Speed
+`timeline` and `pictures` use every core, or as many as `STET_CORES` says. `sh bench/time.sh
+tmp/planetarium` times them on a show with 21 motors, 500 ticks a second and 9,060 stars. On four
+cores of a shared Xeon with AVX-512:
+
+| Job | Time | Memory |
+|-|-|-|
+| A timeline of 12.6 million rows, or 1.9 GB, to /dev/null | 0.1 s | 7.5 MB |
+| The same to a file | 0.6 to 0.8 s | 7.5 MB |
+| The same to a pipe | 1.0 to 1.3 s | 7.5 MB |
+| 2,469 pictures, or 1.3 GB | 0.7 to 0.9 s | 10.5 MB |
+
+A file or a pipe takes about as long to accept that many bytes from any program.
+
 ## What's proved
+The first three are about the simulated projector. The timeline is worked out from it by shortcuts,
+which are only tested.
+
 - No motor makes more steps in a tick than its speed, or passes either end of its cable. Reading
-  those limits from the show, and printing the positions, are only tested.
+  those limits from the show is only tested.
 - The time worked out for a jump is enough for every motor, and a tick less wouldn't do for the
   slowest. A motor keeps within a step of an even pace, and arrives on the last tick that it's given.
   That they're all given that time is only tested.
-- A lamp is never open when its beam's computed height is on or below the horizon.
+- After a tick that it runs, no lamp is open with its beam's computed height on or below the horizon.
 - The turn chosen for a cue is on the cable and has exactly the cue's step, and a cue is only out of
   reach if the cable has no such turn. An axis's angle doesn't depend on how its cable is wound.
 
 ## What's only tested
+- The timeline has the positions and shutters of running the projector for every tick. It really
+  runs only a few, counts the positions between them in decimal digits, and leaves a shutter as it
+  is for as long as its beam couldn't have swung to where it opens or shuts.
+- A picture has the same bytes as one that's drawn and compressed a pixel at a time. Light is really
+  estimated, and only worked out in full where the estimate could round the other way.
 - The computed height agrees with floating-point geometry, and an open lamp is above the horizon
   all through a tick.
 - A revisited cue has the same angles and shutters on generated shows, and the same picture in examples.
 - No other choice of turns travels less, compared with trying them all on small shows.
 - The calendar, the orbits and sidereal time, against known values, and the pictures.
+
+The plain versions that the first two are compared with are in src/plain_*.tests. To change what the
+program writes, change those too.
 
 Arithmetic and indexes that aren't proved are checked as the program runs.

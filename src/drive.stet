@@ -1,4 +1,4 @@
-// Moves one motor, a tick at a time. Every position in a timeline comes from a Drive.
+// Moves one motor, a tick at a time. A timeline has to have just the positions that a Drive visits.
 import ./fixed { Angle }
 import ./motor { Motor, Position }
 
