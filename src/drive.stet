@@ -2,6 +2,35 @@
 import ./fixed { Angle }
 import ./motor { Motor, Position }
 
+// Where a motor is after some of a move's ticks, if it keeps an even pace.
+pub spec fn paced(start: Int, target: Int, ticks: Int, ticks_done: Int) -> Int {
+  if ticks <= 0 { target } else { start + ((target - start) * ticks_done).floor_div(ticks) }
+}
+
+// The most steps that a tick of such a move makes.
+pub spec fn longest_stride(start: Int, target: Int, ticks: Int) -> Int {
+  claim result >= 0
+
+  if ticks <= 0 { 0 } else { (target - start).abs().ceil_div(ticks) }
+}
+
+// An even pace stays between its ends, and never hurries to catch up.
+pub proof fn pace_is_even(start: Int, target: Int, ticks: Int, earlier: Int, later: Int) {
+  require 0 <= earlier <= later <= ticks, ticks > 0
+
+  spec from = paced(start, target, ticks, earlier)
+  spec to = paced(start, target, ticks, later)
+  claim start <= from <= to <= target or start >= from >= to >= target
+  claim (to - from).abs() <= (later - earlier) * longest_stride(start, target, ticks)
+  claim if earlier == 0 { from == start }
+  claim if later == ticks { to == target }
+
+  stride = longest_stride(start, target, ticks)
+  mul_monotonic((target - start).abs(), stride * ticks, later - earlier)
+  prove ((to - from) * ticks - (target - start) * (later - earlier)).abs() < ticks
+  prove (to - from).abs() * ticks < ((later - earlier) * stride + 1) * ticks
+}
+
 // A move spreads its steps evenly over its ticks, as Bresenham's algorithm draws a line. Each tick
 // makes `stride` steps, and one more whenever `carry` overflows, so no tick has to divide.
 pub type Drive {
@@ -21,6 +50,7 @@ pub type Drive {
   // It has covered the same share of its way as of its time, to within a step.
   claim (@position - @start) * @ticks + @carry == (@target - @start) * @ticks_done
   claim 0 <= @carry < @ticks and @ticks_done <= @ticks
+  claim @position == paced(@start, @target, @ticks, @ticks_done)
 
   claim @motor.low <= @start <= @motor.high and @motor.low <= @target <= @motor.high
   claim @stride * @ticks + @remainder == @target - @start and 0 <= @remainder < @ticks
@@ -28,6 +58,8 @@ pub type Drive {
 
 pub fn Drive.standing(motor: Motor, position: Position) -> Drive {
   require motor.allows(position)
+  claim result.motor == motor and result.start == position and result.target == position
+  claim result.position == position and result.ticks == 1 and result.ticks_done == 1
 
   Drive { motor, position, start: position, target: position }
 }
@@ -53,6 +85,7 @@ pub fn Drive.head_for(edit self, target: Position, ticks: Size) {
 // Returns the most steps that any tick of this move makes.
 pub fn Drive.most_steps(self) -> Int {
   claim 0 <= result <= @motor.speed
+  claim result == longest_stride(@start, @target, @ticks)
 
   max(-@stride, @stride + min(@remainder, 1))
 }
