@@ -1,5 +1,8 @@
 // Fixed-point angles, sines and rotations. They are all the geometry that a tick needs.
+part proofs/fixed
+
 import math { tau }
+import ./vector { Vector }
 
 // A fraction of a turn, in units of 2^-32. It wraps around, as angles do.
 pub type Angle = u32
@@ -41,7 +44,11 @@ fn sine(angle: Angle) -> i32 {
 
 pub data Rotation { cos: i32, sin: i32 }
 
+pub spec fn Rotation.vector(self) -> Vector { Vector { x: @cos, y: @sin, z: 0 } }
+
 pub fn Rotation.new(angle: Angle) -> Rotation {
+  claim result.vector() == circle_point(angle) by { table_is_whole() }
+
   Rotation { cos: sine(angle +% quarter_turn), sin: sine(angle) }
 }
 
