@@ -20,6 +20,9 @@ const sines: List<i32> = List.filled_by(table_size + 1, index => {
   i32(from_float((tau * F64(index) / F64(table_size)).sin()))
 })
 
+// This is rounded up.
+pub const radians_in_turn = from_float(tau) + 1
+
 const quarter_turn: Angle = 1 << 30
 
 // Returns the nearest fixed-point number.

@@ -1,7 +1,6 @@
 // A stepper motor and its limits. A position counts steps from where the motor is parked, and
 // keeps counting past a full turn, so it also says how far the cable is wound.
-import math { tau }
-import ./fixed { Angle }
+import ./fixed { Angle, radians_in_turn }
 
 // These two limits keep the fixed-point arithmetic within 64 bits.
 pub const max_steps = 1 << 24
@@ -53,8 +52,6 @@ pub fn Motor.degrees(self, steps: Int) -> F64 { 360.0 * F64(steps) / F64(@turn) 
 
 // Returns the size of some steps in fixed-point radians, rounded up.
 pub fn Motor.radians(self, steps: Int) -> Int { (steps * radians_in_turn).ceil_div(@turn) }
-
-const radians_in_turn = fixed.from_float(tau) + 1
 
 // Returns the fewest ticks in which the motor can get from one position to another.
 pub fn Motor.ticks_between(self, from: Position, to: Position) -> Int {

@@ -1,3 +1,5 @@
+import math { tau }
+
 fn with_turn(turn: Steps) -> Motor { Motor(turn, 10, 0, 0) }
 
 test "a step's angle is right to one unit" (turn: Steps, position: Position) {

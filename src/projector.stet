@@ -5,6 +5,7 @@
 // one carries the star ball, and beside it a mirror for each lamp, with a pan and a tilt motor.
 import ./drive { Drive }
 import ./fixed { Angle, Direction, Rotation }
+import ./horizon { rounding_margin }
 import ./motor { Motor, Position }
 
 // Every list of motors has the ball's three first, and then two for each lamp.
@@ -15,10 +16,6 @@ pub const precession_axis = 2
 pub fn pan_axis(lamp: Size) -> Int { 3 + 2 * lamp }
 
 pub fn tilt_axis(lamp: Size) -> Int { 4 + 2 * lamp }
-
-// A height is the sine of an altitude. This is 3 seconds of arc, which is several times all the
-// rounding in a beam's height.
-const rounding_margin = fixed.one >> 16
 
 type Clearance = Int where it >= rounding_margin
 

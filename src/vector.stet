@@ -1,4 +1,6 @@
 // Exact vectors, for proofs about how far apart two directions can be. None of this is built.
+import ./fixed { one }
+
 pub spec data Vector { x: Int, y: Int, z: Int }
 
 pub spec fn Vector.plus(self, other: Vector) -> Vector {
@@ -26,6 +28,15 @@ pub spec fn Vector.rounded(self, scale: Int) -> Vector {
 pub spec fn Vector.spun(self, spin: Vector) -> Vector {
   Vector { x: @x * spin.x - @y * spin.y, y: @x * spin.y + @y * spin.x, z: @z * spin.z }
 }
+
+// These two turn it by a point of the unit circle, whose radius is `one`, and so scale it by that.
+pub spec fn Vector.about_z(self, point: Vector) -> Vector { @spun(Vector { ..point, z: one }) }
+
+pub spec fn Vector.about_x(self, point: Vector) -> Vector {
+  @cycled().about_z(point).cycled().cycled()
+}
+
+pub spec fn Vector.cycled(self) -> Vector { Vector { x: @y, y: @z, z: @x } }
 
 // Says that the vector is no longer than this.
 pub spec fn Vector.is_within(self, length: Int) -> Bool {
@@ -125,4 +136,10 @@ pub proof fn spun_is_within(a: Vector, spin: Vector, length: Int, gain: Int) {
   mul_monotonic(a.dot(a), length * length, gain * gain)
   prove a.spun(spin).dot(a.spun(spin))
     == (spin.x * spin.x + spin.y * spin.y) * level + spin.z * spin.z * (a.z * a.z)
+}
+
+pub proof fn cycled_is_within(a: Vector, length: Int) {
+  require a.is_within(length)
+
+  claim a.cycled().is_within(length) and a.cycled().cycled().is_within(length)
 }
