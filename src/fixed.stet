@@ -68,6 +68,8 @@ fn Rotation.turn(self, first: i32, second: i32) -> (i32, i32) {
 // A vector whose length is one, apart from rounding.
 pub data Direction { x: i32, y: i32, z: i32 }
 
+pub spec fn Direction.vector(self) -> Vector { Vector { x: @x, y: @y, z: @z } }
+
 // The longitude runs from x toward y, and the latitude from there toward z.
 pub fn Direction.new(longitude: Angle, latitude: Angle) -> Direction {
   up = Rotation(latitude)
@@ -75,16 +77,22 @@ pub fn Direction.new(longitude: Angle, latitude: Angle) -> Direction {
 }
 
 pub fn Direction.about_x(self, rotation: Rotation) -> Direction {
+  claim result.vector() == @vector().about_x(rotation.vector()).rounded(one)
+
   (y, z) = rotation.turn(@y, @z)
   Direction { x: @x, y, z }
 }
 
 pub fn Direction.about_z(self, rotation: Rotation) -> Direction {
+  claim result.vector() == @vector().about_z(rotation.vector()).rounded(one)
+
   (x, y) = rotation.turn(@x, @y)
   Direction { x, y, z: @z }
 }
 
 // Returns the cosine of the angle between two directions.
 pub fn Direction.dot(self, other: Direction) -> Int {
+  claim result == @vector().dot(other.vector()).floor_div(one)
+
   (Int(@x) * other.x + Int(@y) * other.y + Int(@z) * other.z) >> fraction_bits
 }

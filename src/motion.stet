@@ -1,10 +1,51 @@
 // Says what a move of the whole projector is, at any of its ticks, and proves the rules of it. The
 // projector claims to follow this. None of it is built.
 import ./drive { longest_stride, paced }
-import ./fixed { radians_in_turn }
+import ./fixed { Angle, radians_in_turn }
 import ./horizon { Pose, rounding_margin }
-import ./motor { Motor }
+import ./motor { Motor, Position }
 import ./projector { Lighting }
+
+pub spec data Move {
+  motors: List<Motor>,
+  from: List<Position>,
+  to: List<Position>,
+  ticks: Int,
+  obliquity: Angle,
+  lighting: Lighting,
+}
+
+pub spec fn Move.has_axis(self, axis: Int) -> Bool {
+  0 <= axis < @motors.size and @from.size == @motors.size and @to.size == @motors.size
+}
+
+pub spec fn Move.has_lamp(self, lamp: Int) -> Bool { lamp >= 0 and @has_axis(4 + 2 * lamp) }
+
+pub spec fn Move.track(self, axis: Int) -> Track {
+  require @has_axis(axis)
+
+  Track { motor: @motors[axis], start: @from[axis], target: @to[axis], ticks: @ticks }
+}
+
+pub spec fn Move.mount(self, lamp: Int) -> Mount {
+  require @has_lamp(lamp)
+
+  Mount {
+    latitude: @track(0),
+    daily: @track(1),
+    precession: @track(2),
+    pan: @track(3 + 2 * lamp),
+    tilt: @track(4 + 2 * lamp),
+    obliquity: @obliquity,
+  }
+}
+
+// A lamp is open exactly when the show is lit and its beam clears the horizon.
+pub spec fn Move.is_open(self, lamp: Int, tick: Int) -> Bool {
+  require @has_lamp(lamp)
+
+  @lighting == :lit and @mount(lamp).is_clear(tick)
+}
 
 // One motor's part in a move.
 pub spec data Track { motor: Motor, start: Int, target: Int, ticks: Int }

@@ -1,6 +1,6 @@
 // A stepper motor and its limits. A position counts steps from where the motor is parked, and
 // keeps counting past a full turn, so it also says how far the cable is wound.
-import ./fixed { Angle, radians_in_turn }
+import ./fixed { Angle, circle_point, radians_in_turn }
 
 // These two limits keep the fixed-point arithmetic within 64 bits.
 pub const max_steps = 1 << 24
@@ -29,6 +29,9 @@ pub fn Motor.allows(self, position: Int) -> Bool { @low <= position <= @high }
 // winding of the cable can't change the answer.
 pub fn Motor.angle_at(self, position: Int) -> Angle {
   claim result == @wound_angle(position).floor_mod(1 << 32)
+  claim circle_point(result) == circle_point(@wound_angle(position)) by {
+    fixed.circle_repeats(@wound_angle(position))
+  }
 
   u32((position.floor_mod(@turn) * @step_angle) >> 24)
 }

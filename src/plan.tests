@@ -95,7 +95,9 @@ test "any tick is the same as it is in a whole run" (motors: [DrawnMotor; 5], cu
   legs = legs_of(show)
   play(show, legs, (machine, span) => {
     for tick in [span.first_tick, span.first_tick + span.ticks - 1] {
-      expect projector_at(show, legs, tick) == machine
+      found = projector_at(show, legs, tick)
+      expect found.drives == machine.drives and found.lamps == machine.lamps
+      expect found.compass() == machine.compass()
     }
   })
 }

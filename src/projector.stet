@@ -4,8 +4,9 @@
 // The latitude axis carries the daily axis, which carries the precession axis at a fixed lean. That
 // one carries the star ball, and beside it a mirror for each lamp, with a pan and a tilt motor.
 import ./drive { Drive }
-import ./fixed { Angle, Direction, Rotation }
+import ./fixed { Angle, Direction, Rotation, circle_point }
 import ./horizon { rounding_margin }
+import ./motion { Move, Track }
 import ./motor { Motor, Position }
 
 // Every list of motors has the ball's three first, and then two for each lamp.
@@ -32,73 +33,143 @@ pub type Projector {
   pub readonly lamps: List<Lamp>,
   lean: Rotation,
   lighting: Lighting = :dark,
+  pub readonly move: ProofOnly<Move>,  // The one that it's making, or has just finished.
 } where drives.size == 3 + 2 * lamps.size
+  // All the motors have done the same share of one move.
+  claim follow(@drives, @move, @drives[0].ticks_done)
+
+  // From a move's first tick on, each shutter is as the move says.
+  claim if @drives[0].ticks_done > 0 {
+    every index, lamp in @lamps { lamp.is_open == @move.is_open(index, @drives[0].ticks_done) }
+  }
+
+  claim have_clearances(@lamps, @move)
+  claim @lean.vector() == circle_point(@move.obliquity) and @lighting == @move.lighting
+
+spec fn follow(drives: [Drive], move: Move, ticks_done: Int) -> Bool {
+  move.has_axis(0) and move.motors.size == drives.size and every axis, drive in drives {
+    drive.ticks_done == ticks_done
+      and move.track(axis) == Track {
+        motor: drive.motor,
+        start: drive.start,
+        target: drive.target,
+        ticks: drive.ticks,
+      }
+  }
+}
+
+spec fn have_clearances(lamps: [Lamp], move: Move) -> Bool {
+  every index, lamp in lamps {
+    move.has_lamp(index) and lamp.clearance == rounding_margin + move.mount(index).swing()
+  }
+}
+
+pub spec fn Projector.ticks_done(self) -> Int { @drives[0].ticks_done }
 
 pub fn Projector.standing(motors: [Motor], positions: [Position], obliquity: Angle) -> Projector {
   require motors.size >= 3, motors.size % 2 == 1, positions.size == motors.size
+  claim result.ticks_done() == 1
+  claim result.move
+    == Move { motors, from: positions, to: positions, ticks: 1, obliquity, lighting: :dark }
 
   Projector {
     drives: List.filled_by(motors.size, axis => Drive.standing(motors[axis], positions[axis])),
     lamps: List.filled((motors.size - 3) / 2, Lamp {}),
     lean: Rotation(obliquity),
+    move: proof_only(
+      Move { motors, from: positions, to: positions, ticks: 1, obliquity, lighting: :dark }
+    ),
   }
 }
 
 // Sets every motor off toward its target, so that they all arrive after this many ticks.
 pub fn Projector.begin_move(edit self, targets: [Position], ticks: Size, lighting: Lighting) {
   require targets.size == @drives.size
+  proved require @ticks_done() == @move.ticks
+  claim @move == Move { ..old @move, from: (old @move).to, to: targets, ticks, lighting }
+  claim @ticks_done() == 0
 
+  @move = proof_only(Move { ..@move, from: @move.to, to: targets, ticks, lighting })
   for axis, target in targets { @drives[axis].head_for(target, ticks) }
   @lighting = lighting
+  prove follow(@drives, @move, 0)
 
   // However the steps fall within a tick, a beam can't swing further than its five axes together.
-  ball_swing = @swing(latitude_axis) + @swing(daily_axis) + @swing(precession_axis)
+  ball_swing = swing_of(@drives[latitude_axis])
+    + swing_of(@drives[daily_axis])
+    + swing_of(@drives[precession_axis])
   for lamp in 0..@lamps.size {
-    swing = ball_swing + @swing(pan_axis(lamp)) + @swing(tilt_axis(lamp))
+    invariant @lamps.size == old @lamps.size
+    invariant every index in 0..lamp {
+      @lamps[index].clearance == rounding_margin + @move.mount(index).swing()
+    }
+
+    swing = ball_swing + swing_of(@drives[pan_axis(lamp)]) + swing_of(@drives[tilt_axis(lamp)])
     @lamps[lamp].clearance = rounding_margin + swing
   }
 }
 
-// Returns the furthest that an axis turns in a tick of this move, in fixed-point radians.
-fn Projector.swing(self, axis: Int) -> Int {
-  @drives[axis].motor.radians(@drives[axis].most_steps())
+// Returns the furthest that an axis turns in a tick of its move, in fixed-point radians.
+fn swing_of(drive: Drive) -> Int {
+  claim result
+    == Track {
+      motor: drive.motor,
+      start: drive.start,
+      target: drive.target,
+      ticks: drive.ticks,
+    }.swing()
+
+  drive.motor.radians(drive.most_steps())
 }
 
 // Runs one tick. Afterward the lamps say how their shutters had to be set for the whole of it.
 pub fn Projector.advance(edit self) {
   claim never allocates
+  claim @move == old @move and @ticks_done() == old @ticks_done() + 1
 
   // No motor exceeds its speed.
   claim every axis, drive in @drives {
     (drive.position - (old @drives)[axis].position).abs() <= drive.motor.speed
   }
 
-  // A lamp is open exactly when the show is lit and its beam clears the horizon.
-  claim every index, lamp in @lamps {
-    lamp.is_open
-      == (@lighting == :lit
-        and beam_of(@drives, index).dot(zenith_of(@drives, @lean)) > lamp.clearance)
-  }
-
-  // So no lamp is open with its beam on the horizon or below it.
-  claim every index, lamp in @lamps {
-    if lamp.is_open { beam_of(@drives, index).dot(zenith_of(@drives, @lean)) > 0 }
-  }
-
   for edit drive in @drives { drive.advance() }
-  zenith = zenith_of(@drives, @lean)
-  for lamp in 0..@lamps.size {
-    height = beam_of(@drives, lamp).dot(zenith)
-    @lamps[lamp].is_open = @lighting == :lit and height > @lamps[lamp].clearance
-  }
+  set_shutters(edit @lamps, @drives, @lean, @lighting, @move)
 }
 
 // Runs this many ticks, in the time of one.
 pub fn Projector.advance_by(edit self, ticks: Size) {
   require ticks > 0
+  claim @move == old @move and @ticks_done() == old @ticks_done() + ticks
 
-  for edit drive in @drives { drive = drive.after(ticks - 1) }
-  @advance()
+  for edit drive in @drives { drive = drive.after(ticks) }
+  set_shutters(edit @lamps, @drives, @lean, @lighting, @move)
+}
+
+fn set_shutters(
+  edit lamps: [Lamp],
+  drives: [Drive],
+  lean: Rotation,
+  lighting: Lighting,
+  move: ProofOnly<Move>,
+) {
+  proved require drives.size >= 3
+    and follow(drives, move, drives[0].ticks_done)
+    and have_clearances(lamps, move)
+  proved require lean.vector() == circle_point(move.obliquity) and lighting == move.lighting
+  claim have_clearances(lamps, move)
+  claim every index, lamp in lamps { lamp.is_open == move.is_open(index, drives[0].ticks_done) }
+
+  zenith = zenith_of(drives, lean)
+  for lamp in 0..lamps.size {
+    invariant have_clearances(lamps, move)
+    invariant every index in 0..lamp {
+      lamps[index].is_open == move.is_open(index, drives[0].ticks_done)
+    }
+
+    height = beam_of(drives, lamp).dot(zenith)
+    prove height == move.mount(lamp).height(drives[0].ticks_done)
+    lamps[lamp].is_open = lighting == :lit and height > lamps[lamp].clearance
+  }
 }
 
 // Returns for how many more ticks of this move, up to `limit`, every shutter stays as it is.
