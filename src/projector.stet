@@ -174,18 +174,53 @@ fn set_shutters(
 
 // Returns for how many more ticks of this move, up to `limit`, every shutter stays as it is.
 pub fn Projector.steady_ticks(self, limit: Size) -> Size {
+  require 0 < @drives[0].ticks_done <= @drives[0].ticks - limit
+  claim result <= limit
+  claim every index in 0..@lamps.size { @is_steady(index, result + 1) }
+
+  // One of them moves in the tick after those.
+  claim if result < limit {
+    any index in 0..@lamps.size { not @is_unmoved(index, result + 1) }
+  }
+
   if @lighting == :dark { return limit }
 
   // The lamps take turns, so that none is followed far past the tick at which another changes.
   var known_until = List.filled(@lamps.size, 0), ahead = 0
   while ahead <= limit {
+    invariant known_until.size == @lamps.size and ahead >= 0
+    invariant every index, until in known_until {
+      ahead <= until and @is_steady(index, min(until, limit + 1))
+    }
+
     zenith = @zenith_after(ahead)
     var soonest = limit
     for index, lamp in @lamps {
+      invariant known_until.size == @lamps.size and ahead <= soonest <= limit
+      invariant every other, until in known_until {
+        ahead <= until and @is_steady(other, min(until, limit + 1))
+      }
+
+      invariant every other in 0..index { soonest < known_until[other] }
+
       if known_until[index] <= ahead {
         height = @beam_after(index, ahead).dot(zenith)
+        spec mount = @move.mount(index)
+        prove height == mount.height(@ticks_done() + ahead)
+        prove @is_unmoved(index, ahead) == ((height > lamp.clearance) == lamp.is_open)
         if (height > lamp.clearance) != lamp.is_open { return ahead - 1 }
         known_until[index] = ahead + 1 + lamp.ticks_on_same_side(height, limit)
+        prove every later in ahead..min(known_until[index], limit + 1) {
+          @is_unmoved(index, later)
+        } by {
+          motion.height_keeps_within_swing(
+            mount,
+            @move.ticks,
+            @ticks_done() + ahead,
+            @ticks_done() + later,
+          )
+          mul_monotonic(later - ahead, known_until[index] - ahead - 1, mount.swing())
+        }
       }
 
       soonest = min(soonest, known_until[index] - 1)
@@ -197,15 +232,40 @@ pub fn Projector.steady_ticks(self, limit: Size) -> Size {
   limit
 }
 
+// Says that a lamp's shutter will be as it is now, after this many more ticks.
+pub spec fn Projector.is_unmoved(self, lamp: Int, ticks: Int) -> Bool {
+  require 0 <= lamp < @lamps.size
+
+  @move.is_open(lamp, @ticks_done() + ticks) == @lamps[lamp].is_open
+}
+
+// The same for any fewer ticks than `until`.
+pub spec fn Projector.is_steady(self, lamp: Int, until: Int) -> Bool {
+  require 0 <= lamp < @lamps.size
+
+  every ticks in 0..until { @is_unmoved(lamp, ticks) }
+}
+
 // Returns a number of ticks in which a beam at this height can't get to the lamp's clearance. The
 // margin covers the rounding in this height and in the later ones.
 fn Lamp.ticks_on_same_side(self, height: Int, limit: Size) -> Size {
+  claim result * (@clearance - rounding_margin)
+    <= max((height - @clearance).abs() - rounding_margin, 0)
+
   swing = @clearance - rounding_margin
   if swing == 0 { return limit }
   max((height - @clearance).abs() - rounding_margin, 0) / swing
 }
 
 fn Projector.zenith_after(self, ticks: Size) -> Direction {
+  spec tick = @ticks_done() + ticks
+  claim result.vector() == horizon.zenith(
+    @move.track(latitude_axis).angle(tick),
+    @move.track(daily_axis).angle(tick),
+    @move.track(precession_axis).angle(tick),
+    @move.obliquity,
+  )
+
   latitude = Rotation(@drives[latitude_axis].angle_after(ticks))
   turned(
     Direction { x: latitude.cos, y: 0, z: latitude.sin },
@@ -216,6 +276,11 @@ fn Projector.zenith_after(self, ticks: Size) -> Direction {
 }
 
 fn Projector.beam_after(self, lamp: Size, ticks: Size) -> Direction {
+  require lamp < @lamps.size
+
+  spec pose = @move.mount(lamp).pose(@ticks_done() + ticks)
+  claim result.vector() == horizon.beam(pose.pan, pose.tilt)
+
   Direction(@drives[pan_axis(lamp)].angle_after(ticks), @drives[tilt_axis(lamp)].angle_after(ticks))
 }
 
