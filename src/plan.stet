@@ -25,6 +25,9 @@ pub fn Leg.arrival(self) -> Int { @start + @jump.ticks }
 
 pub fn Leg.end(self) -> Int { @arrival() + @hold_ticks }
 
+// The same as `end`, for claims.
+pub spec fn Leg.last_tick(self) -> Int { @start + @jump.ticks + @hold_ticks }
+
 pub fn Leg.is_hold(self, tick: Int) -> Bool { tick > @arrival() }
 
 pub fn total_ticks(legs: [Leg]) -> Int {
@@ -35,17 +38,21 @@ pub fn total_ticks(legs: [Leg]) -> Int {
 // How long a jump takes, and which axis needs all of that time. It has none if nothing moves.
 pub data Pace { ticks: Size, slowest: Size? }
 
+// Says that every motor has time to arrive, and that the slowest couldn't arrive a tick sooner.
+pub spec fn Pace.suits(self, motors: [Motor], from: [Position], to: [Position]) -> Bool {
+  from.size == motors.size
+    and to.size == motors.size
+    and (every axis, motor in motors { (to[axis] - from[axis]).abs() <= @ticks * motor.speed })
+    and match @slowest {
+      some(axis) =>
+        axis < motors.size and (to[axis] - from[axis]).abs() > (@ticks - 1) * motors[axis].speed
+      none => @ticks == 0
+    }
+}
+
 fn pace(motors: [Motor], from: [Position], to: [Position]) -> Pace {
   require from.size == motors.size, to.size == motors.size
-
-  // Every motor has time to arrive.
-  claim every axis, motor in motors { (to[axis] - from[axis]).abs() <= result.ticks * motor.speed }
-
-  // The slowest couldn't arrive a tick sooner.
-  claim match result.slowest {
-    some(axis) => (to[axis] - from[axis]).abs() > (result.ticks - 1) * motors[axis].speed
-    none => result.ticks == 0
-  }
+  claim result.suits(motors, from, to)
 
   var found = Pace { ticks: 0, slowest: none }
   for axis, motor in motors {
@@ -56,14 +63,64 @@ fn pace(motors: [Motor], from: [Position], to: [Position]) -> Pace {
   found
 }
 
+pub spec fn motors_of(show: Show) -> List<Motor> { show.axes.map(axis => axis.motor) }
+
+// Says that a leg begins at this place and time, ends on the cables, and takes its slowest's time.
+pub spec fn Leg.follows(self, motors: [Motor], from: [Position], start: Int) -> Bool {
+  @start == start
+    and @jump.suits(motors, from, @targets)
+    and @hold_ticks > 0
+    and every axis, motor in motors { motor.low <= @targets[axis] <= motor.high }
+}
+
+// Says that each leg begins where and when the one before it ended, and the first at park.
+pub spec fn are_joined(motors: [Motor], legs: [Leg], parked: [Position]) -> Bool {
+  every index, leg in legs {
+    if index == 0 {
+      leg.follows(motors, parked, 0)
+    } else {
+      leg.follows(motors, legs[index - 1].targets, legs[index - 1].last_tick())
+    }
+  }
+}
+
+// Says that the legs go from park through each of the show's cues, and back to park.
+pub spec fn is_plan(show: Show, legs: [Leg]) -> Bool {
+  legs.size == show.cues.size + 1
+    and (every index, cue in show.cues {
+      identical(legs[index].cue, some(cue)) and legs[index].hold_ticks == cue.hold_ticks
+    })
+    and legs[legs.size - 1].cue is none
+    and (every target in legs[legs.size - 1].targets { target == 0 })
+    and are_joined(motors_of(show), legs, legs[legs.size - 1].targets)
+}
+
 pub fn legs_of(show: Show) -> List<Leg> {
+  claim if succeeds { is_plan(show, result) }
+
   motors = show.motors()
   aims = show.cues.map(cue => aim(show, cue))
   routes = List.filled_by(motors.size, axis => route(show, axis, aims))
   parked = List<Position>.filled(motors.size, 0)
+  prove motors == motors_of(show)
+  prove every axis, positions in routes {
+    positions.size == show.cues.size
+      and every position in positions { motors[axis].allows(position) }
+  }
 
   var legs = List<Leg>(), from = copy parked, start = 0
   for index, cue in show.cues {
+    invariant legs.size == index and are_joined(motors, legs, parked)
+    invariant every done, leg in legs {
+      identical(leg.cue, some(show.cues[done])) and leg.hold_ticks == show.cues[done].hold_ticks
+    }
+
+    invariant if index == 0 {
+      from == parked and start == 0
+    } else {
+      from == legs[index - 1].targets and start == legs[index - 1].last_tick()
+    }
+
     targets: List<Position> = routes.map(positions => positions[index])
     jump = pace(motors, from, targets)
     legs.push(Leg { cue, targets, start, jump, hold_ticks: cue.hold_ticks })
@@ -96,6 +153,12 @@ fn aim(show: Show, cue: Cue) -> List<Angle> {
 }
 
 fn route(show: Show, index: Size, aims: [List<Angle>]) -> List<Position> {
+  require index < show.axes.size
+  claim if succeeds {
+    result.size == aims.size
+      and every position in result { show.axes[index].motor.allows(position) }
+  }
+
   axis = show.axes[index]
   steps: List<Position> = aims.map(angles => axis.motor.nearest_step(angles[index]))
   winding.route(axis.motor, steps) catch winding.OutOfReach { cue } {
