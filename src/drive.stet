@@ -31,6 +31,13 @@ pub proof fn pace_is_even(start: Int, target: Int, ticks: Int, earlier: Int, lat
   prove (to - from).abs() * ticks < ((later - earlier) * stride + 1) * ticks
 }
 
+pub proof fn pace_is_within_a_step(start: Int, target: Int, ticks: Int, done: Int) {
+  require ticks > 0
+
+  claim ((paced(start, target, ticks, done) - start) * ticks - (target - start) * done).abs()
+    < ticks
+}
+
 // A move spreads its steps evenly over its ticks, as Bresenham's algorithm draws a line. Each tick
 // makes `stride` steps, and one more whenever `carry` overflows, so no tick has to divide.
 pub type Drive {

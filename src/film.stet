@@ -43,6 +43,8 @@ pub fn each_picture<E: Copy>(
   interval: Int?,
   save: concurrent fn(Str, [u8]) fails E,
 ) {
+  proved require plan.is_plan(show, legs)
+
   painter = Painter(show)
   digits = "{plan.total_ticks(legs)}".size
   with Easels = Idle {} {

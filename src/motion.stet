@@ -111,11 +111,8 @@ pub spec fn Mount.passes(self, tick: Int, pose: Pose) -> Bool {
     and pose.obliquity == @obliquity
 }
 
-// The angle may be between two steps. This takes its ends from the gearing alone, rounded outward.
 pub spec fn Track.passes(self, tick: Int, angle: Int) -> Bool {
-  (from, to) = (@position(tick - 1), @position(tick))
-  (angle + 1) * @motor.turn > min(from, to) << 32
-    and (angle - 1) * @motor.turn < max(from, to) << 32
+  @motor.passes(@position(tick - 1), @position(tick), angle)
 }
 
 // A lamp that's clear in a tick points above the horizon all through it, with half of the margin

@@ -42,6 +42,12 @@ pub spec fn Motor.wound_angle(self, position: Int) -> Int {
   (position.floor_div(@turn) << 32) + ((position.floor_mod(@turn) * @step_angle) >> 24)
 }
 
+// Says that the axis passes an angle between two positions, perhaps in the middle of a step. This
+// takes the ends from the gearing alone, and rounds them outward.
+pub spec fn Motor.passes(self, from: Int, to: Int, angle: Int) -> Bool {
+  (angle + 1) * @turn > min(from, to) << 32 and (angle - 1) * @turn < max(from, to) << 32
+}
+
 // An axis's angle is the share of a turn that its gearing gives, less two units at most.
 pub proof fn wound_angle_is_true(motor: Motor, position: Int) {
   claim 0 <= (position << 32) - motor.wound_angle(position) * motor.turn <= 2 * motor.turn

@@ -2,19 +2,23 @@
 import ./fixed { Angle }
 import ./motor { Motor, Position }
 import ./projector { Projector }
-import ./show { Cue, Show }
+import ./rules { Script }
+import ./show { Cue, Hold, Show }
 import ./sky
 import ./statement { Mistake }
 import ./winding
+
+// This leaves room in an Int for one more jump and hold.
+type Tick = Int where 0 <= it <= 126 << 56
 
 // A jump and the hold that follows it. A show has a leg for each cue, and then one that parks the
 // motors in the dark, so that the next show begins with its cables unwound.
 pub data Leg {
   cue: Cue?,
   targets: List<Position>,
-  start: Int,  // How many ticks come before it.
+  start: Tick,  // How many ticks come before it.
   jump: Pace,
-  hold_ticks: Int,
+  hold_ticks: Hold,
 }
 
 pub fn Leg.name(self) -> Str {
@@ -25,8 +29,7 @@ pub fn Leg.arrival(self) -> Int { @start + @jump.ticks }
 
 pub fn Leg.end(self) -> Int { @arrival() + @hold_ticks }
 
-// The same as `end`, for claims.
-pub spec fn Leg.last_tick(self) -> Int { @start + @jump.ticks + @hold_ticks }
+pub spec fn Leg.has(self, tick: Int) -> Bool { @start < tick <= @end() }
 
 pub fn Leg.is_hold(self, tick: Int) -> Bool { tick > @arrival() }
 
@@ -69,7 +72,6 @@ pub spec fn motors_of(show: Show) -> List<Motor> { show.axes.map(axis => axis.mo
 pub spec fn Leg.follows(self, motors: [Motor], from: [Position], start: Int) -> Bool {
   @start == start
     and @jump.suits(motors, from, @targets)
-    and @hold_ticks > 0
     and every axis, motor in motors { motor.low <= @targets[axis] <= motor.high }
 }
 
@@ -79,7 +81,7 @@ pub spec fn are_joined(motors: [Motor], legs: [Leg], parked: [Position]) -> Bool
     if index == 0 {
       leg.follows(motors, parked, 0)
     } else {
-      leg.follows(motors, legs[index - 1].targets, legs[index - 1].last_tick())
+      leg.follows(motors, legs[index - 1].targets, legs[index - 1].end())
     }
   }
 }
@@ -118,7 +120,7 @@ pub fn legs_of(show: Show) -> List<Leg> {
     invariant if index == 0 {
       from == parked and start == 0
     } else {
-      from == legs[index - 1].targets and start == legs[index - 1].last_tick()
+      from == legs[index - 1].targets and start == legs[index - 1].end()
     }
 
     targets: List<Position> = routes.map(positions => positions[index])
@@ -170,12 +172,26 @@ fn route(show: Show, index: Size, aims: [List<Angle>]) -> List<Position> {
 }
 
 // Returns the index of the leg that a tick is in. Ticks count from 1.
-pub fn leg_at(legs: [Leg], tick: Int) -> Size { legs.partition_point(leg => leg.end() < tick) }
+pub fn leg_at(legs: [Leg], tick: Int) -> Size {
+  claim result == 0 or legs[result - 1].end() < tick
+  claim result == legs.size or tick <= legs[result].end()
+
+  legs.partition_point(leg => leg.end() < tick)
+}
 
 // Returns the projector as it is after a tick, without running the ticks before it.
 pub fn projector_at(show: Show, legs: [Leg], tick: Int) -> Projector {
+  require tick >= 1
+  proved require is_plan(show, legs)
+
+  spec script = Script { show, legs }
+  claim script.has_tick(tick) and (result.move, result.ticks_done()) == script.move_of(tick)
+  claim every axis, drive in result.drives { drive.position == script.position(axis, tick) }
+  claim every index, lamp in result.lamps { lamp.is_open == script.is_open(index, tick) }
+
   index = leg_at(legs, tick)
   leg = legs[index]
+  proof rules.ticks_are_in_one_leg(script, index, tick)
 
   // A hold is a move that goes nowhere, which sets the shutters for standing still. The first leg
   // starts where the last one ends, at park.
@@ -185,8 +201,7 @@ pub fn projector_at(show: Show, legs: [Leg], tick: Int) -> Projector {
     ((index - 1).floor_mod(legs.size), leg.jump.ticks, tick - leg.start)
   }
 
-  obliquity = sky.degrees(show.home.obliquity)
-  var machine = Projector.standing(show.motors(), legs[from].targets, obliquity)
+  var machine = Projector.standing(show.motors(), legs[from].targets, show.lean)
   machine.begin_move(leg.targets, ticks, if leg.cue is none { :dark } else { :lit })
   machine.advance_by(ticks_done)
   machine

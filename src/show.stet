@@ -2,6 +2,7 @@
 import random
 import time
 import ./calendar { Date, LocalTime }
+import ./fixed { Angle }
 import ./motor { Motor }
 import ./sky { Home, Orbit }
 import ./statement { Mistake, Statement, whole_in }
@@ -30,6 +31,7 @@ pub data Cue { name: Text, line: Int, when: LocalTime, latitude: F64, hold_ticks
 pub data Show {
   rate: Int,  // Ticks in a second.
   home: Home,
+  lean: Angle,       // How far the precession axis leans, which is the home world's obliquity.
   axes: List<Axis>,  // In the projector's order.
   planets: List<Planet>,
   stars: List<Star>,
@@ -61,9 +63,11 @@ pub fn Show.parse(text: Str) -> Show {
 
   axes = draft.axes()
   if draft.cues.is_empty() { fail Mistake { line: none, message: "the show has no cues" } }
+  home = draft.home else sky.earth
   Show {
     rate: draft.rate else default_rate,
-    home: draft.home else sky.earth,
+    home,
+    lean: sky.degrees(home.obliquity),
     axes,
     planets: draft.planets.values(),
     stars: take draft.stars,

@@ -19,6 +19,8 @@ pub fn write<E: Copy>(
   add: concurrent fn([u8]) fails E,
   chunk_bytes: Size = usual_chunk_bytes,
 ) {
+  proved require plan.is_plan(show, legs)
+
   add(header(show))
   total = plan.total_ticks(legs)
   row_bytes = longest_row(legs)
@@ -87,6 +89,8 @@ fn header(show: Show) -> List<u8> {
 
 // Adds the rows of any ticks, including `last`.
 fn add_rows(edit out: Buffer, show: Show, legs: [Leg], first: Int, last: Int) {
+  proved require plan.is_plan(show, legs)
+
   var tick = first
   while tick <= last {
     leg = legs[plan.leg_at(legs, tick)]

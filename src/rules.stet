@@ -1,0 +1,188 @@
+// Says where each motor and shutter is at each tick of a planned show, and proves the rules of
+// NOTES.md for that. The projector and the timeline claim to follow it. None of it is built.
+import ./horizon { Pose, in_full, rounding_margin }
+import ./motion { Move }
+import ./plan { Leg, is_plan, motors_of }
+import ./show { Show }
+import ./drive
+
+pub spec data Script { show: Show, legs: List<Leg> }
+
+pub spec fn Script.is_planned(self) -> Bool { is_plan(@show, @legs) }
+
+pub spec fn Script.has_tick(self, tick: Int) -> Bool {
+  @is_planned() and 1 <= tick <= @legs[@legs.size - 1].end()
+}
+
+pub spec fn Script.has_axis(self, axis: Int) -> Bool { 0 <= axis < @show.axes.size }
+
+pub spec fn Script.has_lamp(self, lamp: Int) -> Bool { lamp >= 0 and @has_axis(4 + 2 * lamp) }
+
+// The index of the leg that a tick is in.
+pub spec fn Script.leg_of(self, tick: Int) -> Int {
+  claim @legs.size == 0 or 0 <= result < @legs.size
+
+  @legs.find_where(leg => tick <= leg.end()) else @legs.size - 1
+}
+
+// The move that a tick is in, and how many of its ticks are then done. Each tick of a hold is a
+// move that goes nowhere.
+pub spec fn Script.move_of(self, tick: Int) -> (Move, Int) {
+  require @legs.size > 0
+
+  index = @leg_of(tick)
+  leg = @legs[index]
+  hold = Move {
+    motors: motors_of(@show),
+    from: leg.targets,
+    to: leg.targets,
+    ticks: 1,
+    obliquity: @show.lean,
+    lighting: if leg.cue is none { :dark } else { :lit },
+  }
+
+  if tick > leg.start + leg.jump.ticks { return (hold, 1) }
+  before = @legs[if index == 0 { @legs.size - 1 } else { index - 1 }]
+  (Move { ..hold, from: before.targets, ticks: leg.jump.ticks }, tick - leg.start)
+}
+
+// A motor's position at the end of a tick. It's parked before the first.
+pub spec fn Script.position(self, axis: Int, tick: Int) -> Int {
+  if tick < 1 or @legs.size == 0 { return 0 }
+  (move, done) = @move_of(tick)
+  if move.has_axis(axis) { move.track(axis).position(done) } else { 0 }
+}
+
+pub spec fn Script.is_open(self, lamp: Int, tick: Int) -> Bool {
+  if @legs.size == 0 { return false }
+  (move, done) = @move_of(tick)
+  move.has_lamp(lamp) and move.is_open(lamp, done)
+}
+
+// Rules 1 and 2. No motor exceeds its speed, or passes an end of its cable.
+pub proof fn motors_keep_their_limits(script: Script, axis: Int, tick: Int) {
+  require script.has_tick(tick), script.has_axis(axis)
+
+  spec motor = script.show.axes[axis].motor
+  claim (script.position(axis, tick) - script.position(axis, tick - 1)).abs() <= motor.speed
+  claim motor.low <= script.position(axis, tick) <= motor.high
+
+  (move, done) = script.move_of(tick)
+  ticks_join(script, axis, tick)
+  drive.pace_is_even(move.from[axis], move.to[axis], move.ticks, done - 1, done)
+  prove (move.to[axis] - move.from[axis]).abs() <= move.ticks * motor.speed
+  prove drive.longest_stride(move.from[axis], move.to[axis], move.ticks) <= motor.speed
+}
+
+// Says that an axis passes an angle during a tick.
+pub spec fn Script.passes(self, axis: Int, tick: Int, angle: Int) -> Bool {
+  @has_axis(axis)
+    and @show.axes[axis].motor.passes(@position(axis, tick - 1), @position(axis, tick), angle)
+}
+
+// Says that a lamp may point this way during a tick, in whatever order its five motors step.
+pub spec fn Script.may_point(self, lamp: Int, tick: Int, pose: Pose) -> Bool {
+  @passes(0, tick, pose.latitude)
+    and @passes(1, tick, pose.daily)
+    and @passes(2, tick, pose.precession)
+    and @passes(3 + 2 * lamp, tick, pose.pan)
+    and @passes(4 + 2 * lamp, tick, pose.tilt)
+    and pose.obliquity == @show.lean
+}
+
+// Rule 3. An open lamp points above the horizon for the whole of its tick.
+pub proof fn open_lamps_are_above_horizon(script: Script, lamp: Int, tick: Int, pose: Pose) {
+  require script.has_tick(tick), script.has_lamp(lamp), script.may_point(lamp, tick, pose)
+
+  claim if script.is_open(lamp, tick) { pose.textbook_height() > in_full(rounding_margin / 2) }
+
+  (move, done) = script.move_of(tick)
+  ticks_join(script, 0, tick)
+  ticks_join(script, 1, tick)
+  ticks_join(script, 2, tick)
+  ticks_join(script, 3 + 2 * lamp, tick)
+  ticks_join(script, 4 + 2 * lamp, tick)
+  if script.is_open(lamp, tick) {
+    motion.stays_above_horizon(move.mount(lamp), move.ticks, done, pose)
+  }
+}
+
+// Rule 4. In a jump each motor is within a step of an even pace, which brings it to its target on
+// the last tick. It then stands still for the hold. `is_plan` says that the jump couldn't be
+// shorter.
+pub proof fn motors_keep_pace(script: Script, index: Int, axis: Int, tick: Int) {
+  require script.is_planned(), script.has_axis(axis), 0 <= index < script.legs.size
+  require script.legs[index].has(tick)
+
+  spec leg = script.legs[index]
+  spec from = script.position(axis, leg.start)
+  spec done = tick - leg.start
+  claim if done >= leg.jump.ticks {
+    script.position(axis, tick) == leg.targets[axis]
+  } else {
+    (
+      (script.position(axis, tick) - from) * leg.jump.ticks - (leg.targets[axis] - from) * done
+    ).abs() < leg.jump.ticks
+  }
+
+  ticks_are_in_one_leg(script, index, tick)
+  ticks_are_in_one_leg(script, index, leg.start + 1)
+  ticks_join(script, axis, leg.start + 1)
+  if done < leg.jump.ticks {
+    drive.pace_is_even(
+      script.move_of(tick).0.from[axis],
+      leg.targets[axis],
+      leg.jump.ticks,
+      0,
+      done,
+    )
+    prove from == script.move_of(tick).0.from[axis]
+    prove script.position(axis, tick) == drive.paced(from, leg.targets[axis], leg.jump.ticks, done)
+    drive.pace_is_within_a_step(from, leg.targets[axis], leg.jump.ticks, done)
+  }
+}
+
+// Each tick begins where the one before it ended.
+proof fn ticks_join(script: Script, axis: Int, tick: Int) {
+  require script.has_tick(tick), script.has_axis(axis)
+
+  spec move = script.move_of(tick).0
+  spec done = script.move_of(tick).1
+  claim move.has_axis(axis)
+    and move.motors[axis] == script.show.axes[axis].motor
+    and 1 <= done <= move.ticks
+  claim script.position(axis, tick - 1) == move.track(axis).position(done - 1)
+
+  index = script.leg_of(tick)
+  leg = script.legs[index]
+  prove leg.has(tick)
+  ticks_are_in_one_leg(script, index, tick)
+  if tick > leg.start + 1 {
+    ticks_are_in_one_leg(script, index, tick - 1)
+  } else if index > 0 {
+    ticks_are_in_one_leg(script, index - 1, tick - 1)
+  }
+}
+
+pub proof fn ticks_are_in_one_leg(script: Script, index: Int, tick: Int) {
+  require script.is_planned(), 0 <= index < script.legs.size, script.legs[index].has(tick)
+
+  claim script.has_tick(tick) and script.leg_of(tick) == index
+
+  legs = script.legs
+  prove every earlier in 0..index { legs[earlier].end() <= legs[index].start } by {
+    legs_are_in_order(script, earlier, index)
+  }
+
+  legs_are_in_order(script, 0, index)
+  legs_are_in_order(script, index, legs.size - 1)
+}
+
+proof fn legs_are_in_order(script: Script, earlier: Int, later: Int) {
+  require script.is_planned(), 0 <= earlier <= later < script.legs.size
+  decreases later
+
+  claim earlier == later or script.legs[earlier].end() <= script.legs[later].start
+
+  if earlier < later { legs_are_in_order(script, earlier, later - 1) }
+}
