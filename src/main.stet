@@ -27,6 +27,13 @@ Options is cli.Cli { command as "COMMAND" }
 Pictures is cli.Cli { interval as "--every TICKS" }
 
 fn read_show(file: cli.File) -> (Show, List<plan.Leg>) {
+  // This is all that the proofs in rules.stet ask of a show and its legs.
+  claim if succeeds {
+    result.0.has_one_sky_per_name()
+      and plan.is_plan(result.0, result.1)
+      and plan.shows_its_cues(result.0, result.1)
+  }
+
   show = Show.parse(io.read_text(file.path()))
   legs = plan.legs_of(show)
   (show, legs)

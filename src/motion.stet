@@ -1,7 +1,7 @@
 // Says what a move of the whole projector is, at any of its ticks, and proves the rules of it. The
 // projector claims to follow this. None of it is built.
 import ./drive { longest_stride, paced }
-import ./fixed { Angle, radians_in_turn }
+import ./fixed { Angle, circle_point, radians_in_turn }
 import ./horizon { Pose, rounding_margin }
 import ./motor { Motor, Position }
 import ./projector { Lighting }
@@ -148,6 +148,41 @@ pub proof fn height_keeps_within_swing(mount: Mount, ticks: Int, earlier: Int, l
     mount.pose(earlier),
     (later - earlier) * mount.swing(),
   )
+}
+
+// Says that two tracks both stand still for a tick, a whole number of turns apart.
+pub spec fn Track.stands_like(self, other: Track) -> Bool {
+  @motor == other.motor
+    and @ticks == 1
+    and other.ticks == 1
+    and @start == @target
+    and other.start == other.target
+    and @target.floor_mod(@motor.turn) == other.target.floor_mod(@motor.turn)
+}
+
+pub proof fn winding_leaves_shutter(mount: Mount, other: Mount) {
+  require mount.latitude.stands_like(other.latitude), mount.daily.stands_like(other.daily)
+  require mount.precession.stands_like(other.precession), mount.obliquity == other.obliquity
+  require mount.pan.stands_like(other.pan), mount.tilt.stands_like(other.tilt)
+
+  claim mount.is_clear(1) == other.is_clear(1)
+
+  winding_leaves_point(mount.latitude, other.latitude)
+  winding_leaves_point(mount.daily, other.daily)
+  winding_leaves_point(mount.precession, other.precession)
+  winding_leaves_point(mount.pan, other.pan)
+  winding_leaves_point(mount.tilt, other.tilt)
+}
+
+proof fn winding_leaves_point(track: Track, other: Track) {
+  require track.stands_like(other)
+
+  claim circle_point(track.angle(1)) == circle_point(other.angle(1))
+  claim track.swing() == 0 and other.swing() == 0
+
+  fixed.circle_repeats(track.angle(1))
+  fixed.circle_repeats(other.angle(1))
+  prove track.angle(1).floor_mod(1 << 32) == other.angle(1).floor_mod(1 << 32)
 }
 
 proof fn passes_within_swing(track: Track, tick: Int, angle: Int) {

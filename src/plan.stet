@@ -1,4 +1,5 @@
 // Turns a show's cues into positions for each motor, and plays them on the projector.
+import ./calendar { LocalTime }
 import ./fixed { Angle }
 import ./motor { Motor, Position }
 import ./projector { Projector }
@@ -97,21 +98,44 @@ pub spec fn is_plan(show: Show, legs: [Leg]) -> Bool {
     and are_joined(motors_of(show), legs, legs[legs.size - 1].targets)
 }
 
+// Says that each leg brings each motor to the step that's nearest to its cue's sky.
+pub spec fn shows_its_cues(show: Show, legs: [Leg]) -> Bool {
+  every leg in legs {
+    if leg.cue is some(cue) { points_at(show, cue, leg.targets) }
+  }
+}
+
+pub spec fn points_at(show: Show, cue: Cue, targets: [Position]) -> Bool {
+  sky_angles(show, cue.when, cue.latitude) returns angles
+    and targets.size == show.axes.size
+    and every axis, target in targets { is_nearest(show.axes[axis].motor, target, angles, axis) }
+}
+
+spec fn is_nearest(motor: Motor, position: Int, angles: [Angle], axis: Int) -> Bool {
+  angles.get(axis) is some(angle) and position.floor_mod(motor.turn) == motor.nearest_step(angle)
+}
+
 pub fn legs_of(show: Show) -> List<Leg> {
-  claim if succeeds { is_plan(show, result) }
+  claim if succeeds { is_plan(show, result) and shows_its_cues(show, result) }
 
   motors = show.motors()
   aims = show.cues.map(cue => aim(show, cue))
-  routes = List.filled_by(motors.size, axis => route(show, axis, aims))
+  var routes = List<List<Position>>()
+  for axis in 0..motors.size {
+    invariant routes.size == axis
+    invariant every done, positions in routes {
+      is_route(show.axes[done].motor, positions, aims, done)
+    }
+
+    routes.push(route(show, axis, aims))
+  }
+
   parked = List<Position>.filled(motors.size, 0)
   prove motors == motors_of(show)
-  prove every axis, positions in routes {
-    positions.size == show.cues.size
-      and every position in positions { motors[axis].allows(position) }
-  }
 
   var legs = List<Leg>(), from = copy parked, start = 0
   for index, cue in show.cues {
+    invariant shows_its_cues(show, legs)
     invariant legs.size == index and are_joined(motors, legs, parked)
     invariant every done, leg in legs {
       identical(leg.cue, some(show.cues[done])) and leg.hold_ticks == show.cues[done].hold_ticks
@@ -124,6 +148,12 @@ pub fn legs_of(show: Show) -> List<Leg> {
     }
 
     targets: List<Position> = routes.map(positions => positions[index])
+    prove sky_angles(show, cue.when, cue.latitude) returns angles and angles == aims[index]
+    prove every axis, target in targets {
+      is_nearest(show.axes[axis].motor, target, aims[index], axis)
+    }
+
+    prove points_at(show, cue, targets)
     jump = pace(motors, from, targets)
     legs.push(Leg { cue, targets, start, jump, hold_ticks: cue.hold_ticks })
     start += jump.ticks + cue.hold_ticks
@@ -135,31 +165,40 @@ pub fn legs_of(show: Show) -> List<Leg> {
   legs
 }
 
+fn aim(show: Show, cue: Cue) -> List<Angle> {
+  sky_angles(show, cue.when, cue.latitude) catch Collision { planet } {
+    fail Mistake { line: cue.line, message: "{planet} collides with the home world" }
+  }
+}
+
+data Collision { planet: Text }
+
 // Returns the angle that a cue needs of each axis. It's worked out afresh from the date and the
 // latitude, and never from the cue before, so no error builds up over a show.
-fn aim(show: Show, cue: Cue) -> List<Angle> {
+fn sky_angles(show: Show, when: LocalTime, latitude: F64) -> List<Angle> {
   var angles: List<Angle> = [
-    sky.degrees(cue.latitude),
-    show.home.daily_angle(cue.when),
-    show.home.precession_angle(cue.when),
+    sky.degrees(latitude),
+    show.home.daily_angle(when),
+    show.home.precession_angle(when),
   ]
 
   for planet in show.planets {
-    (pan, tilt) = show.home.sight(planet.orbit, cue.when)
-      else fail Mistake { line: cue.line, message: "{planet.name} collides with the home world" }
-
+    (pan, tilt) = show.home.sight(planet.orbit, when) else fail Collision { planet: planet.name }
     angles.extend([pan, tilt])
   }
 
   angles
 }
 
+spec fn is_route(motor: Motor, positions: [Position], aims: [List<Angle>], axis: Int) -> Bool {
+  positions.size == aims.size and every cue, position in positions {
+    motor.allows(position) and is_nearest(motor, position, aims[cue], axis)
+  }
+}
+
 fn route(show: Show, index: Size, aims: [List<Angle>]) -> List<Position> {
   require index < show.axes.size
-  claim if succeeds {
-    result.size == aims.size
-      and every position in result { show.axes[index].motor.allows(position) }
-  }
+  claim if succeeds { is_route(show.axes[index].motor, result, aims, index) }
 
   axis = show.axes[index]
   steps: List<Position> = aims.map(angles => axis.motor.nearest_step(angles[index]))

@@ -3,7 +3,7 @@
 import ./horizon { Pose, in_full, rounding_margin }
 import ./motion { Move }
 import ./plan { Leg, is_plan, motors_of }
-import ./show { Show }
+import ./show { Cue, Show }
 import ./drive
 
 pub spec data Script { show: Show, legs: List<Leg> }
@@ -140,6 +140,41 @@ pub proof fn motors_keep_pace(script: Script, index: Int, axis: Int, tick: Int) 
     prove script.position(axis, tick) == drive.paced(from, leg.targets[axis], leg.jump.ticks, done)
     drive.pace_is_within_a_step(from, leg.targets[axis], leg.jump.ticks, done)
   }
+}
+
+// Rule 5. In the holds of a cue and its revisit, each motor is on the same step of its turn, and
+// each shutter is the same, however the cables are wound.
+pub proof fn revisits_are_exact(script: Script, tick: Int, other: Int) {
+  require script.show.has_one_sky_per_name(), plan.shows_its_cues(script.show, script.legs)
+  require script.held_cue(tick) is some(cue)
+    and script.held_cue(other) is some(revisit)
+    and cue.name == revisit.name
+
+  claim every axis, each in script.show.axes {
+    script.position(axis, tick).floor_mod(each.motor.turn)
+      == script.position(axis, other).floor_mod(each.motor.turn)
+  }
+
+  claim every lamp: Size {
+    if script.has_lamp(lamp) { script.is_open(lamp, tick) == script.is_open(lamp, other) }
+  }
+
+  (first, second) = (script.leg_of(tick), script.leg_of(other))
+  (move, again) = (script.move_of(tick).0, script.move_of(other).0)
+  prove script.show.cues[first].has_sky_of(script.show.cues[second])
+  prove every axis in 0..move.motors.size { move.track(axis).stands_like(again.track(axis)) }
+  prove every lamp: Size {
+    if script.has_lamp(lamp) { script.is_open(lamp, tick) == script.is_open(lamp, other) }
+  } by {
+    motion.winding_leaves_shutter(move.mount(lamp), again.mount(lamp))
+  }
+}
+
+// The cue whose hold a tick is in.
+pub spec fn Script.held_cue(self, tick: Int) -> Cue? {
+  if not @has_tick(tick) { return none }
+  leg = @legs[@leg_of(tick)]
+  if tick > leg.arrival() { leg.cue } else { none }
 }
 
 // Each tick begins where the one before it ended.

@@ -28,6 +28,10 @@ pub data Axis { name: Text, motor: Motor }
 pub type Hold = Int where 1 <= it <= 1 << 40
 pub data Cue { name: Text, line: Int, when: LocalTime, latitude: F64, hold_ticks: Hold }
 
+pub spec fn Cue.has_sky_of(self, other: Cue) -> Bool {
+  identical(@when, other.when) and identical(@latitude, other.latitude)
+}
+
 pub data Show {
   rate: Int,  // Ticks in a second.
   home: Home,
@@ -40,6 +44,15 @@ pub data Show {
 
 pub fn Show.motors(self) -> List<Motor> { @axes.map(axis => axis.motor) }
 
+// A revisit has its cue's name, so this says that it has that cue's date, time and latitude.
+pub spec fn Show.has_one_sky_per_name(self) -> Bool {
+  every cue in @cues {
+    every other in @cues {
+      if cue.name == other.name { cue.has_sky_of(other) }
+    }
+  }
+}
+
 // What's been read so far.
 type Draft {
   rate: Int? = none,
@@ -48,12 +61,20 @@ type Draft {
   planets: Map<Text, Planet> = Map(),
   stars: List<Star> = [],
   cues: List<Cue> = [],
-  cue_indexes: Map<Text, Int> = Map(),
+  cue_indexes: Map<Text, Size> = Map(),
 }
+  claim every name, index in @cue_indexes { index < @cues.size and @cues[index].name == name }
+  claim every cue in @cues {
+    @cue_indexes.get(cue.name) is some(index)
+      and @cues.get(index) is some(first)
+      and cue.has_sky_of(first)
+  }
 
 const default_rate = 50
 
 pub fn Show.parse(text: Str) -> Show {
+  claim if succeeds { result.has_one_sky_per_name() }
+
   var draft = Draft {}
   for index, line in text.trim_prefix("\u{feff}").lines() {
     var statement = Statement.parse(index + 1, line) else continue
@@ -103,8 +124,9 @@ fn Draft.add(edit self, edit statement: Statement) {
     :scatter => scatter(edit statement, edit @stars)
     :cue => {
       if @cue_indexes.has(statement.subject) { fail duplicate(statement) }
-      @cue_indexes[statement.subject] = @cues.size
-      @cues.push(read_cue(edit statement, @rate else default_rate))
+      cue = read_cue(edit statement, @rate else default_rate)
+      @cue_indexes[cue.name] = @cues.size
+      @cues.push(cue)
     }
     :revisit => {
       index = @cue_indexes.get(statement.subject)
