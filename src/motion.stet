@@ -2,7 +2,7 @@
 // projector claims to follow this. None of it is built.
 import ./drive { longest_stride, paced }
 import ./fixed { Angle, circle_point, radians_in_turn }
-import ./horizon { Pose, rounding_margin }
+import ./horizon { Pose, in_full, rounding_margin }
 import ./motor { Motor, Position }
 import ./projector { Lighting }
 
@@ -115,12 +115,12 @@ pub spec fn Track.passes(self, tick: Int, angle: Int) -> Bool {
   @motor.passes(@position(tick - 1), @position(tick), angle)
 }
 
-// A lamp that's clear in a tick points above the horizon all through it, with half of the margin
-// left for the error in the table's sines.
-pub proof fn stays_above_horizon(mount: Mount, ticks: Int, tick: Int, pose: Pose) {
-  require mount.takes(ticks), 1 <= tick <= ticks, mount.is_clear(tick), mount.passes(tick, pose)
+// All through a tick, a beam is within a swing and the rounding of the height that it ends at.
+pub proof fn keeps_near_its_height(mount: Mount, ticks: Int, tick: Int, pose: Pose) {
+  require mount.takes(ticks), 1 <= tick <= ticks, mount.passes(tick, pose)
 
-  claim pose.textbook_height() > horizon.in_full(rounding_margin / 2)
+  claim (pose.textbook_height() - in_full(mount.height(tick))).abs()
+    <= in_full(mount.swing() + rounding_margin / 2)
 
   passes_within_swing(mount.latitude, tick, pose.latitude)
   passes_within_swing(mount.daily, tick, pose.daily)

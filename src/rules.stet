@@ -90,21 +90,40 @@ pub spec fn Script.may_point(self, lamp: Int, tick: Int, pose: Pose) -> Bool {
     and pose.obliquity == @show.lean
 }
 
-// Rule 3. An open lamp points above the horizon for the whole of its tick.
+// Rule 3. An open lamp points above the horizon for the whole of its tick, with half of the margin
+// left for the error in the table's sines.
 pub proof fn open_lamps_are_above_horizon(script: Script, lamp: Int, tick: Int, pose: Pose) {
   require script.has_tick(tick), script.has_lamp(lamp), script.may_point(lamp, tick, pose)
 
   claim if script.is_open(lamp, tick) { pose.textbook_height() > in_full(rounding_margin / 2) }
 
   (move, done) = script.move_of(tick)
-  ticks_join(script, 0, tick)
-  ticks_join(script, 1, tick)
-  ticks_join(script, 2, tick)
-  ticks_join(script, 3 + 2 * lamp, tick)
-  ticks_join(script, 4 + 2 * lamp, tick)
-  if script.is_open(lamp, tick) {
-    motion.stays_above_horizon(move.mount(lamp), move.ticks, done, pose)
-  }
+  lamp_ticks_join(script, lamp, tick, pose)
+  motion.keeps_near_its_height(move.mount(lamp), move.ticks, done, pose)
+}
+
+// The other way round, a lamp that's 6 seconds of arc up in a cue's hold is open.
+pub proof fn risen_lamps_are_open(script: Script, lamp: Int, tick: Int, pose: Pose) {
+  require script.held_cue(tick) is not none,
+    script.has_lamp(lamp),
+    script.may_point(lamp, tick, pose)
+
+  claim if pose.textbook_height() > in_full(2 * rounding_margin) { script.is_open(lamp, tick) }
+
+  mount = script.move_of(tick).0.mount(lamp)
+  lamp_ticks_join(script, lamp, tick, pose)
+  prove mount.swing() == 0
+  motion.keeps_near_its_height(mount, 1, 1, pose)
+}
+
+// A show ends with every motor parked and every lamp shut.
+pub proof fn ends_parked(script: Script, axis: Int, lamp: Int) {
+  require script.is_planned(), script.has_axis(axis)
+
+  spec last = script.legs[script.legs.size - 1].end()
+  claim script.position(axis, last) == 0 and not script.is_open(lamp, last)
+
+  ticks_are_in_one_leg(script, script.legs.size - 1, last)
 }
 
 // Rule 4. In a jump each motor is within a step of an even pace, which brings it to its target on
@@ -197,6 +216,20 @@ proof fn ticks_join(script: Script, axis: Int, tick: Int) {
   } else if index > 0 {
     ticks_are_in_one_leg(script, index - 1, tick - 1)
   }
+}
+
+proof fn lamp_ticks_join(script: Script, lamp: Int, tick: Int, pose: Pose) {
+  require script.has_tick(tick), script.has_lamp(lamp), script.may_point(lamp, tick, pose)
+
+  spec move = script.move_of(tick).0
+  spec done = script.move_of(tick).1
+  claim move.has_lamp(lamp) and 1 <= done <= move.ticks and move.mount(lamp).passes(done, pose)
+
+  ticks_join(script, 0, tick)
+  ticks_join(script, 1, tick)
+  ticks_join(script, 2, tick)
+  ticks_join(script, 3 + 2 * lamp, tick)
+  ticks_join(script, 4 + 2 * lamp, tick)
 }
 
 pub proof fn ticks_are_in_one_leg(script: Script, index: Int, tick: Int) {
