@@ -6,6 +6,11 @@ pub const widest_store = 64
 
 pub fn Buffer.contents(self) -> [u8] { @bytes[..@size] }
 
+pub spec fn Buffer.is_whole(self) -> Bool { @size <= @bytes.size }
+
+// The contents, for claims.
+pub spec fn Buffer.text(self) -> [u8] { @bytes[..min(@size, @bytes.size)] }
+
 // Sets aside memory, which isn't touched until it's used, so that growing needn't move the bytes.
 pub fn Buffer.reserve(edit self, size: Size) {
   @bytes.reserve_exact(max(size + widest_store - @bytes.size, 0))
@@ -14,6 +19,8 @@ pub fn Buffer.reserve(edit self, size: Size) {
 pub fn Buffer.make_room(edit self, more: Size) { @bytes.grow_to(@size + more + widest_store, 0) }
 
 pub fn Buffer.extend(edit self, more: [u8]) {
+  claim @is_whole() and if (old self).is_whole() { @text() == (old self).text() + more }
+
   @make_room(more.size)
   @bytes[@size..@size + more.size].copy_from(more)
   @size += more.size

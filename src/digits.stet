@@ -39,3 +39,28 @@ pub proof fn adds_by_column(a: Int, b: Int, place: Int) {
 
   if place > 0 { adds_by_column(a, b, place - 1) }
 }
+
+// A number's last few digits, as text.
+pub spec fn last_digits(number: Int, count: Int) -> List<u8> {
+  claim result.size == max(count, 0)
+  claim every at, byte in result { byte == '0' + digit(number, count - 1 - at) }
+
+  if count <= 0 {
+    []
+  } else {
+    [u8('0' + digit(number, count - 1))] + last_digits(number, count - 1)
+  }
+}
+
+// A number is written as its leading part, if it has one, and then its last digits.
+pub proof fn splits_in_decimal(number: Int, count: Int) {
+  require number >= 0, count >= 1, count == 1 or leading(number, count - 1) > 0
+  decreases count
+
+  spec high = leading(number, count)
+  claim high >= 0
+  claim signed_decimal(number)
+    == (if high > 0 { signed_decimal(high) } else { [] }) + last_digits(number, count)
+
+  if count > 1 { splits_in_decimal(number, count - 1) }
+}

@@ -5,7 +5,7 @@ import ./calendar { Date, LocalTime }
 import ./fixed { Angle }
 import ./motor { Motor }
 import ./sky { Home, Orbit }
-import ./statement { Mistake, Statement, whole_in }
+import ./statement { Mistake, Name, Statement, whole_in }
 
 pub table Color | rgb: [u8; 3] {
   white         | [255, 255, 255]
@@ -26,7 +26,7 @@ pub data Planet { name: Text, orbit: Orbit, color: Color }
 pub data Axis { name: Text, motor: Motor }
 
 pub type Hold = Int where 1 <= it <= 1 << 40
-pub data Cue { name: Text, line: Int, when: LocalTime, latitude: F64, hold_ticks: Hold }
+pub data Cue { name: Name, line: Int, when: LocalTime, latitude: F64, hold_ticks: Hold }
 
 pub spec fn Cue.has_sky_of(self, other: Cue) -> Bool {
   identical(@when, other.when) and identical(@latitude, other.latitude)

@@ -12,6 +12,9 @@ pub Mistake is Shown {
 
 pub type Keyword = rate | home | motor | sun | planet | star | scatter | cue | revisit
 
+// The timeline's stencil would take any other byte for a hole.
+pub type Name = Text where it.is_ascii()
+
 pub type Statement {
   pub readonly line: Int,
   pub readonly keyword: Keyword,
@@ -49,7 +52,7 @@ pub fn Statement.mistake(self, message: Str) -> Mistake { Mistake { line: @line,
 
 // Names go into file names, CSV headers and pictures, so they're kept to what all of those can
 // hold.
-pub fn Statement.name(self) -> Text {
+pub fn Statement.name(self) -> Name {
   if not @subject.bytes.all(byte => byte.is_letter() or byte.is_digit() or byte is '-' | '_') {
     fail @mistake("the name \"{@subject}\" may only have A to Z, a to z, digits, - and _")
   }

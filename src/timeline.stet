@@ -7,7 +7,7 @@ import ./projector { Projector }
 import ./ramp { Ramp }
 import ./show { Show }
 import ./spares { Spares }
-import ./stencil { Stencil }
+import ./stencil { Stencil, is_plain }
 
 // Smaller chunks make a file slower to write, and larger ones only take more memory.
 const usual_chunk_bytes = 1 << 19
@@ -89,10 +89,13 @@ fn header(show: Show) -> List<u8> {
 
 // Adds the rows of any ticks, including `last`.
 fn add_rows(edit out: Buffer, show: Show, legs: [Leg], first: Int, last: Int) {
+  require out.size <= out.bytes.size
   proved require plan.is_plan(show, legs)
 
   var tick = first
   while tick <= last {
+    invariant out.is_whole()
+
     leg = legs[plan.leg_at(legs, tick)]
     machine = plan.projector_at(show, legs, tick)
     count = min(if leg.is_hold(tick) { leg.end() } else { leg.arrival() }, last) + 1 - tick
@@ -108,6 +111,9 @@ fn add_rows(edit out: Buffer, show: Show, legs: [Leg], first: Int, last: Int) {
 
 // This and `add_jump` take the projector as it is after the first tick.
 fn add_hold(edit out: Buffer, name: Str, machine: Projector, first: Int, count: Size) {
+  proved require out.is_whole(), is_plain(name)
+  claim out.is_whole()
+
   var state = concat([name, ",hold,"])
   for drive in machine.drives {
     state.extend_number(drive.position, 10)
@@ -120,6 +126,9 @@ fn add_hold(edit out: Buffer, name: Str, machine: Projector, first: Int, count: 
 
 // Prints a stretch at a time in which no shutter moves, so that most ticks need no geometry.
 fn add_jump(edit out: Buffer, name: Str, take machine: Projector, first: Int, count: Size) {
+  proved require out.is_whole(), is_plain(name)
+  claim out.is_whole()
+
   var stencil =
     Stencil([Ramp { value: first }] + machine.drives.map(Ramp.of), concat([name, ",jump,"]))
   var left = count
@@ -133,6 +142,8 @@ fn add_jump(edit out: Buffer, name: Str, take machine: Projector, first: Int, co
 }
 
 fn shutters(machine: Projector) -> List<u8> {
+  claim is_plain(result)
+
   var text = List<u8>.filled(2 * machine.lamps.size, ',')
   for index, lamp in machine.lamps {
     text[2 * index] = if lamp.is_open { '1' } else { '0' }
