@@ -1,13 +1,17 @@
 // Writes the motor timeline as CSV, with a row for each tick. A row has the position that each
 // motor reaches by the end of that tick, and 1 for each lamp that's open throughout it.
+part proofs/timeline
+
 import cores
 import ./buffer { Buffer }
+import ./motion { Move }
 import ./plan { Leg }
 import ./projector { Projector }
 import ./ramp { Ramp }
+import ./rules { Script }
 import ./show { Show }
 import ./spares { Spares }
-import ./stencil { Stencil, is_plain }
+import ./stencil { Stencil, ended, is_plain, line, lines }
 
 // Smaller chunks make a file slower to write, and larger ones only take more memory.
 const usual_chunk_bytes = 1 << 19
@@ -87,22 +91,58 @@ fn header(show: Show) -> List<u8> {
   (text + "\n").into_bytes()
 }
 
+// A tick's row, with the positions and shutters that rules.stet proves the rules of.
+spec fn row_text(script: Script, tick: Int) -> List<u8> {
+  opaque
+  if script.legs.size == 0 { return [] }
+  leg = script.legs[script.leg_of(tick)]
+  axes = script.show.axes.size
+  positions = range_list(0, axes).map(axis => script.position(axis, tick))
+  are_open = range_list(0, (axes - 3) / 2).map(lamp => Int(script.is_open(lamp, tick)))
+  phase = if tick > leg.arrival() { ",hold," } else { ",jump," }
+  ended(cells([tick]) + leg.name().bytes + phase.bytes + cells(positions) + cells(are_open))
+}
+
+// Numbers in decimal, each with a comma after it.
+spec fn cells(numbers: [Int]) -> List<u8> {
+  last = numbers.last() else return []
+  cells(numbers[..numbers.size - 1]) + signed_decimal(last) + [',']
+}
+
+// The rows of the ticks from `first` up to `end`.
+spec fn rows_text(script: Script, first: Int, end: Int) -> List<u8> {
+  decreases end - first
+
+  if end <= first {
+    []
+  } else {
+    rows_text(script, first, end - 1) + row_text(script, end - 1)
+  }
+}
+
 // Adds the rows of any ticks, including `last`.
 fn add_rows(edit out: Buffer, show: Show, legs: [Leg], first: Int, last: Int) {
-  require out.size <= out.bytes.size
+  require out.size <= out.bytes.size, first <= last
   proved require plan.is_plan(show, legs)
+
+  spec script = Script { show, legs }
+  claim out.contents() == (old out).contents() + rows_text(script, first, last + 1)
 
   var tick = first
   while tick <= last {
-    invariant out.is_whole()
+    invariant first <= tick <= last + 1
+    invariant out.is_whole() and out.text() == (old out).text() + rows_text(script, first, tick)
 
-    leg = legs[plan.leg_at(legs, tick)]
+    index = plan.leg_at(legs, tick)
+    leg = legs[index]
     machine = plan.projector_at(show, legs, tick)
     count = min(if leg.is_hold(tick) { leg.end() } else { leg.arrival() }, last) + 1 - tick
+    proof rules.ticks_are_in_one_leg(script, index, tick)
+    proof rows_join(script, first, tick, tick + count)
     if leg.is_hold(tick) {
-      add_hold(edit out, leg.name(), machine, tick, count)
+      add_hold(edit out, leg.name(), machine, tick, count, proof_only(script))
     } else {
-      add_jump(edit out, leg.name(), machine, tick, count)
+      add_jump(edit out, leg.name(), machine, tick, count, proof_only(script))
     }
 
     tick += count
@@ -110,31 +150,85 @@ fn add_rows(edit out: Buffer, show: Show, legs: [Leg], first: Int, last: Int) {
 }
 
 // This and `add_jump` take the projector as it is after the first tick.
-fn add_hold(edit out: Buffer, name: Str, machine: Projector, first: Int, count: Size) {
-  proved require out.is_whole(), is_plain(name)
-  claim out.is_whole()
+fn add_hold(
+  edit out: Buffer,
+  name: Str,
+  machine: Projector,
+  first: Int,
+  count: Size,
+  script: ProofOnly<Script>,
+) {
+  proved require out.is_whole(),
+    is_stretch(script, name, true, first, count),
+    is_at(machine, script, first)
+  claim out.is_whole() and out.text() == (old out).text() + rows_text(script, first, first + count)
 
   var state = concat([name, ",hold,"])
-  for drive in machine.drives {
+  for axis, drive in machine.drives {
+    invariant is_plain(state)
+      and state == name.bytes + ",hold,".bytes + cells(positions_at(script, first, axis))
+
+    prove positions_at(script, first, axis + 1)
+      == positions_at(script, first, axis) + [drive.position]
     state.extend_number(drive.position, 10)
     state.push(',')
   }
 
   var stencil = Stencil([Ramp { value: first }], state)
-  stencil.print(edit out, count, shutters(machine))
+  tail = shutters(machine)
+  prove every row in 0..count {
+    line(stencil.ramps, stencil.label, tail, row) == row_text(script, first + row)
+  } by {
+    hold_is_line(script, name, machine, first, count, row)
+  }
+
+  proof lines_are_rows(script, stencil.ramps, stencil.label, tail, first, 0, count)
+  stencil.print(edit out, count, tail)
 }
 
 // Prints a stretch at a time in which no shutter moves, so that most ticks need no geometry.
-fn add_jump(edit out: Buffer, name: Str, take machine: Projector, first: Int, count: Size) {
-  proved require out.is_whole(), is_plain(name)
-  claim out.is_whole()
+fn add_jump(
+  edit out: Buffer,
+  name: Str,
+  take machine: Projector,
+  first: Int,
+  count: Size,
+  script: ProofOnly<Script>,
+) {
+  proved require out.is_whole(),
+    is_stretch(script, name, false, first, count),
+    is_at(machine, script, first)
+  claim out.is_whole() and out.text() == (old out).text() + rows_text(script, first, first + count)
 
   var stencil =
     Stencil([Ramp { value: first }] + machine.drives.map(Ramp.of), concat([name, ",jump,"]))
+  spec ramps = stencil.ramps
+  spec label = stencil.label
+  prove are_ramps_of(ramps, machine.move, machine.ticks_done(), first)
   var left = count
   loop {
+    invariant stencil.ramps == ramps
+      and stencil.label == label
+      and stencil.row == count - left
+      and left > 0
+    invariant machine.move == (old machine).move
+      and machine.ticks_done() == (old machine).ticks_done() + stencil.row
+    invariant out.is_whole()
+      and out.text() == (old out).text() + rows_text(script, first, first + stencil.row)
+
     stretch = 1 + machine.steady_ticks(left - 1)
-    stencil.print(edit out, stretch, shutters(machine))
+    tail = shutters(machine)
+    spec done = stencil.row
+    prove every row in done..done + stretch {
+      line(ramps, label, tail, row) == row_text(script, first + row)
+    } by {
+      prove every lamp in 0..machine.lamps.size { machine.is_unmoved(lamp, row - done) }
+      jump_is_line(script, name, machine, ramps, first, count, row)
+    }
+
+    proof lines_are_rows(script, ramps, label, tail, first, done, done + stretch)
+    proof rows_join(script, first, first + done, first + done + stretch)
+    stencil.print(edit out, stretch, tail)
     if stretch == left { return }
     machine.advance_by(stretch)
     left -= stretch
@@ -142,12 +236,13 @@ fn add_jump(edit out: Buffer, name: Str, take machine: Projector, first: Int, co
 }
 
 fn shutters(machine: Projector) -> List<u8> {
-  claim is_plain(result)
+  claim is_plain(result) and result == cells(shutters_of(machine))
 
   var text = List<u8>.filled(2 * machine.lamps.size, ',')
   for index, lamp in machine.lamps {
     text[2 * index] = if lamp.is_open { '1' } else { '0' }
   }
 
+  proof flags_are_cells(text, shutters_of(machine))
   text
 }
