@@ -1,5 +1,7 @@
 import ./calendar { Date, LocalTime }
+import ./plan
 import ./show { Show }
+import ./timeline
 
 pub fn local_time(date: Str, clock: Str) -> LocalTime {
   LocalTime {
@@ -58,4 +60,20 @@ pub fn drawn_show(motors: [DrawnMotor; 5], cues: DrawnCues) -> Show {
 
   for index in 0..cues.size { text += "revisit c{index}\n" }
   Show.parse(text)
+}
+
+type Reader { text: List<u8> = [] }
+
+fn Reader.add(edit self, chunk: [u8]) { @text.extend(chunk) }
+
+fn Reader.all(self) -> List<u8> { @text }
+
+locked port Output = Reader { add, all }
+
+// The chunks are small, so that there are many for the cores to share.
+pub fn printed_timeline(show: Show, chunk_bytes: Size = 10_000) -> List<u8> {
+  with Output = Reader {} {
+    timeline.write(show, plan.legs_of(show), chunk => Output.add(chunk), chunk_bytes)
+    Output.all()
+  }
 }

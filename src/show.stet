@@ -3,7 +3,7 @@ import random
 import time
 import ./calendar { Date, LocalTime }
 import ./fixed { Angle }
-import ./motor { Motor }
+import ./motor { Motor, Steps }
 import ./sky { Home, Orbit }
 import ./statement { Mistake, Name, Statement, whole_in }
 
@@ -173,8 +173,15 @@ fn read_motor(edit statement: Statement) -> Motor {
     (try whole_in(low_text, -limit, 0), try whole_in(try high_text, 0, limit))
   })
 
-  // Division rounds toward 0, so neither end is rounded past the cable's.
-  Motor(turn, speed, low * turn / 360, high * turn / 360)
+  Motor(turn, speed, last_step(low, turn), last_step(high, turn))
+}
+
+// Returns the furthest step toward an end of a cable that isn't past it.
+fn last_step(degrees: Int, turn: Steps) -> Int {
+  claim result.abs() * 360 <= degrees.abs() * turn < (result.abs() + 1) * 360
+  claim result == 0 or (result < 0) == (degrees < 0)
+
+  degrees * turn / 360
 }
 
 // Radii and periods may be anything that keeps the arithmetic finite.

@@ -1,25 +1,19 @@
-import ./helpers { DrawnCues, DrawnMotor, degree_motors, drawn_show }
+import ./drawn { Drawn, Lamps }
+import ./helpers { DrawnCues, DrawnMotor, degree_motors, drawn_show, printed_timeline }
 import ./plain_timeline
 
-type Reader { text: List<u8> = [] }
-
-fn Reader.add(edit self, chunk: [u8]) { @text.extend(chunk) }
-
-fn Reader.all(self) -> List<u8> { @text }
-
-locked port Output = Reader { add, all }
-
-// The chunks are small, so that there are many for the cores to share.
 fn check_against_plain(show: Show, chunk_bytes: Size = 10_000) {
-  legs = plan.legs_of(show)
-  with Output = Reader {} {
-    write(show, legs, chunk => Output.add(chunk), chunk_bytes)
-    expect Output.all() == concat([header(show), plain_timeline.rows(show, legs)])
-  }
+  expect printed_timeline(show, chunk_bytes)
+    == concat([header(show), plain_timeline.rows(show, plan.legs_of(show))])
 }
 
 test "generated shows match the plain timeline" (motors: [DrawnMotor; 5], cues: DrawnCues) {
   check_against_plain(drawn_show(motors, cues))
+}
+
+test "so do finely geared ones, in which most ticks are skipped" (lamps: Lamps) {
+  set_time_limit(120s)
+  check_against_plain(Drawn(lamps, slowest: 1500).show(), chunk_bytes: 100_000)
 }
 
 const tour: Str = embed "../shows/tour.show"

@@ -1,22 +1,14 @@
 #!/usr/bin/env python3
-# Checks the rules on the CSV that the built program prints for the example show, as a motor
-# controller would read it. The geometry is in floating point, and shares nothing with the program.
-import csv, math, os, pathlib, subprocess
+# Checks the rules on the CSV that the built program prints, as a motor controller would read it.
+# The geometry is in floating point, and shares nothing with the program.
+import csv, math, os, pathlib, subprocess, sys
 
-tour = pathlib.Path(__file__).parent.parent / "shows" / "tour.show"
-motors = {}
-for words in map(str.split, tour.read_text().splitlines()):
-    if words[:1] == ["motor"]:
-        motors[words[1]] = (int(words[3]), int(words[5]), *map(int, words[7].split("..")))
+project = pathlib.Path(__file__).parent.parent
 
 
-def motor(axis):
-    return motors.get(axis) or motors[axis.split(".")[1]]
-
-
-def height(row, lamp):
+def height(motors, row, lamp):
     latitude, daily, precession, pan, tilt = (
-        math.tau * int(row[axis]) / motor(axis)[0]
+        math.tau * int(row[axis]) / motors[axis][0]
         for axis in ["latitude", "daily", "precession", lamp + ".pan", lamp + ".tilt"]
     )
     lean = math.radians(23.44)
@@ -27,30 +19,43 @@ def height(row, lamp):
     return z * math.sin(latitude) + (x * math.cos(daily) + y * math.sin(daily)) * math.cos(latitude)
 
 
-output = subprocess.check_output([os.environ["PROGRAM"], "timeline", tour], text=True)
-rows = list(csv.DictReader(output.splitlines()))
-lamps = [column.removesuffix(".open") for column in rows[0] if column.endswith(".open")]
-axes = list(rows[0])[3 : -len(lamps)]
-assert len(axes) == 13 and len(rows) == 6995
+def check(show, axis_count, row_count):
+    output = subprocess.check_output([os.environ["PROGRAM"], "timeline", show], text=True)
+    rows = list(csv.DictReader(output.splitlines()))
+    lamps = [column.removesuffix(".open") for column in rows[0] if column.endswith(".open")]
+    axes = list(rows[0])[3 : -len(lamps)]
+    assert (len(axes), len(rows)) == (axis_count, row_count), (len(axes), len(rows))
 
-parked = dict.fromkeys(axes, "0")
-previous, scenes = parked, {}
-for tick, row in enumerate(rows, 1):
-    assert int(row["tick"]) == tick
-    for axis in axes:
-        turn, speed, low, high = motor(axis)
-        assert abs(int(row[axis]) - int(previous[axis])) <= speed, (tick, axis)
-        assert low * turn <= int(row[axis]) * 360 <= high * turn, (tick, axis)
-    for lamp in lamps:
-        lowest = min(height(previous, lamp), height(row, lamp))
-        if row[lamp + ".open"] == "1":
-            assert lowest > 0, (tick, lamp)
-        else:
-            assert lowest < math.sin(math.radians(3)) or row["cue"] == "(park)", (tick, lamp)
-    if row["phase"] == "hold":
-        scene = [int(row[axis]) % motor(axis)[0] for axis in axes]
-        scene += [row[lamp + ".open"] for lamp in lamps]
-        assert scenes.setdefault(row["cue"], scene) == scene, tick
-    previous = row
+    given = {}
+    for words in map(str.split, show.read_text().splitlines()):
+        if words[:1] == ["motor"]:
+            given[words[1]] = (int(words[3]), int(words[5]), *map(int, words[7].split("..")))
+    motors = {axis: given.get(axis) or given[axis.split(".")[1]] for axis in axes}
 
-assert all(previous[axis] == "0" for axis in axes)
+    previous, scenes = dict.fromkeys(axes, "0"), {}
+    for tick, row in enumerate(rows, 1):
+        assert int(row["tick"]) == tick
+        for axis, (turn, speed, low, high) in motors.items():
+            assert abs(int(row[axis]) - int(previous[axis])) <= speed, (tick, axis)
+            assert low * turn <= int(row[axis]) * 360 <= high * turn, (tick, axis)
+        for lamp in lamps:
+            lowest = min(height(motors, previous, lamp), height(motors, row, lamp))
+            if row[lamp + ".open"] == "1":
+                assert lowest > 0, (tick, lamp)
+            else:
+                assert lowest < math.sin(math.radians(3)) or row["cue"] == "(park)", (tick, lamp)
+        if row["phase"] == "hold":
+            scene = [int(row[axis]) % motors[axis][0] for axis in axes]
+            scene += [row[lamp + ".open"] for lamp in lamps]
+            assert scenes.setdefault(row["cue"], scene) == scene, tick
+        previous = row
+
+    assert all(previous[axis] == "0" for axis in axes)
+
+
+check(project / "shows" / "tour.show", 13, 6995)
+
+# The tuning load has nine lamps and fine gears, and is printed in many chunks.
+load = pathlib.Path("load.show")
+load.write_bytes(subprocess.check_output([sys.executable, project / "bench" / "load.py", "10"]))
+check(load, 21, 85085)

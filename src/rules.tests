@@ -1,0 +1,101 @@
+// Checks the rules on the CSV that's printed for drawn shows, as a motor controller would read it.
+// The limits and the geometry are the test's own.
+import math { tau }
+import ./drawn { Drawn, Lamps }
+import ./helpers { printed_timeline, textbook_beam }
+
+data Row { cue: Text, is_hold: Bool, positions: List<Int>, are_open: List<Bool> }
+
+// The first row is the machine at park, so that a row's index is its tick.
+fn rows_of(drawn: Drawn) -> List<Row> {
+  lines = printed_timeline(drawn.show()).utf8_lossy().lines().map(line => Text(line))
+  axes = drawn.gears.size
+  expect lines[0].split(',').list()[3..3 + axes].join(",")
+    == drawn.gears.map(gear => gear.name).join(",")
+
+  var rows: List<Row> = [
+    Row { cue: "", is_hold: true, positions: List.filled(axes, 0), are_open: [] },
+  ]
+  for line in lines[1..] {
+    cells = line.split(',').list()
+    expect cells[0] == "{rows.size}" and cells.size == 3 + axes + drawn.planets.size
+    rows.push(Row {
+      cue: cells[1],
+      is_hold: cells[2] == "hold",
+      positions: cells[3..3 + axes].map(cell => cell.to_int() else panic("it's a number")),
+      are_open: cells[3 + axes..].map(cell => cell == "1"),
+    })
+  }
+
+  rows
+}
+
+// Each of the lamp's five axes is as it is in `after` if it has a bit in `moved`, or else as in
+// `before`.
+fn height(drawn: Drawn, lamp: Int, before: Row, after: Row, moved: Int) -> F64 {
+  axes = [0, 1, 2, 3 + 2 * lamp, 4 + 2 * lamp]
+  angles = List.filled_by(5, index => {
+    (axis, row) = (axes[index], if (moved >> index) & 1 == 1 { after } else { before })
+    tau * F64(row.positions[axis]) / F64(drawn.gears[axis].turn)
+  })
+
+  textbook_beam(angles, drawn.obliquity.to_radians()).2
+}
+
+test "no row harms a motor, or lights the audience" (lamps: Lamps) {
+  set_time_limit(120s)
+  drawn = Drawn(lamps, slowest: 600)
+  rows = rows_of(drawn)
+  for tick in 1..rows.size {
+    (before, row) = (rows[tick - 1], rows[tick])
+    for axis, gear in drawn.gears {
+      expect gear.low * gear.turn <= 360 * row.positions[axis] <= gear.high * gear.turn
+      expect (row.positions[axis] - before.positions[axis]).abs()
+        <= if row.is_hold { 0 } else { gear.speed }
+    }
+
+    for lamp, is_open in row.are_open {
+      last = height(drawn, lamp, before, row, 31)
+      if row.cue == "(park)" {
+        expect not is_open
+      } else if is_open {
+        expect last > 0.0 and height(drawn, lamp, before, row, tick % 31) > 0.0
+      } else if row.is_hold {
+        expect last < 2e-5
+      }
+    }
+  }
+
+  expect rows[rows.size - 1].positions == rows[0].positions
+}
+
+test "each jump keeps an even pace, takes its slowest motor's time and is followed by its hold" (
+  lamps: Lamps,
+) {
+  set_time_limit(120s)
+  drawn = Drawn(lamps, slowest: 200)
+  rows = rows_of(drawn)
+  var start = 0
+  for (name, hold) in drawn.visits.map(visit => (visit.name, visit.hold)) + [("(park)", 1)] {
+    ticks = rows[start + 1..].find_where(row => row.is_hold) else panic("a jump ends in a hold")
+    (from, to) = (rows[start].positions, rows[start + ticks].positions)
+    expect rows[start + 1..start + ticks + hold + 1].all(row => row.cue == name)
+    expect List
+        .filled_by(
+          from.size,
+          axis => (to[axis] - from[axis]).abs().ceil_div(drawn.gears[axis].speed),
+        )
+        .max()
+      == ticks
+    for done in 1..=ticks {
+      for axis, position in rows[start + done].positions {
+        expect ((position - from[axis]) * ticks - (to[axis] - from[axis]) * done).abs() < ticks
+      }
+    }
+
+    expect rows[start + ticks + 1..start + ticks + hold + 1].all(row => row.is_hold)
+    start += ticks + hold
+  }
+
+  expect start == rows.size - 1
+}
