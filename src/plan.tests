@@ -90,6 +90,38 @@ test "a revisited cue is exactly as it was" (motors: [DrawnMotor; 5], cues: Draw
   expect scenes[..cues.size] == scenes[cues.size..2 * cues.size]
 }
 
+// From each cue to the next, the daily axis, the precession axis and the sun's mirror all go about
+// a third of a turn. The show goes round once, and then back, so its 4th leg is wound a turn
+// further.
+test "a revisit is exactly as it was, with three cables wound a whole turn further" (
+  turns: [u16; 5],
+  year: i16,
+  hour: u8,
+  latitude: i8,
+) {
+  var text = "sun Sol\n"
+  for index, name in ["latitude", "daily", "precession", "pan", "tilt"] {
+    text += "motor {name} steps {Int(turns[index]) + 12} speed 50 cable -720..720\n"
+  }
+
+  for index, name in ["a", "b", "c"] {
+    text += "cue {name} date {year + 8591 * index}-05-15 time {(hour % 8 + 8 * index).zero_pad(2)}:00"
+    text += " latitude {latitude % 91}\n"
+  }
+
+  show = Show.parse(text + "revisit a\nrevisit c\nrevisit b\nrevisit a")
+  legs = legs_of(show)
+  (first, again) =
+    (projector_at(show, legs, legs[0].end()), projector_at(show, legs, legs[3].end()))
+  for axis, drive in again.drives {
+    winding = (drive.position - first.drives[axis].position).abs()
+    expect winding == if axis is 1..=3 { drive.motor.turn } else { 0 }
+  }
+
+  expect again.compass() == first.compass() and again.beam(0) == first.beam(0)
+  expect again.lamps == first.lamps
+}
+
 test "any tick is the same as it is in a whole run" (motors: [DrawnMotor; 5], cues: DrawnCues) {
   show = drawn_show(motors, cues)
   legs = legs_of(show)

@@ -47,6 +47,28 @@ test "a lamp stays shut if it passes below the horizon within one tick" {
   expect not projector.lamps[0].is_open
 }
 
+test "whole turns of every axis change no direction and no shutter" (
+  turn: u16,
+  steps: [i16; 5],
+  windings: [i8; 5],
+  lean: Angle,
+) {
+  steps_in_turn = Int(turn) + 1
+  motors = List.filled(5, Motor(steps_in_turn, 1, -(1 << 24), 1 << 24))
+  wound = List<Position>.filled_by(
+    5,
+    axis => steps[axis]
+      + (if windings[axis] == 0 { 1 } else { Int(windings[axis]) }) * steps_in_turn,
+  )
+  scenes = [positions(steps), wound].map(at => {
+    var projector = Projector.standing(motors, at, lean)
+    projector.go_to(at)
+    (projector.compass(), projector.beam(0), projector.lamps[0].is_open)
+  })
+
+  expect scenes[0] == scenes[1]
+}
+
 test "a dark move shuts a lamp that's overhead" {
   var projector = one_lamp(0)
   projector.begin_move([0, 0, 0, 0, 0], 1, each(Lighting.all))

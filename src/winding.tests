@@ -56,3 +56,46 @@ test "no route travels less" (below: Reach, above: Reach, cues: FewCues) {
 
   expect travel + from.abs() == least
 }
+
+// Tries every route whose moves are less than a turn, and returns the least of their costs.
+fn least_cost(motor: Motor, from: Int, steps: [Position]) -> (Int, Int)? {
+  step = steps.first() else return (from.abs(), 0)
+  var costs = List<(Int, Int)>()
+  for to in max(motor.low, from - motor.turn + 1)..=min(motor.high, from + motor.turn - 1) {
+    if (to - step) % motor.turn == 0
+        and least_cost(motor, to, steps[1..]) is some((travel, twist)) {
+      costs.push((travel + (to - from).abs(), twist + to.abs()))
+    }
+  }
+
+  costs.min()
+}
+
+fn check_tie(motor: Motor, steps: [Position]) {
+  least = least_cost(motor, 0, steps) else return
+  var travel = 0, twist = 0, from = 0
+  for to in route(motor, steps) {
+    expect (to - from).abs() < motor.turn
+    (travel, twist, from) = (travel + (to - from).abs(), twist + to.abs(), to)
+  }
+
+  expect (travel + from.abs(), twist) == least
+}
+
+test "no equally short route stays nearer to park" (below: Reach, above: Reach, cues: FewCues) {
+  check_tie(Motor(10, 1, -below, above), cues.map(step => Position(step)))
+}
+
+// Coarse gears give the most ties.
+test "nor does one in any show of four cues, with up to six steps in a turn" {
+  for turn in 2..=6 {
+    for (low, high) in [(-2 * turn, 2 * turn), (-turn, turn), (-1, 2 * turn), (-2 * turn, 1)] {
+      for number in 0..turn.pow(4) {
+        check_tie(
+          Motor(turn, 1, low, high),
+          List<Position>.filled_by(4, cue => number / turn.pow(cue) % turn),
+        )
+      }
+    }
+  }
+}
