@@ -1,6 +1,9 @@
+import sim
+import ./drawn { Drawn, Lamps, between }
 import ./helpers { degree_motors }
 import ./plain_picture
 import ./plan
+import ./show { Color }
 
 fn show_of(statements: Str) -> Show {
   Show.parse(degree_motors.replace("steps 360 ", "steps 3600 ") + statements)
@@ -86,4 +89,33 @@ test "so is one whose light and caption run off its edges" {
     cue {name} date 2027-03-23 time {each("06:10", "17:50")} latitude 0
     """)
   check_against_plain(show, [plan.legs_of(show)[0].end()])
+}
+
+// The stars crowd one patch of the sky as well as all of it, so that spots and names overlap.
+fn drawn_stars() -> Text {
+  var text = "scatter {sim.one_of([500, 63, 64, 0])} seed {Sim.below(1000)}\n"
+  (right_ascension, declination) = (between(10, 350), between(-80, 80))
+  for index in 0..Sim.below(40) {
+    name = sim.one_of(["-", "S{index}", "Long_name-{index}".repeat(1 + Sim.below(8))])
+    text += if index % 2 == 0 {
+      "star {name} ra {between(0, 360)} dec {between(-90, 90)}"
+    } else {
+      "star {name} ra {right_ascension + between(-5, 5)} dec {declination + between(-5, 5)}"
+    }
+
+    text += " magnitude {between(-4, 8)} color {sim.one_of(Color.all).name}\n"
+  }
+
+  text
+}
+
+// The second picture is painted on the easel that the first one left.
+test "so are a drawn show's, at any tick and then at a cue" (lamps: Lamps) {
+  set_time_limit(120s)
+  show = Drawn(lamps, slowest: 1000).show(drawn_stars())
+  legs = plan.legs_of(show)
+  check_against_plain(show, [
+    1 + Sim.below(plan.total_ticks(legs)),
+    legs[Sim.below(show.cues.size)].end(),
+  ])
 }
