@@ -133,7 +133,7 @@ pub fn legs_of(show: Show) -> List<Leg> {
   parked = List<Position>.filled(motors.size, 0)
   prove motors == motors_of(show)
 
-  var legs = List<Leg>(), from = copy parked, start = 0
+  var legs = List<Leg>(), from = copy parked, start: Tick = 0
   for index, cue in show.cues {
     invariant shows_its_cues(show, legs)
     invariant legs.size == index and are_joined(motors, legs, parked)
@@ -156,13 +156,17 @@ pub fn legs_of(show: Show) -> List<Leg> {
     prove points_at(show, cue, targets)
     jump = pace(motors, from, targets)
     legs.push(Leg { cue, targets, start, jump, hold_ticks: cue.hold_ticks })
-    start += jump.ticks + cue.hold_ticks
+    start = next_start(legs[index], cue.line)
     from = targets
   }
 
   jump = pace(motors, from, parked)
   legs.push(Leg { cue: none, targets: parked, start, jump, hold_ticks: 1 })
   legs
+}
+
+fn next_start(leg: Leg, line: Int) -> Tick {
+  Tick.of(leg.end()) else fail Mistake { line, message: "the show has too many ticks to count" }
 }
 
 fn aim(show: Show, cue: Cue) -> List<Angle> {

@@ -29,6 +29,15 @@ test "a cue that can't be shown is refused" {
   ) fails Mistake { line: 7, message: "Twin collides with the home world" }
 }
 
+// It would take millions of the longest holds to get this far.
+test "a show that's too long to count is refused" {
+  leg = Leg { ..legs_in("cue a date 2000-01-01 latitude 0")[0], start: 126 << 56 }
+  expect next_start(leg, 6) fails Mistake {
+    line: 6,
+    message: "the show has too many ticks to count",
+  }
+}
+
 // Returns the altitude and azimuth of the first lamp at the first cue, in whole degrees.
 fn sighting(planet_and_cue: Str) -> (F64, F64) {
   show = Show.parse(degree_motors.replace("steps 360 speed", "steps 36000 speed") + planet_and_cue)
