@@ -27,7 +27,6 @@ pub proof fn pace_is_even(start: Int, target: Int, ticks: Int, earlier: Int, lat
 
   stride = longest_stride(start, target, ticks)
   mul_monotonic((target - start).abs(), stride * ticks, later - earlier)
-  prove ((to - from) * ticks - (target - start) * (later - earlier)).abs() < ticks
   prove (to - from).abs() * ticks < ((later - earlier) * stride + 1) * ticks
 }
 

@@ -181,7 +181,6 @@ proof fn winding_leaves_point(track: Track, other: Track) {
   claim track.swing() == 0 and other.swing() == 0
 
   fixed.circle_repeats(track.angle(1))
-  fixed.circle_repeats(other.angle(1))
   prove track.angle(1).floor_mod(1 << 32) == other.angle(1).floor_mod(1 << 32)
 }
 
@@ -204,7 +203,6 @@ proof fn turns_within_swing(track: Track, earlier: Int, later: Int) {
 
   drive.pace_is_even(track.start, track.target, track.ticks, earlier, later)
   motor.wound_angle_is_true(track.motor, track.position(earlier))
-  motor.wound_angle_is_true(track.motor, track.position(later))
   angle_within_swing(track, later - earlier, turn - 5)
 }
 
@@ -216,6 +214,4 @@ proof fn angle_within_swing(track: Track, ticks: Int, angle: Int) {
   claim angle * radians_in_turn <= (ticks * track.swing()) << 32
 
   mul_monotonic(stride * radians_in_turn, track.swing() * track.motor.turn, ticks)
-  prove (angle * radians_in_turn) * track.motor.turn
-    <= ((ticks * track.swing()) << 32) * track.motor.turn
 }

@@ -29,9 +29,7 @@ pub fn Motor.allows(self, position: Int) -> Bool { @low <= position <= @high }
 // winding of the cable can't change the answer.
 pub fn Motor.angle_at(self, position: Int) -> Angle {
   claim result == @wound_angle(position).floor_mod(1 << 32)
-  claim circle_point(result) == circle_point(@wound_angle(position)) by {
-    fixed.circle_repeats(@wound_angle(position))
-  }
+  claim circle_point(result) == circle_point(@wound_angle(position))
 
   u32((position.floor_mod(@turn) * @step_angle) >> 24)
 }
@@ -53,12 +51,8 @@ pub proof fn wound_angle_is_true(motor: Motor, position: Int) {
   claim 0 <= (position << 32) - motor.wound_angle(position) * motor.turn <= 2 * motor.turn
 
   step = position.floor_mod(motor.turn)
-  part = (step * motor.step_angle) >> 24
   mul_monotonic(motor.step_angle * motor.turn, 1 << 56, step)
   mul_monotonic((1 << 56) - (1 << 24), motor.step_angle * motor.turn, step)
-  mul_monotonic(part << 24, step * motor.step_angle, motor.turn)
-  mul_monotonic(step * motor.step_angle, (part + 1) << 24, motor.turn)
-  prove 0 <= (step << 32) - part * motor.turn <= 2 * motor.turn
 }
 
 pub proof fn winding_is_ignored(motor: Motor, position: Position, other: Position) {

@@ -114,14 +114,14 @@ test "a revisit is exactly as it was, with three cables wound a whole turn furth
   }
 
   for index, name in ["a", "b", "c"] {
-    text += "cue {name} date {year + 8591 * index}-05-15 time {(hour % 8 + 8 * index).zero_pad(2)}:00"
-    text += " latitude {latitude % 91}\n"
+    text += "cue {name} date {year + 8591 * index}-05-15 latitude {latitude % 91}"
+    text += " time {(hour % 8 + 8 * index).zero_pad(2)}:00\n"
   }
 
   show = Show.parse(text + "revisit a\nrevisit c\nrevisit b\nrevisit a")
   legs = legs_of(show)
-  (first, again) =
-    (projector_at(show, legs, legs[0].end()), projector_at(show, legs, legs[3].end()))
+  first = projector_at(show, legs, legs[0].end())
+  again = projector_at(show, legs, legs[3].end())
   for axis, drive in again.drives {
     winding = (drive.position - first.drives[axis].position).abs()
     expect winding == if axis is 1..=3 { drive.motor.turn } else { 0 }

@@ -99,7 +99,6 @@ pub fn Projector.begin_move(edit self, targets: [Position], ticks: Size, lightin
     + swing_of(@drives[daily_axis])
     + swing_of(@drives[precession_axis])
   for lamp in 0..@lamps.size {
-    invariant @lamps.size == old @lamps.size
     invariant every index in 0..lamp {
       @lamps[index].clearance == rounding_margin + @move.mount(index).swing()
     }
@@ -161,7 +160,6 @@ fn set_shutters(
 
   zenith = zenith_of(drives, lean)
   for lamp in 0..lamps.size {
-    invariant have_clearances(lamps, move)
     invariant every index in 0..lamp {
       lamps[index].is_open == move.is_open(index, drives[0].ticks_done)
     }
@@ -188,7 +186,6 @@ pub fn Projector.steady_ticks(self, limit: Size) -> Size {
   // The lamps take turns, so that none is followed far past the tick at which another changes.
   var known_until = List.filled(@lamps.size, 0), ahead = 0
   while ahead <= limit {
-    invariant known_until.size == @lamps.size and ahead >= 0
     invariant every index, until in known_until {
       ahead <= until and @is_steady(index, min(until, limit + 1))
     }
@@ -197,10 +194,8 @@ pub fn Projector.steady_ticks(self, limit: Size) -> Size {
     var soonest = limit
     for index, lamp in @lamps {
       invariant known_until.size == @lamps.size and ahead <= soonest <= limit
-      invariant every other, until in known_until {
-        ahead <= until and @is_steady(other, min(until, limit + 1))
-      }
 
+      // No lamp has to be looked at again before `soonest` is over.
       invariant every other in 0..index { soonest < known_until[other] }
 
       if known_until[index] <= ahead {

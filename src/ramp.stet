@@ -21,10 +21,6 @@ pub fn Ramp.of(drive: Drive) -> Ramp {
       drive.carry + (drive.target - drive.start) * row,
       drive.ticks,
     )
-    prove (drive.position - drive.start) * drive.ticks
-        + drive.carry
-        + (drive.target - drive.start) * row
-      == (drive.target - drive.start) * (drive.ticks_done + row)
   }
 
   Ramp {

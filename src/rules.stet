@@ -1,10 +1,10 @@
 // Says where each motor and shutter is at each tick of a planned show, and proves the rules of
 // NOTES.md for that. The projector and the timeline claim to follow it. None of it is built.
+import ./drive
 import ./horizon { Pose, in_full, rounding_margin }
 import ./motion { Move }
 import ./plan { Leg, is_plan, motors_of }
 import ./show { Cue, Show }
-import ./drive
 
 pub spec data Script { show: Show, legs: List<Leg> }
 
@@ -102,7 +102,7 @@ pub proof fn open_lamps_are_above_horizon(script: Script, lamp: Int, tick: Int, 
   motion.keeps_near_its_height(move.mount(lamp), move.ticks, done, pose)
 }
 
-// The other way round, a lamp that's 6 seconds of arc up in a cue's hold is open.
+// The other way round, a lamp that's twice the margin up in a cue's hold is open.
 pub proof fn risen_lamps_are_open(script: Script, lamp: Int, tick: Int, pose: Pose) {
   require script.held_cue(tick) is not none,
     script.has_lamp(lamp),
@@ -209,7 +209,6 @@ proof fn ticks_join(script: Script, axis: Int, tick: Int) {
 
   index = script.leg_of(tick)
   leg = script.legs[index]
-  prove leg.has(tick)
   ticks_are_in_one_leg(script, index, tick)
   if tick > leg.start + 1 {
     ticks_are_in_one_leg(script, index, tick - 1)
@@ -238,11 +237,8 @@ pub proof fn ticks_are_in_one_leg(script: Script, index: Int, tick: Int) {
   claim script.has_tick(tick) and script.leg_of(tick) == index
 
   legs = script.legs
-  prove every earlier in 0..index { legs[earlier].end() <= legs[index].start } by {
-    legs_are_in_order(script, earlier, index)
-  }
+  prove every earlier in 0..index { legs[earlier].end() <= legs[index].start }
 
-  legs_are_in_order(script, 0, index)
   legs_are_in_order(script, index, legs.size - 1)
 }
 

@@ -96,7 +96,7 @@ pub fn Stencil.print(edit self, edit out: Buffer, count: Size, tail: [u8]) {
 
   end: Size = @row + count
   while @row < end {
-    invariant @ramps == old @ramps and @label == old @label and old @row <= @row <= end
+    // Each pattern adds whole lines.
     invariant out.is_whole()
       and out.text() == (old out).text() + lines(@ramps, @label, tail, old @row, @row)
 
@@ -115,14 +115,6 @@ fn Stencil.reshape(edit self) -> Size {
 
   var until = never_ends
   for index in 0..@fields.size {
-    invariant @fields.size == old @fields.size and @groups.size == old @groups.size and until > @row
-    invariant every other, field in @fields { field.ramp == @ramps[other] }
-    invariant every other, field in @fields {
-      field.until == @row or field.is_ready(dial_of(@groups, other), @row)
-    }
-
-    invariant every other in 0..index { @fields[other].until >= until }
-
     edit field = @fields[index]
     if field.until == @row {
       ramp = field.ramp.after(@row)
@@ -149,12 +141,7 @@ fn Stencil.cut(edit self, tail: [u8]) {
   @pattern.size = 0
   @pattern.make_room(@label.size + @fields.size * longest_field + tail.size)
   for index, field in @fields {
-    invariant @groups.size == old @groups.size
-    invariant every number, group in @groups { group.odometer == (old @groups)[number].odometer }
     invariant @pattern.is_whole() and @pattern.text() == layout(@fields, @label, index)
-    invariant every number in 0..index.ceil_div(lanes) {
-      @groups[number].end == layout(@fields, @label, min(lanes * number + lanes, index)).size
-    }
 
     field.add_pattern(edit @pattern, index % lanes)
     if index == 0 { @pattern.extend(@label) }
@@ -220,9 +207,6 @@ fn Field.reshape(edit self, ramp: Ramp, row: Size) {
   @until = if rows is some(count) and count < never_ends - row { row + count } else { never_ends }
 
   prove every later in row..@until { @fits(@ramp.at(later)) } by {
-    prove ramp.at(later - row) == @ramp.at(later)
-    prove least <= @ramp.at(later).abs() <= most
-    leading_divides(@ramp.at(later).abs(), @holes)
     leading_divides(@ramp.at(later).abs(), @holes - 1)
   }
 }
@@ -279,11 +263,8 @@ simd fn fill(edit out: [u8], pattern: [u8], edit groups: [Group], rows: Size, jo
         digits[at] == byte_of(first.dial(at / 8).after(row).digits, at % 8)
       }
 
-      prove every at in start..group.end { filled(pattern[at], digits) == text[at] }
       group.odometer.advance()
       loop {
-        invariant start >= start_of(old groups, number)
-        invariant row_start + start <= out.size and out[..row_start] == job.lines(row)
         invariant every at in 0..min(start, group.end) { out[row_start + at] == text[at] }
 
         fill_block(
@@ -299,7 +280,6 @@ simd fn fill(edit out: [u8], pattern: [u8], edit groups: [Group], rows: Size, jo
       start = group.end
     }
 
-    prove out[row_start..row_start + start] == text
     row_start += start
   }
 }

@@ -130,7 +130,6 @@ fn add_rows(edit out: Buffer, show: Show, legs: [Leg], first: Int, last: Int) {
 
   var tick = first
   while tick <= last {
-    invariant first <= tick <= last + 1
     invariant out.is_whole() and out.text() == (old out).text() + rows_text(script, first, tick)
 
     index = plan.leg_at(legs, tick)
@@ -204,7 +203,6 @@ fn add_jump(
     Stencil([Ramp { value: first }] + machine.drives.map(Ramp.of), concat([name, ",jump,"]))
   spec ramps = stencil.ramps
   spec label = stencil.label
-  prove are_ramps_of(ramps, machine.move, machine.ticks_done(), first)
   var left = count
   loop {
     invariant stencil.ramps == ramps
@@ -222,7 +220,6 @@ fn add_jump(
     prove every row in done..done + stretch {
       line(ramps, label, tail, row) == row_text(script, first + row)
     } by {
-      prove every lamp in 0..machine.lamps.size { machine.is_unmoved(lamp, row - done) }
       jump_is_line(script, name, machine, ramps, first, count, row)
     }
 

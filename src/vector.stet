@@ -56,12 +56,6 @@ proof fn square_is_within(value: Int, limit: Int) {
   claim 0 <= value * value <= limit * limit
 }
 
-pub proof fn product_is_within(a: Int, b: Int, a_limit: Int, b_limit: Int) {
-  require a.abs() <= a_limit, b.abs() <= b_limit
-
-  claim (a * b).abs() <= a_limit * b_limit
-}
-
 // The Cauchy-Schwarz inequality, from Lagrange's identity.
 pub proof fn dot_is_within(a: Vector, b: Vector, a_length: Int, b_length: Int) {
   require a.is_within(a_length), b.is_within(b_length)
@@ -70,10 +64,7 @@ pub proof fn dot_is_within(a: Vector, b: Vector, a_length: Int, b_length: Int) {
 
   cross = Vector { x: a.y * b.z - a.z * b.y, y: a.z * b.x - a.x * b.z, z: a.x * b.y - a.y * b.x }
   square_is_positive(cross)
-  square_is_positive(a)
-  square_is_positive(b)
   prove a.dot(b) * a.dot(b) + cross.dot(cross) == a.dot(a) * b.dot(b)
-  product_is_within(a.dot(a), b.dot(b), a_length * a_length, b_length * b_length)
   root_is_within(a.dot(b), a_length * b_length)
 }
 
@@ -101,16 +92,12 @@ pub proof fn part_is_within(a: Vector, length: Int, factor: Int) {
   require a.times(factor).is_within(length * factor), factor > 0
 
   claim a.is_within(length)
-
-  prove a.dot(a) * (factor * factor) <= length * length * (factor * factor)
 }
 
 pub proof fn is_within_longer(a: Vector, length: Int, longer: Int) {
   require a.is_within(length), length <= longer
 
   claim a.is_within(longer)
-
-  square_is_within(length, longer)
 }
 
 pub proof fn rounding_is_within(a: Vector, scale: Int) {
@@ -132,10 +119,7 @@ pub proof fn spun_is_within(a: Vector, spin: Vector, length: Int, gain: Int) {
   level = a.x * a.x + a.y * a.y
   square_is_within(spin.z, gain)
   mul_monotonic(spin.x * spin.x + spin.y * spin.y, gain * gain, level)
-  mul_monotonic(spin.z * spin.z, gain * gain, a.z * a.z)
   mul_monotonic(a.dot(a), length * length, gain * gain)
-  prove a.spun(spin).dot(a.spun(spin))
-    == (spin.x * spin.x + spin.y * spin.y) * level + spin.z * spin.z * (a.z * a.z)
 }
 
 pub proof fn cycled_is_within(a: Vector, length: Int) {

@@ -34,7 +34,6 @@ proof fn table_is_whole() {
   claim sines.size == table_size + 1 and sines[table_size] == sines[0]
 
   prove table_is_round
-  prove is_round(sines)
 }
 
 proof fn entry_is_round(entry: Int) {
@@ -43,7 +42,6 @@ proof fn entry_is_round(entry: Int) {
   claim corner(entry).is_within(one + 1)
   claim corner(entry + 1).minus(corner(entry)).is_within(longest_side)
 
-  prove table_is_round
   prove is_round(sines)
 
   ahead = (entry + table_size / 4) % table_size
@@ -58,7 +56,6 @@ proof fn corners_are_close(entry: Int) {
 
   index = entry.floor_mod(table_size)
   entry_is_round(index)
-  prove corner(entry) == corner(index) and corner(entry + 1) == corner(index + 1)
 }
 
 // The point between two corners, before it's rounded.
@@ -76,11 +73,6 @@ pub spec fn circle_point(angle: Int) -> Vector {
 
 pub proof fn circle_repeats(angle: Int) {
   claim circle_point(angle) == circle_point(angle.floor_mod(1 << 32))
-
-  entry = angle.floor_div(1 << between_bits)
-  index = angle.floor_mod(1 << 32).floor_div(1 << between_bits)
-  prove corner(entry) == corner(index) and corner(entry + 1) == corner(index + 1)
-  prove angle.floor_mod(1 << 32).floor_mod(1 << between_bits) == angle.floor_mod(1 << between_bits)
 }
 
 proof fn rounding_is_small(angle: Int) {
@@ -104,7 +96,6 @@ proof fn sides_are_short(angle: Int, turn: Int) {
     side = corner(entry + 1).minus(corner(entry))
     sides_are_short(angle, turn - 1)
     corners_are_close(entry)
-    prove on_side(last + 1) == on_side(last).plus(side)
     vector.sum_is_within(
       on_side(last).minus(on_side(angle)),
       side,
@@ -123,7 +114,6 @@ pub proof fn is_on_circle(angle: Int) {
   corners_are_close(entry)
   corners_are_close(entry + 1)
   vector.multiple_is_within(corner(entry), one + 1, rest)
-  vector.multiple_is_within(corner(entry + 1), one + 1, between)
   vector.sum_is_within(
     corner(entry).times(rest),
     corner(entry + 1).times(between),
@@ -151,7 +141,6 @@ pub proof fn chord_is_within_arc(from: Int, to: Int) {
   chord = circle_point(high).minus(circle_point(low))
   sides_are_short(low, high - low)
   rounding_is_small(low)
-  rounding_is_small(high)
   vector.sum_is_within(high_error, low_error, 2 * scale, 2 * scale)
   vector.sum_is_within(side, high_error.minus(low_error), length, 4 * scale)
   vector.is_within_longer(chord.times(scale), length + 4 * scale, arc(to - from) * scale)

@@ -35,12 +35,6 @@ proof fn z_keeps_length(rough: Vector, point: Vector, length: Int) {
   vector.spun_is_within(rough, Vector { ..point, z: one }, length, circle_radius)
   vector.rounding_is_within(full, one)
   vector.sum_is_within(full, error, length * circle_radius, 2 * one)
-  vector.is_within_longer(
-    full.rounded(one).times(one),
-    length * circle_radius + 2 * one,
-    (length + 8) * one,
-  )
-  vector.part_is_within(full.rounded(one), length + 8, one)
 }
 
 proof fn x_keeps_length(rough: Vector, point: Vector, length: Int) {
@@ -97,7 +91,6 @@ proof fn z_keeps_near(
   )
   whole = carried.plus(parted.plus(error).times(scale))
   prove whole == full.rounded(one).times(scale * one).minus(exact.about_z(other))
-  mul_monotonic(gap * circle_radius + added, (gap + chord + drift) * one, scale)
   vector.is_within_longer(
     whole,
     gap * scale * circle_radius + added * scale,
@@ -129,12 +122,8 @@ proof fn x_keeps_near(
     .rounded(one)
     .times(scale * one)
     .minus(exact.cycled().about_z(other))
-  vector.cycled_is_within(rough, one + 32)
-  vector.cycled_is_within(rough.times(scale).minus(exact), gap * scale)
   z_keeps_near(rough.cycled(), exact.cycled(), scale, gap, point, other, chord)
   vector.cycled_is_within(new_gap, (gap + chord + drift) * (scale * one))
-  prove new_gap.cycled().cycled()
-    == rough.about_x(point).rounded(one).times(scale * one).minus(exact.about_x(other))
 }
 
 spec fn Pose.beam(self) -> Vector { beam(@pan, @tilt) }
@@ -228,7 +217,6 @@ proof fn zeniths_are_near(from: Pose, to: Pose) {
     (inverse(circle_point(from.precession)), inverse(circle_point(to.precession)))
   back_chord = fixed.arc(from.precession - to.precession)
   points_are_close(from.precession, to.precession)
-  z_keeps_length(leaned, back, one + 19)
   z_keeps_near(leaned, exact_leaned, one * one, leaned_gap, back, other_back, back_chord)
 }
 

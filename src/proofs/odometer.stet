@@ -24,14 +24,10 @@ proof fn digits_add(biased: u64, step: u64, a: Int, b: Int) {
   claim spells(add_digits(biased, step), a + b, bias)
 
   bytes_add_by_column(biased, step)
+
+  // The bytes carry into a place just when the decimal columns do.
   prove every place in 0..9 { carry_into(biased, step, place) == digits.carry(a, b, place) } by {
     if place > 0 { digits.adds_by_column(a, b, place - 1) }
-  }
-
-  prove every place in 0..8 {
-    byte_of(add_digits(biased, step), place) == digit(a + b, place) + bias
-  } by {
-    digits.adds_by_column(a, b, place)
   }
 }
 
@@ -70,12 +66,7 @@ proof fn splits_fours(low: u64, high: u64) {
 
   claim ((((low + (high << 32)) * 5243) >> 19) & 0x7f_0000_007f) == low / 100 + ((high / 100) << 32)
 
-  shifted = ((low + (high << 32)) * 5243) >> 19
-  prove (shifted & 0x7f_0000_007f) == shifted % 128 + (((shifted >> 32) % 128) << 32)
-  prove shifted == ((low * 5243) >> 19) + ((high * 5243) << 13)
   prove (low * 5243) >> 19 == low / 100 and (high * 5243) >> 19 == high / 100
-  prove shifted % 128 == low / 100
-  prove shifted >> 32 == high / 100
 }
 
 proof fn splits_pairs(a: u64, b: u64, c: u64, d: u64) {
@@ -100,13 +91,9 @@ proof fn digits_spell(number: Int, word: Int) {
   claim spells(word, number, 0)
 
   prove digit(number, 0) == low % 100 % 10 and digit(number, 1) == low % 100 / 10
-  prove digits.leading(number, 2) == number.floor_div(100)
   prove digit(number, 2) == low / 100 % 10 and digit(number, 3) == low / 100 / 10
-  prove digits.leading(number, 4) == number.floor_div(10_000)
   prove digit(number, 4) == high % 100 % 10 and digit(number, 5) == high % 100 / 10
-  prove digits.leading(number, 6) == number.floor_div(1_000_000)
   prove digit(number, 6) == high / 100 % 10 and digit(number, 7) == high / 100 / 10
-  prove word == range_list(0, 8).sum(place => digit(number, place) << (8 * place))
 }
 
 spec fn pair(number: Int) -> Int { number % 10 + ((number / 10) << 8) }

@@ -121,8 +121,6 @@ proof fn field_prints_number(field: Field, meter: Odometer, lane: Int, first: In
   prove field.fits(value)
   odometer.dial_follows_ramp(meter.dial(lane), field.ramp, first, field.is_negative, row)
   digits.splits_in_decimal(value.abs(), field.holes)
-  prove text == field.prefix() + last_digits(value.abs(), field.holes) + [',']
-  prove is_plain(field.prefix())
   prove digits.spells(meter.dial(lane).after(row).digits, value.abs(), odometer.bias)
   prove every at, byte in holes_of(lane, field.holes) {
     stamped(byte, meter, row) == last_digits(value.abs(), field.holes)[at]
