@@ -82,31 +82,50 @@ cores of a shared Xeon with AVX-512:
 A file or a pipe takes about as long to accept that many bytes from any program.
 
 ## What's proved
-The first three are about the simulated projector. The timeline is worked out from it by shortcuts,
-which are only tested.
+These hold for every show that's accepted, and every tick of it. [src/rules.stet](src/rules.stet)
+says where each motor and shutter is at a tick, and has the claims.
 
-- No motor makes more steps in a tick than its speed, or passes either end of its cable. Reading
-  those limits from the show is only tested.
-- The time worked out for a jump is enough for every motor, and a tick less wouldn't do for the
-  slowest. A motor keeps within a step of an even pace, and arrives on the last tick that it's given.
-  That they're all given that time is only tested.
-- After a tick that it runs, no lamp is open with its beam's computed height on or below the horizon.
-- The turn chosen for a cue is on the cable and has exactly the cue's step, and a cue is only out of
-  reach if the cable has no such turn. An axis's angle doesn't depend on how its cable is wound.
+- **Speed and cables.** No motor makes more steps in a tick than its speed, or passes either end of
+  its cable. A cable's ends are never rounded outward. Reading the numbers from the show is only tested.
+- **Shutters.** An open lamp points above the horizon all through its tick, in whatever order its
+  motors step, and between steps too. In a cue's hold, a lamp that's 7 seconds of arc up is open. Both
+  go by the textbook's formula for an altitude, with the sine table's values and no rounding. The
+  first leaves 1.5 seconds of arc for the table's own error, which is only tested, and is a third of that at most.
+- **Pace.** The legs go from park through each cue and back, each from where and when the last one
+  ended. A jump takes the fewest ticks that its slowest motor can. Every motor keeps within a step of
+  an even pace, is at its target on the last tick, and stands still for the hold. The show ends with
+  every lamp shut.
+- **Revisits.** In the holds of a cue and of its revisits, each motor is on the same step of its
+  turn and each shutter is the same, however the cables are wound.
+- **The nearest step.** At a cue, each motor is on the step nearest to the angle that's worked out
+  for it. Working out that angle is only tested. A motor's route is only refused if its cable has no
+  turn with that step.
+- **The timeline.** The rows that are printed for any run of ticks are exactly those positions and
+  shutters in decimal, with each one's tick, cue and phase. That covers the skipped ticks, the
+  odometers and the vector code. The header, and dealing the runs out to the cores and writing them
+  in order, are only tested.
+
+Of the pictures, it's only proved that the projector they're drawn from has those same positions and
+shutters.
+
+The proofs are about runs that finish. Arithmetic, indexes and `require` lines that aren't proved are
+checked as the program runs.
 
 ## What's only tested
-- The timeline has the positions and shutters of running the projector for every tick. It really
-  runs only a few, counts the positions between them in decimal digits, and leaves a shutter as it
-  is for as long as its beam couldn't have swung to where it opens or shuts.
-- A picture has the same bytes as one that's drawn and compressed a pixel at a time. Light is really
-  estimated, and only worked out in full where the estimate could round the other way.
-- The computed height agrees with floating-point geometry, and an open lamp is above the horizon
-  all through a tick.
-- A revisited cue has the same angles and shutters on generated shows, and the same picture in examples.
-- No other choice of turns travels less, compared with trying them all on small shows.
-- The calendar, the orbits and sidereal time, against known values, and the pictures.
+- The whole printed timeline keeps the speed, cable, shutter and pace rules, going by the limits
+  that a show was written with and by floating-point geometry. It also has the bytes of running the
+  projector for every tick. The drawn shows have up to nine lamps and 16,777,216 steps in a turn.
+- At a cue, each motor is within half a step of a sky that the test works out for itself, and a star
+  or a beam is within those half steps of its place on the dome. The calendar, the orbits and
+  sidereal time are also checked against known values.
+- The sine table is right to 3e-7, at each entry and between each pair.
+- A picture has the same bytes as one that's drawn and compressed a pixel at a time, on examples and
+  on drawn shows. Light is really estimated, and only worked out in full where the estimate could
+  round the other way.
+- A revisit has the same directions with its cables wound differently, and the same picture in examples.
+- No other choice of turns travels less, or as little while staying nearer to park, compared with
+  trying them all on small shows.
+- A show is accepted if its cables are long enough, and a mistake in one is named.
 
-The plain versions that the first two are compared with are in src/plain_*.tests. To change what the
-program writes, change those too.
-
-Arithmetic and indexes that aren't proved are checked as the program runs.
+The plain versions of the timeline and the pictures are in src/plain_*.tests. To change what the
+program writes, change those too, and `row_text` in src/timeline.stet.
