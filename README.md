@@ -86,15 +86,17 @@ These hold for every show that's accepted, and every tick of it. [src/rules.stet
 says where each motor and shutter is at a tick, and has the claims.
 
 - **Speed and cables.** No motor makes more steps in a tick than its speed, or passes either end of
-  its cable. A cable's ends are never rounded outward. Reading the numbers from the show is only tested.
+  its cable. A cable's ends are never rounded outward. Reading the numbers from the show is only
+  tested.
 - **Shutters.** An open lamp points above the horizon all through its tick, in whatever order its
-  motors step, and between steps too. In a cue's hold, a lamp that's 7 seconds of arc up is open. Both
-  go by the textbook's formula for an altitude, with the sine table's values and no rounding. The
-  first leaves 1.5 seconds of arc for the table's own error, which is only tested, and is a third of that at most.
+  motors step, and between steps too. In a cue's hold, a lamp that's 7 seconds of arc up is open.
+  Both go by the textbook's formula for an altitude, with the sine table's values and no rounding.
+  The first leaves 1.5 seconds of arc for the table's own error, which is only tested, and could use
+  about a third of that.
 - **Pace.** The legs go from park through each cue and back, each from where and when the last one
-  ended. A jump takes the fewest ticks that its slowest motor can. Every motor keeps within a step of
-  an even pace, is at its target on the last tick, and stands still for the hold. The show ends with
-  every lamp shut.
+  ended. A jump takes the fewest ticks that its slowest motor can. Every motor keeps within a step
+  of an even pace, is at its target on the last tick, and stands still for the hold. The show ends
+  with every lamp shut.
 - **Revisits.** In the holds of a cue and of its revisits, each motor is on the same step of its
   turn and each shutter is the same, however the cables are wound.
 - **The nearest step.** At a cue, each motor is on the step nearest to the angle that's worked out
@@ -122,7 +124,8 @@ checked as the program runs.
 - A picture has the same bytes as one that's drawn and compressed a pixel at a time, on examples and
   on drawn shows. Light is really estimated, and only worked out in full where the estimate could
   round the other way.
-- A revisit has the same directions with its cables wound differently, and the same picture in examples.
+- A revisit has the same directions with its cables wound differently, and the same picture in
+  examples.
 - No other choice of turns travels less, or as little while staying nearer to park, compared with
   trying them all on small shows.
 - A show is accepted if its cables are long enough, and a mistake in one is named.
