@@ -62,6 +62,12 @@ test "the sun keeps its seasons, even after half a cycle of precession" {
   expect sighting("sun Sol\ncue a date 15000-06-18 time 12:00 latitude 52").0 == 61.0
 }
 
+test "on a world that spins backward, as Venus does, the sun is still up at noon" {
+  world = "home obliquity 177\nsun Sol\n"
+  expect sighting(world + "cue a date 2027-06-22 time 12:00 latitude 0").0 == 87.0
+  expect sighting(world + "cue a date 2027-06-22 time 00:00 latitude 0").0 == -87.0
+}
+
 test "no tick harms a motor, or lights the audience" (motors: [DrawnMotor; 5], cues: DrawnCues) {
   show = drawn_show(motors, cues)
   var previous = List.filled(7, 0), next_tick = 1
