@@ -1,6 +1,6 @@
 // Checks rule 6 from a show's text to the dome, against a sky that's worked out here.
 import math { pi, tau }
-import ./drawn { Circle, Drawn, Lamps, Visit, between }
+import ./drawn { Circle, Drawn, Gear, Lamps, Visit, between }
 import ./fixed { Direction }
 import ./helpers { textbook_beam }
 import ./plan
@@ -101,5 +101,33 @@ test "so a star or a planet is within its axes' half steps of its place on the d
       expect miss(machine.beam(lamp), machine.compass(), expected)
         <= ball_error + half_steps[pan] + half_steps[pan + 1]
     }
+  }
+}
+
+// This asks what a sundial would say, and has no formula for sidereal time. The sun only strays
+// from the clock as far as the angle between the equator and the orbit takes it.
+test "on any world, the sun is where the clock says, apart from the equation of time" (
+  lamps: Lamps,
+) {
+  var drawn = Drawn(max(lamps, 1), slowest: 1000)
+  drawn.gears = drawn.gears.map(gear => Gear { ..gear, turn: 1 << 24, speed: 1 << 24 })
+  show = drawn.show()
+  legs = plan.legs_of(show)
+  for index, visit in drawn.visits {
+    machine = plan.projector_at(show, legs, legs[index].end())
+    (sun, compass) = (machine.beam(0), machine.compass())
+    north = fixed.to_float(sun.dot(compass.north))
+    east = fixed.to_float(sun.dot(compass.east))
+    up = fixed.to_float(sun.dot(compass.zenith))
+
+    // The sun's shadow on the equator's plane, along the clock's hand and across it.
+    latitude = visit.latitude.to_radians()
+    toward_meridian = up * latitude.cos() - north * latitude.sin()
+    hand = tau * F64(visit.minute) / 1440.0 - pi
+    along = toward_meridian * hand.cos() - east * hand.sin()
+    across = toward_meridian * hand.sin() + east * hand.cos()
+    flatness = drawn.obliquity.to_radians().cos().abs()
+    expect along >= flatness - 4e-6
+    expect across.abs() <= (1.0 - flatness) / 2.0 + 4e-6
   }
 }
