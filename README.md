@@ -119,7 +119,7 @@ checked as the program runs.
   projector for every tick. The drawn shows have up to nine lamps and 16,777,216 steps in a turn.
 - At a cue, each motor is within half a step of a sky that the test works out for itself, and a star
   or a beam is within those half steps of its place on the dome. The calendar, the orbits and
-  sidereal time are also checked against known values.
+  sidereal time are also checked against known values, and the sun against the clock on any world.
 - The sine table is right to 3e-7, at each entry and between each pair.
 - A picture has the same bytes as one that's drawn and compressed a pixel at a time, on examples and
   on drawn shows. Light is really estimated, and only worked out in full where the estimate could

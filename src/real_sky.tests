@@ -37,7 +37,8 @@ fn true_angles(drawn: Drawn, visit: Visit) -> List<F64> {
   days = days_to(visit)
   precession = tau * days / drawn.home.period / drawn.precession
   hour_angle = tau * F64(visit.minute) / 1440.0 - pi
-  sidereal_time = hour_angle + mean_longitude(drawn.home, days) + pi + precession
+  spin = if drawn.obliquity.to_radians().cos() < 0.0 { -1.0 } else { 1.0 }
+  sidereal_time = hour_angle + spin * (mean_longitude(drawn.home, days) + pi + precession)
   var angles: List<F64> = [visit.latitude.to_radians(), sidereal_time, precession]
   home = place(drawn.home, days)
   for orbit in drawn.planets {

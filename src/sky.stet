@@ -57,11 +57,14 @@ pub fn Home.precession_angle(self, when: LocalTime) -> Angle {
   fixed.angle_of_turns(@precession_turns(when.days_from_epoch()))
 }
 
-// Returns the sidereal time, which is the mean sun's hour angle plus its longitude of date.
+// Returns the sidereal time, which is the mean sun's hour angle plus its right ascension.
 pub fn Home.daily_angle(self, when: LocalTime) -> Angle {
   days = when.days_from_epoch()
   sun_longitude = @orbit.turns_at(days) + 0.5 + @precession_turns(days)
-  fixed.angle_of_turns(when.days_from_noon() + sun_longitude)
+
+  // Past 90 degrees a world spins against its orbit, so its sun goes west among the stars.
+  right_ascension = if @obliquity > 90.0 { -sun_longitude } else { sun_longitude }
+  fixed.angle_of_turns(when.days_from_noon() + right_ascension)
 }
 
 // Returns the longitude and latitude at which a planet is seen, or none if it's so near the home
