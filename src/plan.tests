@@ -29,6 +29,14 @@ test "a cue that can't be shown is refused" {
   ) fails Mistake { line: 7, message: "Twin collides with the home world" }
 }
 
+// A quarter of this motor's turn is 509.5 steps, so the cable's last step is as near as any.
+test "a cable that ends at the poles reaches both of them" {
+  motors = degree_motors.replace("latitude steps 360", "latitude steps 2038")
+  show =
+    Show.parse(motors + "cue s date 2027-01-08 latitude -90\ncue n date 2027-01-08 latitude 90")
+  expect legs_of(show).map(leg => leg.targets[0]) == [-509, 509, 0]
+}
+
 // It would take millions of the longest holds to get this far.
 test "a show that's too long to count is refused" {
   leg = Leg { ..legs_in("cue a date 2000-01-01 latitude 0")[0], start: 126 << 56 }
