@@ -61,6 +61,17 @@ pub proof fn winding_is_ignored(motor: Motor, position: Position, other: Positio
   claim motor.angle_at(position) == motor.angle_at(other)
 }
 
+// Says that a position is within half a step of an angle, in its turn or at the start of the next.
+// The angle was itself rounded by up to half a unit, which mustn't decide a tie.
+pub spec fn Motor.is_near(self, position: Int, angle: Angle) -> Bool {
+  error = position.floor_mod(@turn) * (1 << 32) - Int(angle) * @turn
+  2 * min(error.abs(), (error + @turn * (1 << 32)).abs()) <= (1 << 32) + @turn
+}
+
+pub spec fn Motor.can_point_at(self, angle: Angle) -> Bool {
+  any position in @low..=@high { @is_near(position, angle) }
+}
+
 // Returns the step of the first turn that points nearest to an angle.
 pub fn Motor.nearest_step(self, angle: Angle) -> Int {
   claim 0 <= result < @turn

@@ -204,6 +204,11 @@ fn route(show: Show, index: Size, aims: [List<Angle>]) -> List<Position> {
   require index < show.axes.size
   claim if succeeds { is_route(show.axes[index].motor, result, aims, index) }
 
+  // It's only refused if no position on the cable will do for some cue.
+  claim if fails {
+    any angles in aims { not show.axes[index].motor.can_point_at(angles[index]) }
+  }
+
   axis = show.axes[index]
   steps: List<Position> = aims.map(angles => axis.motor.nearest_step(angles[index]))
   winding.route(axis.motor, steps) catch winding.OutOfReach { cue } {

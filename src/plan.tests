@@ -37,6 +37,23 @@ test "a cable that ends at the poles reaches both of them" {
   expect legs_of(show).map(leg => leg.targets[0]) == [-509, 509, 0]
 }
 
+// The 360 gearings put a whole degree at every place between two steps that it can have.
+test "a cue at a cable's end is refused just when its last step is over half a step short" {
+  end = each(-90, -60, -30, 1, 30, 45, 60, 90)
+  for turn in 2000..2360 {
+    motors = degree_motors.replace(
+      "latitude steps 360 speed 10 cable -90..90",
+      "latitude steps {turn} speed 10 cable {min(end, 0)}..{max(end, 0)}",
+    )
+    show = Show.parse(motors + "cue a date 2027-01-08 latitude {end}")
+    if end.abs() * turn % 360 <= 180 {
+      expect legs_of(show)[0].targets[0] == end * turn / 360
+    } else {
+      expect legs_of(show) fails Mistake { line: 6, .. }
+    }
+  }
+}
+
 // It would take millions of the longest holds to get this far.
 test "a show that's too long to count is refused" {
   leg = Leg { ..legs_in("cue a date 2000-01-01 latitude 0")[0], start: 126 << 56 }
