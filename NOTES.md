@@ -21,6 +21,7 @@
 - A jump goes straight to its cue. It doesn't play through the dates between, and no axis turns a whole turn or more except to park.
 - Of two routes with equal travel, the one that stays nearer to park wins. Routes are chosen for each motor alone, so they needn't give the shortest show.
 - A hold is rounded to whole ticks, and lasts at least one.
+- A cue that's halfway between two steps gets one that the cable reaches.
 - A show is refused, before anything is written, if a cable can't reach a cue or a planet is at the home world's own position.
 - Dates are Gregorian, with 24-hour days and a year 0, whatever the home world's period is.
 - The clock follows the sun on every world, even one whose obliquity is over 90, which spins against its orbit. The equinox slides back along the ecliptic whatever the obliquity is.

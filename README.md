@@ -100,8 +100,8 @@ says where each motor and shutter is at a tick, and has the claims.
 - **Revisits.** In the holds of a cue and of its revisits, each motor is on the same step of its
   turn and each shutter is the same, however the cables are wound.
 - **The nearest step.** At a cue, each motor is on the step nearest to the angle that's worked out
-  for it. Working out that angle is only tested. A motor's route is only refused if its cable has no
-  turn with that step.
+  for it. Working out that angle is only tested. Two steps tie if the angle is halfway between them,
+  to within 2^-33 of a turn. A motor's route is only refused if its cable reaches no nearest step.
 - **The timeline.** The rows that are printed for any run of ticks are exactly those positions and
   shutters in decimal, with each one's tick, cue and phase. That covers the skipped ticks, the
   odometers and the vector code. The header, and dealing the runs out to the cores and writing them

@@ -25,6 +25,24 @@ pub fn Motor.new(turn: Steps, speed: Steps, low: Position, high: Position) -> Mo
 
 pub fn Motor.allows(self, position: Int) -> Bool { @low <= position <= @high }
 
+// Says that some turn of the cable has a step's angle.
+pub fn Motor.reaches(self, step: Position) -> Bool {
+  claim result == any position in @low..=@high { @same_angle(position, step) }
+
+  @lowest_position(step) <= @high
+}
+
+// Returns the first position from the cable's low end that has a step's angle.
+pub fn Motor.lowest_position(self, step: Position) -> Int {
+  claim @low <= result < @low + @turn and @same_angle(result, step)
+
+  @low + (step - @low).floor_mod(@turn)
+}
+
+pub spec fn Motor.same_angle(self, position: Int, other: Int) -> Bool {
+  position.floor_mod(@turn) == other.floor_mod(@turn)
+}
+
 // Returns where the axis points. Whole turns are dropped before anything is rounded, so that the
 // winding of the cable can't change the answer.
 pub fn Motor.angle_at(self, position: Int) -> Angle {
@@ -72,15 +90,16 @@ pub spec fn Motor.can_point_at(self, angle: Angle) -> Bool {
   any position in @low..=@high { @is_near(position, angle) }
 }
 
-// Returns the step of the first turn that points nearest to an angle.
+// Returns the step of the first turn that points nearest to an angle. Of two that tie, it takes
+// one that the cable reaches.
 pub fn Motor.nearest_step(self, angle: Angle) -> Int {
-  claim 0 <= result < @turn
+  claim 0 <= result < @turn and @is_near(result, angle)
+  claim @reaches(result) == @can_point_at(angle)
 
-  // It's within half a step, either in this turn or at the start of the next.
-  spec error = result * (1 << 32) - Int(angle) * @turn
-  claim error.abs() <= 1 << 31 or (error + @turn * (1 << 32)).abs() <= 1 << 31
-
-  ((Int(angle) * @turn + (1 << 31)) >> 32) % @turn
+  step = (Int(angle) * @turn + (1 << 31)) >> 32
+  error = step * (1 << 32) - Int(angle) * @turn
+  is_tie = 2 * error.abs() >= (1 << 32) - @turn
+  (if is_tie and not @reaches(step) { step - error.sign() } else { step }) % @turn
 }
 
 pub fn Motor.degrees(self, steps: Int) -> F64 { 360.0 * F64(steps) / F64(@turn) }

@@ -13,15 +13,15 @@ type Cost = (Int, Int)
 
 // Takes the step within a turn that each cue needs, and returns the position to go to for each.
 pub fn route(motor: Motor, steps: [Position]) -> List<Position> {
-  claim fails == steps.any(step => not is_in_reach(motor, step))
+  claim fails == steps.any(step => not motor.reaches(step))
   claim if succeeds { result.size == steps.size }
   claim if succeeds {
     every cue, position in result {
-      motor.allows(position) and same_angle(motor, position, steps[cue])
+      motor.allows(position) and motor.same_angle(position, steps[cue])
     }
   }
 
-  if steps.find_where(step => not is_in_reach(motor, step)) is some(cue) { fail OutOfReach { cue } }
+  if steps.find_where(step => not motor.reaches(step)) is some(cue) { fail OutOfReach { cue } }
   goes_up = best_directions(motor, steps)
   var positions = List<Position>(), position: Position = 0
   for cue, step in steps {
@@ -33,10 +33,6 @@ pub fn route(motor: Motor, steps: [Position]) -> List<Position> {
   positions
 }
 
-spec fn same_angle(motor: Motor, position: Int, other: Int) -> Bool {
-  position.floor_mod(motor.turn) == other.floor_mod(motor.turn)
-}
-
 // For each cue, and each turn of the cable that the motor may be in before it, says whether the
 // cheapest route from there goes up. It works back from the end of the show.
 fn best_directions(motor: Motor, steps: [Position]) -> List<Bool> {
@@ -44,13 +40,13 @@ fn best_directions(motor: Motor, steps: [Position]) -> List<Bool> {
   var goes_up = List.filled(steps.size * width, false)
   var costs = List<Cost>.filled(width, (0, 0)), earlier_costs = copy costs
   last = steps.last() else return goes_up
-  for position in lowest_position(motor, last)..=motor.high by motor.turn {
+  for position in motor.lowest_position(last)..=motor.high by motor.turn {
     costs[turn_index(motor, position)] = (position.abs(), 0)
   }
 
   for cue, step in reverse steps {
     previous = if cue == 0 { 0 } else { steps[cue - 1] }
-    for from in lowest_position(motor, previous)..=motor.high by motor.turn {
+    for from in motor.lowest_position(previous)..=motor.high by motor.turn {
       up = cost_through(motor, costs, from, next_position(motor, from, step, true))
       down = cost_through(motor, costs, from, next_position(motor, from, step, false))
       goes_up[cue * width + turn_index(motor, from)] = up <= down
@@ -71,25 +67,12 @@ fn cost_through(motor: Motor, costs: [Cost], from: Position, to: Position) -> Co
 // Turns the preferred way to a step's angle, or the other way if the cable is too short. A move of
 // a whole turn or more would never save any travel.
 fn next_position(motor: Motor, from: Position, step: Position, prefers_up: Bool) -> Position {
-  require motor.allows(from), is_in_reach(motor, step)
-  claim motor.allows(result) and same_angle(motor, result, step)
+  require motor.allows(from), motor.reaches(step)
+  claim motor.allows(result) and motor.same_angle(result, step)
 
   up = from + (step - from).floor_mod(motor.turn)
   down = if up == from { from } else { up - motor.turn }
   if down < motor.low or (prefers_up and up <= motor.high) { up } else { down }
-}
-
-fn is_in_reach(motor: Motor, step: Position) -> Bool {
-  claim result == any position in motor.low..=motor.high { same_angle(motor, position, step) }
-
-  lowest_position(motor, step) <= motor.high
-}
-
-// Returns the first position from the cable's low end that has a step's angle.
-fn lowest_position(motor: Motor, step: Position) -> Int {
-  claim motor.low <= result < motor.low + motor.turn and same_angle(motor, result, step)
-
-  motor.low + (step - motor.low).floor_mod(motor.turn)
 }
 
 fn turn_index(motor: Motor, position: Position) -> Int { (position - motor.low) / motor.turn }
