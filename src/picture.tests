@@ -61,6 +61,31 @@ test "a name doesn't cover a neighboring planet" {
   expect labels.taken[1].left == 438
 }
 
+// Returns the box of each piece of writing in the first cue's picture.
+fn writing_in(show: Show) -> List<(Text, Area)> {
+  legs = plan.legs_of(show)
+  var scene = Scene {}
+  Painter(show).compose(edit scene, plan.projector_at(show, legs, legs[0].end()), legs[0], true)
+  scene.others.filter_map(figure => {
+    :text(text) = figure else return none
+    width = text.text.size * text.scale * canvas.glyph_width
+    (text.text, Area { left: text.left, top: text.top, width, height: text.bottom() - text.top })
+  })
+}
+
+// The sun is on the northern horizon, with a planet on each side of it and one above.
+test "a name is left out if its only room is over the N and off the top" {
+  show = show_of("""
+    sun Sol
+    planet A radius 0.12 period 365.256363 phase 190
+    planet B radius 0.12 period 365.256363 phase 10
+    planet C radius 0.12 period 365.256363 phase 180 inclination 90 node 269
+    cue a date 2027-06-22 time 00:00 latitude 67
+    """)
+  written = writing_in(show).map(((text, _)) => text)
+  expect written.has("C") and not written.has("Sol")
+}
+
 fn check_against_plain(show: Show, ticks: [Int]) {
   legs = plan.legs_of(show)
   (painter, plain) = (Painter(show), plain_picture.Painter(show))
