@@ -86,6 +86,23 @@ test "a name is left out if its only room is over the N and off the top" {
   expect written.has("C") and not written.has("Sol")
 }
 
+// At the pole the equator is the horizon, so these stars crowd the edges and the other writing.
+test "every name is all in the picture, and clear of all other writing" (count: u8) {
+  set_time_limit(120s)
+  var text = "cue {"c".repeat(1 + Sim.below(40))} date 2027-01-08 latitude 90\n"
+  for _ in 0..=count {
+    text += "star {"s".repeat(1 + Sim.below(12))} ra {between(0, 360)} dec {between(1, 4)}\n"
+  }
+
+  writing = writing_in(show_of(text))
+  expect writing.any(((words, _)) => words.starts_with("s"))
+  for (words, area) in writing {
+    if not words.starts_with("s") { continue }
+    expect 0 <= area.left <= side - area.width and 0 <= area.top <= side - area.height
+    expect writing.count(((_, other)) => area.overlaps(other)) == 1
+  }
+}
+
 fn check_against_plain(show: Show, ticks: [Int]) {
   legs = plan.legs_of(show)
   (painter, plain) = (Painter(show), plain_picture.Painter(show))
