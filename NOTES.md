@@ -26,5 +26,5 @@
 - Dates are Gregorian, with 24-hour days and a year 0, whatever the home world's period is.
 - The clock follows the sun on every world, even one whose obliquity is over 90, which spins against its orbit. The equinox slides back along the ecliptic whatever the obliquity is.
 - To keep the arithmetic in range, a motor has at most 16,777,216 steps in a turn or a tick, a cable 100 turns each way, a year six digits, and a radius or a period is from 1e-6 to 1e12. A rate, a hold and a scatter are each at most a million. A show of more than about 9e18 ticks is refused.
-- Pictures are named for their tick and cue. They replace files of the same name, and others in the folder stay. A name with no room beside its object is left out.
+- Pictures are named for their tick and cue. They replace files of the same name, and others in the folder stay. An object's name stays in the picture, and clear of the planets and of all other writing. If there's no such room beside it, it's left out.
 - If a picture can't be saved, the error names the earliest such one. All those before it are saved, and a few after it may be.

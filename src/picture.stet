@@ -118,10 +118,6 @@ fn Scene.add(edit self, take figure: Figure) {
   @others.push(figure)
 }
 
-fn Scene.add_text(edit self, left: Size, top: Int, scale: Int, color: Rgb, text: Str) {
-  @add(:text(Lettering { left, top, scale, color, text }))
-}
-
 // The memory that a picture is made in, which is kept for the next one.
 pub type Easel { scene: Scene = Scene {}, band: Band = Band(), encoder: Encoder = Encoder() }
 
@@ -164,11 +160,12 @@ simd fn Painter.paint_band(self, edit band: Band, top: Size, scene: Scene, compa
 
 fn Painter.compose(self, edit scene: Scene, machine: Projector, leg: Leg, is_hold: Bool) {
   scene.clear(@show.stars.size)
+  var labels = Labels {}, lit = List<(Spot, Str)>()
   for (name, x, y) in [("N", 505, 10), ("E", 12, 502), ("S", 505, 993), ("W", 997, 502)] {
-    scene.add_text(x, y, 3, lettering, name)
+    labels.write(edit scene, x, y, 3, lettering, name)
   }
 
-  var labels = Labels {}, lit = List<(Spot, Str)>()
+  add_caption(edit scene, edit labels, leg, is_hold)
   compass = machine.compass()
   for index, planet in @show.planets {
     if not machine.lamps[index].is_open { continue }
@@ -186,7 +183,6 @@ fn Painter.compose(self, edit scene: Scene, machine: Projector, leg: Leg, is_hol
   }
 
   @add_stars(edit scene, edit labels, compass)
-  add_caption(edit scene, leg, is_hold)
 }
 
 simd fn Painter.add_stars(self, edit scene: Scene, edit labels: Labels, compass: Compass) {
@@ -212,16 +208,17 @@ simd fn Painter.add_stars(self, edit scene: Scene, edit labels: Labels, compass:
 }
 
 // The tick is left to the file's name, so that a revisited cue's picture is the same to the byte.
-fn add_caption(edit scene: Scene, leg: Leg, is_hold: Bool) {
-  scene.add_text(20, 20, 3, lettering, "{if is_hold { "" } else { "to " }}{leg.name()}")
+fn add_caption(edit scene: Scene, edit labels: Labels, leg: Leg, is_hold: Bool) {
+  labels.write(edit scene, 20, 20, 3, lettering, "{if is_hold { "" } else { "to " }}{leg.name()}")
   if is_hold and leg.cue is some(cue) {
-    scene.add_text(20, 54, 2, lettering, "{cue.when}")
-    scene.add_text(20, 78, 2, lettering, "latitude {cue.latitude}")
+    labels.write(edit scene, 20, 54, 2, lettering, "{cue.when}")
+    labels.write(edit scene, 20, 78, 2, lettering, "latitude {cue.latitude}")
   }
 }
 
 const label_scale = 2
-const label_height = label_scale * canvas.glyph_height + 4
+const line_gap = 4
+const label_height = label_scale * canvas.glyph_height + line_gap
 
 data Area { left: Int, top: Int, width: Int, height: Int = label_height }
 
@@ -242,7 +239,22 @@ fn Labels.keep_clear(edit self, point: Point, radius: F64) {
   @taken.push(Area.around(point, radius))
 }
 
-// Writes a name beside a spot, clear of the planets and other names. If it can't, it leaves it out.
+// All writing goes through here, so that later names keep clear of it.
+fn Labels.write(
+  edit self,
+  edit scene: Scene,
+  left: Size,
+  top: Int,
+  scale: Int,
+  color: Rgb,
+  text: Str,
+) {
+  scene.add(:text(Lettering { left, top, scale, color, text }))
+  width = text.size * scale * canvas.glyph_width
+  @taken.push(Area { left, top, width, height: scale * canvas.glyph_height + line_gap })
+}
+
+// Writes a name beside a spot, clear of the planets and other writing, or else leaves it out.
 fn Labels.add(edit self, edit scene: Scene, point: Point, radius: F64, color: Rgb, name: Str) {
   spot = Area.around(point, radius + 4.0)
   width = name.size * label_scale * canvas.glyph_width
@@ -256,9 +268,10 @@ fn Labels.add(edit self, edit scene: Scene, point: Point, radius: F64, color: Rg
   ]
 
   label = choices.first_where(choice => {
-    0 <= choice.left <= side - width and not @taken.any(other => choice.overlaps(other))
+    0 <= choice.left <= side - width
+      and 0 <= choice.top <= side - choice.height
+      and not @taken.any(other => choice.overlaps(other))
   }) else return
 
-  scene.add_text(label.left, label.top, label_scale, color, name)
-  @taken.push(label)
+  @write(edit scene, label.left, label.top, label_scale, color, name)
 }

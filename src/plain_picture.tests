@@ -17,11 +17,7 @@ const star_lettering: Rgb = [85, 100, 130]
 pub type Painter { show: read Show, backdrop: Canvas, star_directions: List<Direction> }
 
 pub fn Painter.new(show: Show) -> Painter {
-  var backdrop = Canvas(side, empty_dome)
-  for (name, x, y) in [("N", 505, 10), ("E", 12, 502), ("S", 505, 993), ("W", 997, 502)] {
-    backdrop.add_text(x, y, 3, lettering, name)
-  }
-
+  backdrop = Canvas(side, empty_dome)
   star_directions =
     show.stars.map(star => show.home.star_direction(star.right_ascension, star.declination))
   Painter { show, backdrop, star_directions }
@@ -52,6 +48,11 @@ fn place(compass: Compass, direction: Direction) -> Point? {
 
 pub fn Painter.paint(self, machine: Projector, leg: Leg, is_hold: Bool) -> Canvas {
   var picture = copy @backdrop, labels = Labels {}
+  for (name, x, y) in [("N", 505, 10), ("E", 12, 502), ("S", 505, 993), ("W", 997, 502)] {
+    labels.write(edit picture, x, y, 3, lettering, name)
+  }
+
+  add_caption(edit picture, edit labels, leg, is_hold)
   var lit = List<(Point, F64, Planet)>()
   compass = machine.compass()
   for index, planet in @show.planets {
@@ -78,21 +79,21 @@ pub fn Painter.paint(self, machine: Projector, leg: Leg, is_hold: Bool) -> Canva
     }
   }
 
-  add_caption(edit picture, leg, is_hold)
   picture
 }
 
 // The tick is left to the file's name, so that a revisited cue's picture is the same to the byte.
-fn add_caption(edit picture: Canvas, leg: Leg, is_hold: Bool) {
-  picture.add_text(20, 20, 3, lettering, "{if is_hold { "" } else { "to " }}{leg.name()}")
+fn add_caption(edit picture: Canvas, edit labels: Labels, leg: Leg, is_hold: Bool) {
+  labels.write(edit picture, 20, 20, 3, lettering, "{if is_hold { "" } else { "to " }}{leg.name()}")
   if is_hold and leg.cue is some(cue) {
-    picture.add_text(20, 54, 2, lettering, "{cue.when}")
-    picture.add_text(20, 78, 2, lettering, "latitude {cue.latitude}")
+    labels.write(edit picture, 20, 54, 2, lettering, "{cue.when}")
+    labels.write(edit picture, 20, 78, 2, lettering, "latitude {cue.latitude}")
   }
 }
 
 const label_scale = 2
-const label_height = label_scale * canvas.glyph_height + 4
+const line_gap = 4
+const label_height = label_scale * canvas.glyph_height + line_gap
 
 data Area { left: Int, top: Int, width: Int, height: Int = label_height }
 
@@ -113,7 +114,22 @@ fn Labels.keep_clear(edit self, point: Point, radius: F64) {
   @taken.push(Area.around(point, radius))
 }
 
-// Writes a name beside a spot, clear of the planets and other names. If it can't, it leaves it out.
+// All writing goes through here, so that later names keep clear of it.
+fn Labels.write(
+  edit self,
+  edit picture: Canvas,
+  left: Int,
+  top: Int,
+  scale: Int,
+  color: Rgb,
+  text: Str,
+) {
+  picture.add_text(left, top, scale, color, text)
+  width = text.size * scale * canvas.glyph_width
+  @taken.push(Area { left, top, width, height: scale * canvas.glyph_height + line_gap })
+}
+
+// Writes a name beside a spot, clear of the planets and other writing, or else leaves it out.
 fn Labels.add(edit self, edit picture: Canvas, point: Point, radius: F64, color: Rgb, name: Str) {
   spot = Area.around(point, radius + 4.0)
   width = name.size * label_scale * canvas.glyph_width
@@ -127,9 +143,10 @@ fn Labels.add(edit self, edit picture: Canvas, point: Point, radius: F64, color:
   ]
 
   label = choices.first_where(choice => {
-    0 <= choice.left <= side - width and not @taken.any(other => choice.overlaps(other))
+    0 <= choice.left <= side - width
+      and 0 <= choice.top <= side - choice.height
+      and not @taken.any(other => choice.overlaps(other))
   }) else return
 
-  picture.add_text(label.left, label.top, label_scale, color, name)
-  @taken.push(label)
+  @write(edit picture, label.left, label.top, label_scale, color, name)
 }

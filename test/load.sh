@@ -1,6 +1,6 @@
 #!/bin/sh
 # Runs the show that the program is tuned on, with real threads and vector instructions. The
-# checksums are of what the program wrote when it ran every tick and drew every pixel in turn.
+# checksums are of what comes of running every tick and drawing every pixel in turn.
 set -eu
 export LC_ALL=C
 python3 "$(dirname "$0")/../bench/load.py" 150 > load.show
@@ -9,5 +9,5 @@ for STET_CORES in 1 4; do
   export STET_CORES
   test "$("$PROGRAM" timeline load.show | cksum)" = "4116138454 187368689"
   "$PROGRAM" pictures load.show "dome-$STET_CORES" --every 20000
-  test "$(cd "dome-$STET_CORES" && cksum * | cksum)" = "2291180282 2372"
+  test "$(cd "dome-$STET_CORES" && cksum * | cksum)" = "345208328 2372"
 done
