@@ -62,6 +62,8 @@ pub fn Encoder.add_line(edit self, edit line: Line, baseline: Baseline) {
 }
 
 pub fn Encoder.finish(edit self) {
+  require @last_pixel is not none
+
   // Only the last pixel is left of the line that the last run ends in.
   last_pixel = @last_pixel else panic("a picture has a row")
   @progress.done += pixel_bytes - filter_at

@@ -280,7 +280,11 @@ fn Projector.beam_after(self, lamp: Size, ticks: Size) -> Direction {
 }
 
 // Returns where a lamp points, in the ball's frame.
-pub fn Projector.beam(self, lamp: Size) -> Direction { beam_of(@drives, lamp) }
+pub fn Projector.beam(self, lamp: Size) -> Direction {
+  require lamp < @lamps.size
+
+  beam_of(@drives, lamp)
+}
 
 // The dome's directions, in the ball's frame. Turning these three onto the ball is much cheaper
 // than turning every star and beam onto the dome, and a tick only needs the zenith.
