@@ -90,6 +90,10 @@ pub spec fn Script.may_point(self, lamp: Int, tick: Int, pose: Pose) -> Bool {
     and pose.obliquity == @show.lean
 }
 
+// The next two proofs take their limits from the projector's own margin. This holds them to the 1.5
+// and 7 seconds of arc that README.md gives. A second of arc is 5,205.66 in fixed point.
+claim 2 * (rounding_margin / 2) >= 3 * 5206 and 2 * rounding_margin <= 7 * 5205
+
 // Rule 3. An open lamp points above the horizon for the whole of its tick, with half of the margin
 // left for the error in the table's sines.
 pub proof fn open_lamps_are_above_horizon(script: Script, lamp: Int, tick: Int, pose: Pose) {
