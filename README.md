@@ -96,7 +96,7 @@ says where each motor and shutter is at a tick, and has the claims.
 - **Pace.** The legs go from park through each cue and back, each from where and when the last one
   ended. A jump takes the fewest ticks that its slowest motor can. Every motor keeps within a step
   of an even pace, is at its target on the last tick, and stands still for the hold. The show ends
-  with every lamp shut.
+  with every lamp shut. How long a hold lasts is only tested.
 - **Revisits.** In the holds of a cue and of its revisits, each motor is on the same step of its
   turn and each shutter is the same, however the cables are wound.
 - **The nearest step.** At a cue, each motor is on the step nearest to the angle that's worked out
@@ -120,10 +120,12 @@ checked as the program runs.
 - At a cue, each motor is within half a step of a sky that the test works out for itself, and a star
   or a beam is within those half steps of its place on the dome. The calendar, the orbits and
   sidereal time are also checked against known values, and the sun against the clock on any world.
+  Rounding spoils the sky of a very short orbit at a distant date, as NOTES.md describes.
 - The sine table is right to 3e-7, at each entry and between each pair.
 - A picture has the same bytes as one that's drawn and compressed a pixel at a time, on examples and
   on drawn shows. Light is really estimated, and only worked out in full where the estimate could
   round the other way.
+- An object's name is all in the picture, and clear of other writing.
 - A revisit has the same directions with its cables wound differently, and the same picture in
   examples.
 - No other choice of turns travels less, or as little while staying nearer to park, compared with
