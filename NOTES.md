@@ -6,7 +6,7 @@
 - **Do motors need to accelerate?** The spec only limits speed, so they start and stop within a tick.
 - **May a cue at a cable's very end be shown a step short?** Today it's refused if its nearest step is past the end, as latitude 60 is with `steps 16000 cable -60..60`. Taking the last step instead would be up to a step off, which bends rule 6.
 - **Must a mirror follow a planet that's below the horizon?** Today it must, so a show is refused if that mirror's cable is too short, though its lamp would be shut. It could wait at the cable's end instead.
-- **Should a date be refused once it's more than about 100 million turns of an orbit, or of the precession, from 2000?** Today it's accepted, and floating-point rounding then breaks rule 6 with no warning. In the year 999999, a home world with a year of 1.5 days is off by 0.00001 degrees, and one of 0.1 seconds by 20 degrees. A collision can be missed from some 10 million turns on. The Earth's year is never short enough for either.
+- **Should a date be refused once it's more than about 100 million turns of an orbit, or of the precession, from 2000?** Today it's accepted, and floating-point rounding then breaks rule 6 with no warning. In the year 999999, a home world with a year of 1.5 days is off by 0.00001 degrees, and one of 0.1 seconds by 20 degrees. A collision can be missed from a few million turns on. The Earth's year is never short enough for either.
 - **Should routes give the shortest show, or the least travel?** Today each motor travels least. Planning them together made a few five-cue shows' jumps up to a tenth shorter.
 - **Should `pictures` clear out an earlier run's files?** Today they stay. Names begin with the tick, so after a show's timing changes, the folder has both runs' pictures mixed together.
 - **What should a long cue name do in a picture?** Today it's written at full size, so from about 25 characters it runs over the N, and from about 55 off the edge. It could be shrunk or cut short.
