@@ -65,6 +65,22 @@ test "pictures saves one for each cue, and a revisit's is the same" with scenari
   })
 }
 
+test "pictures says what an earlier run left in the folder" with scenarios {
+  set_time_limit(120s)
+  with_tool(() => {
+    write_file("dome/notes.txt", "mine")
+    write_file("dome/cover.png", "mine")
+    expect run_command("pictures small.show dome") == CommandResult {}
+
+    write_file("small.show", small_show.replace("hold 1", "hold 2"))
+    expect run_command("pictures small.show dome") == CommandResult {
+      stderr: "planetarium: pictures left from another run: 2, such as 14-night.png\n",
+    }
+
+    expect picture("21-noon.png") == picture("23-noon.png")
+  })
+}
+
 test "a mistake in the show exits with 1, and other failures with 2" with scenarios {
   with_tool(() => {
     write_file("bad.show", small_show + "\nrevisit dawn")
