@@ -9,6 +9,10 @@ import ./show { Show }
 import ./statement { Mistake }
 import ./timeline
 
+// No file is ever removed, and none is written except as one of this run's pictures.
+claim never uses files except [io.read_text, io.make_folders, io.save]
+claim before io.save(_, _, _) inside film.each_picture { true }
+
 // Plans a show for a planetarium projector.
 data Options { command: Command }
 

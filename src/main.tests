@@ -1,4 +1,5 @@
 // These tests run the real main on a simulated machine.
+import sim
 import server/scenarios { CommandResult, read_file_bytes, run_command, start_command, write_file }
 import ./helpers { degree_motors }
 
@@ -78,6 +79,53 @@ test "pictures says what an earlier run left in the folder" with scenarios {
     }
 
     expect picture("21-noon.png") == picture("23-noon.png")
+  })
+}
+
+// Returns every file that's in a folder or below it.
+fn files_in(folder: Str) -> Map<Text, List<u8>> {
+  files = scenarios.main_host().edit_disk(disk => disk.files)
+  Map.of_pairs(files.filter_map((path, bytes) => (copy try path.strip_prefix("{folder}/"), bytes)))
+}
+
+fn save_drawn_pictures(folders: [Str]) -> List<CommandResult> {
+  show = small_show.replace("hold 1", "hold {sim.one_of([1, 2, 40])}")
+  write_file("drawn.show", show.replace("night", sim.one_of(["night", "late-night"])))
+  options = sim.one_of(["", " --every 13", " --every 26", " --every {Int.max_value()}"])
+  folders.map(folder => run_command("pictures drawn.show {folder}{options}"))
+}
+
+// It's often a picture's name, or nearly one.
+fn drawn_file_name() -> Text {
+  sim.one_of(["06", "13", "26", "6", "006", "0", "99", "9".repeat(30), "", "+6", "6x"])
+    + sim.one_of(["-", "-", "-", "_"])
+    + sim.one_of(["noon", "night", "(park)", "", "Noon", "\u{e9}", "in.png/06-noon"])
+    + sim.one_of([".png", ".png", ".png", ".PNG", ".png.txt"])
+}
+
+// A run into a new folder shows which pictures are this run's.
+test "pictures leaves all other files as they were, and counts those named like its own" (count: u8)
+    with scenarios {
+  set_time_limit(120s)
+  with_tool(() => {
+    _ = save_drawn_pictures(["used"])
+    for _ in 0..count % 16 { write_file("used/{drawn_file_name()}", "mine") }
+    var expected = files_in("used")
+    results = save_drawn_pictures(["new", "used"])
+    saved = files_in("new")
+    left = expected.keys().sorted().filter(name => {
+      rest = name[name.skip(0, ascii_set("0123456789"))..]
+      is_named_so = rest != name and rest.starts_with("-") and rest.ends_with(".png")
+      is_named_so and not name.has('/') and not saved.has(name)
+    })
+
+    stderr = left.first().map(first => {
+      "planetarium: pictures left from another run: {left.size}, such as {first}\n"
+    })
+
+    expect results == [CommandResult {}, CommandResult { stderr: stderr else "" }]
+    for name, bytes in saved { expected[name] = bytes }
+    expect files_in("used") == expected
   })
 }
 
