@@ -8,7 +8,6 @@
 - **Must a mirror follow a planet that's below the horizon?** Today it must, so a show is refused if that mirror's cable is too short, though its lamp would be shut. It could wait at the cable's end instead.
 - **Should a date be refused once it's more than about 100 million turns of an orbit, or of the precession, from 2000?** Today it's accepted, and floating-point rounding then breaks rule 6 with no warning. In the year 999999, a home world with a year of 1.5 days is off by 0.00001 degrees, and one of 0.1 seconds by 20 degrees. A collision can be missed from a few million turns on. The Earth's year is never short enough for either.
 - **Should routes give the shortest show, or the least travel?** Today each motor travels least. Planning them together made a few five-cue shows' jumps up to a tenth shorter.
-- **Should `pictures` clear out an earlier run's files?** Today they stay. Names begin with the tick, so after a show's timing changes, the folder has both runs' pictures mixed together.
 - **What should a long cue name do in a picture?** Today it's written at full size, so from about 25 characters it runs over the N, and from about 55 off the edge. It could be shrunk or cut short.
 
 ## Rules that must always hold
@@ -18,6 +17,7 @@
 4. In a jump all the motors keep pace and arrive together, as soon as the slowest one can.
 5. Revisiting a cue puts every star and planet in exactly the same place, however the cables are wound.
 6. At a cue, the dome shows the sky of that date and latitude, to the nearest step of each motor.
+7. `pictures` never removes a file, or changes one that isn't this run's picture.
 
 ## Other rules that a user would notice
 - A show ends with a leg called `(park)`, with every lamp shut, so each cable has to include 0. Lamps may be open on the way to the first cue.
@@ -33,4 +33,5 @@
 - The clock follows the sun on every world, even one whose obliquity is over 90, which spins against its orbit. The equinox slides back along the ecliptic whatever the obliquity is.
 - To keep the arithmetic in range, a motor has at most 16,777,216 steps in a turn or a tick, a cable 100 turns each way, a year six digits, and a radius or a period is from 1e-6 to 1e12. A rate, a hold and a scatter are each at most a million. A show of more than about 9e18 ticks is refused.
 - Pictures are named for their tick and cue. They replace files of the same name, and others in the folder stay. An object's name stays in the picture, and clear of the planets and of all other writing. If there's no such room beside it, it's left out.
-- If a picture can't be saved, the error names the earliest such one. All those before it are saved, and a few after it may be.
+- If a picture can't be saved, the error names the earliest such one. All those before it are saved, and a few after it may be. Leftovers aren't reported then, or if the folder can't be listed.
+- A folder is never a leftover, but a link may be, wherever it leads. A control character in a leftover's name is escaped, so the message is one line.

@@ -67,6 +67,12 @@ positions within the tick, in any order.
 A picture shows the dome from below, with north at the top and east on the left. It's drawn from the
 motors' positions, so coarse gears show in it.
 
+`pictures` deletes nothing. Once it has saved its own, it counts the other files directly in the
+folder whose names begin with digits and `-` and end in `.png`. If there are any, it names the first
+in byte order on standard error, and still exits with 0:
+
+    planetarium: pictures left from another run: 5, such as 1369-small-hours.png
+
 ## Speed
 `timeline` and `pictures` use every core, or as many as `STET_CORES` says. `sh bench/time.sh
 tmp/planetarium` times them on a show with 21 motors, 500 ticks a second and 9,060 stars. On four

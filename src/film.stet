@@ -3,6 +3,7 @@ import cores
 import ./picture { Easel, Painter }
 import ./plan { Leg }
 import ./show { Show }
+import ./statement { whole_in }
 
 // Ticks that share one picture: a single tick of a jump, or some of a hold.
 data Shot { first_tick: Int, last_tick: Int, interval: Int }
@@ -23,6 +24,22 @@ fn shot_after(legs: [Leg], interval: Int?, tick: Int) -> Shot? {
   repeats = if leg.is_hold(first_tick) { (leg.end() - first_tick) / step } else { 0 }
   last_tick = first_tick + step * min(repeats, most_files - 1)
   Shot { first_tick, last_tick, interval: step }
+}
+
+fn file_name(legs: [Leg], tick: Int) -> Text {
+  digits = "{plan.total_ticks(legs)}".size
+  "{tick.zero_pad(digits)}-{legs[plan.leg_at(legs, tick)].name()}.png"
+}
+
+// Says whether a file is named like a picture, but isn't one that `each_picture` saves.
+pub fn is_leftover(name: Str, legs: [Leg], interval: Int?) -> Bool {
+  (digits, some(rest)) = name.cut('-') else return false
+  is_numbered = not digits.is_empty() and digits.bytes.all(byte => byte.is_digit())
+  is_saved = whole_in(digits, 1, plan.total_ticks(legs)) is some(tick)
+    and shot_after(legs, interval, tick - 1)?.first_tick == tick
+    and name == file_name(legs, tick)
+
+  is_numbered and rest.ends_with(".png") and not is_saved
 }
 
 // The easels that no core is painting on.
@@ -46,7 +63,6 @@ pub fn each_picture<E: Copy>(
   proved require plan.is_plan(show, legs)
 
   painter = Painter(show)
-  digits = "{plan.total_ticks(legs)}".size
   with Easels = Idle {} {
     _ = cores.fold_stream(
       0,
@@ -63,7 +79,7 @@ pub fn each_picture<E: Copy>(
         machine = plan.projector_at(show, legs, shot.first_tick)
         painter.paint(edit easel, machine, leg, leg.is_hold(shot.first_tick))
         for tick in shot.first_tick..=shot.last_tick by shot.interval {
-          save("{tick.zero_pad(digits)}-{leg.name()}.png", easel.png())
+          save(file_name(legs, tick), easel.png())
         }
 
         Easels.give_back(easel)

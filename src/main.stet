@@ -10,7 +10,7 @@ import ./statement { Mistake }
 import ./timeline
 
 // No file is ever removed, and none is written except as one of this run's pictures.
-claim never uses files except [io.read_text, io.make_folders, io.save]
+claim never uses files except [io.read_text, io.make_folders, io.save, io.list]
 claim before io.save(_, _, _) inside film.each_picture { true }
 
 // Plans a show for a planetarium projector.
@@ -45,6 +45,18 @@ fn read_show(file: cli.File) -> (Show, List<plan.Leg>) {
 
 fn print(text: [u8]) { io.with_stdout(add => add(text)) }
 
+fn report_leftovers(folder: Path, legs: [plan.Leg], interval: Int?) {
+  // The pictures are saved, so a folder that can't be listed is no reason to fail.
+  entries = io.list(folder) catch _ { return }
+  leftovers = entries.filter(entry => {
+    entry.stat.kind != :folder and film.is_leftover(entry.name, legs, interval)
+  })
+
+  first = leftovers.min_by(entry => system.raw_name_bytes(entry.name)) else return
+  name = system.unquoted_line(first.name)
+  Log.line("planetarium: pictures left from another run: {leftovers.size}, such as {name}")
+}
+
 fn run(command: Command) {
   match command {
     :plan(file) => {
@@ -61,6 +73,8 @@ fn run(command: Command) {
       film.each_picture(show, legs, options.interval, (name, png) => {
         io.save("{folder.path()}/{name}", png, durable: false)
       })
+
+      report_leftovers(folder.path(), legs, options.interval)
     }
   }
 }

@@ -1,4 +1,5 @@
 // These tests run the real main on a simulated machine.
+import file_details
 import sim
 import server/scenarios { CommandResult, read_file_bytes, run_command, start_command, write_file }
 import ./helpers { degree_motors }
@@ -79,6 +80,37 @@ test "pictures says what an earlier run left in the folder" with scenarios {
     }
 
     expect picture("21-noon.png") == picture("23-noon.png")
+  })
+}
+
+test "the first leftover goes by its bytes, and is named on one line" with scenarios {
+  (first, second, shown) = each(
+    ("10-noon.png", "9-(park).png", "10-noon.png"),
+    ("1-a b\nc.png", "2-.png", `1-a b\x0ac.png`),
+    (system.decode_file_name(concat(["1-", [0x80], ".png"])), "1-\u{e9}.png", `1-\x{80}.png`),
+  )
+  with_tool(() => {
+    for name in [second, first] { write_file("dome/{name}", "old") }
+    expect run_command("pictures small.show dome --every 99") == CommandResult {
+      stderr: "planetarium: pictures left from another run: 2, such as {shown}\n",
+    }
+  })
+}
+
+test "leftovers aren't mentioned if a save fails, or the folder can't be listed" with scenarios {
+  set_time_limit(120s)
+  with_tool(() => {
+    write_file("blocked/1-old.png", "old")
+    write_file("blocked/14-night.png/mine", "mine")
+    expect run_command("pictures small.show blocked") == CommandResult {
+      exit_code: 2,
+      stderr: "planetarium: \"blocked/14-night.png\": it's a folder\n",
+    }
+
+    write_file("dome/1-old.png", "old")
+    file_details.chmod("dome", 0o300)
+    expect run_command("pictures small.show dome") == CommandResult {}
+    expect picture("06-noon.png") == picture("21-noon.png")
   })
 }
 
