@@ -61,11 +61,12 @@ test "a name doesn't cover a neighboring planet" {
   expect labels.taken[1].left == 438
 }
 
-// Returns the box of each piece of writing in the first cue's picture.
-fn writing_in(show: Show) -> List<(Text, Area)> {
+// Returns the box of each piece of writing in a picture of the first cue, or of the jump to it.
+fn writing_in(show: Show, is_hold: Bool = true) -> List<(Text, Area)> {
   legs = plan.legs_of(show)
+  machine = plan.projector_at(show, legs, if is_hold { legs[0].end() } else { 1 })
   var scene = Scene {}
-  Painter(show).compose(edit scene, plan.projector_at(show, legs, legs[0].end()), legs[0], true)
+  Painter(show).compose(edit scene, machine, legs[0], is_hold)
   scene.others.filter_map(figure => {
     :text(text) = figure else return none
     width = text.text.size * text.scale * canvas.glyph_width
@@ -84,6 +85,20 @@ test "a name is left out if its only room is over the N and off the top" {
     """)
   written = writing_in(show).map(((text, _)) => text)
   expect written.has("C") and not written.has("Sol")
+}
+
+// The date's letters are 14 pixels high.
+test "a long cue name is written at the date's size, and a longer one is cut short" {
+  (name, written, height) = each(
+    ("midwinter-over-helsinki", "midwinter-over-helsinki", 21),
+    ("midwinter-over-amsterdam", "midwinter-over-amsterdam", 14),
+    ("midwinter-evening-over-amsterdam", "midwinter-evening-over-amsterdam", 14),
+    ("midwinter-evening-over-amsterdam-036", "midwinter-evening-over-amsterdam-036", 14),
+    ("midwinter-evening-over-amsterdam-0037", "midwinter-evening-over-amsterdam-...", 14),
+  )
+  (is_hold, prefix) = each((true, ""), (false, "to "))
+  (text, area) = writing_in(show_of("cue {name} date 2027-01-08 latitude 52"), is_hold)[4]
+  expect (text, area.left, area.top, area.height) == (prefix + written, 20, 20, height)
 }
 
 // At the pole the equator is the horizon, so these stars crowd the edges and the other writing.
