@@ -101,6 +101,23 @@ test "a long cue name is written at the date's size, and a longer one is cut sho
   expect (text, area.left, area.top, area.height) == (prefix + written, 20, 20, height)
 }
 
+fn check_all_is_legible(writing: [(Text, Area)]) {
+  for (_, area) in writing {
+    expect 0 <= area.left <= side - area.width and 0 <= area.top <= side - area.height
+    expect writing.count(((_, other)) => area.overlaps(other)) == 1
+  }
+}
+
+// No date or latitude takes more characters than these.
+test "a caption of any length is all in the picture, and clear of the compass letters" {
+  set_time_limit(120s)
+  (length, is_hold) = (each(1..=100), each(true, false))
+  place_and_time = "date -999999-12-31 time 23:59:59 latitude -0.0000012345678901234567"
+  writing = writing_in(show_of("cue {"W".repeat(length)} {place_and_time}"), is_hold)
+  expect writing.size == if is_hold { 7 } else { 5 }
+  check_all_is_legible(writing)
+}
+
 // At the pole the equator is the horizon, so these stars crowd the edges and the other writing.
 test "every name is all in the picture, and clear of all other writing" (count: u8) {
   set_time_limit(120s)
@@ -111,11 +128,7 @@ test "every name is all in the picture, and clear of all other writing" (count: 
 
   writing = writing_in(show_of(text))
   expect writing.any(((words, _)) => words.starts_with("s"))
-  for (words, area) in writing {
-    if not words.starts_with("s") { continue }
-    expect 0 <= area.left <= side - area.width and 0 <= area.top <= side - area.height
-    expect writing.count(((_, other)) => area.overlaps(other)) == 1
-  }
+  check_all_is_legible(writing)
 }
 
 fn check_against_plain(show: Show, ticks: [Int]) {
