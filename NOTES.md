@@ -8,7 +8,6 @@
 - **Must a mirror follow a planet that's below the horizon?** Today it must, so a show is refused if that mirror's cable is too short, though its lamp would be shut. It could wait at the cable's end instead.
 - **Should a date be refused once it's more than about 100 million turns of an orbit, or of the precession, from 2000?** Today it's accepted, and floating-point rounding then breaks rule 6 with no warning. In the year 999999, a home world with a year of 1.5 days is off by 0.00001 degrees, and one of 0.1 seconds by 20 degrees. A collision can be missed from a few million turns on. The Earth's year is never short enough for either.
 - **Should routes give the shortest show, or the least travel?** Today each motor travels least. Planning them together made a few five-cue shows' jumps up to a tenth shorter.
-- **What should a long cue name do in a picture?** Today it's written at full size, so from about 25 characters it runs over the N, and from about 55 off the edge. It could be shrunk or cut short.
 
 ## Rules that must always hold
 1. No motor makes more steps in a tick than its speed allows.
@@ -18,6 +17,7 @@
 5. Revisiting a cue puts every star and planet in exactly the same place, however the cables are wound.
 6. At a cue, the dome shows the sky of that date and latitude, to the nearest step of each motor.
 7. `pictures` never removes a file, or changes one that isn't this run's picture.
+8. A caption is all in the picture, and clear of the compass letters.
 
 ## Other rules that a user would notice
 - A show ends with a leg called `(park)`, with every lamp shut, so each cable has to include 0. Lamps may be open on the way to the first cue.

@@ -65,7 +65,9 @@ and 1 for each lamp that's open. To play a row, set the shutters, and then step 
 positions within the tick, in any order.
 
 A picture shows the dome from below, with north at the top and east on the left. It's drawn from the
-motors' positions, so coarse gears show in it.
+motors' positions, so coarse gears show in it. In the caption, a cue's name of over 23 characters is
+written at the size of the date, and one of over 36 as its first 33 and `...`. File names, the cue
+sheet and the timeline have the whole name.
 
 `pictures` deletes nothing. Once it has saved its own, it counts the other files directly in the
 folder whose names begin with digits and `-` and end in `.png`. If there are any, it names the first
@@ -131,7 +133,7 @@ checked as the program runs.
 - A picture has the same bytes as one that's drawn and compressed a pixel at a time, on examples and
   on drawn shows. Light is really estimated, and only worked out in full where the estimate could
   round the other way.
-- An object's name is all in the picture, and clear of other writing.
+- A caption or an object's name is all in the picture, and clear of other writing.
 - A revisit has the same directions with its cables wound differently, and the same picture in
   examples.
 - No other choice of turns travels less, or as little while staying nearer to park, compared with

@@ -42,6 +42,13 @@ test "text is drawn in capitals" {
   expect band.lit_row(6, 0, 13) == ".#####...#..."
 }
 
+test "text that runs off the edge is cut there" {
+  var band = Band()
+  text = "T".repeat(30)
+  band.add_text(Lettering { left: 1015, top: 0, scale: 1, color: [255, 255, 255], text })
+  expect band.lit_row(0, 1014, 10) == ".#####.###" and band.lit_row(1, 0, 10) == ".........."
+}
+
 const characters = "ABCDEFGHIJKLMNOPQRSTUVWXYZ0123456789-_.:() "
 
 test "the font has each character that a name, a date or a number can have" {

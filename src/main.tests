@@ -67,6 +67,18 @@ test "pictures saves one for each cue, and a revisit's is the same" with scenari
   })
 }
 
+test "only a caption cuts a long name short" with scenarios {
+  set_time_limit(120s)
+  name = "midwinter-evening-over-amsterdam-seen-from-the-roof"
+  with_tool(() => {
+    write_file("long.show", small_show.replace("night", name))
+    expect run_command("plan long.show").stdout.contains("\n{name} ")
+    expect run_command("timeline long.show").stdout.contains(",{name},")
+    expect run_command("pictures long.show dome") == CommandResult {}
+    expect read_file_bytes("dome/14-{name}.png") is not none
+  })
+}
+
 test "pictures says what an earlier run left in the folder" with scenarios {
   set_time_limit(120s)
   with_tool(() => {

@@ -209,7 +209,11 @@ simd fn Painter.add_stars(self, edit scene: Scene, edit labels: Labels, compass:
 
 // The tick is left to the file's name, so that a revisited cue's picture is the same to the byte.
 fn add_caption(edit scene: Scene, edit labels: Labels, leg: Leg, is_hold: Bool) {
-  labels.write(edit scene, 20, 20, 3, lettering, "{if is_hold { "" } else { "to " }}{leg.name()}")
+  // With "to " before it, a name has room for 23 large letters left of the N, or 36 small ones.
+  name = leg.name()
+  scale = if name.size <= 23 { 3 } else { 2 }
+  shown = if name.size <= 36 { "{name}" } else { "{name.first_bytes(33)}..." }
+  labels.write(edit scene, 20, 20, scale, lettering, "{if is_hold { "" } else { "to " }}{shown}")
   if is_hold and leg.cue is some(cue) {
     labels.write(edit scene, 20, 54, 2, lettering, "{cue.when}")
     labels.write(edit scene, 20, 78, 2, lettering, "latitude {cue.latitude}")

@@ -149,7 +149,7 @@ test "the example's pictures are the plain painter's, in a jump, at a cue and at
   check_against_plain(Show.parse(tour), [100, 2737, 6995])
 }
 
-test "so is one whose light and caption run off its edges" {
+test "so is one whose light runs off its edges, and whose caption is cut short" {
   set_time_limit(120s)
   name = "Wide_".repeat(13)
   show = show_of("""

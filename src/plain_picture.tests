@@ -84,7 +84,16 @@ pub fn Painter.paint(self, machine: Projector, leg: Leg, is_hold: Bool) -> Canva
 
 // The tick is left to the file's name, so that a revisited cue's picture is the same to the byte.
 fn add_caption(edit picture: Canvas, edit labels: Labels, leg: Leg, is_hold: Bool) {
-  labels.write(edit picture, 20, 20, 3, lettering, "{if is_hold { "" } else { "to " }}{leg.name()}")
+  title = "{if is_hold { "" } else { "to " }}{leg.name()}"
+  match leg.name().size {
+    0..=23 => labels.write(edit picture, 20, 20, 3, lettering, title)
+    24..=36 => labels.write(edit picture, 20, 20, 2, lettering, title)
+    else => {
+      kept = title.size - leg.name().size + 33
+      labels.write(edit picture, 20, 20, 2, lettering, "{title[..kept]}...")
+    }
+  }
+
   if is_hold and leg.cue is some(cue) {
     labels.write(edit picture, 20, 54, 2, lettering, "{cue.when}")
     labels.write(edit picture, 20, 78, 2, lettering, "latitude {cue.latitude}")
