@@ -54,6 +54,14 @@ test "a cue at a cable's end is refused just when its last step is over half a s
   }
 }
 
+// Five seconds are 5,787,037.037037 turns of this precession.
+test "a very fast precession is on its nearest step, seconds after the epoch" {
+  motors = degree_motors.replace("precession steps 360", "precession steps 1000000")
+  world = "home period 0.000001 precession 0.00001\n"
+  show = Show.parse(motors + world + "cue a date 2000-01-01 time 12:00:05 latitude 0")
+  expect legs_of(show)[0].targets[2] == 37_037
+}
+
 // It would take millions of the longest holds to get this far.
 test "a show that's too long to count is refused" {
   leg = Leg { ..legs_in("cue a date 2000-01-01 latitude 0")[0], start: 126 << 56 }
