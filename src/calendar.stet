@@ -54,5 +54,15 @@ pub fn LocalTime.days_from_noon(self) -> F64 {
   F64(@clock.ms_since_midnight()) / 86_400_000.0 - 0.5
 }
 
+pub const seconds_in_day = 86_400
+
 // The epoch is noon on 2000-01-01.
-pub fn LocalTime.days_from_epoch(self) -> F64 { F64(@date.days_from_2000) + @days_from_noon() }
+pub fn LocalTime.seconds_from_epoch(self) -> Int {
+  @date.days_from_2000 * seconds_in_day + @clock.ms_since_midnight() / 1000 - seconds_in_day / 2
+}
+
+pub fn LocalTime.days_from_epoch(self) -> F64 {
+  // Just around the epoch, the rounding in `days_from_noon` would be a large part of the answer.
+  if @date.days_from_2000 == 0 { return F64(@seconds_from_epoch()) / F64(seconds_in_day) }
+  F64(@date.days_from_2000) + @days_from_noon()
+}
