@@ -189,6 +189,20 @@ test "a mistake in the show exits with 1, and other failures with 2" with scenar
   })
 }
 
+test "each command refuses a date that's too many turns away, and writes nothing" with scenarios {
+  command = each("plan far.show", "timeline far.show", "pictures far.show dome")
+  far = "home period 0.000001\nsun Sol\ncue far date 999999-01-08 time 21:00 latitude 52 hold 0"
+  with_tool(() => {
+    write_file("far.show", degree_motors + far)
+    expect run_command(command) == CommandResult {
+      exit_code: 1,
+      stderr: "planetarium: line 8: the date is more than 10000000 turns of the home world from 2000\n",
+    }
+
+    expect not scenarios.main_host().edit_disk(disk => disk.is_folder("dome"))
+  })
+}
+
 test "a reader that goes away ends the timeline with 141" with scenarios {
   with_tool(() => {
     process = start_command("timeline small.show")

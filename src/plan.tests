@@ -54,6 +54,53 @@ test "a cue at a cable's end is refused just when its last step is over half a s
   }
 }
 
+fn check_too_far(cues: Str, name: Str) {
+  message = "the date is more than 10000000 turns of {name} from 2000"
+  expect legs_in(cues) fails Mistake { line: 7, message }
+}
+
+// In floating point, ten million of the last two rows' periods fall just short of their dates.
+test "a date may be exactly ten million turns away, and not a second more" {
+  (world, name, date, next) = each(
+    ("planet Flit radius 0.02 period 0.5", "Flit", "15689-07-14", "12:00:01"),
+    ("planet Flit radius 0.02 period 0.5", "Flit", "-11690-06-20", "11:59:59"),
+    ("home period 0.000001", "the home world", "2000-01-11", "12:00:01"),
+    ("home period 0.0003", "the home world", "2008-03-19", "12:00:01"),
+    ("home period 0.7 precession 0.1", "the precession", "3916-07-15", "12:00:01"),
+  )
+  expect legs_in("{world}\ncue a date {date} time 12:00 latitude 52").size == 2
+  check_too_far("{world}\ncue a date {date} time {next} latitude 52", name)
+}
+
+test "the first cue that's too far is named, with the first cycle that's too fast for it" {
+  (home, name) = each(
+    ("period 0.4 precession 0.1", "the home world"),
+    ("period 4 precession 0.1", "the precession"),
+    ("period 4", "Flit"),
+  )
+  cues = """
+    cue now date 2027-01-08 latitude 52
+    cue early date -11690-06-20 time 11:59 latitude 52
+    cue last date 999999-12-31 latitude 52
+    sun Sol
+    planet Ember radius 1.6 period 1
+    planet Flit radius 0.02 period 0.5
+    planet Dart radius 0.01 period 0.01
+    home {home}
+    """
+  check_too_far(cues, name)
+}
+
+test "the sun has no orbit to count, so real planets reach both ends of the calendar" {
+  legs = legs_in("""
+    sun Sol
+    planet Mercury radius 0.387 period 87.969 phase 252.25 inclination 7 node 48.3
+    cue first date -999999-01-01 latitude 30
+    cue last date 999999-12-31 latitude 30
+    """)
+  expect legs.size == 3
+}
+
 // Five seconds are 5,787,037.037037 turns of this precession.
 test "a very fast precession is on its nearest step, seconds after the epoch" {
   motors = degree_motors.replace("precession steps 360", "precession steps 1000000")
