@@ -3,6 +3,7 @@ import sim
 import time
 import ./plan
 import ./show { Show }
+import ./statement { Mistake }
 
 // Each period is in millionths. The planet is so far off that it's seen at its own longitude.
 data World { year: Int, precession: Int, planet: Int }
@@ -74,4 +75,30 @@ test "a cue within ten million turns of 2000 gets its sky" (is_before: Bool) {
   last = world.cycles().map(last_second).min() else panic("there are three")
   seconds = sim.one_of([last, Sim.below(last + 1)]) * if is_before { -1 } else { 1 }
   world.check_sky(seconds, plan.legs_of(world.show([seconds]))[0])
+}
+
+type CueCount = Int where 1 <= it <= 3
+
+test "any show either gets its skies, or is refused at the first cue that's further" (
+  count: CueCount,
+) {
+  world = World()
+  limits = world.cycles().map(last_second)
+  cues = List.filled_by(count, _ => {
+    last = sim.one_of(limits)
+    sim.one_of([Sim.below(most_seconds), Sim.below(last + 1), last, last + 1]) * sim.one_of([1, -1])
+  })
+
+  show = world.show(cues)
+  for index, seconds in cues {
+    for cycle, name in ["the home world", "the precession", "Flit"] {
+      if i128(seconds.abs()) * 125 <= world.cycles()[cycle] * 108 { continue }
+      message = "the date is more than 10000000 turns of {name} from 2000"
+      expect plan.legs_of(show) fails Mistake { line: 9 + index, message }
+      return
+    }
+  }
+
+  legs = plan.legs_of(show)
+  for index, seconds in cues { world.check_sky(seconds, legs[index]) }
 }
