@@ -6,7 +6,6 @@
 - **Do motors need to accelerate?** The spec only limits speed, so they start and stop within a tick.
 - **May a cue at a cable's very end be shown a step short?** Today it's refused if its nearest step is past the end, as latitude 60 is with `steps 16000 cable -60..60`. Taking the last step instead would be up to a step off, which bends rule 6.
 - **Must a mirror follow a planet that's below the horizon?** Today it must, so a show is refused if that mirror's cable is too short, though its lamp would be shut. It could wait at the cable's end instead.
-- **Should a date be refused once it's more than about 100 million turns of an orbit, or of the precession, from 2000?** Today it's accepted, and floating-point rounding then breaks rule 6 with no warning. In the year 999999, a home world with a year of 1.5 days is off by 0.00001 degrees, and one of 0.1 seconds by 20 degrees. A collision can be missed from a few million turns on. The Earth's year is never short enough for either.
 - **Should routes give the shortest show, or the least travel?** Today each motor travels least. Planning them together made a few five-cue shows' jumps up to a tenth shorter.
 
 ## Rules that must always hold
@@ -18,6 +17,7 @@
 6. At a cue, the dome shows the sky of that date and latitude, to the nearest step of each motor.
 7. `pictures` never removes a file, or changes one that isn't this run's picture.
 8. A caption is all in the picture, and clear of the compass letters.
+9. No show is played with a cue that's more than 10,000,000 turns from noon on 2000-01-01, of the home world's orbit, its precession or a planet's orbit.
 
 ## Other rules that a user would notice
 - A show ends with a leg called `(park)`, with every lamp shut, so each cable has to include 0. Lamps may be open on the way to the first cue.
@@ -29,6 +29,8 @@
 - A hold is rounded to whole ticks, and lasts at least one.
 - A cue that's halfway between two steps gets one that the cable reaches.
 - A show is refused, before anything is written, if a cable can't reach a cue or a planet is at the home world's own position.
+- A date that's too many turns away is reported before any collision or short cable. The message has the first such cue's line, and names the first that's too fast of the home world, the precession and the planets in the file's order.
+- Those turns are counted exactly, from the periods' decimal digits. A period of more than 15 digits may be rounded as it's read.
 - Dates are Gregorian, with 24-hour days and a year 0, whatever the home world's period is.
 - The clock follows the sun on every world, even one whose obliquity is over 90, which spins against its orbit. The equinox slides back along the ecliptic whatever the obliquity is.
 - To keep the arithmetic in range, a motor has at most 16,777,216 steps in a turn or a tick, a cable 100 turns each way, a year six digits, and a radius or a period is from 1e-6 to 1e12. A rate, a hold and a scatter are each at most a million. A show of more than about 9e18 ticks is refused.

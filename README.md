@@ -59,6 +59,11 @@ degrees, and periods in days. [shows/tour.show](shows/tour.show) is a longer exa
 Names have ASCII letters, digits, `-` and `_`. The colors are white, blue, green, yellow, orange, red
 and violet.
 
+A cue may be at most 10,000,000 turns from noon on 2000-01-01, either way, of the home world's orbit,
+of its precession and of each planet's orbit. The sun has no orbit to count. Further off, rounding
+would spoil the sky, so the show is refused. Near that limit, rounding can still hide a planet's
+collision with the home world, which is otherwise refused too.
+
 ## The output
 A timeline's row has the tick, the cue, `jump` or `hold`, each motor's position in steps from park,
 and 1 for each lamp that's open. To play a row, set the shutters, and then step the motors to their
@@ -110,13 +115,17 @@ says where each motor and shutter is at a tick, and has the claims.
 - **The nearest step.** At a cue, each motor is on the step nearest to the angle that's worked out
   for it. Working out that angle is only tested. Two steps tie if the angle is halfway between them,
   to within 2^-33 of a turn. A motor's route is only refused if its cable reaches no nearest step.
+- **The limit on dates.** No cue is further from 2000 than the last second that's worked out for
+  the home world, the precession and each planet, and the limit refuses no other show. Working out
+  that second from a period, and counting a date's seconds, are only tested.
 - **The timeline.** The rows that are printed for any run of ticks are exactly those positions and
   shutters in decimal, with each one's tick, cue and phase. That covers the skipped ticks, the
   odometers and the vector code. The header, and dealing the runs out to the cores and writing them
   in order, are only tested.
 
 Of the pictures, it's only proved that the projector they're drawn from has those same positions and
-shutters.
+shutters, and that the program removes no file and writes none except where it saves a picture. Which
+names it saves is only tested.
 
 The proofs are about runs that finish. Arithmetic, indexes and `require` lines that aren't proved are
 checked as the program runs.
@@ -128,12 +137,15 @@ checked as the program runs.
 - At a cue, each motor is within half a step of a sky that the test works out for itself, and a star
   or a beam is within those half steps of its place on the dome. The calendar, the orbits and
   sidereal time are also checked against known values, and the sun against the clock on any world.
-  Rounding spoils the sky of a very short orbit at a distant date, as NOTES.md describes.
+- For any periods and date, a show is refused just when a cue is over 10,000,000 turns away, to the
+  second. Otherwise the ball, the sun and a distant planet are within half a step, plus 2e-8 of a turn
+  for rounding, of turns that are counted in whole numbers.
 - The sine table is right to 3e-7, at each entry and between each pair.
 - A picture has the same bytes as one that's drawn and compressed a pixel at a time, on examples and
   on drawn shows. Light is really estimated, and only worked out in full where the estimate could
   round the other way.
 - A caption or an object's name is all in the picture, and clear of other writing.
+- `pictures` leaves every other file in its folder as it was, and counts just the leftovers.
 - A revisit has the same directions with its cables wound differently, and the same picture in
   examples.
 - No other choice of turns travels less, or as little while staying nearer to park, compared with

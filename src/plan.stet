@@ -1,5 +1,6 @@
 // Turns a show's cues into positions for each motor, and plays them on the projector.
 import ./calendar { LocalTime }
+import ./date_limit
 import ./fixed { Angle }
 import ./motor { Motor, Position }
 import ./projector { Projector }
@@ -117,7 +118,9 @@ spec fn is_nearest(motor: Motor, position: Int, angles: [Angle], axis: Int) -> B
 
 pub fn legs_of(show: Show) -> List<Leg> {
   claim if succeeds { is_plan(show, result) and shows_its_cues(show, result) }
+  claim if succeeds { date_limit.is_kept(show) }
 
+  date_limit.check(show)
   motors = show.motors()
   aims = show.cues.map(cue => aim(show, cue))
   var routes = List<List<Position>>()

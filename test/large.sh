@@ -2,13 +2,14 @@
 # Runs large shows, with numbers at the ends of their ranges, through the built program.
 set -eu
 
-# Takes each motor's steps and speed, and the numbers of planets and of cues.
+# Takes each motor's steps and speed, and the numbers of planets and of cues. The near planet is
+# about as fast as the year -999999 allows.
 show() {
   for axis in latitude daily precession pan tilt; do
     echo "motor $axis steps $1 speed $2 cable -36000..36000"
   done
   awk -v planets="$3" -v cues="$4" 'BEGIN {
-    print "planet near radius 0.000001 period 0.000001"
+    print "planet near radius 0.000001 period 36.6"
     print "planet far radius 1e12 period 1e12 inclination 180"
     for (i = 0; i < planets; i++) print "planet p" i, "radius", 2 + i, "period", 700 + 91 * i, "inclination", i % 180
     for (i = 0; i < cues; i++) print "cue c" i, "date", (i * 7919) % 1999999 - 999999 "-06-15 latitude", i % 181 - 90, "hold 0"
@@ -27,6 +28,14 @@ show 1 16777216 2000 20 > many-planets.show
 check_timeline many-planets.show
 show 1000000 1 2 3 > slow-motors.show
 check_timeline slow-motors.show
+
+{
+  show 16777216 16777216 8 0
+  echo "planet fast radius 0.000001 period 0.000001"
+  echo "cue first date 1999-12-22 time 12:00 latitude 0"
+  echo "cue last date 2000-01-11 time 12:00 latitude 0"
+} > fast-orbit.show
+check_timeline fast-orbit.show
 
 { show 16777216 4096 200 1; echo "scatter 1000000"; } > many-stars.show
 "$PROGRAM" pictures many-stars.show dome
