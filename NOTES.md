@@ -1,13 +1,5 @@
 # Notes
 
-## Open questions about the spec
-- **Which three axes?** They're taken to be the classic ones: latitude, daily and precession. So the ball can't turn the compass points around the dome.
-- **How do the mirrors ride beside the ball?** They're taken to be bolted to its innermost axis, each with a pan and a tilt motor, so the ball carries them. A mirror that stands on the floor would need other steps.
-- **Do motors need to accelerate?** The spec only limits speed, so they start and stop within a tick.
-- **May a cue at a cable's very end be shown a step short?** Today it's refused if its nearest step is past the end, as latitude 60 is with `steps 16000 cable -60..60`. Taking the last step instead would be up to a step off, which bends rule 6.
-- **Must a mirror follow a planet that's below the horizon?** Today it must, so a show is refused if that mirror's cable is too short, though its lamp would be shut. It could wait at the cable's end instead.
-- **Should routes give the shortest show, or the least travel?** Today each motor travels least. Planning them together made a few five-cue shows' jumps up to a tenth shorter.
-
 ## Rules that must always hold
 1. No motor makes more steps in a tick than its speed allows.
 2. No motor ever turns past either end of its cable.
@@ -20,14 +12,17 @@
 9. No show is played with a cue that's more than 10,000,000 turns from noon on 2000-01-01, of the home world's orbit, its precession or a planet's orbit.
 
 ## Other rules that a user would notice
+- The ball's axes are latitude, daily and precession, so it can't turn the compass points around the dome. It carries the mirrors, each with a pan and a tilt motor.
+- Motors start and stop within a tick, with no acceleration.
 - A show ends with a leg called `(park)`, with every lamp shut, so each cable has to include 0. Lamps may be open on the way to the first cue.
 - A lamp shuts early in a jump, by as far as its five axes could swing it in one tick. At rest it shuts within 3 seconds of arc of the horizon.
 - The star ball has no shutter in the timeline. A cup is taken to block the stars below the horizon, and the sun doesn't dim them.
 - The ball and the mirrors are all taken to be at the dome's center, so there's no parallax.
 - A jump goes straight to its cue. It doesn't play through the dates between, and no axis turns a whole turn or more except to park.
-- Of two routes with equal travel, the one that stays nearer to park wins. Routes are chosen for each motor alone, so they needn't give the shortest show.
+- Each motor travels least, even where another route would shorten the show. Of two routes with equal travel, the one that stays nearer to park wins.
 - A hold is rounded to whole ticks, and lasts at least one.
 - A cue that's halfway between two steps gets one that the cable reaches.
+- A cue whose nearest step is past a cable's end is refused, as latitude 60 is with `steps 16000 cable -60..60`. That goes even for a mirror whose planet is below the horizon.
 - A show is refused, before anything is written, if a cable can't reach a cue or a planet is at the home world's own position.
 - A date that's too many turns away is reported before any collision or short cable. The message has the first such cue's line, and names the first that's too fast of the home world, the precession and the planets in the file's order.
 - Those turns are counted exactly, from the periods' decimal digits. A period of more than 15 digits may be rounded as it's read.
