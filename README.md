@@ -61,8 +61,8 @@ and violet.
 
 A cue may be at most 10,000,000 turns from noon on 2000-01-01, either way, of the home world's orbit,
 of its precession and of each planet's orbit. The sun has no orbit to count. Further off, rounding
-would spoil the sky, so the show is refused. Near that limit, rounding can still hide a planet's
-collision with the home world, which is otherwise refused too.
+would spoil the sky, so the show is refused. A planet's collision with the home world is refused
+too, but can still be missed near that limit, from a few million turns on.
 
 ## The output
 A timeline's row has the tick, the cue, `jump` or `hold`, each motor's position in steps from park,
@@ -138,8 +138,8 @@ checked as the program runs.
   or a beam is within those half steps of its place on the dome. The calendar, the orbits and
   sidereal time are also checked against known values, and the sun against the clock on any world.
 - For any periods and date, a show is refused just when a cue is over 10,000,000 turns away, to the
-  second. Otherwise the ball, the sun and a distant planet are within half a step, plus 2e-8 of a turn
-  for rounding, of turns that are counted in whole numbers.
+  second. Otherwise the ball, the sun and a distant planet are within half a step, plus 2e-8 of a
+  turn for rounding, of turns that are counted in whole numbers.
 - The sine table is right to 3e-7, at each entry and between each pair.
 - A picture has the same bytes as one that's drawn and compressed a pixel at a time, on examples and
   on drawn shows. Light is really estimated, and only worked out in full where the estimate could

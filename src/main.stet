@@ -9,7 +9,7 @@ import ./show { Show }
 import ./statement { Mistake }
 import ./timeline
 
-// No file is ever removed, and none is written except as one of this run's pictures.
+// No file is ever removed, and none is written except where the pictures are saved.
 claim never uses files except [io.read_text, io.make_folders, io.save, io.list]
 claim before io.save(_, _, _) inside film.each_picture { true }
 
