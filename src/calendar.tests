@@ -1,3 +1,5 @@
+import ./helpers { local_time }
+
 fn days(text: Str) -> Int? { Date.parse(text)?.days_from_2000 }
 
 test "days are counted from 2000, across leap days and the year 0" {
@@ -31,4 +33,43 @@ test "a time prints as it was written" {
   }
 
   expect "{when}" == "{date} {clock}"
+}
+
+test "a date comes back from its count of days" (year: Year, month: time.Month, day: time.Day) {
+  date = Date.parse("{year}-{month.zero_pad(2)}-{day.zero_pad(2)}") else return
+  expect Date.after_2000(date.days_from_2000) == date
+}
+
+// Returns the date and clock after each of a few ticks.
+fn passing(from: Str, to: Str, spin: Spin, ticks: Int) -> Text {
+  ends = [from, to].map(text => local_time(text.cut(' ').0, text.cut(' ').1 else "00:00"))
+  List
+    .filled_by(ticks, tick => "{ends[0].toward(ends[1], spin, tick + 1, ticks).to_minute()}")
+    .join(", ")
+}
+
+test "time passes evenly either way, and is read to the minute before" {
+  expect passing("2027-01-08 17:00", "2027-01-09 07:00", :on, 2)
+    == "2027-01-09 00:00, 2027-01-09 07:00"
+  expect passing("0-01-01 00:00:01", "-1-12-31 23:59:58", :on, 3)
+    == "0-01-01 00:00, -1-12-31 23:59, -1-12-31 23:59"
+}
+
+test "with no spin the clock goes the shorter way round, or forward for 12 hours" {
+  expect passing("2027-01-01 02:00", "2027-01-21 22:00", :off, 2)
+    == "2027-01-11 00:00, 2027-01-21 22:00"
+  expect passing("2027-01-21 18:00", "2027-01-01 06:00", :off, 2)
+    == "2027-01-11 00:00, 2027-01-01 06:00"
+  expect passing("2027-01-01 06:00", "2027-01-21 18:00:01", :off, 2)
+    == "2027-01-11 00:00, 2027-01-21 18:00"
+}
+
+test "a moment isn't rounded to seconds, and a million ticks can cross the whole calendar" {
+  (noon, next) = (local_time("2000-01-01", "12:00"), local_time("2000-01-01", "12:00:01"))
+  expect noon.toward(next, :on, 1, 1_000_000).days_from_epoch() == 1.0 / 86_400_000_000.0
+
+  (first, last) = (local_time("-999999-01-01", "00:00"), local_time("999999-12-31", "23:59:59"))
+  end = first.toward(last, each(Spin.all), 1_000_000, 1_000_000)
+  expect end.days_from_epoch() == last.instant().days_from_epoch()
+  expect end.days_from_noon() == last.instant().days_from_noon()
 }

@@ -1,5 +1,5 @@
 // Turns a show's cues into positions for each motor, and plays them on the projector.
-import ./calendar { LocalTime }
+import ./calendar { Instant }
 import ./date_limit
 import ./fixed { Angle }
 import ./motor { Motor, Position }
@@ -107,7 +107,7 @@ pub spec fn shows_its_cues(show: Show, legs: [Leg]) -> Bool {
 }
 
 pub spec fn points_at(show: Show, cue: Cue, targets: [Position]) -> Bool {
-  sky_angles(show, cue.when, cue.latitude) returns angles
+  sky_angles(show, cue.when.instant(), cue.latitude) returns angles
     and targets.size == show.axes.size
     and every axis, target in targets { is_nearest(show.axes[axis].motor, target, angles, axis) }
 }
@@ -151,7 +151,8 @@ pub fn legs_of(show: Show) -> List<Leg> {
     }
 
     targets: List<Position> = routes.map(positions => positions[index])
-    prove sky_angles(show, cue.when, cue.latitude) returns angles and angles == aims[index]
+    prove sky_angles(show, cue.when.instant(), cue.latitude) returns angles
+      and angles == aims[index]
     prove every axis, target in targets {
       is_nearest(show.axes[axis].motor, target, aims[index], axis)
     }
@@ -173,7 +174,7 @@ fn next_start(leg: Leg, line: Int) -> Tick {
 }
 
 fn aim(show: Show, cue: Cue) -> List<Angle> {
-  sky_angles(show, cue.when, cue.latitude) catch Collision { planet } {
+  sky_angles(show, cue.when.instant(), cue.latitude) catch Collision { planet } {
     fail Mistake { line: cue.line, message: "{planet} collides with the home world" }
   }
 }
@@ -182,7 +183,7 @@ data Collision { planet: Text }
 
 // Returns the angle that a cue needs of each axis. It's worked out afresh from the date and the
 // latitude, and never from the cue before, so no error builds up over a show.
-fn sky_angles(show: Show, when: LocalTime, latitude: F64) -> List<Angle> {
+fn sky_angles(show: Show, when: Instant, latitude: F64) -> List<Angle> {
   var angles: List<Angle> = [
     sky.degrees(latitude),
     show.home.daily_angle(when),

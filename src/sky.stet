@@ -4,7 +4,7 @@
 // Directions are in the star ball's own frame: the home world orbits in the xy plane, and x points
 // to the spring equinox of the epoch.
 import math { tau }
-import ./calendar { LocalTime }
+import ./calendar { Instant }
 import ./fixed { Angle, Direction, Rotation }
 
 // A circle around the sun. Angles are in degrees, and the period is in days.
@@ -53,12 +53,12 @@ fn Orbit.position_at(self, days: F64) -> (F64, F64, F64) {
 fn Home.precession_turns(self, days: F64) -> F64 { days / (@precession * @orbit.period) }
 
 // Returns how far the equinox has slid back since the epoch.
-pub fn Home.precession_angle(self, when: LocalTime) -> Angle {
+pub fn Home.precession_angle(self, when: Instant) -> Angle {
   fixed.angle_of_turns(@precession_turns(when.days_from_epoch()))
 }
 
 // Returns the sidereal time, which is the mean sun's hour angle plus its right ascension.
-pub fn Home.daily_angle(self, when: LocalTime) -> Angle {
+pub fn Home.daily_angle(self, when: Instant) -> Angle {
   days = when.days_from_epoch()
   sun_longitude = @orbit.turns_at(days) + 0.5 + @precession_turns(days)
 
@@ -69,7 +69,7 @@ pub fn Home.daily_angle(self, when: LocalTime) -> Angle {
 
 // Returns the longitude and latitude at which a planet is seen, or none if it's so near the home
 // world that rounding would decide them.
-pub fn Home.sight(self, planet: Orbit, when: LocalTime) -> (Angle, Angle)? {
+pub fn Home.sight(self, planet: Orbit, when: Instant) -> (Angle, Angle)? {
   (home_x, home_y, home_z) = @orbit.position_at(when.days_from_epoch())
   (planet_x, planet_y, planet_z) = planet.position_at(when.days_from_epoch())
   (x, y, z) = (planet_x - home_x, planet_y - home_y, planet_z - home_z)

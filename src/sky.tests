@@ -1,22 +1,24 @@
 import ./helpers { local_time }
 
+fn at(date: Str, clock: Str) -> Instant { local_time(date, clock).instant() }
+
 fn is_near(angle: Angle, expected: F64, error: F64) -> Bool {
   F64(Int(i32.wrap(angle -% degrees(expected))).abs()) * 360.0 / F64(1 << 32) <= error
 }
 
 fn seen(planet: Orbit, date: Str) -> (Angle, Angle) {
-  earth.sight(planet, local_time(date, "12:00")) else panic("it's far from home")
+  earth.sight(planet, at(date, "12:00")) else panic("it's far from home")
 }
 
 // The second value is from example 12.b of Meeus's Astronomical Algorithms.
 test "sidereal time matches the almanac" {
-  expect is_near(earth.daily_angle(local_time("2000-01-01", "12:00")), 280.4606, 0.001)
-  expect is_near(earth.daily_angle(local_time("1987-04-10", "19:21")), 128.7379, 0.001)
+  expect is_near(earth.daily_angle(at("2000-01-01", "12:00")), 280.4606, 0.001)
+  expect is_near(earth.daily_angle(at("1987-04-10", "19:21")), 128.7379, 0.001)
 }
 
 test "the equinox slides a degree in 72 years" {
-  expect is_near(earth.precession_angle(local_time("2072-01-01", "12:00")), 1.0057, 0.001)
-  expect is_near(earth.precession_angle(local_time("-10886-01-01", "12:00")), 180.0, 0.01)
+  expect is_near(earth.precession_angle(at("2072-01-01", "12:00")), 1.0057, 0.001)
+  expect is_near(earth.precession_angle(at("-10886-01-01", "12:00")), 180.0, 0.01)
 }
 
 test "the sun is opposite the home world" {
@@ -34,7 +36,7 @@ test "an inclined planet is highest a quarter turn after its node" {
   expect is_near(seen(planet, "2000-01-01").1, 90.0, 1e-6)
 }
 
-expect earth.sight(earth.orbit, local_time("2027-01-08", "21:00")) is none
+expect earth.sight(earth.orbit, at("2027-01-08", "21:00")) is none
 
 test "the ball's own pole is at 18 hours" {
   expect fixed.to_float(earth.star_direction(270.0, 90.0 - 23.44).z) > 0.999_999
