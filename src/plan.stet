@@ -8,7 +8,7 @@ import ./rules { Script }
 import ./show { Cue, Hold, Show }
 import ./sky
 import ./statement { Mistake }
-import ./winding
+import ./winding { Stop }
 
 // This leaves room in an Int for one more jump and hold.
 type Tick = Int where 0 <= it <= 126 << 56
@@ -214,9 +214,9 @@ fn route(show: Show, index: Size, aims: [List<Angle>]) -> List<Position> {
   }
 
   axis = show.axes[index]
-  steps: List<Position> = aims.map(angles => axis.motor.nearest_step(angles[index]))
-  winding.route(axis.motor, steps) catch winding.OutOfReach { cue } {
-    above = axis.motor.degrees(steps[cue])
+  stops = aims.map(angles => Stop { step: axis.motor.nearest_step(angles[index]) })
+  winding.route(axis.motor, stops) catch winding.OutOfReach { cue } {
+    above = axis.motor.degrees(stops[cue].step)
     angle = (if above > 180.0 { above - 360.0 } else { above }).to_fixed(2)
     message = "the cable of {axis.name} doesn't reach {angle} degrees"
     fail Mistake { line: show.cues[cue].line, message }

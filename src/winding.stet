@@ -2,53 +2,123 @@
 //
 // A cue fixes an axis's angle, but a long cable allows that angle at several positions, a whole
 // turn apart. Always taking the shorter way would wind the cable up until a long unwinding was
-// forced, so the whole show is planned at once, from park to park.
+// forced, so the whole show is planned at once, from park to park. A run leaves no choice, so the
+// jump before it has to land where there's cable for all of it.
 import ./motor { Motor, Position }
 
-// The cable doesn't reach the angle of the cue that has this index.
+// What a run does to a motor, in steps from where it begins.
+pub data Sweep { lowest: Int = 0, highest: Int = 0, end: Int = 0, travel: Int = 0 }
+  where lowest <= 0 <= highest and lowest <= end <= highest
+
+// The step within a turn that a cue needs, and the sweep that gets there if the cue is a run.
+pub data Stop { step: Position, sweep: Sweep? = none }
+
+// No winding gets through the cue that has this index.
 pub data OutOfReach { cue: Int }
 
 // The steps that a route travels, and then, to break ties, the sum of its distances from park.
 type Cost = (Int, Int)
 
-// Takes the step within a turn that each cue needs, and returns the position to go to for each.
-pub fn route(motor: Motor, steps: [Position]) -> List<Position> {
-  claim fails == steps.any(step => not motor.reaches(step))
-  claim if succeeds { result.size == steps.size }
-  claim if succeeds {
-    every cue, position in result {
-      motor.allows(position) and motor.same_angle(position, steps[cue])
+// A motor may stand at either end of this, or at any whole turn between.
+data Room { first: Position, last: Position }
+
+// Says that a motor is on its cable and at a stop's angle, and stayed on the cable if it ran there.
+pub spec fn Stop.is_met(self, motor: Motor, from: Int, to: Int) -> Bool {
+  motor.low <= to <= motor.high
+    and motor.same_angle(to, @step)
+    and if @sweep is some(sweep) {
+      to == from + sweep.end
+        and motor.low <= from + sweep.lowest
+        and from + sweep.highest <= motor.high
+    }
+}
+
+pub spec fn is_route(motor: Motor, stops: [Stop], positions: [Position]) -> Bool {
+  positions.size == stops.size and every cue, stop in stops {
+    stop.is_met(motor, if cue == 0 { 0 } else { positions[cue - 1] }, positions[cue])
+  }
+}
+
+// Says that each sweep leads from the angle before it to its own stop's.
+pub spec fn are_in_step(motor: Motor, stops: [Stop]) -> Bool {
+  every cue, stop in stops {
+    if stop.sweep is some(sweep) {
+      cue > 0 and motor.same_angle(stops[cue - 1].step + sweep.end, stop.step)
     }
   }
+}
 
-  if steps.find_where(step => not motor.reaches(step)) is some(cue) { fail OutOfReach { cue } }
-  goes_up = best_directions(motor, steps)
+// Returns the position to go to for each stop.
+pub fn route(motor: Motor, stops: [Stop]) -> List<Position> {
+  proved require are_in_step(motor, stops)
+  claim if succeeds { is_route(motor, stops, result) }
+  claim if fails {
+    every positions: List<Position> { not is_route(motor, stops, positions) }
+  }
+
+  claim if every stop in stops { stop.sweep is none } {
+    fails == stops.any(stop => not motor.reaches(stop.step))
+  }
+
+  rooms = rooms_for(motor, stops)
+  goes_up = best_directions(motor, stops, rooms)
   var positions = List<Position>(), position: Position = 0
-  for cue, step in steps {
+  for cue, stop in stops {
     prefers_up = goes_up[cue * turn_count(motor) + turn_index(motor, position)]
-    position = next_position(motor, position, step, prefers_up)
+    position = next_position(motor, position, stop, rooms[cue], prefers_up)
     positions.push(position)
   }
 
   positions
 }
 
+// Returns the room at each stop that leaves enough cable for the runs before and after it.
+fn rooms_for(motor: Motor, stops: [Stop]) -> List<Room> {
+  var rooms = List<Room>(), room = Room { first: 0, last: 0 }
+  for cue, stop in stops {
+    room = room_after(motor, room, stop) else fail OutOfReach { cue }
+    rooms.push(room)
+  }
+
+  for cue in reverse 1..stops.size {
+    sweep = stops[cue].sweep else continue
+    rooms[cue - 1] = Room { first: rooms[cue].first - sweep.end, last: rooms[cue].last - sweep.end }
+  }
+
+  rooms
+}
+
+// Returns where a motor can get to at a stop, from its room at the one before.
+fn room_after(motor: Motor, before: Room, stop: Stop) -> Room? {
+  (low, high) = match stop.sweep {
+    none => (Int(motor.low), Int(motor.high))
+    some(sweep) => (
+      max(before.first, motor.low - sweep.lowest) + sweep.end,
+      min(before.last, motor.high - sweep.highest) + sweep.end,
+    )
+  }
+
+  first = low + (stop.step - low).floor_mod(motor.turn)
+  last = high - (high - stop.step).floor_mod(motor.turn)
+  if first <= high { Room { first, last } } else { none }
+}
+
 // For each cue, and each turn of the cable that the motor may be in before it, says whether the
 // cheapest route from there goes up. It works back from the end of the show.
-fn best_directions(motor: Motor, steps: [Position]) -> List<Bool> {
+fn best_directions(motor: Motor, stops: [Stop], rooms: [Room]) -> List<Bool> {
   width = turn_count(motor)
-  var goes_up = List.filled(steps.size * width, false)
+  var goes_up = List.filled(stops.size * width, false)
   var costs = List<Cost>.filled(width, (0, 0)), earlier_costs = copy costs
-  last = steps.last() else return goes_up
-  for position in motor.lowest_position(last)..=motor.high by motor.turn {
+  final = rooms.last() else return goes_up
+  for position in final.first..=final.last by motor.turn {
     costs[turn_index(motor, position)] = (position.abs(), 0)
   }
 
-  for cue, step in reverse steps {
-    previous = if cue == 0 { 0 } else { steps[cue - 1] }
-    for from in motor.lowest_position(previous)..=motor.high by motor.turn {
-      up = cost_through(motor, costs, from, next_position(motor, from, step, true))
-      down = cost_through(motor, costs, from, next_position(motor, from, step, false))
+  for cue, stop in reverse stops {
+    before = if cue == 0 { Room { first: 0, last: 0 } } else { rooms[cue - 1] }
+    for from in before.first..=before.last by motor.turn {
+      up = cost_through(motor, costs, from, next_position(motor, from, stop, rooms[cue], true))
+      down = cost_through(motor, costs, from, next_position(motor, from, stop, rooms[cue], false))
       goes_up[cue * width + turn_index(motor, from)] = up <= down
       earlier_costs[turn_index(motor, from)] = if up <= down { up } else { down }
     }
@@ -64,15 +134,19 @@ fn cost_through(motor: Motor, costs: [Cost], from: Position, to: Position) -> Co
   (travel + (to - from).abs(), twist + to.abs())
 }
 
-// Turns the preferred way to a step's angle, or the other way if the cable is too short. A move of
-// a whole turn or more would never save any travel.
-fn next_position(motor: Motor, from: Position, step: Position, prefers_up: Bool) -> Position {
-  require motor.allows(from), motor.reaches(step)
-  claim motor.allows(result) and motor.same_angle(result, step)
-
-  up = from + (step - from).floor_mod(motor.turn)
+// A jump turns the preferred way to its stop's angle, or else to the nearest place that has room.
+// Any more whole turns would never save travel, since a later jump can make them.
+fn next_position(
+  motor: Motor,
+  from: Position,
+  stop: Stop,
+  room: Room,
+  prefers_up: Bool,
+) -> Position {
+  if stop.sweep is some(sweep) { return from + sweep.end }
+  up = from + (stop.step - from).floor_mod(motor.turn)
   down = if up == from { from } else { up - motor.turn }
-  if down < motor.low or (prefers_up and up <= motor.high) { up } else { down }
+  (if prefers_up { up } else { down }).clamp(room.first, room.last)
 }
 
 fn turn_index(motor: Motor, position: Position) -> Int { (position - motor.low) / motor.turn }

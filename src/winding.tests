@@ -1,27 +1,31 @@
 fn in_degrees(low: Position, high: Position) -> Motor { Motor(360, 1, low, high) }
 
+fn jumps(motor: Motor, steps: [Position]) -> List<Position> {
+  route(motor, steps.map(step => Stop { step }))
+}
+
 test "it takes the short way across the end of a turn" {
-  expect route(in_degrees(-270, 270), [10, 350, 20]) == [10, -10, 20]
+  expect jumps(in_degrees(-270, 270), [10, 350, 20]) == [10, -10, 20]
 }
 
 test "it unwinds when the cable would run out" {
-  expect route(in_degrees(-180, 180), [170, 190]) == [170, -170]
+  expect jumps(in_degrees(-180, 180), [170, 190]) == [170, -170]
 }
 
 test "it starts the long way round if that saves unwinding later" {
-  expect route(in_degrees(-270, 270), [170, 280, 170, 280]) == [-190, -80, -190, -80]
+  expect jumps(in_degrees(-270, 270), [170, 280, 170, 280]) == [-190, -80, -190, -80]
 }
 
 test "of two equally long routes, it takes the one that twists the cable less" {
-  expect route(in_degrees(-720, 720), [120, 240]) == [120, -120]
+  expect jumps(in_degrees(-720, 720), [120, 240]) == [120, -120]
 }
 
 test "a cue that the cable can't reach is named" {
-  expect route(in_degrees(-90, 90), [90, 270, 91]) fails OutOfReach { cue: 2 }
+  expect jumps(in_degrees(-90, 90), [90, 270, 91]) fails OutOfReach { cue: 2 }
 }
 
-expect route(in_degrees(0, 0), []).is_empty()
-expect route(in_degrees(-720, 720), [30, 30, 30]) == [30, 30, 30]
+expect jumps(in_degrees(0, 0), []).is_empty()
+expect jumps(in_degrees(-720, 720), [30, 30, 30]) == [30, 30, 30]
 
 // Tries every position on the cable for every cue. Returns none if there's no route.
 fn least_travel(motor: Motor, from: Int, steps: [Position]) -> Int? {
@@ -44,12 +48,12 @@ test "no route travels less" (below: Reach, above: Reach, cues: FewCues) {
   motor = Motor(10, 1, -below, above)
   steps: List<Position> = cues.map(step => Position(step))
   least = least_travel(motor, 0, steps) else {
-    expect route(motor, steps) fails OutOfReach { .. }
+    expect jumps(motor, steps) fails OutOfReach { .. }
     return
   }
 
   var travel = 0, from = 0
-  for to in route(motor, steps) {
+  for to in jumps(motor, steps) {
     travel += (to - from).abs()
     from = to
   }
@@ -74,7 +78,7 @@ fn least_cost(motor: Motor, from: Int, steps: [Position]) -> (Int, Int)? {
 fn check_tie(motor: Motor, steps: [Position]) {
   least = least_cost(motor, 0, steps) else return
   var travel = 0, twist = 0, from = 0
-  for to in route(motor, steps) {
+  for to in jumps(motor, steps) {
     expect (to - from).abs() < motor.turn
     (travel, twist, from) = (travel + (to - from).abs(), twist + to.abs(), to)
   }
@@ -98,4 +102,98 @@ test "nor does one in any show of four cues, with up to six steps in a turn" {
       }
     }
   }
+}
+
+// A run that goes straight, after a stop at this step.
+fn straight(from: Int, end: Int) -> Stop {
+  Stop {
+    step: (from + end).floor_mod(360),
+    sweep: Sweep { lowest: min(end, 0), highest: max(end, 0), end },
+  }
+}
+
+test "the jump before a run makes the whole turns that it needs, and no other jump does" {
+  stops = [Stop { step: 20 }, Stop { step: 10 }, straight(10, 1400), Stop { step: 340 }]
+  expect route(in_degrees(-720, 720), stops) == [-340, -710, 690, 340]
+}
+
+test "a run needs cable for its furthest point, and not just for its end" {
+  stops = [Stop { step: 170 }, Stop { step: 170, sweep: Sweep { highest: 101 } }]
+  expect route(in_degrees(-270, 271), stops) == [170, 170]
+  expect route(in_degrees(-270, 270), stops) == [-190, -190]
+}
+
+test "runs in a row share one winding, and the first that it can't last for is named" {
+  stops = [Stop { step: 0 }, straight(0, 200), straight(200, 200), straight(40, 300)]
+  expect route(in_degrees(-360, 340), stops) == [-360, -160, 40, 340]
+  expect route(in_degrees(-360, 339), stops) fails OutOfReach { cue: 3 }
+  expect route(in_degrees(-359, 339), stops) fails OutOfReach { cue: 2 }
+}
+
+// Tries every position on the cable for every jump. Returns none if there's no route.
+fn least_travel_with_runs(motor: Motor, from: Int, stops: [Stop]) -> Int? {
+  stop = stops.first() else return from.abs()
+  if stop.sweep is some(sweep) {
+    if from + sweep.lowest < motor.low or from + sweep.highest > motor.high { return none }
+    return least_travel_with_runs(motor, from + sweep.end, stops[1..])
+  }
+
+  var travels = List<Int>()
+  for to in motor.low..=motor.high {
+    if (to - stop.step) % motor.turn != 0 { continue }
+    rest = least_travel_with_runs(motor, to, stops[1..]) else continue
+    travels.push((to - from).abs() + rest)
+  }
+
+  travels.min()
+}
+
+type DrawnStop = jump(Tenth) | run(out: Reach, back: Reach, is_up: Bool)
+type DrawnStops = List<DrawnStop> where it.size <= 6
+
+fn stops_of(first: Tenth, drawn: DrawnStops) -> List<Stop> {
+  var stops: List<Stop> = [Stop { step: first }]
+  for each in drawn {
+    stops.push(match each {
+      :jump(step) => Stop { step }
+      :run(out, back, is_up) => {
+        (turn, end) = if is_up { (out, out - back) } else { (-out, back - out) }
+        Stop {
+          step: (stops[stops.size - 1].step + end).floor_mod(10),
+          sweep: Sweep { lowest: min(min(turn, end), 0), highest: max(max(turn, end), 0), end },
+        }
+      }
+    })
+  }
+
+  stops
+}
+
+test "with runs too, no route travels less, or gets further before it's refused" (
+  below: Reach,
+  above: Reach,
+  first: Tenth,
+  drawn: DrawnStops,
+) {
+  (motor, stops) = (Motor(10, 1, -below, above), stops_of(first, drawn))
+  positions = route(motor, stops) catch OutOfReach { cue } {
+    expect least_travel_with_runs(motor, 0, stops[..cue]) is not none
+    expect least_travel_with_runs(motor, 0, stops[..=cue]) is none
+    return
+  }
+
+  var travel = 0, from = 0
+  for cue, to in positions {
+    if stops[cue].sweep is some(sweep) {
+      expect to == from + sweep.end
+      expect -below <= from + sweep.lowest and from + sweep.highest <= above
+    } else {
+      travel += (to - from).abs()
+      expect (to - from).abs() < 10 or stops.get(cue + 1)?.sweep is not none
+    }
+
+    from = to
+  }
+
+  expect travel + from.abs() == least_travel_with_runs(motor, 0, stops)
 }
