@@ -1,7 +1,7 @@
 // What a show file describes, and how it's read. README.md has the format.
 import random
 import time
-import ./calendar { Date, LocalTime }
+import ./calendar { Date, Instant, LocalTime, Spin }
 import ./fixed { Angle }
 import ./motor { Motor, Steps }
 import ./sky { Home, Orbit }
@@ -26,7 +26,34 @@ pub data Planet { name: Text, orbit: Orbit, color: Color }
 pub data Axis { name: Text, motor: Motor }
 
 pub type Hold = Int where 1 <= it <= 1 << 40
-pub data Cue { name: Name, line: Int, when: LocalTime, latitude: F64, hold_ticks: Hold }
+
+pub data Cue {
+  name: Name,
+  line: Int,
+  when: LocalTime,
+  latitude: F64,
+  hold_ticks: Hold,
+  run: Run? = none,  // A cue with no run is reached by a jump.
+}
+
+const most_run_ticks = 1_000_000
+
+pub type RunTicks = Int where 1 <= it <= most_run_ticks
+
+// How time passes on the way to a cue, from the time and latitude of the one before.
+pub data Run { since: LocalTime, from_latitude: F64, ticks: RunTicks, spin: Spin }
+
+// Returns the instant and the latitude after a tick of the cue's run. At the last, they're exactly
+// the cue's own.
+pub fn Cue.after_tick(self, tick: Int) -> (Instant, F64) {
+  if @run is some(run) and tick < run.ticks {
+    share = F64(tick) / F64(run.ticks)
+    latitude = run.from_latitude + (@latitude - run.from_latitude) * share
+    return (run.since.toward(@when, run.spin, tick, run.ticks), latitude)
+  }
+
+  (@when.instant(), @latitude)
+}
 
 pub spec fn Cue.has_sky_of(self, other: Cue) -> Bool {
   identical(@when, other.when) and identical(@latitude, other.latitude)
@@ -122,9 +149,15 @@ fn Draft.add(edit self, edit statement: Statement) {
     }
     :star => @stars.push(read_star(edit statement))
     :scatter => scatter(edit statement, edit @stars)
-    :cue => {
+    :cue | :run => {
       if @cue_indexes.has(statement.subject) { fail duplicate(statement) }
-      cue = read_cue(edit statement, @rate else default_rate)
+      cue = if statement.keyword == :cue {
+        read_cue(edit statement, @rate else default_rate)
+      } else {
+        before = @cues.last() else fail statement.mistake("a run needs a cue before it")
+        read_run(edit statement, @rate else default_rate, before)
+      }
+
       @cue_indexes[cue.name] = @cues.size
       @cues.push(cue)
     }
@@ -133,7 +166,7 @@ fn Draft.add(edit self, edit statement: Statement) {
         else fail statement.mistake("no earlier cue is called \"{statement.subject}\"")
 
       hold_ticks = read_hold(edit statement, @rate else default_rate)
-      @cues.push(Cue { ..@cues[index], line: statement.line, hold_ticks })
+      @cues.push(Cue { ..@cues[index], line: statement.line, hold_ticks, run: none })
     }
   }
 }
@@ -242,22 +275,37 @@ fn scatter(edit statement: Statement, edit stars: List<Star>) {
   }
 }
 
-fn read_cue(edit statement: Statement, rate: Int) -> Cue {
-  midnight = time.TimeOfDay.from_ms_since_midnight(0)
+// Whatever is left out is as at the cue `before`, if there is one.
+fn read_cue(edit statement: Statement, rate: Int, before: read Cue? = none) -> Cue {
+  date = before?.when.date
+  clock = before?.when.clock else time.TimeOfDay.from_ms_since_midnight(0)
   Cue {
     name: statement.name(),
     line: statement.line,
     when: LocalTime {
-      date: statement.setting<Date>("date", "a date such as 2027-01-08", none, Date.parse),
-      clock: statement.setting("time", "a time such as 21:30", midnight, calendar.parse_clock),
+      date: statement.setting<Date>("date", "a date such as 2027-01-08", date, Date.parse),
+      clock: statement.setting("time", "a time such as 21:30", clock, calendar.parse_clock),
     },
-    latitude: statement.number("latitude", -90.0, 90.0),
+    latitude: statement.number("latitude", -90.0, 90.0, before?.latitude),
     hold_ticks: read_hold(edit statement, rate),
   }
 }
 
+fn read_run(edit statement: Statement, rate: Int, before: Cue) -> Cue {
+  cue = read_cue(edit statement, rate, before)
+  ticks = RunTicks.of(read_ticks(edit statement, "seconds", rate, none))
+    else fail statement.mistake("a run may last at most {most_run_ticks} ticks")
+
+  spin = statement.setting<Spin>("spin", "on or off", :on, Spin.from_name)
+  Cue { ..cue, run: Run { since: before.when, from_latitude: before.latitude, ticks, spin } }
+}
+
 // Every cue stands still for at least a tick, so that its shutters don't depend on the jump to it.
 fn read_hold(edit statement: Statement, rate: Int) -> Hold {
-  ticks = statement.number("hold", 0.0, 1e6, 5.0) * F64(rate)
-  max(ticks.round().to_int() else panic("the hold is in range"), 1)
+  read_ticks(edit statement, "hold", rate, 5.0)
+}
+
+fn read_ticks(edit statement: Statement, name: Str, rate: Int, default: F64?) -> Int {
+  ticks = statement.number(name, 0.0, 1e6, default) * F64(rate)
+  max(ticks.round().to_int() else panic("the seconds are in range"), 1)
 }

@@ -76,7 +76,47 @@ test "a wrong line is named" {
     ("cue b date 2027-02-28 latitude 91", "latitude must be a number from -90 to 90"),
     ("revisit b", `no earlier cue is called "b"`),
     ("revisit a latitude 3", `revisit has no setting called "latitude"`),
+    ("run a seconds 1", `the name "a" is already taken`),
+    ("run b seconds 1\ncue b date 2027-01-08 latitude 0", `the name "b" is already taken`),
+    ("run b time 07:00", "seconds is missing"),
+    ("run b seconds -1", "seconds must be a number from 0 to 1000000"),
+    ("run b seconds 20000.011", "a run may last at most 1000000 ticks"),
+    ("run b seconds 1 spin no", `spin must be on or off, not "no"`),
+    ("cue b date 2027-01-08 latitude 0 spin off", `cue has no setting called "spin"`),
   )
   expect mistake_in(degree_motors + one_cue + line)
     .starts_with("line {6 + line.lines().size}: {message}")
+}
+
+expect mistake_in(degree_motors + "run b seconds 1\n" + one_cue)
+  == "line 6: a run needs a cue before it"
+
+test "a run starts from the line before it, and keeps what it leaves out" {
+  show = Show.parse(
+    degree_motors + """
+      cue dusk date 2027-01-08 time 17:00 latitude 52
+      run dawn date 2027-01-09 time 07:00 seconds 0.05
+      run south latitude -20 spin off seconds 0 hold 1
+      revisit dawn
+      run spring date 2027-04-09 seconds 20000.009
+      """
+  )
+  expect show.cues.map(cue => {
+    start = cue.run.map(run => "{run.since} {run.from_latitude} {run.ticks} {run.spin.name}")
+    "{start else "jump"} to {cue.when} {cue.latitude} {cue.hold_ticks}"
+  })
+    == [
+      "jump to 2027-01-08 17:00 52 250",
+      "2027-01-08 17:00 52 3 on to 2027-01-09 07:00 52 250",
+      "2027-01-09 07:00 52 1 off to 2027-01-09 07:00 -20 50",
+      "jump to 2027-01-09 07:00 52 250",
+      "2027-01-09 07:00 52 1000000 on to 2027-04-09 07:00 52 250",
+    ]
+}
+
+test "a run's latitude goes evenly, and ends just where it was written" {
+  run = Show.parse(degree_motors + one_cue + "run b latitude 0.1 seconds 0.08").cues[1]
+  expect [0, 1, 2, 3].map(tick => run.after_tick(tick).1.to_fixed(3))
+    == ["52.000", "39.025", "26.050", "13.075"]
+  expect run.after_tick(4).1 == 0.1
 }

@@ -10,7 +10,7 @@ pub Mistake is Shown {
   }
 }
 
-pub type Keyword = rate | home | motor | sun | planet | star | scatter | cue | revisit
+pub type Keyword = rate | home | motor | sun | planet | star | scatter | cue | revisit | run
 
 // The timeline's stencil would take any other byte for a hole.
 pub type Name = Text where it.is_ascii()
