@@ -102,6 +102,14 @@ pub fn Motor.nearest_step(self, angle: Angle) -> Int {
   (if is_tie and not @reaches(step) { step - error.sign() } else { step }) % @turn
 }
 
+// Returns the nearest position that has a step's angle, or the higher of two that tie.
+pub fn Motor.shorter_way(self, from: Int, step: Int) -> Int {
+  claim @same_angle(result, step) and -@turn < 2 * (result - from) <= @turn
+
+  up = (step - from).floor_mod(@turn)
+  if 2 * up <= @turn { from + up } else { from + up - @turn }
+}
+
 pub fn Motor.degrees(self, steps: Int) -> F64 { 360.0 * F64(steps) / F64(@turn) }
 
 // Returns the size of some steps in fixed-point radians, rounded up.

@@ -27,3 +27,7 @@ test "radians are never too few" (turn: Steps, steps: Steps) {
 expect with_turn(360).ticks_between(5, 5) == 0
 expect with_turn(360).ticks_between(5, -15) == 2
 expect with_turn(360).ticks_between(5, 26) == 3
+
+test "a motor goes the shorter way round, or the positive way on a tie" {
+  expect [0, 1, 2, 3].map(step => Motor(4, 1, 0, 0).shorter_way(-9, step)) == [-8, -7, -10, -9]
+}

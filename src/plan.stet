@@ -1,12 +1,11 @@
 // Turns a show's cues into positions for each motor, and plays them on the projector.
-import ./calendar { Instant }
+import ./aim { sky_angles }
 import ./date_limit
 import ./fixed { Angle }
 import ./motor { Motor, Position }
 import ./projector { Projector }
 import ./rules { Script }
 import ./show { Cue, Hold, Show }
-import ./sky
 import ./statement { Mistake }
 import ./winding { Stop }
 
@@ -122,7 +121,7 @@ pub fn legs_of(show: Show) -> List<Leg> {
 
   date_limit.check(show)
   motors = show.motors()
-  aims = show.cues.map(cue => aim(show, cue))
+  aims = show.cues.map(cue => aim.at_cue(show, cue))
   var routes = List<List<Position>>()
   for axis in 0..motors.size {
     invariant routes.size == axis
@@ -171,31 +170,6 @@ pub fn legs_of(show: Show) -> List<Leg> {
 
 fn next_start(leg: Leg, line: Int) -> Tick {
   Tick.of(leg.end()) else fail Mistake { line, message: "the show has too many ticks to count" }
-}
-
-fn aim(show: Show, cue: Cue) -> List<Angle> {
-  sky_angles(show, cue.when.instant(), cue.latitude) catch Collision { planet } {
-    fail Mistake { line: cue.line, message: "{planet} collides with the home world" }
-  }
-}
-
-data Collision { planet: Text }
-
-// Returns the angle that a cue needs of each axis. It's worked out afresh from the date and the
-// latitude, and never from the cue before, so no error builds up over a show.
-fn sky_angles(show: Show, when: Instant, latitude: F64) -> List<Angle> {
-  var angles: List<Angle> = [
-    sky.degrees(latitude),
-    show.home.daily_angle(when),
-    show.home.precession_angle(when),
-  ]
-
-  for planet in show.planets {
-    (pan, tilt) = show.home.sight(planet.orbit, when) else fail Collision { planet: planet.name }
-    angles.extend([pan, tilt])
-  }
-
-  angles
 }
 
 spec fn is_route(motor: Motor, positions: [Position], aims: [List<Angle>], axis: Int) -> Bool {

@@ -10,6 +10,17 @@ import ./motor { Motor, Position }
 pub data Sweep { lowest: Int = 0, highest: Int = 0, end: Int = 0, travel: Int = 0 }
   where lowest <= 0 <= highest and lowest <= end <= highest
 
+// Returns the sweep with one more tick, which makes these steps.
+pub fn Sweep.then(self, steps: Int) -> Sweep {
+  end = @end + steps
+  Sweep {
+    lowest: min(@lowest, end),
+    highest: max(@highest, end),
+    end,
+    travel: @travel + steps.abs(),
+  }
+}
+
 // The step within a turn that a cue needs, and the sweep that gets there if the cue is a run.
 pub data Stop { step: Position, sweep: Sweep? = none }
 
