@@ -26,7 +26,7 @@ pub fn Course.new(show: Show, cue: Cue, ticks: RunTicks, start: [Int]) -> Course
     next = follow(show, cue, done + 1, positions)
     for axis in 0..start.size {
       steps = next[axis] - positions[axis]
-      sweeps[axis] = sweeps[axis].then(steps)
+      sweeps[axis] = sweeps[axis].then(Sweep.straight(steps))
       most_steps[axis] = max(most_steps[axis], steps.abs())
     }
 

@@ -21,8 +21,11 @@ fn cue_table(show: Show, legs: [Leg]) -> Text {
       leg.name(),
       leg.cue.map(cue => "{cue.when}") else "",
       leg.cue.map(cue => "{cue.latitude}") else "",
-      seconds(show, leg.jump.ticks),
-      if leg.jump.slowest is some(axis) { show.axes[axis].name } else { "-" },
+      seconds(show, leg.way.ticks()),
+      match leg.way {
+        :jump(jump) => if jump.slowest is some(axis) { show.axes[axis].name } else { "-" }
+        :run(_) => "(run)"
+      },
       seconds(show, leg.arrival()),
       seconds(show, leg.hold_ticks),
     ])
@@ -35,15 +38,8 @@ fn cue_table(show: Show, legs: [Leg]) -> Text {
 fn motor_table(show: Show, legs: [Leg]) -> Text {
   var rows: List<List<Text>> = [["motor", "cable", "used", "travel"]]
   for index, axis in show.axes {
-    var position = 0, lowest = 0, highest = 0, travel = 0
-    for leg in legs {
-      travel += (leg.targets[index] - position).abs()
-      position = leg.targets[index]
-      lowest = min(lowest, position)
-      highest = max(highest, position)
-    }
-
-    degrees = [Int(axis.motor.low), axis.motor.high, lowest, highest, travel].map(
+    used = plan.whole_sweep(legs, index)
+    degrees = [Int(axis.motor.low), axis.motor.high, used.lowest, used.highest, used.travel].map(
       steps => axis.motor.degrees(steps).to_fixed(1)
     )
     rows.push([axis.name, degrees[..2].join(".."), degrees[2..4].join(".."), degrees[4]])

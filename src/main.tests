@@ -210,3 +210,178 @@ test "a reader that goes away ends the timeline with 141" with scenarios {
     expect process.wait_for_exit(1m) == 141
   })
 }
+
+fn motors(speed: Int) -> Text {
+  """
+    motor latitude steps 3600 speed {speed} cable -90..90
+    motor daily steps 3600 speed {speed} cable -270..270
+    motor precession steps 3600 speed {speed} cable -270..270
+    motor pan steps 3600 speed {speed} cable -270..270
+    motor tilt steps 3600 speed {speed} cable -30..30
+
+    """
+}
+
+fn check_output(command: Str, show: Str, stdout: Str) {
+  with_tool(() => {
+    write_file("a.show", show)
+    expect run_command("{command} a.show") == CommandResult { stdout }
+  })
+}
+
+test "the sun's lamp shuts as it sets in a run" with scenarios {
+  show = """
+    rate 2
+    sun Sol
+    cue noon date 2027-06-21 time 12:00 latitude 52 hold 1
+    run sunset time 22:00 seconds 5 hold 1
+    """
+  check_output("timeline", motors(600) + show, """
+    tick,cue,phase,latitude,daily,precession,Sol.pan,Sol.tilt,Sol.open
+    1,noon,jump,260,447,2,445,0,0
+    2,noon,jump,520,895,4,891,0,0
+    3,noon,hold,520,895,4,891,0,1
+    4,noon,hold,520,895,4,891,0,1
+    5,sunset,run,520,1045,4,891,0,1
+    6,sunset,run,520,1195,4,892,0,1
+    7,sunset,run,520,1346,4,892,0,1
+    8,sunset,run,520,1496,4,892,0,1
+    9,sunset,run,520,1647,4,893,0,1
+    10,sunset,run,520,1797,4,893,0,1
+    11,sunset,run,520,1947,4,894,0,0
+    12,sunset,run,520,2098,4,894,0,0
+    13,sunset,run,520,2248,4,894,0,0
+    14,sunset,run,520,2399,4,895,0,0
+    15,sunset,hold,520,2399,4,895,0,0
+    16,sunset,hold,520,2399,4,895,0,0
+    17,(park),jump,390,1799,3,671,0,0
+    18,(park),jump,260,1199,2,447,0,0
+    19,(park),jump,130,599,1,223,0,0
+    20,(park),jump,0,0,0,0,0,0
+    21,(park),hold,0,0,0,0,0,0
+
+    """)
+}
+
+test "a night turns the sky forward, from a cable that's wound back for it" with scenarios {
+  show = """
+    sun Sol
+    cue dusk date 2027-03-20 time 19:00 latitude 52
+    run dawn date 2027-03-21 time 07:00 seconds 30
+    revisit dusk hold 2
+    """
+  check_output("plan", motors(10) + show, """
+    cue                 date  latitude  jump s  paced by  arrives s  hold s
+    dusk    2027-03-20 19:00        52    5.14  daily          5.14    5.00
+    dawn    2027-03-21 07:00        52   30.00  (run)         40.14    5.00
+    dusk    2027-03-20 19:00        52    3.60  daily         48.74    2.00
+    (park)                                2.08  daily         52.82    0.02
+
+    motor               cable           used  travel
+    latitude      -90.0..90.0      0.0..52.0   104.0
+    daily       -270.0..270.0  -256.9..103.1   720.0
+    precession  -270.0..270.0       0.0..0.4     0.8
+    Sol.pan     -270.0..270.0      -2.3..0.0     5.6
+    Sol.tilt      -30.0..30.0       0.0..0.0     0.0
+
+    The show takes 52.84 s, or 2642 ticks.
+
+    """)
+}
+
+test "the cue sheet counts a mirror's doubling back" with scenarios {
+  show = """
+    sun Sol
+    planet Mars radius 1.524 period 686.98 phase 355.45 inclination 1.85 node 49.6
+    cue autumn date 2026-11-01 time 02:00 latitude 52
+    run loop date 2027-06-01 time 22:00 spin off seconds 40
+    """
+  check_output("plan", motors(10) + show, """
+    cue                 date  latitude  jump s  paced by  arrives s  hold s
+    autumn  2026-11-01 02:00        52    2.80  Sol.pan        2.80    5.00
+    loop    2027-06-01 22:00        52   40.00  (run)         47.80    5.00
+    (park)                                4.42  daily         57.22    0.02
+
+    motor               cable          used  travel
+    latitude      -90.0..90.0     0.0..52.0   104.0
+    daily       -270.0..270.0    0.0..220.2   440.4
+    precession  -270.0..270.0      0.0..0.4     0.8
+    Sol.pan     -270.0..270.0  -140.0..69.8   419.6
+    Sol.tilt      -30.0..30.0      0.0..0.0     0.0
+    Mars.pan    -270.0..270.0    0.0..161.8   355.6
+    Mars.tilt     -30.0..30.0      0.0..5.3    10.6
+
+    The show takes 57.24 s, or 2862 ticks.
+
+    """)
+}
+
+test "runs go back in time, south and through a month, and a revisit jumps to one's end"
+    with scenarios {
+  show = """
+    rate 1
+    cue start date 2027-01-09 time 03:00 latitude 52 hold 0
+    run back date 2027-01-08 time 19:00 latitude 10 seconds 4 hold 0
+    run south latitude -20 seconds 2.5 hold 0
+    run month date 2027-02-08 spin off seconds 2 hold 0
+    revisit back hold 2
+    """
+  check_output("timeline", motors(900) + show, """
+    tick,cue,phase,latitude,daily,precession
+    1,start,jump,260,767,2
+    2,start,jump,520,1534,4
+    3,start,hold,520,1534,4
+    4,back,run,415,1233,4
+    5,back,run,310,933,4
+    6,back,run,205,632,4
+    7,back,run,100,331,4
+    8,back,hold,100,331,4
+    9,south,run,0,331,4
+    10,south,run,-100,331,4
+    11,south,run,-200,331,4
+    12,south,hold,-200,331,4
+    13,month,run,-200,484,4
+    14,month,run,-200,637,4
+    15,month,hold,-200,637,4
+    16,back,jump,100,331,4
+    17,back,hold,100,331,4
+    18,back,hold,100,331,4
+    19,(park),jump,0,0,0
+    20,(park),hold,0,0,0
+
+    """)
+}
+
+test "each command refuses a run that can't be played, and writes nothing" with scenarios {
+  command = each("plan a.show", "timeline a.show", "pictures a.show dome")
+  dusk = "cue dusk date 2027-01-08 time 17:00 latitude 52\n"
+  (show, message) = each(
+    (
+      motors(10) + "run dawn date 2027-01-09 time 07:00 latitude 52 seconds 30\n" + dusk,
+      "line 6: a run needs a cue before it",
+    ),
+    (
+      motors(10) + dusk + "run dawn date 2027-01-09 time 07:00 seconds 1",
+      "line 7: daily needs 43 steps in a tick, but its speed is 10",
+    ),
+    (
+      motors(10).replace(
+        "daily steps 3600 speed 10 cable -270..270",
+        "daily steps 3600 speed 10 cable -400..300",
+      )
+        + dusk
+        + "run one date 2027-01-09 seconds 20\nrun two date 2027-01-10 seconds 20",
+      "line 8: the cable of daily is too short for this run",
+    ),
+    (
+      motors(10) + dusk + "run far date 2028-01-08 seconds 1\nhome period 0.001",
+      "line 7: the date is more than 10000000 turns of the home world from 2000",
+    ),
+  )
+  with_tool(() => {
+    write_file("a.show", show)
+    expect run_command(command)
+      == CommandResult { exit_code: 1, stderr: "planetarium: {message}\n" }
+    expect not scenarios.main_host().edit_disk(disk => disk.is_folder("dome"))
+  })
+}

@@ -1,11 +1,13 @@
 // The plain way to make a timeline, which runs every tick in turn. The fast one has to match it.
+import ./aim
 import ./motor { Position }
 import ./plan { Leg }
 import ./projector { Lighting, Projector }
-import ./show { Show }
+import ./show { Cue, Show }
 import ./sky
 
-// Ticks for which the projector is in one state: a single tick of a jump, or the whole of a hold.
+// Ticks for which the projector is in one state: a single tick of a jump or a run, or the whole of
+// a hold.
 pub data Span { leg: read Leg, first_tick: Int, ticks: Int, is_hold: Bool }
 
 // Runs the show, and calls `visit` with the projector's state for each span. Ticks count from 1.
@@ -14,8 +16,15 @@ pub fn play<E>(show: Show, legs: [Leg], visit: fn(Projector, Span) fails E) {
   var machine = Projector.standing(show.motors(), parked, sky.degrees(show.home.obliquity))
   for leg in legs {
     lighting: Lighting = if leg.cue is none { :dark } else { :lit }
-    if leg.jump.ticks > 0 { machine.begin_move(leg.targets, leg.jump.ticks, lighting) }
+    if leg.way is :jump(jump) and jump.ticks > 0 {
+      machine.begin_move(leg.targets, jump.ticks, lighting)
+    }
+
     for tick in leg.start + 1..=leg.arrival() {
+      if leg.cue is some(cue) and cue.run is not none {
+        machine.begin_move(run_targets(show, cue, tick - leg.start, machine), 1, lighting)
+      }
+
       machine.advance()
       visit(machine, Span { leg, first_tick: tick, ticks: 1, is_hold: false })
     }
@@ -32,11 +41,24 @@ pub fn play<E>(show: Show, legs: [Leg], visit: fn(Projector, Span) fails E) {
   }
 }
 
+// Of the positions that are on a tick's nearest step, each motor takes the closest, and then the
+// higher.
+fn run_targets(show: Show, cue: Cue, tick: Int, machine: Projector) -> List<Position> {
+  angles = aim.in_run(show, cue, tick) catch _ { panic("the run was accepted") }
+  List<Position>.filled_by(angles.size, axis => {
+    (motor, from) = (machine.drives[axis].motor, machine.drives[axis].position)
+    same_turn = from.floor_div(motor.turn) * motor.turn + motor.nearest_step(angles[axis])
+    choices = [same_turn - motor.turn, same_turn, same_turn + motor.turn]
+    choices.min_by(to => ((to - from).abs(), -to)) else panic("there are three")
+  })
+}
+
 // Returns the timeline's rows, without the header.
 pub fn rows(show: Show, legs: [Leg]) -> Text {
   var text = ""
   play(show, legs, (machine, span) => {
-    var state = ",{span.leg.name()},{if span.is_hold { "hold" } else { "jump" }}"
+    moving = if span.leg.cue?.run is none { "jump" } else { "run" }
+    var state = ",{span.leg.name()},{if span.is_hold { "hold" } else { moving }}"
     for drive in machine.drives { state.add(",{drive.position}") }
     for lamp in machine.lamps { state.add(",{Int(lamp.is_open)}") }
     for tick in span.first_tick..span.first_tick + span.ticks { text.add("{tick}{state}\n") }

@@ -1,38 +1,61 @@
 // Turns a show's cues into positions for each motor, and plays them on the projector.
 import ./aim { sky_angles }
+import ./course { Course }
 import ./date_limit
 import ./fixed { Angle }
 import ./motor { Motor, Position }
 import ./projector { Projector }
 import ./rules { Script }
-import ./show { Cue, Hold, Show }
+import ./show { Axis, Cue, Hold, Show }
 import ./statement { Mistake }
-import ./winding { Stop }
+import ./winding { Stop, Sweep }
 
 // This leaves room in an Int for one more jump and hold.
 type Tick = Int where 0 <= it <= 126 << 56
 
-// A jump and the hold that follows it. A show has a leg for each cue, and then one that parks the
-// motors in the dark, so that the next show begins with its cables unwound.
+// A jump or a run, and the hold that follows it. A show has a leg for each cue, and then one that
+// parks the motors in the dark, so that the next show begins with its cables unwound.
 pub data Leg {
   cue: Cue?,
   targets: List<Position>,
   start: Tick,  // How many ticks come before it.
-  jump: Pace,
+  way: Way,
   hold_ticks: Hold,
+}
+
+pub type Way = jump(Pace) | run(Frozen<Course>)
+
+pub fn Way.ticks(self) -> Size {
+  match self {
+    :jump(jump) => jump.ticks
+    :run(course) => course.ticks
+  }
 }
 
 pub fn Leg.name(self) -> Str {
   if @cue is some(cue) { cue.name } else { "(park)" }
 }
 
-pub fn Leg.arrival(self) -> Int { @start + @jump.ticks }
+pub fn Leg.arrival(self) -> Int { @start + @way.ticks() }
 
 pub fn Leg.end(self) -> Int { @arrival() + @hold_ticks }
 
 pub spec fn Leg.has(self, tick: Int) -> Bool { @start < tick <= @end() }
 
 pub fn Leg.is_hold(self, tick: Int) -> Bool { tick > @arrival() }
+
+// Returns what a whole show does to a motor, from park.
+pub fn whole_sweep(legs: [Leg], axis: Size) -> Sweep {
+  var whole = Sweep {}
+  for leg in legs {
+    whole = match leg.way {
+      :jump(_) => whole.then(Sweep.straight(leg.targets[axis] - whole.end))
+      :run(course) => whole.then(course.sweeps[axis])
+    }
+  }
+
+  whole
+}
 
 pub fn total_ticks(legs: [Leg]) -> Int {
   last = legs.last() else panic("every plan ends by parking")
@@ -72,7 +95,7 @@ pub spec fn motors_of(show: Show) -> List<Motor> { show.axes.map(axis => axis.mo
 // Says that a leg begins at this place and time, ends on the cables, and takes its slowest's time.
 pub spec fn Leg.follows(self, motors: [Motor], from: [Position], start: Int) -> Bool {
   @start == start
-    and @jump.suits(motors, from, @targets)
+    and (if @way is :jump(jump) { jump.suits(motors, from, @targets) })
     and every axis, motor in motors { motor.low <= @targets[axis] <= motor.high }
 }
 
@@ -121,15 +144,15 @@ pub fn legs_of(show: Show) -> List<Leg> {
 
   date_limit.check(show)
   motors = show.motors()
-  aims = show.cues.map(cue => aim.at_cue(show, cue))
+  goals = goals_of(show)
   var routes = List<List<Position>>()
   for axis in 0..motors.size {
     invariant routes.size == axis
     invariant every done, positions in routes {
-      is_route(show.axes[done].motor, positions, aims, done)
+      is_route(show.axes[done].motor, positions, goals, done)
     }
 
-    routes.push(route(show, axis, aims))
+    routes.push(route(show, axis, goals))
   }
 
   parked = List<Position>.filled(motors.size, 0)
@@ -151,20 +174,25 @@ pub fn legs_of(show: Show) -> List<Leg> {
 
     targets: List<Position> = routes.map(positions => positions[index])
     prove sky_angles(show, cue.when.instant(), cue.latitude) returns angles
-      and angles == aims[index]
+      and angles == goals[index].angles
     prove every axis, target in targets {
-      is_nearest(show.axes[axis].motor, target, aims[index], axis)
+      is_nearest(show.axes[axis].motor, target, goals[index].angles, axis)
     }
 
     prove points_at(show, cue, targets)
-    jump = pace(motors, from, targets)
-    legs.push(Leg { cue, targets, start, jump, hold_ticks: cue.hold_ticks })
+    way: Way = if goals[index].course is some(course) {
+      :run(course)
+    } else {
+      :jump(pace(motors, from, targets))
+    }
+
+    legs.push(Leg { cue, targets, start, way, hold_ticks: cue.hold_ticks })
     start = next_start(legs[index], cue.line)
     from = targets
   }
 
-  jump = pace(motors, from, parked)
-  legs.push(Leg { cue: none, targets: parked, start, jump, hold_ticks: 1 })
+  way = Way.jump(pace(motors, from, parked))
+  legs.push(Leg { cue: none, targets: parked, start, way, hold_ticks: 1 })
   legs
 }
 
@@ -172,29 +200,57 @@ fn next_start(leg: Leg, line: Int) -> Tick {
   Tick.of(leg.end()) else fail Mistake { line, message: "the show has too many ticks to count" }
 }
 
-spec fn is_route(motor: Motor, positions: [Position], aims: [List<Angle>], axis: Int) -> Bool {
-  positions.size == aims.size and every cue, position in positions {
-    motor.allows(position) and is_nearest(motor, position, aims[cue], axis)
+// What a cue needs of the motors, before their turns are chosen.
+data Goal { angles: List<Angle>, course: Frozen<Course>? }
+
+fn goals_of(show: Show) -> List<Goal> {
+  var goals = List<Goal>()
+  for index, cue in show.cues {
+    course = cue.run.map(run => {
+      start = List<Int>.filled_by(show.axes.size, axis => {
+        show.axes[axis].motor.nearest_step(goals[index - 1].angles[axis])
+      })
+
+      Frozen.of(Course(show, cue, run.ticks, start))
+    })
+
+    goals.push(Goal { angles: aim.at_cue(show, cue), course })
+  }
+
+  goals
+}
+
+spec fn is_route(motor: Motor, positions: [Position], goals: [Goal], axis: Int) -> Bool {
+  positions.size == goals.size and every cue, position in positions {
+    motor.allows(position) and is_nearest(motor, position, goals[cue].angles, axis)
   }
 }
 
-fn route(show: Show, index: Size, aims: [List<Angle>]) -> List<Position> {
+fn route(show: Show, index: Size, goals: [Goal]) -> List<Position> {
   require index < show.axes.size
-  claim if succeeds { is_route(show.axes[index].motor, result, aims, index) }
+  claim if succeeds { is_route(show.axes[index].motor, result, goals, index) }
 
-  // It's only refused if no position on the cable will do for some cue.
-  claim if fails {
-    any angles in aims { not show.axes[index].motor.can_point_at(angles[index]) }
+  // With no run, it's only refused if no position on the cable will do for some cue.
+  claim if fails and goals.all(goal => goal.course is none) {
+    any goal in goals { not show.axes[index].motor.can_point_at(goal.angles[index]) }
   }
 
   axis = show.axes[index]
-  stops = aims.map(angles => Stop { step: axis.motor.nearest_step(angles[index]) })
+  stops = goals.map(goal => Stop {
+    step: axis.motor.nearest_step(goal.angles[index]),
+    sweep: goal.course.map(course => course.sweeps[index]),
+  })
+
   winding.route(axis.motor, stops) catch winding.OutOfReach { cue } {
-    above = axis.motor.degrees(stops[cue].step)
-    angle = (if above > 180.0 { above - 360.0 } else { above }).to_fixed(2)
-    message = "the cable of {axis.name} doesn't reach {angle} degrees"
-    fail Mistake { line: show.cues[cue].line, message }
+    fail Mistake { line: show.cues[cue].line, message: shortfall(axis, stops[cue]) }
   }
+}
+
+fn shortfall(axis: Axis, stop: Stop) -> Text {
+  if stop.sweep is not none { return "the cable of {axis.name} is too short for this run" }
+  above = axis.motor.degrees(stop.step)
+  angle = (if above > 180.0 { above - 360.0 } else { above }).to_fixed(2)
+  "the cable of {axis.name} doesn't reach {angle} degrees"
 }
 
 // Returns the index of the leg that a tick is in. Ticks count from 1.
@@ -219,16 +275,31 @@ pub fn projector_at(show: Show, legs: [Leg], tick: Int) -> Projector {
   leg = legs[index]
   proof rules.ticks_are_in_one_leg(script, index, tick)
 
+  if leg.way is :run(course) and not leg.is_hold(tick) {
+    before = course.before(show, tick - leg.start, legs[index - 1].targets.map(Int))
+    var machine = Projector.standing(show.motors(), before.map(at => Position(at)), show.lean)
+    play_tick(edit machine, show, course, tick - leg.start)
+    return machine
+  }
+
   // A hold is a move that goes nowhere, which sets the shutters for standing still. The first leg
   // starts where the last one ends, at park.
   (from, ticks, ticks_done) = if leg.is_hold(tick) {
     (index, 1, 1)
   } else {
-    ((index - 1).floor_mod(legs.size), leg.jump.ticks, tick - leg.start)
+    ((index - 1).floor_mod(legs.size), leg.way.ticks(), tick - leg.start)
   }
 
   var machine = Projector.standing(show.motors(), legs[from].targets, show.lean)
   machine.begin_move(leg.targets, ticks, if leg.cue is none { :dark } else { :lit })
   machine.advance_by(ticks_done)
   machine
+}
+
+// Plays a tick of a run, counted from the run's start. Each is a move of its own, so its shutters
+// go by its own steps.
+pub fn play_tick(edit machine: Projector, show: Show, course: Course, tick: Int) {
+  targets = course.follow(show, tick, machine.drives.map(drive => Int(drive.position)))
+  machine.begin_move(targets.map(at => Position(at)), 1, :lit)
+  machine.advance()
 }

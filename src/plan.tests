@@ -16,7 +16,8 @@ test "each jump is paced by its slowest axis, and the show ends parked" {
     "again [45, -49, 0] 59 60",
     "(park) [0, 0, 0] 65 66",
   ]
-  expect legs.map(leg => leg.jump.slowest else 9) == [1, 0, 9, 0]
+  expect legs.map(leg => if leg.way is :jump(jump) { jump.slowest else 9 } else { -1 })
+    == [1, 0, 9, 0]
 }
 
 test "a cue that can't be shown is refused" {

@@ -41,9 +41,9 @@ pub spec fn Script.move_of(self, tick: Int) -> (Move, Int) {
     lighting: if leg.cue is none { :dark } else { :lit },
   }
 
-  if tick > leg.start + leg.jump.ticks { return (hold, 1) }
+  if tick > leg.start + leg.way.ticks() { return (hold, 1) }
   before = @legs[if index == 0 { @legs.size - 1 } else { index - 1 }]
-  (Move { ..hold, from: before.targets, ticks: leg.jump.ticks }, tick - leg.start)
+  (Move { ..hold, from: before.targets, ticks: leg.way.ticks() }, tick - leg.start)
 }
 
 // A motor's position at the end of a tick. It's parked before the first.
@@ -140,28 +140,28 @@ pub proof fn motors_keep_pace(script: Script, index: Int, axis: Int, tick: Int) 
   spec leg = script.legs[index]
   spec from = script.position(axis, leg.start)
   spec done = tick - leg.start
-  claim if done >= leg.jump.ticks {
+  claim if done >= leg.way.ticks() {
     script.position(axis, tick) == leg.targets[axis]
   } else {
     (
-      (script.position(axis, tick) - from) * leg.jump.ticks - (leg.targets[axis] - from) * done
-    ).abs() < leg.jump.ticks
+      (script.position(axis, tick) - from) * leg.way.ticks() - (leg.targets[axis] - from) * done
+    ).abs() < leg.way.ticks()
   }
 
   ticks_are_in_one_leg(script, index, tick)
   ticks_are_in_one_leg(script, index, leg.start + 1)
   ticks_join(script, axis, leg.start + 1)
-  if done < leg.jump.ticks {
+  if done < leg.way.ticks() {
     drive.pace_is_even(
       script.move_of(tick).0.from[axis],
       leg.targets[axis],
-      leg.jump.ticks,
+      leg.way.ticks(),
       0,
       done,
     )
     prove from == script.move_of(tick).0.from[axis]
-    prove script.position(axis, tick) == drive.paced(from, leg.targets[axis], leg.jump.ticks, done)
-    drive.pace_is_within_a_step(from, leg.targets[axis], leg.jump.ticks, done)
+    prove script.position(axis, tick) == drive.paced(from, leg.targets[axis], leg.way.ticks(), done)
+    drive.pace_is_within_a_step(from, leg.targets[axis], leg.way.ticks(), done)
   }
 }
 

@@ -4,6 +4,7 @@ part proofs/timeline
 
 import cores
 import ./buffer { Buffer }
+import ./course { Course }
 import ./motion { Move }
 import ./plan { Leg }
 import ./projector { Projector }
@@ -70,15 +71,14 @@ pub fn write<E: Copy>(
 
 data Chunk { first: Int, last: Int, text: Buffer }
 
-// Returns a length that no row exceeds. A motor is furthest from park at a cue.
+// Returns a length that no row exceeds.
 fn longest_row(legs: [Leg]) -> Size {
   motors = legs[0].targets.size
   var length = "{plan.total_ticks(legs)},,jump,".size + motors
   length += legs.map(leg => leg.name().size).max() else 0
   for axis in 0..motors {
-    var furthest = 0
-    for leg in legs { furthest = max(furthest, leg.targets[axis].abs()) }
-    length += "-{furthest},".size
+    used = plan.whole_sweep(legs, axis)
+    length += "-{max(-used.lowest, used.highest)},".size
   }
 
   length
@@ -99,7 +99,14 @@ spec fn row_text(script: Script, tick: Int) -> List<u8> {
   axes = script.show.axes.size
   positions = range_list(0, axes).map(axis => script.position(axis, tick))
   are_open = range_list(0, (axes - 3) / 2).map(lamp => Int(script.is_open(lamp, tick)))
-  phase = if tick > leg.arrival() { ",hold," } else { ",jump," }
+  phase = if tick > leg.arrival() {
+    ",hold,"
+  } else if leg.way is :run(_) {
+    ",run,"
+  } else {
+    ",jump,"
+  }
+
   ended(cells([tick]) + leg.name().bytes + phase.bytes + cells(positions) + cells(are_open))
 }
 
@@ -140,6 +147,8 @@ fn add_rows(edit out: Buffer, show: Show, legs: [Leg], first: Int, last: Int) {
     proof rows_join(script, first, tick, tick + count)
     if leg.is_hold(tick) {
       add_hold(edit out, leg.name(), machine, tick, count, proof_only(script))
+    } else if leg.way is :run(course) {
+      add_run(edit out, show, leg, course, machine, tick, count)
     } else {
       add_jump(edit out, leg.name(), machine, tick, count, proof_only(script))
     }
@@ -148,7 +157,7 @@ fn add_rows(edit out: Buffer, show: Show, legs: [Leg], first: Int, last: Int) {
   }
 }
 
-// This and `add_jump` take the projector as it is after the first tick.
+// This, `add_jump` and `add_run` take the projector as it is after the first tick.
 fn add_hold(
   edit out: Buffer,
   name: Str,
@@ -163,16 +172,7 @@ fn add_hold(
   claim out.is_whole() and out.text() == (old out).text() + rows_text(script, first, first + count)
 
   var state = concat([name, ",hold,"])
-  for axis, drive in machine.drives {
-    invariant is_plain(state)
-      and state == name.bytes + ",hold,".bytes + cells(positions_at(script, first, axis))
-
-    prove positions_at(script, first, axis + 1)
-      == positions_at(script, first, axis) + [drive.position]
-    state.extend_number(drive.position, 10)
-    state.push(',')
-  }
-
+  add_positions(edit state, machine)
   var stencil = Stencil([Ramp { value: first }], state)
   tail = shutters(machine)
   prove every row in 0..count {
@@ -229,6 +229,41 @@ fn add_jump(
     if stretch == left { return }
     machine.advance_by(stretch)
     left -= stretch
+  }
+}
+
+// A run's motors keep no even pace, so each row is printed afresh.
+fn add_run(
+  edit out: Buffer,
+  show: Show,
+  leg: Leg,
+  course: Course,
+  take machine: Projector,
+  first: Int,
+  count: Size,
+) {
+  for tick in first..first + count {
+    if tick > first { plan.play_tick(edit machine, show, course, tick - leg.start) }
+    out.extend(run_row(leg.name(), machine, tick))
+  }
+}
+
+fn run_row(name: Str, machine: Projector, tick: Int) -> List<u8> {
+  var row = List<u8>()
+  row.extend_number(tick, 10)
+  row.push(',')
+  row.extend(name)
+  row.extend(",run,")
+  add_positions(edit row, machine)
+  row.extend(shutters(machine))
+  row[row.size - 1] = '\n'
+  row
+}
+
+fn add_positions(edit text: List<u8>, machine: Projector) {
+  for drive in machine.drives {
+    text.extend_number(drive.position, 10)
+    text.push(',')
   }
 }
 

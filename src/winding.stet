@@ -6,18 +6,20 @@
 // jump before it has to land where there's cable for all of it.
 import ./motor { Motor, Position }
 
-// What a run does to a motor, in steps from where it begins.
+// What some ticks do to a motor, in steps from where it begins them.
 pub data Sweep { lowest: Int = 0, highest: Int = 0, end: Int = 0, travel: Int = 0 }
   where lowest <= 0 <= highest and lowest <= end <= highest
 
-// Returns the sweep with one more tick, which makes these steps.
-pub fn Sweep.then(self, steps: Int) -> Sweep {
-  end = @end + steps
+pub fn Sweep.straight(steps: Int) -> Sweep {
+  Sweep { lowest: min(steps, 0), highest: max(steps, 0), end: steps, travel: steps.abs() }
+}
+
+pub fn Sweep.then(self, next: Sweep) -> Sweep {
   Sweep {
-    lowest: min(@lowest, end),
-    highest: max(@highest, end),
-    end,
-    travel: @travel + steps.abs(),
+    lowest: min(@lowest, @end + next.lowest),
+    highest: max(@highest, @end + next.highest),
+    end: @end + next.end,
+    travel: @travel + next.travel,
   }
 }
 

@@ -106,10 +106,7 @@ test "nor does one in any show of four cues, with up to six steps in a turn" {
 
 // A run that goes straight, after a stop at this step.
 fn straight(from: Int, end: Int) -> Stop {
-  Stop {
-    step: (from + end).floor_mod(360),
-    sweep: Sweep { lowest: min(end, 0), highest: max(end, 0), end },
-  }
+  Stop { step: (from + end).floor_mod(360), sweep: Sweep.straight(end) }
 }
 
 test "the jump before a run makes the whole turns that it needs, and no other jump does" {
@@ -157,11 +154,9 @@ fn stops_of(first: Tenth, drawn: DrawnStops) -> List<Stop> {
     stops.push(match each {
       :jump(step) => Stop { step }
       :run(out, back, is_up) => {
-        (turn, end) = if is_up { (out, out - back) } else { (-out, back - out) }
-        Stop {
-          step: (stops[stops.size - 1].step + end).floor_mod(10),
-          sweep: Sweep { lowest: min(min(turn, end), 0), highest: max(max(turn, end), 0), end },
-        }
+        sign = if is_up { 1 } else { -1 }
+        sweep = Sweep.straight(sign * out).then(Sweep.straight(-sign * back))
+        Stop { step: (stops[stops.size - 1].step + sweep.end).floor_mod(10), sweep }
       }
     })
   }
