@@ -7,10 +7,14 @@ import ./statement { Mistake }
 
 const most_turns = 10_000_000
 
-// Returns the last whole second of the most turns, for a turn of so many periods. It goes by the
-// numbers' decimal digits, since in floating point ten million times 0.0003 is less than 3,000.
 fn last_second(period: F64, periods: F64 = 1.0) -> Int {
-  var product = Integer.from_int(most_turns * seconds_in_day), exponent = 0
+  seconds_in(8 * most_turns, period, periods)
+}
+
+// Returns the whole seconds in some eighths of a turn, for a turn of so many periods. It goes by
+// the numbers' decimal digits, since in floating point ten million times 0.0003 is less than 3,000.
+pub fn seconds_in(eighths: Int, period: F64, periods: F64 = 1.0) -> Int {
+  var product = Integer.from_int(eighths * seconds_in_day / 8), exponent = 0
   for factor in [period, periods] {
     (digits, power) = factor.decimal_digits() else panic("a period is finite")
     product = product.mul_int(digits)

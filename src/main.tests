@@ -361,6 +361,10 @@ test "each command refuses a run that can't be played, and writes nothing" with 
       "line 6: a run needs a cue before it",
     ),
     (
+      motors(10) + dusk + "run later date 2027-02-27 seconds 1",
+      "line 7: the run is too quick to follow",
+    ),
+    (
       motors(10) + dusk + "run dawn date 2027-01-09 time 07:00 seconds 1",
       "line 7: daily needs 43 steps in a tick, but its speed is 10",
     ),

@@ -6,6 +6,7 @@ import ./fixed { Angle }
 import ./motor { Motor, Position }
 import ./projector { Projector }
 import ./rules { Script }
+import ./run_limit
 import ./show { Axis, Cue, Hold, Show }
 import ./statement { Mistake }
 import ./winding { Stop, Sweep }
@@ -207,6 +208,7 @@ fn goals_of(show: Show) -> List<Goal> {
   var goals = List<Goal>()
   for index, cue in show.cues {
     course = cue.run.map(run => {
+      run_limit.check(show, cue, run)
       start = List<Int>.filled_by(show.axes.size, axis => {
         show.axes[axis].motor.nearest_step(goals[index - 1].angles[axis])
       })
