@@ -5,7 +5,7 @@ import ./plan { Leg }
 import ./show { Show }
 import ./statement { whole_in }
 
-// Ticks that share one picture: a single tick of a jump, or some of a hold.
+// Ticks that share one picture: a single tick of a jump or a run, or some of a hold.
 data Shot { first_tick: Int, last_tick: Int, interval: Int }
 
 // A longer hold is painted again, so that the cores share the work of saving it.
@@ -77,7 +77,7 @@ pub fn each_picture<E: Copy>(
         var easel = Easels.borrow() else Easel()
         leg = legs[plan.leg_at(legs, shot.first_tick)]
         machine = plan.projector_at(show, legs, shot.first_tick)
-        painter.paint(edit easel, machine, leg, leg.is_hold(shot.first_tick))
+        painter.paint(edit easel, machine, leg, shot.first_tick)
         for tick in shot.first_tick..=shot.last_tick by shot.interval {
           save(file_name(legs, tick), easel.png())
         }

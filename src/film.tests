@@ -25,6 +25,12 @@ expect shots(66) == [(66, 66)]
 expect shots(each(67, Int.max_value())).is_empty()
 expect shots(1, three_cues.replace("hold 1", "hold 3"))[3..6] == [(4, 67), (68, 131), (132, 153)]
 
+// This run is ticks 61 to 65, and its hold is 66 to 70.
+const with_run = three_cues + "\nrun later time 15:00 seconds 0.1 hold 0.1"
+
+expect shots(none, with_run)[3..] == [(66, 66)]
+expect shots(2, with_run).filter(((first, _)) => 60 < first <= 70) == [(62, 62), (64, 64), (66, 70)]
+
 // Keeps each file's checksum, and refuses a name that begins with a 5 if it's `faulty`.
 type Folder { faulty: Bool, files: Map<Text, u32> = Map() }
 
@@ -57,7 +63,7 @@ test "cores that share the easels save each picture once, as it is when painted 
     for tick in 6..=66 by 6 {
       var easel = Easel()
       leg = legs[plan.leg_at(legs, tick)]
-      painter.paint(edit easel, plan.projector_at(show, legs, tick), leg, leg.is_hold(tick))
+      painter.paint(edit easel, plan.projector_at(show, legs, tick), leg, tick)
       expect Saved.list().get("{tick.zero_pad(2)}-{leg.name()}.png") == crc.crc32(0, easel.png())
     }
   }

@@ -125,9 +125,9 @@ pub fn Easel.new() -> Easel { Easel {} }
 
 pub fn Easel.png(self) -> [u8] { @encoder.contents() }
 
-pub fn Painter.paint(self, edit easel: Easel, machine: Projector, leg: Leg, is_hold: Bool) {
+pub fn Painter.paint(self, edit easel: Easel, machine: Projector, leg: Leg, tick: Int) {
   compass = machine.compass()
-  @compose(edit easel.scene, machine, leg, is_hold)
+  @compose(edit easel.scene, machine, leg, tick)
   easel.encoder.begin(side)
   for top in 0..side by band_height {
     @paint_band(edit easel.band, top, easel.scene, compass)
@@ -158,14 +158,14 @@ simd fn Painter.paint_band(self, edit band: Band, top: Size, scene: Scene, compa
   }
 }
 
-fn Painter.compose(self, edit scene: Scene, machine: Projector, leg: Leg, is_hold: Bool) {
+fn Painter.compose(self, edit scene: Scene, machine: Projector, leg: Leg, tick: Int) {
   scene.clear(@show.stars.size)
   var labels = Labels {}, lit = List<(Spot, Str)>()
   for (name, x, y) in [("N", 505, 10), ("E", 12, 502), ("S", 505, 993), ("W", 997, 502)] {
     labels.write(edit scene, x, y, 3, lettering, name)
   }
 
-  add_caption(edit scene, edit labels, leg, is_hold)
+  add_caption(edit scene, edit labels, leg, tick)
   compass = machine.compass()
   for index, planet in @show.planets {
     if not machine.lamps[index].is_open { continue }
@@ -208,15 +208,20 @@ simd fn Painter.add_stars(self, edit scene: Scene, edit labels: Labels, compass:
 }
 
 // The tick is left to the file's name, so that a revisited cue's picture is the same to the byte.
-fn add_caption(edit scene: Scene, edit labels: Labels, leg: Leg, is_hold: Bool) {
+fn add_caption(edit scene: Scene, edit labels: Labels, leg: Leg, tick: Int) {
   // With "to " before it, a name has room for 23 large letters left of the N, or 36 small ones.
   name = leg.name()
   scale = if name.size <= 23 { 3 } else { 2 }
   shown = if name.size <= 36 { "{name}" } else { "{name.first_bytes(33)}..." }
-  labels.write(edit scene, 20, 20, scale, lettering, "{if is_hold { "" } else { "to " }}{shown}")
-  if is_hold and leg.cue is some(cue) {
+  is_jump = leg.way is :jump(_) and not leg.is_hold(tick)
+  labels.write(edit scene, 20, 20, scale, lettering, "{if is_jump { "to " } else { "" }}{shown}")
+  cue = leg.cue else return
+  if leg.is_hold(tick) {
     labels.write(edit scene, 20, 54, 2, lettering, "{cue.when}")
     labels.write(edit scene, 20, 78, 2, lettering, "latitude {cue.latitude}")
+  } else if not is_jump {
+    (when, _) = cue.after_tick(tick - leg.start)
+    labels.write(edit scene, 20, 54, 2, lettering, "{when.to_minute()}")
   }
 }
 

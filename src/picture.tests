@@ -22,7 +22,7 @@ fn painted(statements: Str) -> Picture {
   machine = plan.projector_at(show, legs, legs[0].end())
   painter = Painter(show)
   var scene = Scene {}, bands = List.filled(side / band_height, Band())
-  painter.compose(edit scene, machine, legs[0], true)
+  painter.compose(edit scene, machine, legs[0], legs[0].end())
   for index in 0..bands.size {
     painter.paint_band(edit bands[index], index * band_height, scene, machine.compass())
   }
@@ -63,10 +63,14 @@ test "a name doesn't cover a neighboring planet" {
 
 // Returns the box of each piece of writing in a picture of the first cue, or of the jump to it.
 fn writing_in(show: Show, is_hold: Bool = true) -> List<(Text, Area)> {
+  writing_at(show, if is_hold { plan.legs_of(show)[0].end() } else { 1 })
+}
+
+fn writing_at(show: Show, tick: Int) -> List<(Text, Area)> {
   legs = plan.legs_of(show)
-  machine = plan.projector_at(show, legs, if is_hold { legs[0].end() } else { 1 })
+  machine = plan.projector_at(show, legs, tick)
   var scene = Scene {}
-  Painter(show).compose(edit scene, machine, legs[0], is_hold)
+  Painter(show).compose(edit scene, machine, legs[plan.leg_at(legs, tick)], tick)
   scene.others.filter_map(figure => {
     :text(text) = figure else return none
     width = text.text.size * text.scale * canvas.glyph_width
@@ -118,6 +122,33 @@ test "a caption of any length is all in the picture, and clear of the compass le
   check_all_is_legible(writing)
 }
 
+test "a frame in a run has its name, and that tick's date and clock" {
+  show = show_of("""
+    cue dusk date 2027-01-08 time 17:00 latitude 52
+    run dawn date 2027-01-09 time 07:00:59 seconds 2
+    run spring date 2027-04-09 time 02:00 spin off seconds 4
+    revisit dawn
+    """)
+  (leg, tick, caption) = each(
+    (1, 1, "dawn/2027-01-08 17:08"),
+    (1, 50, "dawn/2027-01-09 00:00"),
+    (1, 100, "dawn/2027-01-09 07:00"),
+    (1, 101, "dawn/2027-01-09 07:00:59/latitude 52"),
+    (2, 100, "spring/2027-02-23 04:30"),
+    (3, 1, "to dawn"),
+  )
+  writing = writing_at(show, plan.legs_of(show)[leg].start + tick)
+  expect writing[4..].map(((text, _)) => text).join("/") == caption
+}
+
+test "a run's caption is legible, with a name of any size" {
+  name = "W".repeat(each(23, 24, 36, 37))
+  show = show_of("cue a date -999999-12-31 latitude 0\nrun {name} time 00:01 seconds 0")
+  writing = writing_at(show, plan.legs_of(show)[1].arrival())
+  expect writing.size == 6
+  check_all_is_legible(writing)
+}
+
 // At the pole the equator is the horizon, so these stars crowd the edges and the other writing.
 test "every name is all in the picture, and clear of all other writing" (count: u8) {
   set_time_limit(120s)
@@ -137,8 +168,8 @@ fn check_against_plain(show: Show, ticks: [Int]) {
   var easel = Easel()
   for tick in ticks {
     (machine, leg) = (plan.projector_at(show, legs, tick), legs[plan.leg_at(legs, tick)])
-    painter.paint(edit easel, machine, leg, leg.is_hold(tick))
-    expect easel.png() == plain.paint(machine, leg, leg.is_hold(tick)).png()
+    painter.paint(edit easel, machine, leg, tick)
+    expect easel.png() == plain.paint(machine, leg, tick).png()
   }
 }
 

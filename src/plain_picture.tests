@@ -46,13 +46,13 @@ fn place(compass: Compass, direction: Direction) -> Point? {
   Point { x: center.x - distance * azimuth.sin(), y: center.y - distance * azimuth.cos() }
 }
 
-pub fn Painter.paint(self, machine: Projector, leg: Leg, is_hold: Bool) -> Canvas {
+pub fn Painter.paint(self, machine: Projector, leg: Leg, tick: Int) -> Canvas {
   var picture = copy @backdrop, labels = Labels {}
   for (name, x, y) in [("N", 505, 10), ("E", 12, 502), ("S", 505, 993), ("W", 997, 502)] {
     labels.write(edit picture, x, y, 3, lettering, name)
   }
 
-  add_caption(edit picture, edit labels, leg, is_hold)
+  add_caption(edit picture, edit labels, leg, tick)
   var lit = List<(Point, F64, Planet)>()
   compass = machine.compass()
   for index, planet in @show.planets {
@@ -83,8 +83,9 @@ pub fn Painter.paint(self, machine: Projector, leg: Leg, is_hold: Bool) -> Canva
 }
 
 // The tick is left to the file's name, so that a revisited cue's picture is the same to the byte.
-fn add_caption(edit picture: Canvas, edit labels: Labels, leg: Leg, is_hold: Bool) {
-  title = "{if is_hold { "" } else { "to " }}{leg.name()}"
+fn add_caption(edit picture: Canvas, edit labels: Labels, leg: Leg, tick: Int) {
+  is_hold = tick > leg.arrival()
+  title = "{if is_hold or leg.cue?.run is not none { "" } else { "to " }}{leg.name()}"
   match leg.name().size {
     0..=23 => labels.write(edit picture, 20, 20, 3, lettering, title)
     24..=36 => labels.write(edit picture, 20, 20, 2, lettering, title)
@@ -97,6 +98,11 @@ fn add_caption(edit picture: Canvas, edit labels: Labels, leg: Leg, is_hold: Boo
   if is_hold and leg.cue is some(cue) {
     labels.write(edit picture, 20, 54, 2, lettering, "{cue.when}")
     labels.write(edit picture, 20, 78, 2, lettering, "latitude {cue.latitude}")
+  }
+
+  if not is_hold and leg.cue is some(cue) and cue.run is some(run) {
+    when = run.since.toward(cue.when, run.spin, tick - leg.start, run.ticks)
+    labels.write(edit picture, 20, 54, 2, lettering, "{when.to_minute()}")
   }
 }
 
