@@ -16,7 +16,10 @@ pub data Visit {
   minute: Int,
   latitude: F64,
   hold: Int,
+  run: Lapse? = none,
 }
+
+pub data Lapse { ticks: Int, spins: Bool }
 
 pub data Drawn {
   home: Circle,
@@ -55,6 +58,35 @@ pub fn Drawn.new(lamps: Lamps, slowest: Int) -> Drawn {
     gears: names.map(name => gear(name, slowest)),
     visits,
   }
+}
+
+// Some of its cues and revisits are followed by runs, which its motors are quick and free enough
+// for.
+pub fn Drawn.with_runs(lamps: Lamps) -> Drawn {
+  drawn = Drawn(lamps, slowest: 4)
+  var visits = List<Visit>()
+  for index, visit in drawn.visits {
+    visits.push(visit)
+    for _ in 0..whole(Int(index == 0), 2) {
+      visits.push(run_from(visits[visits.size - 1], "r{visits.size}"))
+    }
+  }
+
+  visits.push(Visit { ..visits[1], run: none })
+  gears = drawn.gears.map(gear => Gear { ..gear, speed: gear.turn, low: -36_000, high: 36_000 })
+  Drawn { ..drawn, gears, visits }
+}
+
+// No year is under 50 days, so 60 ticks are enough for any of these.
+fn run_from(before: Visit, name: Str) -> Visit {
+  (end, ticks) = (Visit { ..visit(name), year: before.year }, whole(60, 300))
+  near = Visit { ..end, month: before.month, day: (before.day + whole(-3, 3)).clamp(1, 28) }
+  sim.one_of([
+    Visit { ..near, run: Lapse { ticks, spins: true } },
+    Visit { ..end, run: Lapse { ticks, spins: false } },
+    Visit { ..end, minute: (before.minute + 720) % 1440, run: Lapse { ticks, spins: false } },
+    Visit { ..before, name, latitude: end.latitude, run: Lapse { ticks: 4, spins: true } },
+  ])
 }
 
 // It keeps clear of the home world's orbit.
@@ -111,7 +143,13 @@ pub fn Drawn.show(self, more: Str = "") -> Show {
     if @visits[..index].any(earlier => earlier.name == visit.name) {
       text += "revisit {visit.name} hold {visit.hold}\n"
     } else {
-      text += "cue {visit.name} date {visit.year}-{visit.month.zero_pad(2)}-{visit.day.zero_pad(2)}"
+      text += if visit.run is some(run) {
+        "run {visit.name} seconds {run.ticks} spin {if run.spins { "on" } else { "off" }}"
+      } else {
+        "cue {visit.name}"
+      }
+
+      text += " date {visit.year}-{visit.month.zero_pad(2)}-{visit.day.zero_pad(2)}"
       text += " time {(visit.minute / 60).zero_pad(2)}:{(visit.minute % 60).zero_pad(2)}"
       text += " latitude {visit.latitude} hold {visit.hold}\n"
     }

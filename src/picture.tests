@@ -220,3 +220,10 @@ test "so are a drawn show's, at any tick and then at a cue" (lamps: Lamps) {
     legs[Sim.below(show.cues.size)].end(),
   ])
 }
+
+test "so is a frame within a run" (lamps: Lamps) {
+  set_time_limit(120s)
+  show = Drawn.with_runs(lamps).show("scatter 50")
+  run = plan.legs_of(show)[1]
+  check_against_plain(show, [run.start + 1 + Sim.below(run.way.ticks())])
+}

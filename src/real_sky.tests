@@ -1,8 +1,8 @@
-// Checks rule 6 from a show's text to the dome, against a sky that's worked out here.
+// Checks rules 6 and 10 from a show's text to the dome, against a sky that's worked out here.
 import math { pi, tau }
 import ./drawn { Circle, Drawn, Gear, Lamps, Visit, between }
 import ./fixed { Direction }
-import ./helpers { textbook_beam }
+import ./helpers { printed_timeline, textbook_beam }
 import ./plan
 import ./projector { Compass }
 
@@ -34,12 +34,15 @@ fn place(orbit: Circle, days: F64) -> (F64, F64, F64) {
 
 // Returns each axis's true angle in radians, in the timeline's order.
 fn true_angles(drawn: Drawn, visit: Visit) -> List<F64> {
-  days = days_to(visit)
+  angles_at(drawn, days_to(visit), F64(visit.minute), visit.latitude)
+}
+
+fn angles_at(drawn: Drawn, days: F64, minute: F64, latitude: F64) -> List<F64> {
   precession = tau * days / drawn.home.period / drawn.precession
-  hour_angle = tau * F64(visit.minute) / 1440.0 - pi
+  hour_angle = tau * minute / 1440.0 - pi
   spin = if drawn.obliquity.to_radians().cos() < 0.0 { -1.0 } else { 1.0 }
   sidereal_time = hour_angle + spin * (mean_longitude(drawn.home, days) + pi + precession)
-  var angles: List<F64> = [visit.latitude.to_radians(), sidereal_time, precession]
+  var angles: List<F64> = [latitude.to_radians(), sidereal_time, precession]
   home = place(drawn.home, days)
   for orbit in drawn.planets {
     planet = place(orbit, days)
@@ -62,6 +65,45 @@ test "at a cue, every motor is within half a step of the real sky" (lamps: Lamps
 
       // The floats' own rounding is allowed a sixth of the finest step.
       expect (error - error.round()).abs() <= 0.5 / turn + 1e-8
+    }
+  }
+}
+
+// The same, when a share of a run is done.
+fn angles_in_run(drawn: Drawn, from: Visit, to: Visit, share: F64) -> List<F64> {
+  days = days_to(to) - days_to(from)
+  minutes = match to.minute - from.minute {
+    _ if to.run?.spins == true => (1440.0 * days).round()
+    change if change > 720 => F64(change - 1440)
+    change if change <= -720 => F64(change + 1440)
+    change => F64(change)
+  }
+
+  latitude = from.latitude + share * (to.latitude - from.latitude)
+  angles_at(drawn, days_to(from) + share * days, F64(from.minute) + share * minutes, latitude)
+}
+
+test "so it is in each row of a run, which it reaches the shorter way round" (lamps: Lamps) {
+  set_time_limit(120s)
+  drawn = Drawn.with_runs(lamps)
+  text = printed_timeline(drawn.show()).utf8_lossy()
+  rows = text.lines().map(line => line.split(',').list())
+  for index, visit in drawn.visits {
+    run = visit.run else continue
+    first = rows.find_where(row => row[1] == visit.name) else panic("a run has rows")
+    expect rows[first - 1][2] == "hold" and rows[first + run.ticks][2] == "hold"
+    for done in 1..=run.ticks {
+      (before, row) = (rows[first + done - 2], rows[first + done - 1])
+      expect row[1] == visit.name and row[2] == "run"
+      share = F64(done) / F64(run.ticks)
+      for axis, angle in angles_in_run(drawn, drawn.visits[index - 1], visit, share) {
+        turn = drawn.gears[axis].turn
+        from = before[3 + axis].to_int() else panic("it's a number")
+        to = row[3 + axis].to_int() else panic("it's a number")
+        error = F64(to) / F64(turn) - angle / tau
+        expect (error - error.round()).abs() <= 0.5 / F64(turn) + 1e-8
+        expect -turn < 2 * (to - from) <= turn
+      }
     }
   }
 }

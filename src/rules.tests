@@ -1,10 +1,19 @@
 // Checks the rules on the CSV that's printed for drawn shows, as a motor controller would read it.
 // The limits and the geometry are the test's own.
 import math { tau }
+import sim
+import ./cue_sheet { cue_sheet }
 import ./drawn { Drawn, Lamps }
 import ./helpers { printed_timeline, textbook_beam }
+import ./statement { Mistake }
 
-data Row { cue: Text, is_hold: Bool, positions: List<Int>, are_open: List<Bool> }
+data Row {
+  cue: Text,
+  is_hold: Bool,
+  is_run: Bool = false,
+  positions: List<Int>,
+  are_open: List<Bool>,
+}
 
 // The first row is the machine at park, so that a row's index is its tick.
 fn rows_of(drawn: Drawn) -> List<Row> {
@@ -22,6 +31,7 @@ fn rows_of(drawn: Drawn) -> List<Row> {
     rows.push(Row {
       cue: cells[1],
       is_hold: cells[2] == "hold",
+      is_run: cells[2] == "run",
       positions: cells[3..3 + axes].map(cell => cell.to_int() else panic("it's a number")),
       are_open: cells[3 + axes..].map(cell => cell == "1"),
     })
@@ -42,9 +52,14 @@ fn height(drawn: Drawn, lamp: Int, before: Row, after: Row, moved: Int) -> F64 {
   textbook_beam(angles, drawn.obliquity.to_radians()).2
 }
 
-test "no row harms a motor, or lights the audience" (lamps: Lamps) {
-  set_time_limit(120s)
-  drawn = Drawn(lamps, slowest: 600)
+// Returns how far a lamp's five axes turn in a tick, in radians.
+fn swing(drawn: Drawn, lamp: Int, before: Row, after: Row) -> F64 {
+  [0, 1, 2, 3 + 2 * lamp, 4 + 2 * lamp].sum(axis => {
+    tau * F64((after.positions[axis] - before.positions[axis]).abs()) / F64(drawn.gears[axis].turn)
+  })
+}
+
+fn check_harmless(drawn: Drawn) {
   rows = rows_of(drawn)
   for tick in 1..rows.size {
     (before, row) = (rows[tick - 1], rows[tick])
@@ -62,11 +77,81 @@ test "no row harms a motor, or lights the audience" (lamps: Lamps) {
         expect last > 0.0 and height(drawn, lamp, before, row, tick % 31) > 0.0
       } else if row.is_hold {
         expect last < 2e-5
+      } else if row.is_run {
+        expect last < 2e-5 + swing(drawn, lamp, before, row)
       }
     }
   }
 
   expect rows[rows.size - 1].positions == rows[0].positions
+}
+
+test "no row harms a motor, or lights the audience" (lamps: Lamps) {
+  set_time_limit(120s)
+  check_harmless(Drawn(lamps, slowest: 600))
+}
+
+// Returns the most steps that a motor makes in a tick of a run, and its lowest and highest
+// positions.
+fn needs(rows: [Row], axis: Int) -> (Int, Int, Int) {
+  var most = 0, lowest = 0, highest = 0
+  for tick in 1..rows.size {
+    position = rows[tick].positions[axis]
+    if rows[tick].is_run {
+      most = max(most, (position - rows[tick - 1].positions[axis]).abs())
+    }
+
+    (lowest, highest) = (min(lowest, position), max(highest, position))
+  }
+
+  (most, lowest, highest)
+}
+
+// The cables are also moved along by whole turns, so that the jumps have to wind them another way.
+test "nor does one in a show with runs, whose motors only just manage them" (lamps: Lamps) {
+  set_time_limit(120s)
+  var drawn = Drawn.with_runs(lamps)
+  rows = rows_of(drawn)
+  for axis, edit gear in drawn.gears {
+    (most, lowest, highest) = needs(rows, axis)
+    (low, high) = ((360 * lowest).floor_div(gear.turn), (360 * highest).ceil_div(gear.turn))
+    shift = 360 * sim.one_of([0, -low / 360, -high / 360])
+    gear.speed = max(most, gear.turn.ceil_div(20))
+    (gear.low, gear.high) = (low + shift, high + shift)
+  }
+
+  check_harmless(drawn)
+}
+
+test "a motor that's a step too slow for a run is named" (lamps: Lamps) {
+  set_time_limit(120s)
+  var drawn = Drawn.with_runs(lamps)
+  axis = Sim.below(drawn.gears.size)
+  (most, _, _) = needs(rows_of(drawn), axis)
+  if most < 2 { return }
+  drawn.gears[axis].speed = most - 1
+  message = "{drawn.gears[axis].name} needs {most} steps in a tick, but its speed is {most - 1}"
+  expect plan.legs_of(drawn.show()) fails Mistake { message, .. }
+}
+
+test "the cue sheet's used cable and travel are the timeline's" (lamps: Lamps) {
+  set_time_limit(120s)
+  drawn = Drawn.with_runs(lamps)
+  (rows, show) = (rows_of(drawn), drawn.show())
+  sheet = cue_sheet(show, plan.legs_of(show))
+  for axis, gear in drawn.gears {
+    (_, lowest, highest) = needs(rows, axis)
+    var travel = 0
+    for tick in 1..rows.size {
+      travel += (rows[tick].positions[axis] - rows[tick - 1].positions[axis]).abs()
+    }
+
+    degrees =
+      [lowest, highest, travel].map(steps => (360.0 * F64(steps) / F64(gear.turn)).to_fixed(1))
+    line =
+      sheet.lines().first_where(line => line.starts_with("{gear.name} ")) else panic("it's listed")
+    expect line.words().list()[2..].join(" ") == "{degrees[0]}..{degrees[1]} {degrees[2]}"
+  }
 }
 
 test "each jump keeps an even pace, takes its slowest motor's time and is followed by its hold" (

@@ -16,6 +16,11 @@ test "so do finely geared ones, in which most ticks are skipped" (lamps: Lamps) 
   check_against_plain(Drawn(lamps, slowest: 1500).show(), chunk_bytes: 100_000)
 }
 
+test "so do shows with runs, wherever a chunk begins in one" (lamps: Lamps) {
+  set_time_limit(120s)
+  check_against_plain(Drawn.with_runs(lamps).show())
+}
+
 const tour: Str = embed "../shows/tour.show"
 
 test "the example show matches the plain timeline" { check_against_plain(Show.parse(tour)) }
