@@ -37,8 +37,8 @@ fn cue_table(show: Show, legs: [Leg]) -> Text {
 // Says how much of each cable the show uses, in degrees.
 fn motor_table(show: Show, legs: [Leg]) -> Text {
   var rows: List<List<Text>> = [["motor", "cable", "used", "travel"]]
-  for index, axis in show.axes {
-    used = plan.whole_sweep(legs, index)
+  for index, used in plan.whole_sweeps(legs) {
+    axis = show.axes[index]
     degrees = [Int(axis.motor.low), axis.motor.high, used.lowest, used.highest, used.travel].map(
       steps => axis.motor.degrees(steps).to_fixed(1)
     )

@@ -45,17 +45,19 @@ pub spec fn Leg.has(self, tick: Int) -> Bool { @start < tick <= @end() }
 
 pub fn Leg.is_hold(self, tick: Int) -> Bool { tick > @arrival() }
 
-// Returns what a whole show does to a motor, from park.
-pub fn whole_sweep(legs: [Leg], axis: Size) -> Sweep {
-  var whole = Sweep {}
+// Returns what a whole show does to each motor, from park.
+pub fn whole_sweeps(legs: [Leg]) -> List<Sweep> {
+  var sweeps = List.filled(legs[0].targets.size, Sweep {})
   for leg in legs {
-    whole = match leg.way {
-      :jump(_) => whole.then(Sweep.straight(leg.targets[axis] - whole.end))
-      :run(course) => whole.then(course.sweeps[axis])
+    for axis, edit whole in sweeps {
+      whole = match leg.way {
+        :jump(_) => whole.then(Sweep.straight(leg.targets[axis] - whole.end))
+        :run(course) => whole.then(course.sweeps[axis])
+      }
     }
   }
 
-  whole
+  sweeps
 }
 
 pub fn total_ticks(legs: [Leg]) -> Int {

@@ -33,7 +33,7 @@ pub data Cue {
   when: LocalTime,
   latitude: F64,
   hold_ticks: Hold,
-  run: Run? = none,  // A cue with no run is reached by a jump.
+  run: Frozen<Run>? = none,  // A cue with no run is reached by a jump.
 }
 
 const most_run_ticks = 1_000_000
@@ -297,7 +297,8 @@ fn read_run(edit statement: Statement, rate: Int, before: Cue) -> Cue {
     else fail statement.mistake("a run may last at most {most_run_ticks} ticks")
 
   spin = statement.setting<Spin>("spin", "on or off", :on, Spin.from_name)
-  Cue { ..cue, run: Run { since: before.when, from_latitude: before.latitude, ticks, spin } }
+  run = Run { since: before.when, from_latitude: before.latitude, ticks, spin }
+  Cue { ..cue, run: Frozen.of(run) }
 }
 
 // Every cue stands still for at least a tick, so that its shutters don't depend on the jump to it.

@@ -76,10 +76,7 @@ fn longest_row(legs: [Leg]) -> Size {
   motors = legs[0].targets.size
   var length = "{plan.total_ticks(legs)},,jump,".size + motors
   length += legs.map(leg => leg.name().size).max() else 0
-  for axis in 0..motors {
-    used = plan.whole_sweep(legs, axis)
-    length += "-{max(-used.lowest, used.highest)},".size
-  }
+  for used in plan.whole_sweeps(legs) { length += "-{max(-used.lowest, used.highest)},".size }
 
   length
 }
