@@ -1,5 +1,8 @@
 // Follows the sky through a run, a tick at a time.
+part proofs/course
+
 import ./aim
+import ./motor
 import ./show { Cue, RunTicks, Show }
 import ./statement { Mistake }
 import ./winding { Sweep }
@@ -17,23 +20,84 @@ pub data Course {
   marks: List<List<Int>>,  // Each has every motor's steps from where it began.
 }
 
+// Says that a tick has a sky, and that a position is on the step that's nearest to it.
+pub spec fn is_on_sky(show: Show, cue: Cue, tick: Int, axis: Int, position: Int) -> Bool {
+  nearest_step(show, cue, tick, axis) is some(step)
+    and show.axes.get(axis) is some(each)
+    and each.motor.same_angle(position, step)
+}
+
+pub spec fn nearest_step(show: Show, cue: Cue, tick: Int, axis: Int) -> Int? {
+  opaque
+  if 0 <= tick <= Int.max_value()
+      and aim.in_run(show, cue, tick) returns angles
+      and angles.get(axis) is some(angle)
+      and show.axes.get(axis) is some(each) {
+    each.motor.nearest_step(angle)
+  } else {
+    none
+  }
+}
+
+// Where the motors are after a tick, if they were at `from` before it.
+pub spec fn stepped(show: Show, cue: Cue, tick: Int, from: [Int]) -> List<Int> {
+  claim result.size == show.axes.size
+
+  range_list(0, show.axes.size).map(axis => {
+    show.axes[axis].motor.closest(from.get(axis) else 0, nearest_step(show, cue, tick, axis) else 0)
+  })
+}
+
+// Where the motors are after any tick of a run that begins at `start`.
+pub spec fn path(show: Show, cue: Cue, start: [Int], tick: Int) -> List<Int> {
+  claim result.size == if tick <= 0 { start.size } else { show.axes.size }
+
+  if tick <= 0 { start } else { stepped(show, cue, tick, path(show, cue, start, tick - 1)) }
+}
+
 // Takes the steps that the motors begin on. Refuses a run that a motor can't keep up with.
 pub fn Course.new(show: Show, cue: Cue, ticks: RunTicks, start: [Int]) -> Course {
+  require start.size == show.axes.size
+  claim if succeeds {
+    identical(result.cue, cue) and result.ticks == ticks and result.is_true(show, start)
+  }
+
   var positions = copy start, marks = List<List<Int>>()
   var sweeps = List.filled(start.size, Sweep {}), most_steps = List.filled(start.size, 0)
   for done in 0..ticks {
+    invariant positions == path(show, cue, start, done) and are_marks(show, cue, start, marks)
+    invariant marks.size == done.ceil_div(mark_ticks)
+      and sweeps.size == start.size
+      and most_steps.size == start.size
+    invariant every axis, sweep in sweeps {
+      covers(show, cue, start, done, axis, sweep, most_steps[axis])
+    }
+
     if done % mark_ticks == 0 { marks.push(sweeps.map(sweep => sweep.end)) }
     next = follow(show, cue, done + 1, positions)
+    prove next == path(show, cue, start, done + 1)
     for axis in 0..start.size {
+      invariant sweeps.size == start.size and most_steps.size == start.size
+      invariant every other in 0..axis {
+        covers(show, cue, start, done + 1, other, sweeps[other], most_steps[other])
+      }
+
+      invariant every other in axis..start.size {
+        covers(show, cue, start, done, other, sweeps[other], most_steps[other])
+      }
+
       steps = next[axis] - positions[axis]
       sweeps[axis] = sweeps[axis].then(Sweep.straight(steps))
       most_steps[axis] = max(most_steps[axis], steps.abs())
+      prove covers(show, cue, start, done + 1, axis, sweeps[axis], most_steps[axis])
     }
 
     positions = next
   }
 
   for index, axis in show.axes {
+    invariant every other in 0..index { most_steps[other] <= show.axes[other].motor.speed }
+
     (steps, speed) = (most_steps[index], axis.motor.speed)
     if steps > speed {
       message = "{axis.name} needs {steps} steps in a tick, but its speed is {speed}"
@@ -45,7 +109,12 @@ pub fn Course.new(show: Show, cue: Cue, ticks: RunTicks, start: [Int]) -> Course
 }
 
 // Returns where the motors are after a tick, given where they were before it.
-fn follow(show: Show, cue: Cue, tick: Int, from: [Int]) -> List<Int> {
+fn follow(show: Show, cue: Cue, tick: Size, from: [Int]) -> List<Int> {
+  claim if succeeds {
+    result == stepped(show, cue, tick, from)
+      and every axis in 0..show.axes.size { nearest_step(show, cue, tick, axis) is not none }
+  }
+
   angles = aim.in_run(show, cue, tick)
   List.filled_by(show.axes.size, axis => {
     motor = show.axes[axis].motor
@@ -54,16 +123,25 @@ fn follow(show: Show, cue: Cue, tick: Int, from: [Int]) -> List<Int> {
 }
 
 // The same, for a run that has been accepted.
-pub fn Course.follow(self, show: Show, tick: Int, from: [Int]) -> List<Int> {
+pub fn Course.follow(self, show: Show, tick: Size, from: [Int]) -> List<Int> {
+  claim result == stepped(show, @cue, tick, from)
+
   follow(show, @cue, tick, from) catch _ { panic("the run has no collision") }
 }
 
 // Returns where the motors are just before a tick, given where the run begins.
 pub fn Course.before(self, show: Show, tick: Int, start: [Int]) -> List<Int> {
   require 1 <= tick <= @ticks
+  proved require @is_true(show, start)
+  claim result == path(show, @cue, start, tick - 1)
 
   mark = (tick - 1) / mark_ticks
   var positions = List.filled_by(start.size, axis => start[axis] + @marks[mark][axis])
-  for next in mark * mark_ticks + 1..tick { positions = @follow(show, next, positions) }
+  for next in mark * mark_ticks + 1..tick {
+    invariant positions == path(show, @cue, start, next - 1)
+
+    positions = @follow(show, next, positions)
+  }
+
   positions
 }

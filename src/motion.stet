@@ -3,13 +3,13 @@
 import ./drive { longest_stride, paced }
 import ./fixed { Angle, circle_point, radians_in_turn }
 import ./horizon { Pose, in_full, rounding_margin }
-import ./motor { Motor, Position }
+import ./motor { Motor }
 import ./projector { Lighting }
 
 pub spec data Move {
   motors: List<Motor>,
-  from: List<Position>,
-  to: List<Position>,
+  from: List<Int>,
+  to: List<Int>,
   ticks: Int,
   obliquity: Angle,
   lighting: Lighting,

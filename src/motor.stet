@@ -43,6 +43,18 @@ pub spec fn Motor.same_angle(self, position: Int, other: Int) -> Bool {
   position.floor_mod(@turn) == other.floor_mod(@turn)
 }
 
+pub proof fn angles_are_a_turn_apart(motor: Motor, position: Int, other: Int) {
+  require motor.same_angle(position, other)
+
+  claim position == other or (position - other).abs() >= motor.turn
+}
+
+pub proof fn angles_move_together(motor: Motor, position: Int, other: Int, steps: Int) {
+  require motor.same_angle(position, other)
+
+  claim motor.same_angle(position + steps, other + steps)
+}
+
 // Returns where the axis points. Whole turns are dropped before anything is rounded, so that the
 // winding of the cable can't change the answer.
 pub fn Motor.angle_at(self, position: Int) -> Angle {
@@ -102,12 +114,29 @@ pub fn Motor.nearest_step(self, angle: Angle) -> Int {
   (if is_tie and not @reaches(step) { step - error.sign() } else { step }) % @turn
 }
 
-// Returns the nearest position that has a step's angle, or the higher of two that tie.
-pub fn Motor.shorter_way(self, from: Int, step: Int) -> Int {
+// The nearest position that has a step's angle, or the higher of two that tie.
+pub spec fn Motor.closest(self, from: Int, step: Int) -> Int {
+  opaque
+
   claim @same_angle(result, step) and -@turn < 2 * (result - from) <= @turn
+
+  highest = from + @turn / 2
+  highest - (highest - step).floor_mod(@turn)
+}
+
+pub fn Motor.shorter_way(self, from: Int, step: Int) -> Int {
+  claim result == @closest(from, step)
 
   up = (step - from).floor_mod(@turn)
   if 2 * up <= @turn { from + up } else { from + up - @turn }
+}
+
+pub proof fn winding_leaves_way(motor: Motor, from: Int, other: Int, step: Int) {
+  require motor.same_angle(from, other)
+
+  claim motor.closest(from, step) - from == motor.closest(other, step) - other
+
+  angles_move_together(motor, from, other, motor.turn / 2 - step)
 }
 
 pub fn Motor.degrees(self, steps: Int) -> F64 { 360.0 * F64(steps) / F64(@turn) }

@@ -1,11 +1,14 @@
 // Turns a show's cues into positions for each motor, and plays them on the projector.
+part proofs/plan
+
 import ./aim { sky_angles }
-import ./course { Course }
+import ./course { Course, nearest_step, path, stepped }
 import ./date_limit
 import ./fixed { Angle }
+import ./motion { Move }
 import ./motor { Motor, Position }
 import ./projector { Projector }
-import ./rules { Script }
+import ./rules { Script, run_move }
 import ./run_limit
 import ./show { Axis, Cue, Hold, Show }
 import ./statement { Mistake }
@@ -95,20 +98,34 @@ fn pace(motors: [Motor], from: [Position], to: [Position]) -> Pace {
 
 pub spec fn motors_of(show: Show) -> List<Motor> { show.axes.map(axis => axis.motor) }
 
-// Says that a leg begins at this place and time, ends on the cables, and takes its slowest's time.
-pub spec fn Leg.follows(self, motors: [Motor], from: [Position], start: Int) -> Bool {
+// Says that a leg begins at this place and time, and ends on the cables. A jump takes its slowest
+// motor's time, and a run plays just as its cue says.
+pub spec fn Leg.follows(self, show: Show, from: [Position], start: Int) -> Bool {
   @start == start
-    and (if @way is :jump(jump) { jump.suits(motors, from, @targets) })
-    and every axis, motor in motors { motor.low <= @targets[axis] <= motor.high }
+    and from.size == show.axes.size
+    and @targets.size == show.axes.size
+    and (every axis, motor in motors_of(show) { motor.low <= @targets[axis] <= motor.high })
+    and match @way {
+      :jump(jump) => @cue?.run is none and jump.suits(motors_of(show), from, @targets)
+      :run(course) =>
+        @cue is some(cue) and is_course_of(show, cue, course) and course.leads(show, from, @targets)
+    }
+}
+
+pub spec fn is_course_of(show: Show, cue: Cue, course: Course) -> Bool {
+  identical(course.cue, cue)
+    and cue.run is some(run)
+    and course.ticks == run.ticks
+    and run_limit.can_follow(show, cue, run)
 }
 
 // Says that each leg begins where and when the one before it ended, and the first at park.
-pub spec fn are_joined(motors: [Motor], legs: [Leg], parked: [Position]) -> Bool {
+pub spec fn are_joined(show: Show, legs: [Leg], parked: [Position]) -> Bool {
   every index, leg in legs {
     if index == 0 {
-      leg.follows(motors, parked, 0)
+      leg.follows(show, parked, 0)
     } else {
-      leg.follows(motors, legs[index - 1].targets, legs[index - 1].end())
+      leg.follows(show, legs[index - 1].targets, legs[index - 1].end())
     }
   }
 }
@@ -121,7 +138,7 @@ pub spec fn is_plan(show: Show, legs: [Leg]) -> Bool {
     })
     and legs[legs.size - 1].cue is none
     and (every target in legs[legs.size - 1].targets { target == 0 })
-    and are_joined(motors_of(show), legs, legs[legs.size - 1].targets)
+    and are_joined(show, legs, legs[legs.size - 1].targets)
 }
 
 // Says that each leg brings each motor to the step that's nearest to its cue's sky.
@@ -151,9 +168,7 @@ pub fn legs_of(show: Show) -> List<Leg> {
   var routes = List<List<Position>>()
   for axis in 0..motors.size {
     invariant routes.size == axis
-    invariant every done, positions in routes {
-      is_route(show.axes[done].motor, positions, goals, done)
-    }
+    invariant every done, positions in routes { is_route(show, positions, goals, done) }
 
     routes.push(route(show, axis, goals))
   }
@@ -164,7 +179,7 @@ pub fn legs_of(show: Show) -> List<Leg> {
   var legs = List<Leg>(), from = copy parked, start: Tick = 0
   for index, cue in show.cues {
     invariant shows_its_cues(show, legs)
-    invariant legs.size == index and are_joined(motors, legs, parked)
+    invariant legs.size == index and are_joined(show, legs, parked)
     invariant every done, leg in legs {
       identical(leg.cue, some(show.cues[done])) and leg.hold_ticks == show.cues[done].hold_ticks
     }
@@ -175,21 +190,16 @@ pub fn legs_of(show: Show) -> List<Leg> {
       from == legs[index - 1].targets and start == legs[index - 1].end()
     }
 
+    invariant from.size == motors.size
+    invariant if index > 0 {
+      every axis, position in from { position == routes[axis][index - 1] }
+    }
+
     targets: List<Position> = routes.map(positions => positions[index])
-    prove sky_angles(show, cue.when.instant(), cue.latitude) returns angles
-      and angles == goals[index].angles
-    prove every axis, target in targets {
-      is_nearest(show.axes[axis].motor, target, goals[index].angles, axis)
-    }
-
-    prove points_at(show, cue, targets)
-    way: Way = if goals[index].course is some(course) {
-      :run(course)
-    } else {
-      :jump(pace(motors, from, targets))
-    }
-
+    proof routes_meet_goal(show, goals, routes, index, from, targets)
+    way = way_to(motors, goals[index], from, targets)
     legs.push(Leg { cue, targets, start, way, hold_ticks: cue.hold_ticks })
+    prove legs[index].follows(show, from, start)
     start = next_start(legs[index], cue.line)
     from = targets
   }
@@ -197,6 +207,10 @@ pub fn legs_of(show: Show) -> List<Leg> {
   way = Way.jump(pace(motors, from, parked))
   legs.push(Leg { cue: none, targets: parked, start, way, hold_ticks: 1 })
   legs
+}
+
+fn way_to(motors: [Motor], goal: Goal, from: [Position], to: [Position]) -> Way {
+  if goal.course is some(course) { :run(course) } else { :jump(pace(motors, from, to)) }
 }
 
 fn next_start(leg: Leg, line: Int) -> Tick {
@@ -207,36 +221,58 @@ fn next_start(leg: Leg, line: Int) -> Tick {
 data Goal { angles: List<Angle>, course: Frozen<Course>? }
 
 fn goals_of(show: Show) -> List<Goal> {
+  claim if succeeds { result.size == show.cues.size and are_goals(show, result) }
+
   var goals = List<Goal>()
   for index, cue in show.cues {
-    course = cue.run.map(run => {
-      run_limit.check(show, cue, run)
-      start = List<Int>.filled_by(show.axes.size, axis => {
-        show.axes[axis].motor.nearest_step(goals[index - 1].angles[axis])
-      })
+    invariant goals.size == index and are_goals(show, goals)
 
-      Frozen.of(Course(show, cue, run.ticks, start))
-    })
-
-    goals.push(Goal { angles: aim.at_cue(show, cue), course })
+    goal = goal_of(show, cue, goals.last())
+    goals.push(goal)
   }
 
   goals
 }
 
-spec fn is_route(motor: Motor, positions: [Position], goals: [Goal], axis: Int) -> Bool {
-  positions.size == goals.size and every cue, position in positions {
-    motor.allows(position) and is_nearest(motor, position, goals[cue].angles, axis)
+fn goal_of(show: Show, cue: Cue, before: read Goal?) -> Goal {
+  claim if succeeds { result.is_for(show, cue) }
+  claim if succeeds and result.course is not none {
+    before is some(goal) and result.follows(show, goal)
   }
+
+  run = cue.run else return Goal { angles: aim.at_cue(show, cue), course: none }
+  run_limit.check(show, cue, run)
+  angles = before?.angles else panic("a run has a cue before it")
+  start =
+    List<Int>.filled_by(show.axes.size, axis => show.axes[axis].motor.nearest_step(angles[axis]))
+  prove start == steps_for(show, angles)
+  course = Frozen.of(Course(show, cue, run.ticks, start))
+  end = aim.at_cue(show, cue)
+  prove aim.in_run(show, cue, run.ticks) returns last and last == end
+  prove every axis, each in show.axes {
+    each.motor.same_angle(start[axis] + course.sweeps[axis].end, steps_for(show, end)[axis])
+  } by {
+    prove nearest_step(show, cue, run.ticks, axis) is some(step)
+      and step == steps_for(show, end)[axis]
+    prove start[axis] + course.sweeps[axis].end == path(show, cue, start, run.ticks)[axis]
+  }
+
+  Goal { angles: end, course }
 }
 
 fn route(show: Show, index: Size, goals: [Goal]) -> List<Position> {
   require index < show.axes.size
-  claim if succeeds { is_route(show.axes[index].motor, result, goals, index) }
+  proved require are_goals(show, goals)
+  claim if succeeds { is_route(show, result, goals, index) }
 
   // With no run, it's only refused if no position on the cable will do for some cue.
   claim if fails and goals.all(goal => goal.course is none) {
     any goal in goals { not show.axes[index].motor.can_point_at(goal.angles[index]) }
+  }
+
+  // Otherwise it's only refused if no winding will do.
+  claim if fails {
+    every positions: List<Position> { not is_route(show, positions, goals, index) }
   }
 
   axis = show.axes[index]
@@ -245,6 +281,8 @@ fn route(show: Show, index: Size, goals: [Goal]) -> List<Position> {
     sweep: goal.course.map(course => course.sweeps[index]),
   })
 
+  prove stops == stops_for(show, goals, index)
+  proof goals_are_in_step(show, goals, index)
   winding.route(axis.motor, stops) catch winding.OutOfReach { cue } {
     fail Mistake { line: show.cues[cue].line, message: shortfall(axis, stops[cue]) }
   }
@@ -280,10 +318,9 @@ pub fn projector_at(show: Show, legs: [Leg], tick: Int) -> Projector {
   proof rules.ticks_are_in_one_leg(script, index, tick)
 
   if leg.way is :run(course) and not leg.is_hold(tick) {
-    before = course.before(show, tick - leg.start, legs[index - 1].targets.map(Int))
-    var machine = Projector.standing(show.motors(), before.map(at => Position(at)), show.lean)
-    play_tick(edit machine, show, course, tick - leg.start)
-    return machine
+    from = legs[(index - 1).floor_mod(legs.size)].targets
+    prove course.leads(show, from, leg.targets)
+    return projector_in_run(show, course, from, tick - leg.start)
   }
 
   // A hold is a move that goes nowhere, which sets the shutters for standing still. The first leg
@@ -300,10 +337,40 @@ pub fn projector_at(show: Show, legs: [Leg], tick: Int) -> Projector {
   machine
 }
 
+fn projector_in_run(show: Show, course: Course, from: [Position], tick: Int) -> Projector {
+  require 1 <= tick <= course.ticks
+  proved require course.is_true(show, from)
+  claim result.move == run_move(show, course.cue, from, tick) and result.ticks_done() == 1
+
+  start = from.map(Int)
+  prove start == from
+  before = course.before(show, tick, start).map(at => Position(at))
+  prove before == path(show, course.cue, from, tick - 1)
+  var machine = Projector.standing(show.motors(), before, show.lean)
+  prove machine.move.motors == motors_of(show)
+  play_tick(edit machine, show, course, tick)
+  machine
+}
+
 // Plays a tick of a run, counted from the run's start. Each is a move of its own, so its shutters
 // go by its own steps.
-pub fn play_tick(edit machine: Projector, show: Show, course: Course, tick: Int) {
-  targets = course.follow(show, tick, machine.drives.map(drive => Int(drive.position)))
-  machine.begin_move(targets.map(at => Position(at)), 1, :lit)
+pub fn play_tick(edit machine: Projector, show: Show, course: Course, tick: Size) {
+  proved require machine.ticks_done() == machine.move.ticks
+
+  spec from = (old machine).move.to
+  claim machine.ticks_done() == 1
+    and machine.move == Move {
+      ..(old machine).move,
+      from,
+      to: stepped(show, course.cue, tick, from),
+      ticks: 1,
+      lighting: :lit,
+    }
+
+  positions = machine.drives.map(drive => Int(drive.position))
+  prove positions == machine.move.to
+  targets = course.follow(show, tick, positions).map(at => Position(at))
+  prove targets == stepped(show, course.cue, tick, positions)
+  machine.begin_move(targets, 1, :lit)
   machine.advance()
 }

@@ -1,5 +1,6 @@
 // Says where each motor and shutter is at each tick of a planned show, and proves the rules of
 // NOTES.md for that. The projector and the timeline claim to follow it. None of it is built.
+import ./course
 import ./drive
 import ./horizon { Pose, in_full, rounding_margin }
 import ./motion { Move }
@@ -26,7 +27,7 @@ pub spec fn Script.leg_of(self, tick: Int) -> Int {
 }
 
 // The move that a tick is in, and how many of its ticks are then done. Each tick of a hold is a
-// move that goes nowhere.
+// move that goes nowhere, and each tick of a run is a move of its own.
 pub spec fn Script.move_of(self, tick: Int) -> (Move, Int) {
   require @legs.size > 0
 
@@ -43,7 +44,22 @@ pub spec fn Script.move_of(self, tick: Int) -> (Move, Int) {
 
   if tick > leg.start + leg.way.ticks() { return (hold, 1) }
   before = @legs[if index == 0 { @legs.size - 1 } else { index - 1 }]
+  if leg.way is :run(run) {
+    return (run_move(@show, run.cue, before.targets, tick - leg.start), 1)
+  }
+
   (Move { ..hold, from: before.targets, ticks: leg.way.ticks() }, tick - leg.start)
+}
+
+pub spec fn run_move(show: Show, cue: Cue, start: [Int], tick: Int) -> Move {
+  Move {
+    motors: motors_of(show),
+    from: course.path(show, cue, start, tick - 1),
+    to: course.path(show, cue, start, tick),
+    ticks: 1,
+    obliquity: show.lean,
+    lighting: :lit,
+  }
 }
 
 // A motor's position at the end of a tick. It's parked before the first.
@@ -70,7 +86,7 @@ pub proof fn motors_keep_their_limits(script: Script, axis: Int, tick: Int) {
   (move, done) = script.move_of(tick)
   ticks_join(script, axis, tick)
   drive.pace_is_even(move.from[axis], move.to[axis], move.ticks, done - 1, done)
-  prove (move.to[axis] - move.from[axis]).abs() <= move.ticks * motor.speed
+  move_keeps_limits(script, axis, tick)
   prove drive.longest_stride(move.from[axis], move.to[axis], move.ticks) <= motor.speed
 }
 
@@ -131,11 +147,12 @@ pub proof fn ends_parked(script: Script, axis: Int, lamp: Int) {
 }
 
 // Rule 4. In a jump each motor is within a step of an even pace, which brings it to its target on
-// the last tick. It then stands still for the hold. `is_plan` says that the jump couldn't be
-// shorter.
+// the last tick. It stands still for the hold, after a run too. `is_plan` says that the jump
+// couldn't be shorter.
 pub proof fn motors_keep_pace(script: Script, index: Int, axis: Int, tick: Int) {
   require script.is_planned(), script.has_axis(axis), 0 <= index < script.legs.size
   require script.legs[index].has(tick)
+  require script.legs[index].way is :jump(_) or script.legs[index].is_hold(tick)
 
   spec leg = script.legs[index]
   spec from = script.position(axis, leg.start)
@@ -193,6 +210,31 @@ pub proof fn revisits_are_exact(script: Script, tick: Int, other: Int) {
   }
 }
 
+// Rule 10. A run takes its cue's ticks. At each, a motor is on the step that's nearest to that
+// tick's sky, and has gone there the shorter way round, or the positive way on a tie.
+pub proof fn runs_follow_the_sky(script: Script, index: Int, axis: Int, done: Int) {
+  require script.is_planned(), script.has_axis(axis), 0 <= index < script.show.cues.size
+  require script.show.cues[index].run is some(run) and 1 <= done <= run.ticks
+
+  spec tick = script.legs[index].start + done
+  spec steps = script.position(axis, tick) - script.position(axis, tick - 1)
+  spec motor = script.show.axes[axis].motor
+  claim script.legs[index].way is :run(_)
+    and script.show.cues[index].run?.ticks == script.legs[index].way.ticks()
+  claim course.is_on_sky(
+    script.show,
+    script.show.cues[index],
+    done,
+    axis,
+    script.position(axis, tick),
+  )
+  claim -motor.turn < 2 * steps <= motor.turn
+
+  ticks_are_in_one_leg(script, index, tick)
+  ticks_join(script, axis, tick)
+  run_tick_is_sound(script, index, axis, done)
+}
+
 // The cue whose hold a tick is in.
 pub spec fn Script.held_cue(self, tick: Int) -> Cue? {
   if not @has_tick(tick) { return none }
@@ -214,10 +256,43 @@ proof fn ticks_join(script: Script, axis: Int, tick: Int) {
   index = script.leg_of(tick)
   leg = script.legs[index]
   ticks_are_in_one_leg(script, index, tick)
+  if leg.way is :run(run) {
+    run_tick_is_sound(script, index, axis, min(tick - leg.start, run.ticks))
+  }
+
   if tick > leg.start + 1 {
     ticks_are_in_one_leg(script, index, tick - 1)
   } else if index > 0 {
     ticks_are_in_one_leg(script, index - 1, tick - 1)
+  }
+}
+
+proof fn move_keeps_limits(script: Script, axis: Int, tick: Int) {
+  require script.has_tick(tick), script.has_axis(axis)
+
+  spec move = script.move_of(tick).0
+  spec motor = script.show.axes[axis].motor
+  claim move.has_axis(axis) and (move.to[axis] - move.from[axis]).abs() <= move.ticks * motor.speed
+  claim motor.low <= move.from[axis] <= motor.high and motor.low <= move.to[axis] <= motor.high
+
+  index = script.leg_of(tick)
+  leg = script.legs[index]
+  ticks_join(script, axis, tick)
+  if leg.way is :run(_) and not leg.is_hold(tick) {
+    run_tick_is_sound(script, index, axis, tick - leg.start)
+  }
+}
+
+proof fn run_tick_is_sound(script: Script, index: Int, axis: Int, done: Int) {
+  require script.is_planned(), script.has_axis(axis), 0 <= index < script.legs.size
+  require script.legs[index].way is :run(_), 1 <= done <= script.legs[index].way.ticks()
+
+  spec leg = script.legs[index]
+  spec from = script.legs[if index == 0 { script.legs.size - 1 } else { index - 1 }].targets
+  claim leg.way is :run(run) and run.is_sound(script.show, from, leg.targets, done, axis)
+
+  if leg.way is :run(run) {
+    course.tick_is_sound(run, script.show, from, leg.targets, done, axis)
   }
 }
 

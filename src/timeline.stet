@@ -4,7 +4,7 @@ part proofs/timeline
 
 import cores
 import ./buffer { Buffer }
-import ./course { Course }
+import ./course { Course, stepped }
 import ./motion { Move }
 import ./plan { Leg }
 import ./projector { Projector }
@@ -96,15 +96,17 @@ spec fn row_text(script: Script, tick: Int) -> List<u8> {
   axes = script.show.axes.size
   positions = range_list(0, axes).map(axis => script.position(axis, tick))
   are_open = range_list(0, (axes - 3) / 2).map(lamp => Int(script.is_open(lamp, tick)))
-  phase = if tick > leg.arrival() {
-    ",hold,"
-  } else if leg.way is :run(_) {
-    ",run,"
-  } else {
-    ",jump,"
-  }
+  ended(cells([tick]) + leg.name().bytes + phase_of(leg, tick) + cells(positions) + cells(are_open))
+}
 
-  ended(cells([tick]) + leg.name().bytes + phase.bytes + cells(positions) + cells(are_open))
+spec fn phase_of(leg: Leg, tick: Int) -> [u8] {
+  if tick > leg.arrival() {
+    ",hold,".bytes
+  } else if leg.way is :run(_) {
+    ",run,".bytes
+  } else {
+    ",jump,".bytes
+  }
 }
 
 // Numbers in decimal, each with a comma after it.
@@ -145,7 +147,7 @@ fn add_rows(edit out: Buffer, show: Show, legs: [Leg], first: Int, last: Int) {
     if leg.is_hold(tick) {
       add_hold(edit out, leg.name(), machine, tick, count, proof_only(script))
     } else if leg.way is :run(course) {
-      add_run(edit out, show, leg, course, machine, tick, count)
+      add_run(edit out, show, leg, course, machine, tick, count, proof_only(script))
     } else {
       add_jump(edit out, leg.name(), machine, tick, count, proof_only(script))
     }
@@ -170,6 +172,7 @@ fn add_hold(
 
   var state = concat([name, ",hold,"])
   add_positions(edit state, machine)
+  proof machine_is_at(machine, script, first)
   var stencil = Stencil([Ramp { value: first }], state)
   tail = shutters(machine)
   prove every row in 0..count {
@@ -193,6 +196,7 @@ fn add_jump(
 ) {
   proved require out.is_whole(),
     is_stretch(script, name, false, first, count),
+    script.legs[script.leg_of(first)].way is :jump(_),
     is_at(machine, script, first)
   claim out.is_whole() and out.text() == (old out).text() + rows_text(script, first, first + count)
 
@@ -238,14 +242,30 @@ fn add_run(
   take machine: Projector,
   first: Int,
   count: Size,
+  script: ProofOnly<Script>,
 ) {
+  proved require out.is_whole(),
+    is_run_stretch(script, show, leg, course, first, count),
+    is_at(machine, script, first)
+  claim out.is_whole() and out.text() == (old out).text() + rows_text(script, first, first + count)
+
   for tick in first..first + count {
-    if tick > first { plan.play_tick(edit machine, show, course, tick - leg.start) }
+    invariant is_at(machine, script, max(tick - 1, first))
+    invariant out.is_whole() and out.text() == (old out).text() + rows_text(script, first, tick)
+
+    if tick > first {
+      proof run_ticks_join(script, show, leg, course, first, count, tick)
+      plan.play_tick(edit machine, show, course, tick - leg.start)
+    }
+
+    proof run_is_row(script, show, leg, course, machine, first, count, tick)
     out.extend(run_row(leg.name(), machine, tick))
   }
 }
 
 fn run_row(name: Str, machine: Projector, tick: Int) -> List<u8> {
+  claim result == run_text(name, machine, tick)
+
   var row = List<u8>()
   row.extend_number(tick, 10)
   row.push(',')
@@ -253,12 +273,25 @@ fn run_row(name: Str, machine: Projector, tick: Int) -> List<u8> {
   row.extend(",run,")
   add_positions(edit row, machine)
   row.extend(shutters(machine))
+  prove row
+    == cells([tick])
+      + name.bytes
+      + ",run,".bytes
+      + cells(positions_of(machine))
+      + cells(shutters_of(machine))
   row[row.size - 1] = '\n'
   row
 }
 
 fn add_positions(edit text: List<u8>, machine: Projector) {
-  for drive in machine.drives {
+  claim text == old text + cells(positions_of(machine))
+  claim if is_plain(old text) { is_plain(text) }
+
+  for axis, drive in machine.drives {
+    invariant text == old text + cells(positions_of(machine)[..axis])
+    invariant if is_plain(old text) { is_plain(text) }
+
+    prove positions_of(machine)[..axis + 1] == positions_of(machine)[..axis] + [drive.position]
     text.extend_number(drive.position, 10)
     text.push(',')
   }

@@ -4,7 +4,7 @@
 // turn apart. Always taking the shorter way would wind the cable up until a long unwinding was
 // forced, so the whole show is planned at once, from park to park. A run leaves no choice, so the
 // jump before it has to land where there's cable for all of it.
-import ./motor { Motor, Position }
+import ./motor { Motor, Position, angles_are_a_turn_apart, angles_move_together }
 
 // What some ticks do to a motor, in steps from where it begins them.
 pub data Sweep { lowest: Int = 0, highest: Int = 0, end: Int = 0, travel: Int = 0 }
@@ -34,6 +34,30 @@ type Cost = (Int, Int)
 
 // A motor may stand at either end of this, or at any whole turn between.
 data Room { first: Position, last: Position }
+
+spec fn Room.has(self, position: Int) -> Bool { @first <= position <= @last }
+
+// Says that it's on the cable and at a stop's angle, and that all of it can be run to.
+spec fn Room.suits(self, motor: Motor, stop: Stop) -> Bool {
+  motor.low <= @first <= @last <= motor.high
+    and motor.same_angle(@first, stop.step)
+    and motor.same_angle(@last, stop.step)
+    and if stop.sweep is some(sweep) {
+      motor.low <= @first - sweep.end + sweep.lowest
+        and @last - sweep.end + sweep.highest <= motor.high
+    }
+}
+
+// Says that a run to this room begins within the one before, and if `is_exact`, anywhere in it.
+spec fn Room.follows(self, before: Room, stop: Stop, is_exact: Bool) -> Bool {
+  if stop.sweep is some(sweep) {
+    if is_exact {
+      @first == before.first + sweep.end and @last == before.last + sweep.end
+    } else {
+      @first >= before.first + sweep.end and @last <= before.last + sweep.end
+    }
+  }
+}
 
 // Says that a motor is on its cable and at a stop's angle, and stayed on the cable if it ran there.
 pub spec fn Stop.is_met(self, motor: Motor, from: Int, to: Int) -> Bool {
@@ -77,6 +101,15 @@ pub fn route(motor: Motor, stops: [Stop]) -> List<Position> {
   goes_up = best_directions(motor, stops, rooms)
   var positions = List<Position>(), position: Position = 0
   for cue, stop in stops {
+    invariant is_route(motor, stops[..cue], positions)
+    invariant if cue > 0 {
+      position == positions[cue - 1] and rooms[cue - 1].has(position)
+    }
+
+    prove if stop.sweep is some(sweep) { motor.same_angle(position + sweep.end, stop.step) } by {
+      angles_move_together(motor, position, stops[cue - 1].step, stop.sweep?.end else 0)
+    }
+
     prefers_up = goes_up[cue * turn_count(motor) + turn_index(motor, position)]
     position = next_position(motor, position, stop, rooms[cue], prefers_up)
     positions.push(position)
@@ -87,14 +120,50 @@ pub fn route(motor: Motor, stops: [Stop]) -> List<Position> {
 
 // Returns the room at each stop that leaves enough cable for the runs before and after it.
 fn rooms_for(motor: Motor, stops: [Stop]) -> List<Room> {
+  proved require are_in_step(motor, stops)
+  claim if succeeds {
+    result.size == stops.size
+      and (every cue, room in result { room.suits(motor, stops[cue]) })
+      and every cue in 1..stops.size { result[cue].follows(result[cue - 1], stops[cue], true) }
+  }
+
+  claim if fails {
+    every positions: List<Position> { not is_route(motor, stops, positions) }
+  }
+
+  claim if fails {
+    stops.any(stop => stop.sweep is not none or not motor.reaches(stop.step))
+  }
+
   var rooms = List<Room>(), room = Room { first: 0, last: 0 }
   for cue, stop in stops {
+    invariant rooms.size == cue and if cue > 0 { room == rooms[cue - 1] } else { room.has(0) }
+    invariant every done, each in rooms { each.suits(motor, stops[done]) }
+    invariant every done in 1..cue { rooms[done].follows(rooms[done - 1], stops[done], false) }
+
+    // No route is left out.
+    invariant every positions: List<Position> {
+      if cue > 0 and is_route(motor, stops, positions) { room.has(positions[cue - 1]) }
+    }
+
     room = room_after(motor, room, stop) else fail OutOfReach { cue }
     rooms.push(room)
   }
 
   for cue in reverse 1..stops.size {
+    invariant rooms.size == stops.size
+    invariant every done, each in rooms { each.suits(motor, stops[done]) }
+    invariant every done in 1..stops.size {
+      rooms[done].follows(rooms[done - 1], stops[done], false)
+    }
+
+    invariant every done in max(cue, 1)..stops.size {
+      rooms[done].follows(rooms[done - 1], stops[done], true)
+    }
+
     sweep = stops[cue].sweep else continue
+    proof angles_move_together(motor, rooms[cue].first, stops[cue - 1].step + sweep.end, -sweep.end)
+    proof angles_move_together(motor, rooms[cue].last, stops[cue - 1].step + sweep.end, -sweep.end)
     rooms[cue - 1] = Room { first: rooms[cue].first - sweep.end, last: rooms[cue].last - sweep.end }
   }
 
@@ -103,6 +172,17 @@ fn rooms_for(motor: Motor, stops: [Stop]) -> List<Room> {
 
 // Returns where a motor can get to at a stop, from its room at the one before.
 fn room_after(motor: Motor, before: Room, stop: Stop) -> Room? {
+  claim if result is some(room) {
+    room.suits(motor, stop) and room.follows(before, stop, false)
+  }
+
+  claim if stop.sweep is none { (result is not none) == motor.reaches(stop.step) }
+  claim every from: Position {
+    every to: Position {
+      if before.has(from) and stop.is_met(motor, from, to) { result is some(room) and room.has(to) }
+    }
+  }
+
   (low, high) = match stop.sweep {
     none => (Int(motor.low), Int(motor.high))
     some(sweep) => (
@@ -113,6 +193,17 @@ fn room_after(motor: Motor, before: Room, stop: Stop) -> Room? {
 
   first = low + (stop.step - low).floor_mod(motor.turn)
   last = high - (high - stop.step).floor_mod(motor.turn)
+  prove motor.same_angle(first, stop.step) and motor.same_angle(last, stop.step)
+  proof angles_are_a_turn_apart(motor, first, last)
+  prove every to in low..=high {
+    if motor.same_angle(to, stop.step) { first <= to <= last }
+  } by {
+    if motor.same_angle(to, stop.step) {
+      angles_are_a_turn_apart(motor, first, to)
+      angles_are_a_turn_apart(motor, last, to)
+    }
+  }
+
   if first <= high { Room { first, last } } else { none }
 }
 
@@ -156,9 +247,16 @@ fn next_position(
   room: Room,
   prefers_up: Bool,
 ) -> Position {
+  claim if stop.sweep is none and room.suits(motor, stop) {
+    room.has(result) and motor.same_angle(result, stop.step)
+  }
+
+  claim if stop.sweep is some(sweep) { result == from + sweep.end }
+
   if stop.sweep is some(sweep) { return from + sweep.end }
   up = from + (stop.step - from).floor_mod(motor.turn)
   down = if up == from { from } else { up - motor.turn }
+  prove motor.same_angle(up, stop.step) and motor.same_angle(down, stop.step)
   (if prefers_up { up } else { down }).clamp(room.first, room.last)
 }
 

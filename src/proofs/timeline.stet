@@ -1,7 +1,8 @@
-// Shows that the lines which a stencil prints for a hold or a jump are the rows of its ticks.
+// Shows that the lines which a stencil prints for a hold or a jump are the rows of its ticks, and
+// the same of a run's rows.
 part of timeline
 
-// Says that some ticks are all in the hold, or all in the jump, of a leg that has this name.
+// Says that some ticks are all in the hold, or all before it, of a leg that has this name.
 spec fn is_stretch(script: Script, name: Str, is_hold: Bool, first: Int, count: Int) -> Bool {
   if not script.has_tick(first) { return false }
   leg = script.legs[script.leg_of(first)]
@@ -19,6 +20,10 @@ spec fn is_at(machine: Projector, script: Script, tick: Int) -> Bool {
 
 spec fn positions_at(script: Script, tick: Int, axes: Int) -> List<Int> {
   range_list(0, axes).map(axis => script.position(axis, tick))
+}
+
+spec fn positions_of(machine: Projector) -> List<Int> {
+  machine.drives.map(drive => Int(drive.position))
 }
 
 spec fn shutters_of(machine: Projector) -> List<Int> {
@@ -72,6 +77,7 @@ proof fn jump_is_line(
   row: Size,
 ) {
   require is_stretch(script, name, false, first, count), row < count
+  require script.legs[script.leg_of(first)].way is :jump(_)
 
   spec done = script.move_of(first).1
 
@@ -89,6 +95,90 @@ proof fn jump_is_line(
   prove range_list(0, (axes - 3) / 2).map(lamp => Int(script.is_open(lamp, first + row)))
     == shutters_of(machine)
   numbers_are_cells(ramps, label, row, first + row, positions_at(script, first + row, axes))
+}
+
+proof fn machine_is_at(machine: Projector, script: Script, tick: Int) {
+  require is_at(machine, script, tick)
+
+  claim machine.drives.size == script.show.axes.size
+  claim positions_of(machine) == positions_at(script, tick, machine.drives.size)
+  claim shutters_of(machine)
+    == range_list(0, (machine.drives.size - 3) / 2).map(lamp => Int(script.is_open(lamp, tick)))
+
+  prove machine.ticks_done() > 0
+}
+
+spec fn is_run_stretch(
+  script: Script,
+  show: Show,
+  leg: Leg,
+  course: Course,
+  first: Int,
+  count: Int,
+) -> Bool {
+  is_stretch(script, leg.name(), false, first, count)
+    and identical(show, script.show)
+    and identical(leg, script.legs[script.leg_of(first)])
+    and leg.way is :run(run)
+    and identical(run.cue, course.cue)
+}
+
+spec fn run_text(name: Str, machine: Projector, tick: Int) -> List<u8> {
+  ended(
+    cells([tick])
+      + name.bytes
+      + ",run,".bytes
+      + cells(positions_of(machine))
+      + cells(shutters_of(machine))
+  )
+}
+
+proof fn run_ticks_join(
+  script: Script,
+  show: Show,
+  leg: Leg,
+  course: Course,
+  first: Int,
+  count: Int,
+  tick: Int,
+) {
+  require is_run_stretch(script, show, leg, course, first, count), first < tick < first + count
+
+  spec before = script.move_of(tick - 1).0
+  claim script.has_tick(tick) and script.move_of(tick - 1).1 == before.ticks
+  claim script.move_of(tick)
+    == (
+      Move {
+        ..before,
+        from: before.to,
+        to: stepped(show, course.cue, tick - leg.start, before.to),
+        ticks: 1,
+        lighting: :lit,
+      },
+      1,
+    )
+
+  rules.ticks_are_in_one_leg(script, script.leg_of(first), tick - 1)
+  rules.ticks_are_in_one_leg(script, script.leg_of(first), tick)
+}
+
+proof fn run_is_row(
+  script: Script,
+  show: Show,
+  leg: Leg,
+  course: Course,
+  machine: Projector,
+  first: Int,
+  count: Int,
+  tick: Int,
+) {
+  require is_run_stretch(script, show, leg, course, first, count), first <= tick < first + count
+  require is_at(machine, script, tick)
+
+  claim run_text(leg.name(), machine, tick) == row_text(script, tick)
+
+  rules.ticks_are_in_one_leg(script, script.leg_of(first), tick)
+  machine_is_at(machine, script, tick)
 }
 
 proof fn numbers_are_cells(ramps: [Ramp], label: [u8], row: Int, tick: Int, positions: [Int]) {
