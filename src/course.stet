@@ -75,29 +75,16 @@ pub fn Course.new(show: Show, cue: Cue, ticks: RunTicks, start: [Int]) -> Course
 
     if done % mark_ticks == 0 { marks.push(sweeps.map(sweep => sweep.end)) }
     next = follow(show, cue, done + 1, positions)
-    prove next == path(show, cue, start, done + 1)
     for axis in 0..start.size {
-      invariant sweeps.size == start.size and most_steps.size == start.size
-      invariant every other in 0..axis {
-        covers(show, cue, start, done + 1, other, sweeps[other], most_steps[other])
-      }
-
-      invariant every other in axis..start.size {
-        covers(show, cue, start, done, other, sweeps[other], most_steps[other])
-      }
-
       steps = next[axis] - positions[axis]
       sweeps[axis] = sweeps[axis].then(Sweep.straight(steps))
       most_steps[axis] = max(most_steps[axis], steps.abs())
-      prove covers(show, cue, start, done + 1, axis, sweeps[axis], most_steps[axis])
     }
 
     positions = next
   }
 
   for index, axis in show.axes {
-    invariant every other in 0..index { most_steps[other] <= show.axes[other].motor.speed }
-
     (steps, speed) = (most_steps[index], axis.motor.speed)
     if steps > speed {
       message = "{axis.name} needs {steps} steps in a tick, but its speed is {speed}"

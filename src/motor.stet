@@ -43,12 +43,6 @@ pub spec fn Motor.same_angle(self, position: Int, other: Int) -> Bool {
   position.floor_mod(@turn) == other.floor_mod(@turn)
 }
 
-pub proof fn angles_are_a_turn_apart(motor: Motor, position: Int, other: Int) {
-  require motor.same_angle(position, other)
-
-  claim position == other or (position - other).abs() >= motor.turn
-}
-
 pub proof fn angles_move_together(motor: Motor, position: Int, other: Int, steps: Int) {
   require motor.same_angle(position, other)
 

@@ -224,9 +224,7 @@ fn goals_of(show: Show) -> List<Goal> {
   claim if succeeds { result.size == show.cues.size and are_goals(show, result) }
 
   var goals = List<Goal>()
-  for index, cue in show.cues {
-    invariant goals.size == index and are_goals(show, goals)
-
+  for cue in show.cues {
     goal = goal_of(show, cue, goals.last())
     goals.push(goal)
   }
@@ -343,11 +341,8 @@ fn projector_in_run(show: Show, course: Course, from: [Position], tick: Int) -> 
   claim result.move == run_move(show, course.cue, from, tick) and result.ticks_done() == 1
 
   start = from.map(Int)
-  prove start == from
   before = course.before(show, tick, start).map(at => Position(at))
-  prove before == path(show, course.cue, from, tick - 1)
   var machine = Projector.standing(show.motors(), before, show.lean)
-  prove machine.move.motors == motors_of(show)
   play_tick(edit machine, show, course, tick)
   machine
 }
@@ -370,7 +365,6 @@ pub fn play_tick(edit machine: Projector, show: Show, course: Course, tick: Size
   positions = machine.drives.map(drive => Int(drive.position))
   prove positions == machine.move.to
   targets = course.follow(show, tick, positions).map(at => Position(at))
-  prove targets == stepped(show, course.cue, tick, positions)
   machine.begin_move(targets, 1, :lit)
   machine.advance()
 }

@@ -87,7 +87,6 @@ pub proof fn motors_keep_their_limits(script: Script, axis: Int, tick: Int) {
   ticks_join(script, axis, tick)
   drive.pace_is_even(move.from[axis], move.to[axis], move.ticks, done - 1, done)
   move_keeps_limits(script, axis, tick)
-  prove drive.longest_stride(move.from[axis], move.to[axis], move.ticks) <= motor.speed
 }
 
 // Says that an axis passes an angle during a tick.
@@ -169,15 +168,6 @@ pub proof fn motors_keep_pace(script: Script, index: Int, axis: Int, tick: Int) 
   ticks_are_in_one_leg(script, index, leg.start + 1)
   ticks_join(script, axis, leg.start + 1)
   if done < leg.way.ticks() {
-    drive.pace_is_even(
-      script.move_of(tick).0.from[axis],
-      leg.targets[axis],
-      leg.way.ticks(),
-      0,
-      done,
-    )
-    prove from == script.move_of(tick).0.from[axis]
-    prove script.position(axis, tick) == drive.paced(from, leg.targets[axis], leg.way.ticks(), done)
     drive.pace_is_within_a_step(from, leg.targets[axis], leg.way.ticks(), done)
   }
 }

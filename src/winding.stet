@@ -4,7 +4,7 @@
 // turn apart. Always taking the shorter way would wind the cable up until a long unwinding was
 // forced, so the whole show is planned at once, from park to park. A run leaves no choice, so the
 // jump before it has to land where there's cable for all of it.
-import ./motor { Motor, Position, angles_are_a_turn_apart, angles_move_together }
+import ./motor { Motor, Position, angles_move_together }
 
 // What some ticks do to a motor, in steps from where it begins them.
 pub data Sweep { lowest: Int = 0, highest: Int = 0, end: Int = 0, travel: Int = 0 }
@@ -138,7 +138,6 @@ fn rooms_for(motor: Motor, stops: [Stop]) -> List<Room> {
   var rooms = List<Room>(), room = Room { first: 0, last: 0 }
   for cue, stop in stops {
     invariant rooms.size == cue and if cue > 0 { room == rooms[cue - 1] } else { room.has(0) }
-    invariant every done, each in rooms { each.suits(motor, stops[done]) }
     invariant every done in 1..cue { rooms[done].follows(rooms[done - 1], stops[done], false) }
 
     // No route is left out.
@@ -151,12 +150,12 @@ fn rooms_for(motor: Motor, stops: [Stop]) -> List<Room> {
   }
 
   for cue in reverse 1..stops.size {
-    invariant rooms.size == stops.size
     invariant every done, each in rooms { each.suits(motor, stops[done]) }
     invariant every done in 1..stops.size {
       rooms[done].follows(rooms[done - 1], stops[done], false)
     }
 
+    // Each later run can begin anywhere in the room before it.
     invariant every done in max(cue, 1)..stops.size {
       rooms[done].follows(rooms[done - 1], stops[done], true)
     }
@@ -194,15 +193,6 @@ fn room_after(motor: Motor, before: Room, stop: Stop) -> Room? {
   first = low + (stop.step - low).floor_mod(motor.turn)
   last = high - (high - stop.step).floor_mod(motor.turn)
   prove motor.same_angle(first, stop.step) and motor.same_angle(last, stop.step)
-  proof angles_are_a_turn_apart(motor, first, last)
-  prove every to in low..=high {
-    if motor.same_angle(to, stop.step) { first <= to <= last }
-  } by {
-    if motor.same_angle(to, stop.step) {
-      angles_are_a_turn_apart(motor, first, to)
-      angles_are_a_turn_apart(motor, last, to)
-    }
-  }
 
   if first <= high { Room { first, last } } else { none }
 }

@@ -86,20 +86,6 @@ pub proof fn tick_is_sound(
   require course.leads(show, from, to), 1 <= tick <= course.ticks, 0 <= axis < show.axes.size
 
   claim course.is_sound(show, from, to, tick, axis)
-
-  prove covers(
-    show,
-    course.cue,
-    from,
-    course.ticks,
-    axis,
-    course.sweeps[axis],
-    show.axes[axis].motor.speed,
-  )
-  prove gone(show, course.cue, from, tick, axis)
-    == path(show, course.cue, from, tick)[axis] - from[axis]
-  prove gone(show, course.cue, from, tick - 1, axis)
-    == path(show, course.cue, from, tick - 1)[axis] - from[axis]
 }
 
 // Says that each motor is at the same angle in both lists.
@@ -140,12 +126,6 @@ proof fn winding_leaves_path(
   if tick > 0 {
     winding_leaves_path(show, cue, start, other, tick - 1, axis)
     each = show.axes[axis].motor
-    motor.angles_move_together(
-      each,
-      start[axis],
-      other[axis],
-      gone(show, cue, start, tick - 1, axis),
-    )
     motor.winding_leaves_way(
       each,
       path(show, cue, start, tick - 1)[axis],

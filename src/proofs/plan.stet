@@ -59,7 +59,6 @@ proof fn goals_are_in_step(show: Show, goals: [Goal], axis: Int) {
   } by {
     prove goal.follows(show, goals[index - 1])
     prove stops[index - 1].step == steps_for(show, goals[index - 1].angles)[axis]
-    prove stops[index].step == steps_for(show, goal.angles)[axis]
   }
 }
 
@@ -86,10 +85,6 @@ proof fn routes_meet_goal(
   prove every axis, each in show.axes {
     stops_for(show, goals, axis)[index]
       .is_met(each.motor, if index == 0 { 0 } else { from[axis] }, to[axis])
-  }
-
-  prove every axis, target in to {
-    is_nearest(show.axes[axis].motor, target, goals[index].angles, axis)
   }
 
   if goals[index].course is some(run) {

@@ -177,7 +177,6 @@ proof fn run_is_row(
 
   claim run_text(leg.name(), machine, tick) == row_text(script, tick)
 
-  rules.ticks_are_in_one_leg(script, script.leg_of(first), tick)
   machine_is_at(machine, script, tick)
 }
 
