@@ -37,6 +37,25 @@ check_timeline slow-motors.show
 } > fast-orbit.show
 check_timeline fast-orbit.show
 
+# The longest runs: one winds the daily axis through 199 turns, and one crosses the whole calendar.
+{
+  show 16777216 16777216 2 0
+  echo "cue dusk date 2027-01-08 time 17:00 latitude -90 hold 0"
+  echo "run days date 2027-07-25 latitude 90 seconds 20000 hold 0"
+} > long-run.show
+check_timeline long-run.show
+"$PROGRAM" pictures long-run.show run --every 100000
+test "$(ls run | wc -l)" -eq 10
+
+{
+  show 16777216 16777216 0 0 | grep -v near
+  echo "home period 1e7"
+  echo "cue first date -999999-01-01 latitude 0 hold 0"
+  echo "run ages date 999999-12-31 time 23:59:59 spin off seconds 20000 hold 0"
+} > all-time.show
+check_timeline all-time.show
+"$PROGRAM" pictures all-time.show ages --every 100000
+
 { show 16777216 4096 200 1; echo "scatter 1000000"; } > many-stars.show
 "$PROGRAM" pictures many-stars.show dome
 test -s dome/*-c0.png

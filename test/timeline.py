@@ -1,7 +1,7 @@
 #!/usr/bin/env python3
 # Checks the rules on the CSV that the built program prints, as a motor controller would read it.
 # The geometry is in floating point, and shares nothing with the program.
-import csv, math, os, pathlib, subprocess, sys
+import csv, itertools, math, os, pathlib, subprocess, sys
 
 project = pathlib.Path(__file__).parent.parent
 
@@ -51,9 +51,23 @@ def check(show, axis_count, row_count):
         previous = row
 
     assert all(previous[axis] == "0" for axis in axes)
+    return rows
+
+
+# Returns the values of a column in a run, without repeats.
+def changes(rows, cue, column):
+    values = (int(row[column]) for row in rows if (row["cue"], row["phase"]) == (cue, "run"))
+    return [value for value, _ in itertools.groupby(values)]
 
 
 check(project / "shows" / "tour.show", 13, 6995)
+
+# The sun sets, the night turns forward, and Ember goes east, back west, and east again.
+rows = check(project / "shows" / "night.show", 9, 8562)
+assert changes(rows, "sunset", "Sol.open") == [1, 0]
+daily, pan = changes(rows, "night", "daily"), changes(rows, "loop", "Ember.pan")
+assert daily == sorted(daily)
+assert [is_east for is_east, _ in itertools.groupby(a < b for a, b in zip(pan, pan[1:]))] == [True, False, True]
 
 # The tuning load has nine lamps and fine gears, and is printed in many chunks.
 load = pathlib.Path("load.show")
