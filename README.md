@@ -2,7 +2,8 @@
 
 Plans shows for a homemade dome. Give it invented stars, circular orbits and cues for dates and
 latitudes, and it works out every step of a three-axis star ball and of the planet mirrors that ride
-beside it. It writes a cue sheet, a motor timeline and pictures of the dome.
+beside it, as the show jumps between cues or lets time pass. It writes a cue sheet, a motor timeline
+and pictures of the dome.
 
     stet build -o tmp/planetarium
     tmp/planetarium plan shows/tour.show                             # the cue sheet, and how much cable is used
@@ -10,7 +11,8 @@ beside it. It writes a cue sheet, a motor timeline and pictures of the dome.
     tmp/planetarium pictures shows/tour.show tmp/dome                # a PNG for each cue
     tmp/planetarium pictures shows/tour.show tmp/film --every 100    # or for every 100th tick
 
-It exits with 1 for a mistake in the show, and with 2 for a wrong option or a file that it can't use.
+It exits with 1 for a mistake in the show, and with 2 for a wrong option or a file that it can't
+use.
 
 ## The machine
 Three axes carry one another. All of them are at step 0, or *parked*, before and after a show.
@@ -54,25 +56,59 @@ degrees, and periods in days. [shows/tour.show](shows/tour.show) is a longer exa
 | `star NAME` | `ra`, `dec`, `magnitude 2`, `color white` | Its coordinates in 2000. A star named `-` has no label. |
 | `scatter N` | `seed 0` | Invents N background stars. |
 | `cue NAME` | `date`, `time 00:00`, `latitude`, `hold 5` | The time is local mean time, and the hold is in seconds. |
-| `revisit NAME` | `hold 5` | Returns to an earlier cue. |
+| `revisit NAME` | `hold 5` | Jumps to an earlier cue, or to the end of an earlier run. |
+| `run NAME` | `seconds`, `date`, `time`, `latitude`, `spin on`, `hold 5` | Lets time pass. A date, time or latitude that's left out stays as it was. |
 
-Names have ASCII letters, digits, `-` and `_`. The colors are white, blue, green, yellow, orange, red
-and violet.
+Names have ASCII letters, digits, `-` and `_`. The colors are white, blue, green, yellow, orange,
+red and violet.
 
-A cue may be at most 10,000,000 turns from noon on 2000-01-01, either way, of the home world's orbit,
-of its precession and of each planet's orbit. The sun has no orbit to count. Further off, rounding
-would spoil the sky, so the show is refused. A planet's collision with the home world is refused
-too, but can still be missed near that limit, from a few million turns on.
+A cue may be at most 10,000,000 turns from noon on 2000-01-01, either way, of the home world's
+orbit, of its precession and of each planet's orbit. The sun has no orbit to count. Further off,
+rounding would spoil the sky, so the show is refused. A planet's collision with the home world is
+refused too, but can still be missed near that limit, from a few million turns on.
+
+## Runs
+A jump goes straight to its cue, so one from 17:00 to 07:00 may turn the sky backward through the
+day. A run plays the time between. [shows/night.show](shows/night.show) has a sunset, a night and a
+planet's backward loop.
+
+    cue dusk date 2027-01-08 time 17:00 latitude 52
+    run dawn date 2027-01-09 time 07:00 seconds 30
+    run spring date 2027-04-09 time 02:00 spin off seconds 60 hold 10
+
+A run starts from the cue, revisit or run before it, with no jump, and may go back in time. Its
+`seconds` are rounded to ticks as a hold's are, and may come to 1,000,000 ticks. After tick k of n,
+the moment and the latitude are k/n of the way, and each motor has gone the shorter way round to its
+nearest step for that sky. The run then holds, and is a cue in every other way.
+
+`spin off` plays months without the days whirling past. The orbits and the precession still follow
+the moment, but the clock only goes from the old time of day to the new: the shorter way round, or
+forward for exactly 12 hours. So a year at noon draws the sun's figure of eight.
+
+No motor can unwind in a run, so the jump before it leaves enough cable, with extra whole turns if
+need be. Runs in a row share that one winding. Besides a collision at any tick, or a date past the
+limit, these are refused:
+
+| Mistake | What to do |
+|-|-|
+| `a run needs a cue before it` | Begin with a cue. |
+| `the run is too quick to follow` | A tick covers more than an eighth of a turn of the clock, the latitude, the precession or an orbit. Give it more seconds, or try `spin off`. |
+| `daily needs 43 steps in a tick, but its speed is 10` | Give it more seconds. |
+| `the cable of daily is too short for this run` | Let less time pass, or put a cue in the middle, so that a jump can unwind the cable. |
 
 ## The output
-A timeline's row has the tick, the cue, `jump` or `hold`, each motor's position in steps from park,
-and 1 for each lamp that's open. To play a row, set the shutters, and then step the motors to their
-positions within the tick, in any order.
+The cue sheet has a run's length under `jump s`, and `(run)` under `paced by`. A motor's `used` and
+`travel` count every tick.
+
+A timeline's row has the tick, the cue, `jump`, `run` or `hold`, each motor's position in steps from
+park, and 1 for each lamp that's open. To play a row, set the shutters, and then step the motors to
+their positions within the tick, in any order.
 
 A picture shows the dome from below, with north at the top and east on the left. It's drawn from the
 motors' positions, so coarse gears show in it. In the caption, a cue's name of over 23 characters is
 written at the size of the date, and one of over 36 as its first 33 and `...`. File names, the cue
-sheet and the timeline have the whole name.
+sheet and the timeline have the whole name. A frame within a run has that tick's date and clock
+under its name, rounded down to the minute.
 
 `pictures` deletes nothing. Once it has saved its own, it counts the other files directly in the
 folder whose names begin with digits and `-` and end in `.png`. If there are any, it names the first
@@ -94,9 +130,12 @@ cores of a shared Xeon with AVX-512:
 
 A file or a pipe takes about as long to accept that many bytes from any program.
 
+A run's sky is worked out for every tick, once to plan it, on one core, and again to print it. With
+the same motors, a run of a million ticks takes 1.6 s to plan, or 1.8 s with its timeline, in 8 MB.
+
 ## What's proved
-These hold for every show that's accepted, and every tick of it. [src/rules.stet](src/rules.stet)
-says where each motor and shutter is at a tick, and has the claims.
+These hold for every show that's accepted, and every tick of it, in runs too.
+[src/rules.stet](src/rules.stet) says where each motor and shutter is at a tick, and has the claims.
 
 - **Speed and cables.** No motor makes more steps in a tick than its speed, or passes either end of
   its cable. A cable's ends are never rounded outward. Reading the numbers from the show is only
@@ -107,28 +146,35 @@ says where each motor and shutter is at a tick, and has the claims.
   The first leaves 1.5 seconds of arc for the table's own error, which is only tested, and could use
   about a third of that.
 - **Pace.** The legs go from park through each cue and back, each from where and when the last one
-  ended. A jump takes the fewest ticks that its slowest motor can. Every motor keeps within a step
-  of an even pace, is at its target on the last tick, and stands still for the hold. The show ends
-  with every lamp shut. How long a hold lasts is only tested.
+  ended. A jump takes the fewest ticks that its slowest motor can. In it, every motor keeps within a
+  step of an even pace, and is at its target on the last tick. The motors stand still for a hold.
+  The show ends with every lamp shut. How long a hold lasts is only tested.
 - **Revisits.** In the holds of a cue and of its revisits, each motor is on the same step of its
   turn and each shutter is the same, however the cables are wound.
 - **The nearest step.** At a cue, each motor is on the step nearest to the angle that's worked out
   for it. Working out that angle is only tested. Two steps tie if the angle is halfway between them,
-  to within 2^-33 of a turn. A motor's route is only refused if its cable reaches no nearest step.
+  to within 2^-33 of a turn. With no run, a motor's route is only refused if its cable reaches no
+  nearest step.
+- **Runs.** At every tick of a run, each motor is on the step nearest to the angle that's worked out
+  for that tick, and has gone there the shorter way round, or the positive way on a tie. The run
+  ends on its cue's steps. A cable is only refused if no winding has room for the reach that's
+  measured for each run, and every run has passed the check that it's not too quick. That check
+  itself, and working out a tick's moment and angles, are only tested. It's also only tested that
+  the reach and speed that are measured for a run are no more than it needs.
 - **The limit on dates.** No cue is further from 2000 than the last second that's worked out for
   the home world, the precession and each planet, and the limit refuses no other show. Working out
   that second from a period, and counting a date's seconds, are only tested.
-- **The timeline.** The rows that are printed for any run of ticks are exactly those positions and
+- **The timeline.** The rows that are printed for any span of ticks are exactly those positions and
   shutters in decimal, with each one's tick, cue and phase. That covers the skipped ticks, the
-  odometers and the vector code. The header, and dealing the runs out to the cores and writing them
+  odometers and the vector code. The header, and dealing the spans out to the cores and writing them
   in order, are only tested.
 
 Of the pictures, it's only proved that the projector they're drawn from has those same positions and
-shutters, and that the program removes no file and writes none except where it saves a picture. Which
-names it saves is only tested.
+shutters, and that the program removes no file and writes none except where it saves a picture.
+Which names it saves is only tested.
 
-The proofs are about runs that finish. Arithmetic, indexes and `require` lines that aren't proved are
-checked as the program runs.
+The proofs are about commands that finish. Arithmetic, indexes and `require` lines that aren't
+proved are checked as the program runs.
 
 ## What's only tested
 - The whole printed timeline keeps the speed, cable, shutter and pace rules, going by the limits
@@ -137,6 +183,9 @@ checked as the program runs.
 - At a cue, each motor is within half a step of a sky that the test works out for itself, and a star
   or a beam is within those half steps of its place on the dome. The calendar, the orbits and
   sidereal time are also checked against known values, and the sun against the clock on any world.
+- The same half step holds in each printed row of a run, with the spin on or off. A show with runs
+  is accepted with just the speed and cable that it uses, and its cue sheet has the timeline's cable
+  and travel. A tick may cover exactly an eighth of a turn, and not a second more.
 - For any periods and date, a show is refused just when a cue is over 10,000,000 turns away, to the
   second. Otherwise the ball, the sun and a distant planet are within half a step, plus 2e-8 of a
   turn for rounding, of turns that are counted in whole numbers.
@@ -148,8 +197,8 @@ checked as the program runs.
 - `pictures` leaves every other file in its folder as it was, and counts just the leftovers.
 - A revisit has the same directions with its cables wound differently, and the same picture in
   examples.
-- No other choice of turns travels less, or as little while staying nearer to park, compared with
-  trying them all on small shows.
+- No other choice of turns travels less, compared with trying them all on small shows. With no run,
+  none travels as little while staying nearer to park.
 - A show is accepted if its cables are long enough, and a mistake in one is named.
 
 The plain versions of the timeline and the pictures are in src/plain_*.tests. To change what the

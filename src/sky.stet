@@ -1,5 +1,5 @@
-// Works out where each axis has to point for a date. This runs once for each cue, so it can afford
-// floating point, which distant dates need.
+// Works out where each axis has to point for a date. Only a cue or a tick of a run needs this, so
+// it can afford floating point, which distant dates need.
 //
 // Directions are in the star ball's own frame: the home world orbits in the xy plane, and x points
 // to the spring equinox of the epoch.
