@@ -276,7 +276,7 @@ fn route(show: Show, index: Size, goals: [Goal]) -> List<Position> {
   axis = show.axes[index]
   stops = goals.map(goal => Stop {
     step: axis.motor.nearest_step(goal.angles[index]),
-    sweep: goal.course.map(course => course.sweeps[index]),
+    sweep: goal.course.map(course => Frozen.of(course.sweeps[index])),
   })
 
   prove stops == stops_for(show, goals, index)

@@ -24,7 +24,7 @@ pub fn Sweep.then(self, next: Sweep) -> Sweep {
 }
 
 // The step within a turn that a cue needs, and the sweep that gets there if the cue is a run.
-pub data Stop { step: Position, sweep: Sweep? = none }
+pub data Stop { step: Position, sweep: Frozen<Sweep>? = none }
 
 // No winding gets through the cue that has this index.
 pub data OutOfReach { cue: Int }

@@ -106,7 +106,7 @@ test "nor does one in any show of four cues, with up to six steps in a turn" {
 
 // A run that goes straight, after a stop at this step.
 fn straight(from: Int, end: Int) -> Stop {
-  Stop { step: (from + end).floor_mod(360), sweep: Sweep.straight(end) }
+  Stop { step: (from + end).floor_mod(360), sweep: Frozen.of(Sweep.straight(end)) }
 }
 
 test "the jump before a run makes the whole turns that it needs, and no other jump does" {
@@ -115,7 +115,7 @@ test "the jump before a run makes the whole turns that it needs, and no other ju
 }
 
 test "a run needs cable for its furthest point, and not just for its end" {
-  stops = [Stop { step: 170 }, Stop { step: 170, sweep: Sweep { highest: 101 } }]
+  stops = [Stop { step: 170 }, Stop { step: 170, sweep: Frozen.of(Sweep { highest: 101 }) }]
   expect route(in_degrees(-270, 271), stops) == [170, 170]
   expect route(in_degrees(-270, 270), stops) == [-190, -190]
 }
@@ -156,7 +156,10 @@ fn stops_of(first: Tenth, drawn: DrawnStops) -> List<Stop> {
       :run(out, back, is_up) => {
         sign = if is_up { 1 } else { -1 }
         sweep = Sweep.straight(sign * out).then(Sweep.straight(-sign * back))
-        Stop { step: (stops[stops.size - 1].step + sweep.end).floor_mod(10), sweep }
+        Stop {
+          step: (stops[stops.size - 1].step + sweep.end).floor_mod(10),
+          sweep: Frozen.of(sweep),
+        }
       }
     })
   }

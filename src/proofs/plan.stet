@@ -33,7 +33,11 @@ spec fn stops_for(show: Show, goals: [Goal], axis: Int) -> List<Stop> {
 
   goals.map(goal => Stop {
     step: show.axes[axis].motor.nearest_step(goal.angles.get(axis) else 0),
-    sweep: if goal.course is some(course) { course.sweeps.get(axis) } else { none },
+    sweep: if goal.course is some(course) {
+      course.sweeps.get(axis).map(sweep => Frozen.of(sweep))
+    } else {
+      none
+    },
   })
 }
 
