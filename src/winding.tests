@@ -195,3 +195,34 @@ test "with runs too, no route travels less, or gets further before it's refused"
 
   expect travel + from.abs() == least_travel_with_runs(motor, 0, stops)
 }
+
+// Says that the runs at the start of these stops stay on the cable, if they begin at `from`.
+fn runs_fit(motor: Motor, from: Int, stops: [Stop]) -> Bool {
+  sweep = stops.first()?.sweep else return true
+  motor.low <= from + sweep.lowest
+    and from + sweep.highest <= motor.high
+    and runs_fit(motor, from + sweep.end, stops[1..])
+}
+
+test "a jump only makes a whole turn if the runs after it wouldn't fit with one fewer" (
+  below: Reach,
+  above: Reach,
+  first: Tenth,
+  drawn: DrawnStops,
+) {
+  (motor, stops) = (Motor(10, 1, -below, above), stops_of(first, drawn))
+  positions = route(motor, stops) catch OutOfReach { .. } { return }
+  var from = 0
+  for cue, to in positions {
+    if stops[cue].sweep is none and (to - from).abs() >= 10 {
+      expect not runs_fit(motor, to - 10 * (to - from).sign(), stops[cue + 1..])
+    }
+
+    from = to
+  }
+}
+
+test "a cable that a run has wound stays wound, though unwinding would cost no travel" {
+  stops = [Stop { step: 0 }, straight(0, 1090), Stop { step: 5 }, Stop { step: 5 }]
+  expect route(in_degrees(0, 1440), stops) == [0, 1090, 1085, 1085]
+}
