@@ -33,12 +33,15 @@ pub data Cue {
   when: LocalTime,
   latitude: F64,
   hold_ticks: Hold,
-  run: Frozen<Run>? = none,  // A cue with no run is reached by a jump.
-}
+  run: Frozen<Run>? = none,       // A cue with no run is reached by a jump.
+  jump_ticks: JumpTicks? = none,  // How long that takes, if it's timed.
+} where run is none or jump_ticks is none
 
-const most_run_ticks = 1_000_000
+// For a run, or a timed jump.
+const most_ticks = 1_000_000
 
-pub type RunTicks = Int where 1 <= it <= most_run_ticks
+pub type RunTicks = Int where 1 <= it <= most_ticks
+pub type JumpTicks = Int where 1 <= it <= most_ticks
 
 // How time passes on the way to a cue, from the time and latitude of the one before.
 pub data Run { since: LocalTime, from_latitude: F64, ticks: RunTicks, spin: Spin }
@@ -152,7 +155,8 @@ fn Draft.add(edit self, edit statement: Statement) {
     :cue | :run => {
       if @cue_indexes.has(statement.subject) { fail duplicate(statement) }
       cue = if statement.keyword == :cue {
-        read_cue(edit statement, @rate else default_rate)
+        untimed = read_cue(edit statement, @rate else default_rate)
+        Cue { ..untimed, jump_ticks: read_jump(edit statement, @rate else default_rate) }
       } else {
         before = @cues.last() else fail statement.mistake("a run needs a cue before it")
         read_run(edit statement, @rate else default_rate, before)
@@ -166,7 +170,8 @@ fn Draft.add(edit self, edit statement: Statement) {
         else fail statement.mistake("no earlier cue is called \"{statement.subject}\"")
 
       hold_ticks = read_hold(edit statement, @rate else default_rate)
-      @cues.push(Cue { ..@cues[index], line: statement.line, hold_ticks, run: none })
+      jump_ticks = read_jump(edit statement, @rate else default_rate)
+      @cues.push(Cue { ..@cues[index], line: statement.line, hold_ticks, run: none, jump_ticks })
     }
   }
 }
@@ -294,11 +299,19 @@ fn read_cue(edit statement: Statement, rate: Int, before: read Cue? = none) -> C
 fn read_run(edit statement: Statement, rate: Int, before: Cue) -> Cue {
   cue = read_cue(edit statement, rate, before)
   ticks = RunTicks.of(read_ticks(edit statement, "seconds", rate, none))
-    else fail statement.mistake("a run may last at most {most_run_ticks} ticks")
+    else fail statement.mistake("a run may last at most {most_ticks} ticks")
 
   spin = statement.setting<Spin>("spin", "on or off", :on, Spin.from_name)
   run = Run { since: before.when, from_latitude: before.latitude, ticks, spin }
   Cue { ..cue, run: Frozen.of(run) }
+}
+
+fn read_jump(edit statement: Statement, rate: Int) -> JumpTicks? {
+  if not statement.has("jump") { return none }
+  ticks = JumpTicks.of(read_ticks(edit statement, "jump", rate, none))
+    else fail statement.mistake("a jump may last at most {most_ticks} ticks")
+
+  ticks
 }
 
 // Every cue stands still for at least a tick, so that its shutters don't depend on the jump to it.

@@ -83,6 +83,11 @@ test "a wrong line is named" {
     ("run b seconds 20000.011", "a run may last at most 1000000 ticks"),
     ("run b seconds 1 spin no", `spin must be on or off, not "no"`),
     ("cue b date 2027-01-08 latitude 0 spin off", `cue has no setting called "spin"`),
+    ("cue b date 2027-01-08 latitude 0 jump 20000.02", "a jump may last at most 1000000 ticks"),
+    ("revisit a jump 20000.011", "a jump may last at most 1000000 ticks"),
+    ("revisit a jump -1", "jump must be a number from 0 to 1000000"),
+    ("revisit a jump nan", "jump must be a number from 0 to 1000000"),
+    ("run b time 18:00 seconds 20 jump 5", `run has no setting called "jump"`),
   )
   expect mistake_in(degree_motors + one_cue + line)
     .starts_with("line {6 + line.lines().size}: {message}")
@@ -119,4 +124,19 @@ test "a run's latitude goes evenly, and ends just where it was written" {
   expect [0, 1, 2, 3].map(tick => run.after_tick(tick).1.to_fixed(3))
     == ["52.000", "39.025", "26.050", "13.075"]
   expect run.after_tick(4).1 == 0.1
+}
+
+test "a jump's time is rounded as a run's is, and belongs to its own line" {
+  show = Show.parse(
+    degree_motors + """
+      cue dusk date 2027-01-08 latitude 52 jump 20.507
+      run south latitude -20 seconds 1
+      revisit dusk
+      revisit dusk jump 0
+      revisit south jump 0.05
+      cue dawn date 2027-01-09 latitude 52
+      revisit dawn jump 20000.009
+      """
+  )
+  expect show.cues.map(cue => cue.jump_ticks) == [1025, none, none, 1, 3, none, 1_000_000]
 }

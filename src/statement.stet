@@ -60,6 +60,9 @@ pub fn Statement.name(self) -> Name {
   @subject
 }
 
+// Says that a setting is given, and hasn't been read yet.
+pub fn Statement.has(self, name: Str) -> Bool { @unread.has(name) }
+
 // Reads a setting, which is required unless it has a default. `expected` describes what `parse`
 // accepts.
 pub fn Statement.setting<T: Copy + Owned>(
