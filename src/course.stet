@@ -4,7 +4,6 @@ part proofs/course
 import ./aim
 import ./motor
 import ./show { Cue, RunTicks, Show }
-import ./statement { Mistake }
 import ./winding { Sweep }
 
 // A run's positions would fill the memory, so they're worked out again when they're played. Only
@@ -85,11 +84,7 @@ pub fn Course.new(show: Show, cue: Cue, ticks: RunTicks, start: [Int]) -> Course
   }
 
   for index, axis in show.axes {
-    (steps, speed) = (most_steps[index], axis.motor.speed)
-    if steps > speed {
-      message = "{axis.name} needs {steps} steps in a tick, but its speed is {speed}"
-      fail Mistake { line: cue.line, message }
-    }
+    if most_steps[index] > axis.motor.speed { fail axis.too_slow(cue, most_steps[index]) }
   }
 
   Course { cue, ticks, sweeps, marks }

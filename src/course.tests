@@ -1,4 +1,5 @@
 import ./helpers { degree_motors }
+import ./statement { Mistake }
 
 const dusk = "cue dusk date 2027-01-08 time 17:00 latitude 52\n"
 

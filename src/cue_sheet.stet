@@ -23,7 +23,11 @@ fn cue_table(show: Show, legs: [Leg]) -> Text {
       leg.cue.map(cue => "{cue.latitude}") else "",
       seconds(show, leg.way.ticks()),
       match leg.way {
-        :jump(jump) => if jump.slowest is some(axis) { show.axes[axis].name } else { "-" }
+        :jump(jump) => match jump.paced_by {
+          :slowest(axis) => show.axes[axis].name
+          :setting => "(timed)"
+          :nothing => "-"
+        }
         :run(_) => "(run)"
       },
       seconds(show, leg.arrival()),

@@ -10,7 +10,7 @@ import ./motor { Motor, Position }
 import ./projector { Projector }
 import ./rules { Script, run_move }
 import ./run_limit
-import ./show { Axis, Cue, Hold, Show }
+import ./show { Axis, Cue, Hold, JumpTicks, Show }
 import ./statement { Mistake }
 import ./winding { Stop, Sweep }
 
@@ -68,45 +68,78 @@ pub fn total_ticks(legs: [Leg]) -> Int {
   last.end()
 }
 
-// How long a jump takes, and which axis needs all of that time. It has none if nothing moves.
-pub data Pace { ticks: Size, slowest: Size? }
+pub data Pace { ticks: Size, paced_by: Pacer }
 
-// Says that every motor has time to arrive, and that the slowest couldn't arrive a tick sooner.
-pub spec fn Pace.suits(self, motors: [Motor], from: [Position], to: [Position]) -> Bool {
+// What decides a jump's length: the axis that needs all of it, the show's `jump` setting, or
+// nothing, if it has no setting and nothing moves.
+pub type Pacer = slowest(Size) | setting | nothing
+
+pub spec fn can_arrive(motors: [Motor], from: [Position], to: [Position], ticks: Int) -> Bool {
   from.size == motors.size
     and to.size == motors.size
-    and (every axis, motor in motors { (to[axis] - from[axis]).abs() <= @ticks * motor.speed })
-    and match @slowest {
-      some(axis) =>
-        axis < motors.size and (to[axis] - from[axis]).abs() > (@ticks - 1) * motors[axis].speed
-      none => @ticks == 0
-    }
+    and every axis, motor in motors { (to[axis] - from[axis]).abs() <= ticks * motor.speed }
 }
 
-fn pace(motors: [Motor], from: [Position], to: [Position]) -> Pace {
-  require from.size == motors.size, to.size == motors.size
-  claim result.suits(motors, from, to)
+// Says that every motor has time to arrive. A timed jump takes the ticks that it's given, and in
+// any other the slowest motor couldn't arrive a tick sooner.
+pub spec fn Pace.suits(
+  self,
+  motors: [Motor],
+  from: [Position],
+  to: [Position],
+  given: JumpTicks?,
+) -> Bool {
+  can_arrive(motors, from, to, @ticks) and match @paced_by {
+    :slowest(axis) => given is none
+      and axis < motors.size
+      and (to[axis] - from[axis]).abs() > (@ticks - 1) * motors[axis].speed
+    :setting => given is some(ticks) and @ticks == ticks
+    :nothing => given is none and @ticks == 0
+  }
+}
 
-  var found = Pace { ticks: 0, slowest: none }
-  for axis, motor in motors {
-    ticks = motor.ticks_between(from[axis], to[axis])
-    if ticks > found.ticks { found = Pace { ticks, slowest: axis } }
+fn quickest_pace(show: Show, from: [Position], to: [Position]) -> Pace {
+  require from.size == show.axes.size, to.size == show.axes.size
+  claim result.suits(motors_of(show), from, to, none)
+
+  var found = Pace { ticks: 0, paced_by: :nothing }
+  for axis, each in show.axes {
+    ticks = each.motor.ticks_between(from[axis], to[axis])
+    if ticks > found.ticks { found = Pace { ticks, paced_by: :slowest(axis) } }
   }
 
   found
 }
 
+// Refuses a timed jump that a motor can't keep up with, and no other.
+fn pace_to(show: Show, cue: Cue, from: [Position], to: [Position]) -> Pace {
+  require from.size == show.axes.size, to.size == show.axes.size
+
+  spec motors = motors_of(show)
+  claim if succeeds { result.suits(motors, from, to, cue.jump_ticks) }
+  claim fails == (cue.jump_ticks is some(given) and not can_arrive(motors, from, to, given))
+
+  quickest = quickest_pace(show, from, to)
+  ticks = cue.jump_ticks else return quickest
+  if quickest.paced_by is :slowest(axis) and ticks < quickest.ticks {
+    fail show.axes[axis].too_slow(cue, (to[axis] - from[axis]).abs().ceil_div(ticks))
+  }
+
+  Pace { ticks, paced_by: :setting }
+}
+
 pub spec fn motors_of(show: Show) -> List<Motor> { show.axes.map(axis => axis.motor) }
 
-// Says that a leg begins at this place and time, and ends on the cables. A jump takes its slowest
-// motor's time, and a run plays just as its cue says.
+// Says that a leg begins at this place and time, and ends on the cables. A jump takes the
+// time that its cue gives, or else its slowest motor's, and a run plays just as its cue says.
 pub spec fn Leg.follows(self, show: Show, from: [Position], start: Int) -> Bool {
   @start == start
     and from.size == show.axes.size
     and @targets.size == show.axes.size
     and (every axis, motor in motors_of(show) { motor.low <= @targets[axis] <= motor.high })
     and match @way {
-      :jump(jump) => @cue?.run is none and jump.suits(motors_of(show), from, @targets)
+      :jump(jump) =>
+        @cue?.run is none and jump.suits(motors_of(show), from, @targets, @cue?.jump_ticks)
       :run(course) =>
         @cue is some(cue) and is_course_of(show, cue, course) and course.leads(show, from, @targets)
     }
@@ -163,19 +196,16 @@ pub fn legs_of(show: Show) -> List<Leg> {
   claim if succeeds { date_limit.is_kept(show) }
 
   date_limit.check(show)
-  motors = show.motors()
   goals = goals_of(show)
   var routes = List<List<Position>>()
-  for axis in 0..motors.size {
+  for axis in 0..show.axes.size {
     invariant routes.size == axis
     invariant every done, positions in routes { is_route(show, positions, goals, done) }
 
     routes.push(route(show, axis, goals))
   }
 
-  parked = List<Position>.filled(motors.size, 0)
-  prove motors == motors_of(show)
-
+  parked = List<Position>.filled(show.axes.size, 0)
   var legs = List<Leg>(), from = copy parked, start: Tick = 0
   for index, cue in show.cues {
     invariant shows_its_cues(show, legs)
@@ -190,27 +220,27 @@ pub fn legs_of(show: Show) -> List<Leg> {
       from == legs[index - 1].targets and start == legs[index - 1].end()
     }
 
-    invariant from.size == motors.size
+    invariant from.size == show.axes.size
     invariant if index > 0 {
       every axis, position in from { position == routes[axis][index - 1] }
     }
 
     targets: List<Position> = routes.map(positions => positions[index])
     proof routes_meet_goal(show, goals, routes, index, from, targets)
-    way = way_to(motors, goals[index], from, targets)
+    way = way_to(show, cue, goals[index], from, targets)
     legs.push(Leg { cue, targets, start, way, hold_ticks: cue.hold_ticks })
     prove legs[index].follows(show, from, start)
     start = next_start(legs[index], cue.line)
     from = targets
   }
 
-  way = Way.jump(pace(motors, from, parked))
+  way = Way.jump(quickest_pace(show, from, parked))
   legs.push(Leg { cue: none, targets: parked, start, way, hold_ticks: 1 })
   legs
 }
 
-fn way_to(motors: [Motor], goal: Goal, from: [Position], to: [Position]) -> Way {
-  if goal.course is some(course) { :run(course) } else { :jump(pace(motors, from, to)) }
+fn way_to(show: Show, cue: Cue, goal: Goal, from: [Position], to: [Position]) -> Way {
+  if goal.course is some(course) { :run(course) } else { :jump(pace_to(show, cue, from, to)) }
 }
 
 fn next_start(leg: Leg, line: Int) -> Tick {

@@ -16,8 +16,25 @@ test "each jump is paced by its slowest axis, and the show ends parked" {
     "again [45, -49, 0] 59 60",
     "(park) [0, 0, 0] 65 66",
   ]
-  expect legs.map(leg => if leg.way is :jump(jump) { jump.slowest else 9 } else { -1 })
-    == [1, 0, 9, 0]
+  expect legs.filter_map(leg => if leg.way is :jump(jump) { jump.paced_by } else { none })
+    == [:slowest(1), :slowest(0), :nothing, :slowest(0)]
+}
+
+// The latitude needs 5 ticks for its 45 steps, and the daily axis 3 for its 80.
+test "a timed jump may be as short as its slowest motor allows, and not a tick shorter" {
+  cue = "rate 1\ncue a date 2000-01-01 time 12:00 latitude 45"
+  expect legs_in("{cue} jump 5")[0].way is :jump(Pace { ticks: 5, paced_by: :setting })
+  expect legs_in("{cue} jump 4") fails Mistake {
+    line: 7,
+    message: "latitude needs 12 steps in a tick, but its speed is 10",
+  }
+}
+
+test "of the motors that are too slow for a timed jump, the one that needs longest is named" {
+  expect legs_in("cue a date 2000-01-01 time 12:00 latitude 15 jump 0") fails Mistake {
+    line: 6,
+    message: "daily needs 80 steps in a tick, but its speed is 30",
+  }
 }
 
 test "a cue that can't be shown is refused" {

@@ -25,6 +25,12 @@ pub data Planet { name: Text, orbit: Orbit, color: Color }
 
 pub data Axis { name: Text, motor: Motor }
 
+// The mistake in a run or a timed jump that needs more steps in a tick than the motor can make.
+pub fn Axis.too_slow(self, cue: Cue, steps: Int) -> Mistake {
+  message = "{@name} needs {steps} steps in a tick, but its speed is {@motor.speed}"
+  Mistake { line: cue.line, message }
+}
+
 pub type Hold = Int where 1 <= it <= 1 << 40
 
 pub data Cue {
