@@ -1,6 +1,7 @@
 // Draws whole shows, with any gearing and up to nine lamps. Each keeps the numbers that it was
 // written from, so that a test needn't trust the program's reading of them.
 import sim
+import ./plan
 import ./show { Show }
 
 // The cable's ends are in degrees.
@@ -17,6 +18,7 @@ pub data Visit {
   latitude: F64,
   hold: Int,
   run: Lapse? = none,
+  jump: Int? = none,
 }
 
 pub data Lapse { ticks: Int, spins: Bool }
@@ -77,6 +79,19 @@ pub fn Drawn.with_runs(lamps: Lamps) -> Drawn {
   Drawn { ..drawn, gears, visits }
 }
 
+// Times most of its jumps, some with no tick to spare and some with many.
+pub fn Drawn.timed(self) -> Drawn {
+  legs = plan.legs_of(@show()) catch _ { panic("a drawn show is accepted") }
+  var visits = copy @visits
+  for index, edit visit in visits {
+    if visit.run is none and Sim.below(4) < 3 {
+      visit.jump = max(legs[index].way.ticks(), 1) + sim.one_of([0, 1, whole(0, 600)])
+    }
+  }
+
+  Drawn { ..self, visits }
+}
+
 // No year is under 50 days, so 60 ticks are enough for any of these.
 fn run_from(before: Visit, name: Str) -> Visit {
   (end, ticks) = (Visit { ..visit(name), year: before.year }, whole(60, 300))
@@ -122,7 +137,7 @@ fn visit(name: Str) -> Visit {
   }
 }
 
-// `more` has any other lines, such as stars. A hold's seconds are also its ticks.
+// `more` has any other lines, such as stars. A hold's or a jump's seconds are also its ticks.
 pub fn Drawn.show(self, more: Str = "") -> Show {
   var text = "rate 1\nhome radius {@home.radius} period {@home.period} phase {@home.phase}"
   text += " obliquity {@obliquity} precession {@precession}\n"
@@ -140,13 +155,14 @@ pub fn Drawn.show(self, more: Str = "") -> Show {
   }
 
   for index, visit in @visits {
+    jump = visit.jump.map(ticks => " jump {ticks}") else ""
     if @visits[..index].any(earlier => earlier.name == visit.name) {
-      text += "revisit {visit.name} hold {visit.hold}\n"
+      text += "revisit {visit.name}{jump} hold {visit.hold}\n"
     } else {
       text += if visit.run is some(run) {
         "run {visit.name} seconds {run.ticks} spin {if run.spins { "on" } else { "off" }}"
       } else {
-        "cue {visit.name}"
+        "cue {visit.name}{jump}"
       }
 
       text += " date {visit.year}-{visit.month.zero_pad(2)}-{visit.day.zero_pad(2)}"

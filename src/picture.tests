@@ -227,3 +227,11 @@ test "so is a frame within a run" (lamps: Lamps) {
   run = plan.legs_of(show)[1]
   check_against_plain(show, [run.start + 1 + Sim.below(run.way.ticks())])
 }
+
+test "a frame of a timed jump is captioned as any jump's, even if nothing moves" {
+  set_time_limit(120s)
+  show =
+    show_of("sun Sol\ncue noon date 2027-06-21 time 12:00 latitude 52 jump 9\nrevisit noon jump 2")
+  legs = plan.legs_of(show)
+  check_against_plain(show, [legs[0].arrival() / 2, legs[1].arrival()])
+}

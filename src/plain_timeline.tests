@@ -17,7 +17,7 @@ pub fn play<E>(show: Show, legs: [Leg], visit: fn(Projector, Span) fails E) {
   for leg in legs {
     lighting: Lighting = if leg.cue is none { :dark } else { :lit }
     if leg.way is :jump(jump) and jump.ticks > 0 {
-      machine.begin_move(leg.targets, jump.ticks, lighting)
+      machine.begin_move(leg.targets, leg.cue?.jump_ticks else jump.ticks, lighting)
     }
 
     for tick in leg.start + 1..=leg.arrival() {

@@ -123,6 +123,11 @@ test "nor does one in a show with runs, whose motors only just manage them" (lam
   check_harmless(drawn)
 }
 
+test "nor does one in a show with timed jumps" (lamps: Lamps) {
+  set_time_limit(120s)
+  check_harmless(Drawn(lamps, slowest: 100).timed())
+}
+
 test "a motor that's a step too slow for a run is named" (lamps: Lamps) {
   set_time_limit(120s)
   var drawn = Drawn.with_runs(lamps)
@@ -154,24 +159,25 @@ test "the cue sheet's used cable and travel are the timeline's" (lamps: Lamps) {
   }
 }
 
-test "each jump keeps an even pace, takes its slowest motor's time and is followed by its hold" (
-  lamps: Lamps,
-) {
-  set_time_limit(120s)
-  drawn = Drawn(lamps, slowest: 200)
+// Returns the fewest ticks in which every motor can make a jump.
+fn fewest_ticks(drawn: Drawn, from: [Int], to: [Int]) -> Int {
+  var fewest = 0
+  for axis, gear in drawn.gears {
+    fewest = max(fewest, (to[axis] - from[axis]).abs().ceil_div(gear.speed))
+  }
+
+  fewest
+}
+
+fn check_pace(drawn: Drawn) {
   rows = rows_of(drawn)
   var start = 0
-  for (name, hold) in drawn.visits.map(visit => (visit.name, visit.hold)) + [("(park)", 1)] {
+  visits = drawn.visits.map(visit => (visit.name, visit.jump, visit.hold))
+  for (name, jump, hold) in visits + [("(park)", none, 1)] {
     ticks = rows[start + 1..].find_where(row => row.is_hold) else panic("a jump ends in a hold")
     (from, to) = (rows[start].positions, rows[start + ticks].positions)
     expect rows[start + 1..start + ticks + hold + 1].all(row => row.cue == name)
-    expect List
-        .filled_by(
-          from.size,
-          axis => (to[axis] - from[axis]).abs().ceil_div(drawn.gears[axis].speed),
-        )
-        .max()
-      == ticks
+    expect ticks == (jump else fewest_ticks(drawn, from, to))
     for done in 1..=ticks {
       for axis, position in rows[start + done].positions {
         expect ((position - from[axis]) * ticks - (to[axis] - from[axis]) * done).abs() < ticks
@@ -183,4 +189,39 @@ test "each jump keeps an even pace, takes its slowest motor's time and is follow
   }
 
   expect start == rows.size - 1
+}
+
+test "each jump keeps an even pace, takes its slowest motor's time and is followed by its hold" (
+  lamps: Lamps,
+) {
+  set_time_limit(120s)
+  check_pace(Drawn(lamps, slowest: 200))
+}
+
+test "a timed jump takes its own time instead" (lamps: Lamps) {
+  set_time_limit(120s)
+  check_pace(Drawn(lamps, slowest: 200).timed())
+}
+
+test "one that's a tick too short is refused" (lamps: Lamps) {
+  var drawn = Drawn(lamps, slowest: 200)
+  legs = plan.legs_of(drawn.show())
+  index = Sim.below(drawn.visits.size)
+  from = legs[(index - 1).floor_mod(legs.size)].targets
+  fewest = fewest_ticks(drawn, from.map(Int), legs[index].targets.map(Int))
+  if fewest < 2 { return }
+  drawn.visits[index].jump = fewest - 1
+  show = drawn.show()
+  line = show.cues[index].line
+  expect plan.legs_of(show) fails Mistake { line: some(line), .. }
+}
+
+test "timing jumps changes no row of a hold or a run, but for its tick" (
+  lamps: Lamps,
+  has_runs: Bool,
+) {
+  set_time_limit(120s)
+  drawn = if has_runs { Drawn.with_runs(lamps) } else { Drawn(lamps, slowest: 100) }
+  expect rows_of(drawn.timed()).filter(row => row.is_hold or row.is_run)
+    == rows_of(drawn).filter(row => row.is_hold or row.is_run)
 }

@@ -21,6 +21,13 @@ test "so do shows with runs, wherever a chunk begins in one" (lamps: Lamps) {
   check_against_plain(Drawn.with_runs(lamps).show())
 }
 
+test "so do shows with timed jumps, in which a motor may wait many ticks for a step" (
+  lamps: Lamps,
+) {
+  set_time_limit(120s)
+  check_against_plain(Drawn(lamps, slowest: 100).timed().show())
+}
+
 const tour: Str = embed "../shows/tour.show"
 
 test "the example show matches the plain timeline" { check_against_plain(Show.parse(tour)) }

@@ -56,6 +56,20 @@ test "$(ls run | wc -l)" -eq 10
 check_timeline all-time.show
 "$PROGRAM" pictures all-time.show ages --every 100000
 
+# The longest timed jumps: one unwinds 199 turns for a run, one makes a single step, and one none.
+{
+  show 16777216 16777216 2 0
+  echo "cue dusk date 2027-01-08 time 17:00 latitude -90 hold 0"
+  echo "run days date 2027-07-25 latitude 90 seconds 40 hold 0"
+  echo "revisit dusk jump 20000 hold 0"
+  echo "run again date 2027-07-25 seconds 40 hold 0"
+  echo "cue nudge date 2027-07-25 time 17:00 latitude -89.99998 jump 20000 hold 0"
+  echo "revisit nudge jump 20000 hold 0"
+} > long-jumps.show
+check_timeline long-jumps.show
+"$PROGRAM" pictures long-jumps.show jumps --every 100000
+test "$(ls jumps | wc -l)" -eq 30
+
 { show 16777216 4096 200 1; echo "scatter 1000000"; } > many-stars.show
 "$PROGRAM" pictures many-stars.show dome
 test -s dome/*-c0.png
