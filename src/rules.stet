@@ -147,7 +147,7 @@ pub proof fn ends_parked(script: Script, axis: Int, lamp: Int) {
 
 // Rule 4. In a jump each motor is within a step of an even pace, which brings it to its target on
 // the last tick. It stands still for the hold, after a run too. `is_plan` says that the jump
-// couldn't be shorter.
+// couldn't be shorter, unless it's timed.
 pub proof fn motors_keep_pace(script: Script, index: Int, axis: Int, tick: Int) {
   require script.is_planned(), script.has_axis(axis), 0 <= index < script.legs.size
   require script.legs[index].has(tick)
@@ -223,6 +223,19 @@ pub proof fn runs_follow_the_sky(script: Script, index: Int, axis: Int, done: In
   ticks_are_in_one_leg(script, index, tick)
   ticks_join(script, axis, tick)
   run_tick_is_sound(script, index, axis, done)
+}
+
+// Rule 12. A timed jump takes just its cue's ticks. After the last of them, each motor is where it
+// stays for the hold.
+pub proof fn timed_jumps_take_their_time(script: Script, index: Int, axis: Int, ticks: Int) {
+  require script.is_planned(), script.has_axis(axis), 0 <= index < script.show.cues.size
+  require script.show.cues[index].jump_ticks is some(given) and ticks == given
+
+  spec leg = script.legs[index]
+  claim leg.way is :jump(_) and leg.arrival() == leg.start + ticks
+  claim script.position(axis, leg.start + ticks) == leg.targets[axis]
+
+  motors_keep_pace(script, index, axis, leg.start + ticks)
 }
 
 // The cue whose hold a tick is in.
