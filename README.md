@@ -29,7 +29,7 @@ The precession axis leans from the daily one by the obliquity, and carries the b
 A mirror's angles are those of its beam.
 
 Each motor's turns are chosen for the whole show at once, so that it travels least from park to
-park. In a jump, every motor slows to arrive with the slowest one.
+park. In a jump, every motor slows to arrive with the slowest one, or at the time that the show gives.
 
 ## A show file
 Each line has a keyword, a name, and then settings in any order. `#` starts a comment. Angles are in
@@ -55,8 +55,8 @@ degrees, and periods in days. [shows/tour.show](shows/tour.show) is a longer exa
 | `planet NAME` | `radius`, `period`, `phase 0`, `inclination 0`, `node 0`, `color white` | The phase is its mean longitude at noon on 2000-01-01. |
 | `star NAME` | `ra`, `dec`, `magnitude 2`, `color white` | Its coordinates in 2000. A star named `-` has no label. |
 | `scatter N` | `seed 0` | Invents N background stars. |
-| `cue NAME` | `date`, `time 00:00`, `latitude`, `hold 5` | The time is local mean time, and the hold is in seconds. |
-| `revisit NAME` | `hold 5` | Jumps to an earlier cue, or to the end of an earlier run. |
+| `cue NAME` | `date`, `time 00:00`, `latitude`, `jump`, `hold 5` | The time is local mean time. The jump and the hold are in seconds. With no `jump`, it's as quick as the motors allow. |
+| `revisit NAME` | `jump`, `hold 5` | Jumps to an earlier cue, or to the end of an earlier run. |
 | `run NAME` | `seconds`, `date`, `time`, `latitude`, `spin on`, `hold 5` | Lets time pass. A date, time or latitude that's left out stays as it was. |
 
 Names have ASCII letters, digits, `-` and `_`. The colors are white, blue, green, yellow, orange,
@@ -66,6 +66,20 @@ A cue may be at most 10,000,000 turns from noon on 2000-01-01, either way, of th
 orbit, of its precession and of each planet's orbit. The sun has no orbit to count. Further off,
 rounding would spoil the sky, so the show is refused. A planet's collision with the home world is
 refused too, but can still be missed near that limit, from a few million turns on.
+
+## Timed jumps
+To leave time to talk, `jump` says how many seconds the jump to a cue or a revisit takes.
+
+    cue equator date 2027-04-20 time 19:00 latitude 0 jump 20 hold 10
+    revisit winter jump 8
+
+It's rounded to ticks as a hold is, and may come to 1,000,000 ticks. The motors take the same turns
+as they would without it, and spread their steps over that time. If nothing has to move, the time
+still passes. It belongs to its own line, so a revisit doesn't take its cue's. The first cue may have
+one, and a run may not.
+
+A jump that's too short for a motor is refused, as in `daily needs 19 steps in a tick, but its speed
+is 10`. Give it more seconds. Without the setting, the cue sheet shows the least that it can take.
 
 ## Runs
 A jump goes straight to its cue, so one from 17:00 to 07:00 may turn the sky backward through the
@@ -97,8 +111,8 @@ limit, these are refused:
 | `the cable of daily is too short for this run` | Let less time pass, or put a cue in the middle, so that a jump can unwind the cable. |
 
 ## The output
-The cue sheet has a run's length under `jump s`, and `(run)` under `paced by`. A motor's `used` and
-`travel` count every tick.
+The cue sheet has a run's length under `jump s`, and `(run)` under `paced by`. A timed jump has
+`(timed)` there. A motor's `used` and `travel` count every tick.
 
 A timeline's row has the tick, the cue, `jump`, `run` or `hold`, each motor's position in steps from
 park, and 1 for each lamp that's open. To play a row, set the shutters, and then step the motors to
@@ -146,9 +160,11 @@ These hold for every show that's accepted, and every tick of it, in runs too.
   The first leaves 1.5 seconds of arc for the table's own error, which is only tested, and could use
   about a third of that.
 - **Pace.** The legs go from park through each cue and back, each from where and when the last one
-  ended. A jump takes the fewest ticks that its slowest motor can. In it, every motor keeps within a
-  step of an even pace, and is at its target on the last tick. The motors stand still for a hold.
-  The show ends with every lamp shut. How long a hold lasts is only tested.
+  ended. A timed jump takes just its cue's ticks, and any other the fewest that its slowest motor
+  can. In either, every motor keeps within a step of an even pace, and is at its target on the last
+  tick. A jump is refused as too short just when it's timed and some motor couldn't make its chosen
+  turn in that time. The motors stand still for a hold. The show ends with every lamp shut. How long
+  a hold lasts, and turning a jump's seconds into ticks, are only tested.
 - **Revisits.** In the holds of a cue and of its revisits, each motor is on the same step of its
   turn and each shutter is the same, however the cables are wound.
 - **The nearest step.** At a cue, each motor is on the step nearest to the angle that's worked out
@@ -198,7 +214,9 @@ proved are checked as the program runs.
 - A revisit has the same directions with its cables wound differently, and the same picture in
   examples.
 - No other choice of turns travels less, compared with trying them all on small shows. With no run,
-  none travels as little while staying nearer to park.
+  none travels as little while staying nearer to park, unless it makes a whole turn. A jump to a cue
+  only makes one if the runs after it need the cable.
+- Timing a show's jumps changes no position or shutter in a hold or a run.
 - A show is accepted if its cables are long enough, and a mistake in one is named.
 
 The plain versions of the timeline and the pictures are in src/plain_*.tests. To change what the

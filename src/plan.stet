@@ -130,8 +130,8 @@ fn pace_to(show: Show, cue: Cue, from: [Position], to: [Position]) -> Pace {
 
 pub spec fn motors_of(show: Show) -> List<Motor> { show.axes.map(axis => axis.motor) }
 
-// Says that a leg begins at this place and time, and ends on the cables. A jump takes the
-// time that its cue gives, or else its slowest motor's, and a run plays just as its cue says.
+// Says that a leg begins at this place and time, and ends on the cables. A jump takes the time that
+// its cue gives, or else its slowest motor's, and a run plays just as its cue says.
 pub spec fn Leg.follows(self, show: Show, from: [Position], start: Int) -> Bool {
   @start == start
     and from.size == show.axes.size
