@@ -151,43 +151,48 @@ the same motors, a run of a million ticks takes 1.6 s to plan, or 1.8 s with its
 These hold for every show that's accepted, and every tick of it, in runs too.
 [src/rules.stet](src/rules.stet) says where each motor and shutter is at a tick, and has the claims.
 
+They all rest on two jobs that are only tested:
+- Reading the show. That includes turning seconds into ticks, and giving each `jump` to its own line.
+- Working out the sky: the moment and latitude at each tick of a run, and the angle that a date and
+  a latitude need of each motor.
+
+The rules are:
 - **Speed and cables.** No motor makes more steps in a tick than its speed, or passes either end of
-  its cable. A cable's ends are never rounded outward. Reading the numbers from the show is only
-  tested.
+  its cable. A cable's ends are never rounded outward.
 - **Shutters.** An open lamp points above the horizon all through its tick, in whatever order its
   motors step, and between steps too. In a cue's hold, a lamp that's 7 seconds of arc up is open.
-  Both go by the textbook's formula for an altitude, with the sine table's values and no rounding.
-  The first leaves 1.5 seconds of arc for the table's own error, which is only tested, and could use
-  about a third of that.
-- **Pace.** The legs go from park through each cue and back, each from where and when the last one
-  ended. A timed jump takes just its cue's ticks, and any other the fewest that its slowest motor
-  can. In either, every motor keeps within a step of an even pace, and is at its target on the last
-  tick. A jump is refused as too short just when it's timed and some motor couldn't make its chosen
-  turn in that time. The motors stand still for a hold. The show ends with every lamp shut. How long
-  a hold lasts, and turning a jump's seconds into ticks, are only tested.
-- **Revisits.** In the holds of a cue and of its revisits, each motor is on the same step of its
-  turn and each shutter is the same, however the cables are wound.
-- **The nearest step.** At a cue, each motor is on the step nearest to the angle that's worked out
-  for it. Working out that angle is only tested. Two steps tie if the angle is halfway between them,
-  to within 2^-33 of a turn. With no run, a motor's route is only refused if its cable reaches no
-  nearest step.
-- **Runs.** At every tick of a run, each motor is on the step nearest to the angle that's worked out
-  for that tick, and has gone there the shorter way round, or the positive way on a tie. The run
-  ends on its cue's steps. A cable is only refused if no winding has room for the reach that's
-  measured for each run, and every run has passed the check that it's not too quick. That check
-  itself, and working out a tick's moment and angles, are only tested. It's also only tested that
-  the reach and speed that are measured for a run are no more than it needs.
-- **The limit on dates.** No cue is further from 2000 than the last second that's worked out for
-  the home world, the precession and each planet, and the limit refuses no other show. Working out
-  that second from a period, and counting a date's seconds, are only tested.
-- **The timeline.** The rows that are printed for any span of ticks are exactly those positions and
-  shutters in decimal, with each one's tick, cue and phase. That covers the skipped ticks, the
-  odometers and the vector code. The header, and dealing the spans out to the cores and writing them
-  in order, are only tested.
+  Both measure a lamp's height with the program's sine table, whose accuracy is only tested. By that
+  table, an open lamp is at least 1.5 seconds of arc up, which is about three times the error that
+  the table could cause.
+- **Pace.** A show goes from park through each cue in order, and ends at park with every lamp shut.
+  A timed jump takes just its ticks, and any other the fewest that its slowest motor can. In either,
+  every motor keeps within a step of an even pace, and is at its target on the last tick. One with
+  few steps to make may be there sooner. The motors stand still for a hold.
+- **Revisits.** In the holds of a cue and of its revisits, each motor points the same way and each
+  shutter is the same, however the cables are wound.
+- **The nearest step.** At a cue, each motor is on the step nearest to the sky's angle. Either step
+  will do if the angle is halfway between two, to within 2^-33 of a turn.
+- **Runs.** At every tick of a run, each motor is on the step nearest to that tick's angle, and has
+  gone there the shorter way round, or the positive way on a tie. The run ends on its cue's steps.
+- **Jumps that are too short.** A timed jump is refused as too short just when a motor couldn't
+  arrive in time along the route that was chosen for it. The other way round may have been quicker.
+- **Cables that are too short.** In a show with no run, a cable is only called too short if it can't
+  reach a cue's nearest step, or either one of a tie. With runs, it's only called so if no winding
+  leaves as much cable as each run asks for. It's only tested that a run asks for no more cable or
+  speed than it needs.
+- **Dates that are too far, and runs that are too quick.** Every cue is within the limit on dates,
+  and that limit refuses no show that keeps within it. Every run has passed the check that it's not
+  too quick. It's only tested that those limits come to 10,000,000 turns and an eighth of a turn.
+- **The timeline.** The rows that are made for any span of ticks have exactly those positions and
+  shutters, with each one's tick, cue and phase. The header, and writing every span once and in
+  order, are only tested.
+
+The cue sheet is only tested.
 
 Of the pictures, it's only proved that the projector they're drawn from has those same positions and
 shutters, and that the program removes no file and writes none except where it saves a picture.
-Which names it saves is only tested.
+Which ticks it draws is only tested. So are the names that it saves them under, which keep it from
+replacing a file of yours.
 
 The proofs are about commands that finish. Arithmetic, indexes and `require` lines that aren't
 proved are checked as the program runs.
