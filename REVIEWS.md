@@ -67,3 +67,59 @@ README.md or NOTES.md allows each of these, but they could spoil a show. All wer
 - Large shows: 100,000 cues and runs on cables of 100 turns, 2,000 planets, 1.1 million stars, and
   jumps and runs of a million ticks. None took over 5 s, and one core prints the same timeline as
   four.
+
+## 2027-01-09, at 42595a9
+No new bug. The code hasn't changed since the review above, and its bug is still there. This one
+looked at what's in the pictures, how shutters behave over time, and commands that are interrupted.
+
+Each show below begins with the first five `motor` lines of shows/tour.show.
+
+### For the owner to decide
+Nothing in SPEC.md, README.md or NOTES.md rules these out. All were seen.
+
+1. **The sun blinks as it sets in a slow run.** It shuts at tick 1883, opens at 1884, shuts at 1886,
+   opens at 1887, and shuts for good at 1889. With `seconds 300` the three shuttings are 0.3 s apart,
+   and with `seconds 20` there's only one. A rising sun can blink too. The lamp is never open below
+   the horizon, and going by each tick's own steps is the rule that the owner gave, but the audience
+   would see it flicker.
+
+       sun Sol
+       cue dusk date 2027-01-08 time 15:30 latitude 52
+       run sunset time 16:30 seconds 60
+
+2. **A collision between two ticks of a run is reported as a slow motor.** Twin passes through the
+   home world, and the message is `Twin.pan needs 6399 steps in a tick, but its speed is 32`.
+   README.md's advice is to give it more seconds, but with the most, 20000, it needs 6400.
+
+       planet Twin radius 1 period 300 phase 90
+       cue a date 2000-01-01 latitude 52
+       run b date 2000-04-01 spin off seconds 60
+
+3. **A second `scatter` with no seed adds no new stars.** Two lines of `scatter 1500` light exactly as
+   many pixels as one, more brightly, since both have seed 0. Nothing says so.
+4. **A bright star can seem to have a faint one's name.** Names get room in the file's order. With
+   9,000 named stars and then one of magnitude -1, that one had no name, and another star's stood
+   right beside it.
+5. **`--every` may save nothing, without a word.** `--every 10000` on the tour, which is shorter than
+   that, makes an empty folder and exits with 0.
+6. **One's own pictures can be called leftovers.** `2027-01-08.png` and `01-title card.png` are counted
+   as `pictures left from another run`. They aren't touched, but the message invites deleting them.
+
+### What was tried
+- 4,250 pictures from 400 random shows, decoded and compared with a separate model. The shows had
+  runs, timed jumps, any obliquity, backward orbits, the poles, and years from about -100,000 to
+  999,000. About 15,800 stars and lamps were each within 0.3 of a pixel of where the timeline's row
+  puts them, and each row of a run or a hold was within half a step of its sky. Those near the
+  horizon or another object weren't measured. Every caption read back right, and `--every` saved just
+  its ticks, under the right names.
+- `timeline` and `pictures` stopped by SIGINT, SIGTERM, SIGHUP and SIGKILL. No picture was cut short,
+  and the next run cleared the hidden files that were left.
+- The timeline to a pipe that doesn't block, to a reader that waits 70 s, and appended to a file. It
+  had the same bytes each time, even with the show changed meanwhile. A closed output, a limit on
+  file size, and a folder that's renamed during `pictures` each exit with 2.
+- A hard link, a dangling link, a pipe and a folder at a picture's name; a folder's name with a
+  newline or bytes that aren't UTF-8; file names of 255 and 256 bytes; and bad values of `--every`.
+- Numbers such as `nan`, `-0`, `5e-324` and `52,5`; leap days before the year 0; planets called `pan`
+  and `daily`; UTF-16 and lone CRs; and a show twice in one file. The 22 given cases pass.
+- 302 pictures of 120,000 named stars took 7 s, and the timeline of a 10,000-tick run with 2,000
+  planets took 8 s.
