@@ -38,6 +38,16 @@ pub const degree_motors = """
 
   """
 
+// The first five motors of the example show.
+pub const tour_motors = """
+  motor latitude steps 16000 speed 16 cable -90..90
+  motor daily steps 24000 speed 32 cable -400..400
+  motor precession steps 16000 speed 8 cable -200..200
+  motor pan steps 12800 speed 32 cable -270..270
+  motor tilt steps 12800 speed 8 cable -30..30
+
+  """
+
 pub data DrawnMotor { turn: u8, speed: u8, below: u16, spare: u8 }
 pub data DrawnCue { year: i16, hour: u8, latitude: i8 }
 pub type DrawnCues = List<DrawnCue> where 1 <= it.size <= 6

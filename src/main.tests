@@ -2,7 +2,7 @@
 import file_details
 import sim
 import server/scenarios { CommandResult, read_file_bytes, run_command, start_command, write_file }
-import ./helpers { degree_motors }
+import ./helpers { degree_motors, tour_motors }
 
 const small_show = degree_motors + """
   rate 2
@@ -257,6 +257,99 @@ test "the sun's lamp shuts as it sets in a run" with scenarios {
     17,(park),jump,390,1799,3,671,0,0
     18,(park),jump,260,1199,2,447,0,0
     19,(park),jump,130,599,1,223,0,0
+    20,(park),jump,0,0,0,0,0,0
+    21,(park),hold,0,0,0,0,0,0
+
+    """)
+}
+
+test "the sun's lamp changes just once in a slow run" with scenarios {
+  set_time_limit(120s)
+  (cue, run, states) = each(
+    ("date 2027-01-08 time 15:30 latitude 52", "time 16:30", "10"),
+    ("date 2027-03-10 time 18:07 latitude 40", "date 2027-03-31 spin off", "01"),
+  )
+  with_tool(() => {
+    write_file("a.show", tour_motors + "sun Sol\ncue a {cue}\nrun b {run} seconds 60")
+    timeline = run_command("timeline a.show").stdout
+    var shutters =
+      timeline.lines().filter(row => row.contains(",run,")).map(row => row.last_bytes(1))
+    shutters.dedup()
+    expect shutters.join("") == states
+  })
+}
+
+const quick_tour_motors = """
+  motor latitude steps 16000 speed 4000 cable -90..90
+  motor daily steps 24000 speed 4000 cable -400..400
+  motor precession steps 16000 speed 4000 cable -200..200
+  motor pan steps 12800 speed 4000 cable -270..270
+  motor tilt steps 12800 speed 4000 cable -30..30
+
+  """
+
+test "a setting sun stays shut in the ticks when no motor steps" with scenarios {
+  show = """
+    rate 2
+    sun Sol
+    cue dusk date 2027-01-08 time 15:59:45 latitude 52 hold 0
+    run sunset time 16:00 seconds 8 hold 0
+    """
+  check_output("timeline", quick_tour_motors + show, """
+    tick,cue,phase,latitude,daily,precession,Sol.pan,Sol.tilt,Sol.open
+    1,dusk,jump,2311,-806,17,-2574,0,0
+    2,dusk,hold,2311,-806,17,-2574,0,1
+    3,sunset,run,2311,-805,17,-2574,0,0
+    4,sunset,run,2311,-805,17,-2574,0,0
+    5,sunset,run,2311,-805,17,-2574,0,0
+    6,sunset,run,2311,-805,17,-2574,0,0
+    7,sunset,run,2311,-804,17,-2574,0,0
+    8,sunset,run,2311,-804,17,-2574,0,0
+    9,sunset,run,2311,-804,17,-2574,0,0
+    10,sunset,run,2311,-804,17,-2574,0,0
+    11,sunset,run,2311,-803,17,-2574,0,0
+    12,sunset,run,2311,-803,17,-2574,0,0
+    13,sunset,run,2311,-803,17,-2574,0,0
+    14,sunset,run,2311,-803,17,-2574,0,0
+    15,sunset,run,2311,-802,17,-2574,0,0
+    16,sunset,run,2311,-802,17,-2574,0,0
+    17,sunset,run,2311,-802,17,-2574,0,0
+    18,sunset,run,2311,-801,17,-2574,0,0
+    19,sunset,hold,2311,-801,17,-2574,0,0
+    20,(park),jump,0,0,0,0,0,0
+    21,(park),hold,0,0,0,0,0,0
+
+    """)
+}
+
+test "one that's a little higher stays open" with scenarios {
+  show = """
+    rate 2
+    sun Sol
+    cue dusk date 2027-01-08 time 15:57 latitude 52 hold 0
+    run lower time 15:57:15 seconds 8 hold 0
+    """
+  check_output("timeline", quick_tour_motors + show, """
+    tick,cue,phase,latitude,daily,precession,Sol.pan,Sol.tilt,Sol.open
+    1,dusk,jump,2311,-852,17,-2574,0,0
+    2,dusk,hold,2311,-852,17,-2574,0,1
+    3,lower,run,2311,-851,17,-2574,0,1
+    4,lower,run,2311,-851,17,-2574,0,1
+    5,lower,run,2311,-851,17,-2574,0,1
+    6,lower,run,2311,-851,17,-2574,0,1
+    7,lower,run,2311,-850,17,-2574,0,1
+    8,lower,run,2311,-850,17,-2574,0,1
+    9,lower,run,2311,-850,17,-2574,0,1
+    10,lower,run,2311,-850,17,-2574,0,1
+    11,lower,run,2311,-849,17,-2574,0,1
+    12,lower,run,2311,-849,17,-2574,0,1
+    13,lower,run,2311,-849,17,-2574,0,1
+    14,lower,run,2311,-848,17,-2574,0,1
+    15,lower,run,2311,-848,17,-2574,0,1
+    16,lower,run,2311,-848,17,-2574,0,1
+    17,lower,run,2311,-848,17,-2574,0,1
+    18,lower,run,2311,-847,17,-2574,0,1
+    19,lower,hold,2311,-847,17,-2574,0,1
     20,(park),jump,0,0,0,0,0,0
     21,(park),hold,0,0,0,0,0,0
 
