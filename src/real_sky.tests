@@ -33,7 +33,7 @@ fn place(orbit: Circle, days: F64) -> (F64, F64, F64) {
 }
 
 // Returns each axis's true angle in radians, in the timeline's order.
-fn true_angles(drawn: Drawn, visit: Visit) -> List<F64> {
+pub fn true_angles(drawn: Drawn, visit: Visit) -> List<F64> {
   angles_at(drawn, days_to(visit), F64(visit.minute), visit.latitude)
 }
 
@@ -70,7 +70,7 @@ test "at a cue, every motor is within half a step of the real sky" (lamps: Lamps
 }
 
 // The same, when a share of a run is done.
-fn angles_in_run(drawn: Drawn, from: Visit, to: Visit, share: F64) -> List<F64> {
+pub fn angles_in_run(drawn: Drawn, from: Visit, to: Visit, share: F64) -> List<F64> {
   days = days_to(to) - days_to(from)
   minutes = match to.minute - from.minute {
     _ if to.run?.spins == true => (1440.0 * days).round()

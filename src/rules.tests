@@ -3,8 +3,9 @@
 import math { tau }
 import sim
 import ./cue_sheet { cue_sheet }
-import ./drawn { Drawn, Lamps }
+import ./drawn { Drawn, Lamps, Lapse, Visit }
 import ./helpers { printed_timeline, textbook_beam }
+import ./real_sky { angles_in_run, true_angles }
 import ./statement { Mistake }
 
 data Row {
@@ -157,6 +158,70 @@ test "the cue sheet's used cable and travel are the timeline's" (lamps: Lamps) {
       sheet.lines().first_where(line => line.starts_with("{gear.name} ")) else panic("it's listed")
     expect line.words().list()[2..].join(" ") == "{degrees[0]}..{degrees[1]} {degrees[2]}"
   }
+}
+
+// Returns the sine of a planet's altitude, from the true angles of all the axes.
+fn sky_height(drawn: Drawn, lamp: Int, angles: [F64]) -> F64 {
+  textbook_beam(angles[..3] + angles[3 + 2 * lamp..5 + 2 * lamp], drawn.obliquity.to_radians()).2
+}
+
+// Draws one slow run, with a planet on the horizon halfway through. The clock, the date or the
+// latitude takes it there, either way.
+fn across_horizon(lamps: Lamps) -> Drawn {
+  drawn = Drawn.with_runs(max(lamps, 1))
+  middle = Visit { ..drawn.visits[0], day: 14, minute: 300 + Sim.below(800) }
+  lamp = Sim.below(drawn.planets.size)
+  [at_equator, at_pole] = [0.0, 90.0].map(latitude => {
+    sky_height(drawn, lamp, true_angles(drawn, Visit { ..middle, latitude }))
+  }) else panic("there are two")
+
+  level = (-at_equator / at_pole).atan().to_degrees()
+  size = sim.one_of([1, -1]) * sim.one_of([1, 3, 13])
+  (minutes, days, degrees) =
+    sim.one_of([(size, 0, 0.0), (20 * size, 0, 0.0), (0, size, 0.0), (0, 0, F64(size) / 10.0)])
+  var visits = [-1, 1].map(side => Visit {
+    ..middle,
+    name: "side{side}",
+    day: middle.day + side * days,
+    minute: middle.minute + side * minutes,
+    latitude: (level + F64(side) * degrees).clamp(-90.0, 90.0),
+  })
+
+  visits[1].run = Lapse { ticks: 200 + Sim.below(400), spins: days == 0 }
+  Drawn { ..drawn, visits }
+}
+
+// README.md allows rounding to decide when the height changes by under 0.002 seconds of arc.
+fn check_no_blink(drawn: Drawn) {
+  rows = rows_of(drawn)
+  for index, visit in drawn.visits {
+    run = visit.run else continue
+    first = rows.find_where(row => row.cue == visit.name) else panic("a run has rows")
+    skies = List.filled_by(run.ticks, done => {
+      angles_in_run(drawn, drawn.visits[index - 1], visit, F64(done + 1) / F64(run.ticks))
+    })
+
+    for done in 1..run.ticks {
+      for lamp, is_open in rows[first + done].are_open {
+        if is_open == rows[first + done - 1].are_open[lamp] { continue }
+        rise = sky_height(drawn, lamp, skies[done]) - sky_height(drawn, lamp, skies[done - 1])
+        expect (if is_open { rise } else { -rise }) > -(0.002 / 3600.0).to_radians()
+      }
+    }
+  }
+}
+
+test "in a run, a lamp only opens as its planet rises, and only shuts as it sinks" (
+  lamps: Lamps,
+  is_slow: Bool,
+) {
+  set_time_limit(120s)
+  check_no_blink(if is_slow { across_horizon(lamps) } else { Drawn.with_runs(lamps) })
+}
+
+test "no row of a slow run lights the audience, or shuts a lamp too early" (lamps: Lamps) {
+  set_time_limit(120s)
+  check_harmless(across_horizon(lamps))
 }
 
 // Returns the fewest ticks in which every motor can make a jump.
