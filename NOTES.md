@@ -1,7 +1,7 @@
 # Notes
 
 ## Open questions
-- What should happen to a `jump` that's too short for a motor's speed? For now the show is refused, as it is for such a run. Playing it would break rule 1, and stretching it would break rule 12.
+- May a hold next to a run keep a lamp shut? A hold's shutters go by the lamp at rest, so if a run begins or ends with a planet only just up, its lamp can be open in the hold and shut in the run. For now rule 15 only compares the ticks of one run.
 
 ## Rules that must always hold
 1. No motor makes more steps in a tick than its speed allows.
@@ -18,18 +18,19 @@
 12. A timed jump takes just the ticks that its own line gives it, even if nothing moves.
 13. Timing a jump changes no motor's position in any hold.
 14. A jump makes no whole turn that a run doesn't need, except to park. That comes before staying near park.
+15. Within a run, a lamp never opens while its planet only sinks, or shuts while it only rises. README.md gives the limit that rounding puts on this.
 
 ## Other rules that a user would notice
 - The ball's axes are latitude, daily and precession, so it can't turn the compass points around the dome. It carries the mirrors, each with a pan and a tilt motor.
 - Motors start and stop within a tick, with no acceleration.
 - A show ends with a leg called `(park)`, with every lamp shut, so each cable has to include 0. Lamps may be open on the way to the first cue.
-- A lamp shuts early in a jump, by as far as its five axes could swing it in one tick. In a run, that's as far as they swing it in that very tick. At rest it shuts within 3 seconds of arc of the horizon.
+- A lamp shuts early in a jump, by as far as its five axes could swing it in one tick. At rest it shuts within 3 seconds of arc of the horizon.
 - The star ball has no shutter in the timeline. A cup is taken to block the stars below the horizon, and the sun doesn't dim them.
 - The ball and the mirrors are all taken to be at the dome's center, so there's no parallax.
 - A jump goes straight to its cue. It doesn't play through the dates between. After a run of many turns, the cable stays wound until the show parks, or a later run needs it.
 - Each motor travels least, even where another route would shorten the show. Of two routes with equal travel that both keep rule 14, the one that stays nearer to park at its cues wins. A run's end counts as a cue.
 - A hold, a run or a timed jump is rounded to whole ticks, and lasts at least one.
-- A timed jump that's too short is refused, even if other turns would have made it in time. The message names the motor that needs longest, or the first of those in the timeline's order.
+- A timed jump that's too short is refused and never stretched, even if other turns would have made it in time. The message names the motor that needs longest, or the first of those in the timeline's order.
 - With `spin off`, a caption's date is the moment's, which may turn over at any reading of the clock. A frame within a run has no latitude in its caption.
 - A cue that's halfway between two steps gets one that the cable reaches.
 - A run that's halfway between two steps at a tick, and just at a motor's speed or its cable's end, may be refused for one step.

@@ -99,6 +99,16 @@ nearest step for that sky. The run then holds, and is a cue in every other way.
 the moment, but the clock only goes from the old time of day to the new: the shorter way round, or
 forward for exactly 12 hours. So a year at noon draws the sun's figure of eight.
 
+In a run, a lamp is open while its planet is above one height, so it doesn't blink as the motors
+step. That's the lowest height at which the beam clears the horizon in every tick of that run. The
+lamp shuts early by at most its five motors' longest moves in any of those ticks, plus a step each
+and 5 seconds of arc. So a lamp that's only just up can be open in a hold, and shut in the run next
+to it.
+
+Rounding can still cause a blink if a planet's height changes by less than 0.002 seconds of arc in a
+tick. The real sky turns 150 times as far at the usual rate. Beyond about 100,000 turns from 2000,
+that limit grows, to about 0.3 at the limit on dates.
+
 No motor can unwind in a run, so the jump before it leaves enough cable, with extra whole turns if
 need be. Runs in a row share that one winding. Besides a collision at any tick, or a date past the
 limit, these are refused:
@@ -153,8 +163,8 @@ These hold for every show that's accepted, and every tick of it, in runs too.
 
 They all rest on two jobs that are only tested:
 - Reading the show. That includes turning seconds into ticks, and giving each `jump` to its own line.
-- Working out the sky: the moment and latitude at each tick of a run, and the angle that a date and
-  a latitude need of each motor.
+- Working out the sky: the moment and latitude at each tick of a run, and the angle that a date and a
+  latitude need of each motor, and how high that puts a planet.
 
 The rules are:
 - **Speed and cables.** No motor makes more steps in a tick than its speed, or passes either end of
@@ -164,6 +174,8 @@ The rules are:
   Both measure a lamp's height with the program's sine table, whose accuracy is only tested. By that
   table, an open lamp is at least 1.5 seconds of arc up, which is about three times the error that
   the table could cause.
+- **No blinking.** A lamp that's open at one tick of a run is open at every other at which its planet
+  is as high. It's only tested that a lamp in a run opens as soon as it should.
 - **Pace.** A show goes from park through each cue in order, and ends at park with every lamp shut.
   A timed jump takes just its ticks, and any other the fewest that its slowest motor can. In either,
   every motor keeps within a step of an even pace, and is at its target on the last tick. One with
@@ -207,6 +219,8 @@ proved are checked as the program runs.
 - The same half step holds in each printed row of a run, with the spin on or off. A show with runs
   is accepted with just the speed and cable that it uses, and its cue sheet has the timeline's cable
   and travel. A tick may cover exactly an eighth of a turn, and not a second more.
+- In slow runs across the horizon, by the clock, the date or the latitude, a lamp only opens as the
+  test's own planet rises and only shuts as it sinks. It shuts no earlier than is said above.
 - For any periods and date, a show is refused just when a cue is over 10,000,000 turns away, to the
   second. Otherwise the ball, the sun and a distant planet are within half a step, plus 2e-8 of a
   turn for rounding, of turns that are counted in whole numbers.

@@ -1,6 +1,8 @@
-// Works out the angle that a sky needs of each axis.
+// Works out the angle that a sky needs of each axis, and how high its planets are.
+import math { tau }
 import ./calendar { Instant }
 import ./fixed { Angle }
+import ./projector { daily_axis, latitude_axis, pan_axis, precession_axis, tilt_axis }
 import ./show { Cue, Show }
 import ./sky
 import ./statement { Mistake }
@@ -37,4 +39,28 @@ pub fn sky_angles(show: Show, when: Instant, latitude: F64) -> List<Angle> {
   }
 
   angles
+}
+
+// Returns the sine of each planet's altitude in fixed point, from a sky's own angles and not the
+// motors' steps. The sine table's error would make a slow planet waver, so this does without it.
+pub fn heights(show: Show, angles: [Angle]) -> List<Int> {
+  claim result.size == show.planets.size
+
+  if show.planets.is_empty() { return [] }
+  (latitude, daily, lean) =
+    (cos_sin(angles[latitude_axis]), cos_sin(angles[daily_axis]), cos_sin(show.lean))
+  toward_equinox = latitude.0 * daily.0
+  toward_solstice = latitude.0 * daily.1 * lean.0 + latitude.1 * lean.1
+  toward_pole = latitude.1 * lean.0 - latitude.0 * daily.1 * lean.1
+  List.filled_by(show.planets.size, lamp => {
+    longitude = cos_sin(angles[pan_axis(lamp)] +% angles[precession_axis])
+    tilt = cos_sin(angles[tilt_axis(lamp)])
+    level = toward_equinox * longitude.0 + toward_solstice * longitude.1
+    fixed.from_float(level * tilt.0 + toward_pole * tilt.1)
+  })
+}
+
+fn cos_sin(angle: Angle) -> (F64, F64) {
+  radians = tau * F64(angle) / F64(1 << 32)
+  (radians.cos(), radians.sin())
 }

@@ -2,7 +2,10 @@
 part proofs/course
 
 import ./aim
+import ./fixed { Angle }
+import ./motion { Move }
 import ./motor
+import ./projector { Lighting }
 import ./show { Cue, RunTicks, Show }
 import ./winding { Sweep }
 
@@ -11,12 +14,16 @@ import ./winding { Sweep }
 // them.
 const mark_ticks = 128
 
-// What a run does to the motors, however they're wound when it begins.
+// What a run does to the motors and the shutters, however the cables are wound when it begins.
 pub data Course {
   cue: Cue,
   ticks: RunTicks,
   sweeps: List<Sweep>,
   marks: List<List<Int>>,  // Each has every motor's steps from where it began.
+  // A lamp is open just while its planet is above its skyline, which is the highest that the planet
+  // is in any tick when the beam doesn't clear the horizon. Going by each tick alone would make it
+  // blink, since the steps come unevenly, and each takes the beam a little past the planet.
+  skylines: List<Int>,
 }
 
 // Says that a tick has a sky, and that a position is on the step that's nearest to it.
@@ -38,6 +45,23 @@ pub spec fn nearest_step(show: Show, cue: Cue, tick: Int, axis: Int) -> Int? {
   }
 }
 
+// How high a lamp's planet is at a tick.
+pub spec fn sky_height(show: Show, cue: Cue, tick: Int, lamp: Int) -> Int {
+  opaque
+  if 0 <= tick <= Int.max_value() and aim.in_run(show, cue, tick) returns angles {
+    aim.heights(show, angles).get(lamp) else 0
+  } else {
+    0
+  }
+}
+
+pub spec fn Course.lighting(self, show: Show, tick: Int) -> Lighting {
+  opaque
+  :only(
+    range_list(0, @skylines.size).map(lamp => sky_height(show, @cue, tick, lamp) > @skylines[lamp])
+  )
+}
+
 // Where the motors are after a tick, if they were at `from` before it.
 pub spec fn stepped(show: Show, cue: Cue, tick: Int, from: [Int]) -> List<Int> {
   claim result.size == show.axes.size
@@ -54,6 +78,18 @@ pub spec fn path(show: Show, cue: Cue, start: [Int], tick: Int) -> List<Int> {
   if tick <= 0 { start } else { stepped(show, cue, tick, path(show, cue, start, tick - 1)) }
 }
 
+// The move that a tick of such a run makes, if every lamp may open.
+pub spec fn lit_move(show: Show, cue: Cue, start: [Int], tick: Int) -> Move {
+  Move {
+    motors: show.axes.map(axis => axis.motor),
+    from: path(show, cue, start, tick - 1),
+    to: path(show, cue, start, tick),
+    ticks: 1,
+    obliquity: show.lean,
+    lighting: :lit,
+  }
+}
+
 // Takes the steps that the motors begin on. Refuses a run that a motor can't keep up with.
 pub fn Course.new(show: Show, cue: Cue, ticks: RunTicks, start: [Int]) -> Course {
   require start.size == show.axes.size
@@ -63,6 +99,8 @@ pub fn Course.new(show: Show, cue: Cue, ticks: RunTicks, start: [Int]) -> Course
 
   var positions = copy start, marks = List<List<Int>>()
   var sweeps = List.filled(start.size, Sweep {}), most_steps = List.filled(start.size, 0)
+  var skylines = List.filled(show.planets.size, Int.min_value())
+  motors = show.motors()
   for done in 0..ticks {
     invariant positions == path(show, cue, start, done) and are_marks(show, cue, start, marks)
     invariant marks.size == done.ceil_div(mark_ticks)
@@ -72,12 +110,25 @@ pub fn Course.new(show: Show, cue: Cue, ticks: RunTicks, start: [Int]) -> Course
       covers(show, cue, start, done, axis, sweep, most_steps[axis])
     }
 
+    invariant are_skylines(show, cue, start, done, skylines)
+
     if done % mark_ticks == 0 { marks.push(sweeps.map(sweep => sweep.end)) }
-    next = follow(show, cue, done + 1, positions)
+    (next, angles) = follow(show, cue, done + 1, positions)
     for axis in 0..start.size {
       steps = next[axis] - positions[axis]
       sweeps[axis] = sweeps[axis].then(Sweep.straight(steps))
       most_steps[axis] = max(most_steps[axis], steps.abs())
+    }
+
+    are_clear = projector.clear_lamps(motors, positions, next, show.lean)
+    prove every lamp in 0..skylines.size {
+      is_low(show, cue, start, done + 1, lamp) == (are_clear.get(lamp) == false)
+    }
+
+    if are_clear.has(false) {
+      heights = aim.heights(show, angles)
+      prove every lamp, height in heights { height == sky_height(show, cue, done + 1, lamp) }
+      raise(edit skylines, heights, are_clear)
     }
 
     positions = next
@@ -87,28 +138,49 @@ pub fn Course.new(show: Show, cue: Cue, ticks: RunTicks, start: [Int]) -> Course
     if most_steps[index] > axis.motor.speed { fail axis.too_slow(cue, most_steps[index]) }
   }
 
-  Course { cue, ticks, sweeps, marks }
+  Course { cue, ticks, sweeps, marks, skylines }
 }
 
-// Returns where the motors are after a tick, given where they were before it.
-fn follow(show: Show, cue: Cue, tick: Size, from: [Int]) -> List<Int> {
+fn raise(edit skylines: [Int], heights: [Int], are_clear: [Bool]) {
+  require heights.size == skylines.size, are_clear.size == skylines.size
+  claim every lamp, skyline in skylines {
+    skyline >= (old skylines)[lamp] and (are_clear[lamp] or skyline >= heights[lamp])
+  }
+
+  for lamp, edit skyline in skylines {
+    if not are_clear[lamp] { skyline = max(skyline, heights[lamp]) }
+  }
+}
+
+// Returns where the motors are after a tick, given where they were before it, and the sky's angles.
+fn follow(show: Show, cue: Cue, tick: Size, from: [Int]) -> (List<Int>, List<Angle>) {
   claim if succeeds {
-    result == stepped(show, cue, tick, from)
+    result.0 == stepped(show, cue, tick, from)
+      and (aim.in_run(show, cue, tick) returns angles and result.1 == angles)
       and every axis in 0..show.axes.size { nearest_step(show, cue, tick, axis) is not none }
   }
 
   angles = aim.in_run(show, cue, tick)
-  List.filled_by(show.axes.size, axis => {
+  to = List.filled_by(show.axes.size, axis => {
     motor = show.axes[axis].motor
     motor.shorter_way(from[axis], motor.nearest_step(angles[axis]))
   })
+
+  (to, angles)
 }
 
 // The same, for a run that has been accepted.
-pub fn Course.follow(self, show: Show, tick: Size, from: [Int]) -> List<Int> {
-  claim result == stepped(show, @cue, tick, from)
-
+fn Course.follow(self, show: Show, tick: Size, from: [Int]) -> (List<Int>, List<Angle>) {
   follow(show, @cue, tick, from) catch _ { panic("the run has no collision") }
+}
+
+// Returns where the motors are after a tick, and which lamps are open in it.
+pub fn Course.play(self, show: Show, tick: Size, from: [Int]) -> (List<Int>, Lighting) {
+  claim result.0 == stepped(show, @cue, tick, from) and result.1 == @lighting(show, tick)
+
+  (to, angles) = @follow(show, tick, from)
+  heights = aim.heights(show, angles)
+  (to, :only(List.filled_by(@skylines.size, lamp => heights[lamp] > @skylines[lamp])))
 }
 
 // Returns where the motors are just before a tick, given where the run begins.
@@ -122,7 +194,7 @@ pub fn Course.before(self, show: Show, tick: Int, start: [Int]) -> List<Int> {
   for next in mark * mark_ticks + 1..tick {
     invariant positions == path(show, @cue, start, next - 1)
 
-    positions = @follow(show, next, positions)
+    positions = @follow(show, next, positions).0
   }
 
   positions

@@ -279,6 +279,18 @@ test "the sun's lamp changes just once in a slow run" with scenarios {
   })
 }
 
+test "a sun that's barely up stays open into a run that's slow enough" with scenarios {
+  with_tool(() => {
+    show =
+      "sun Sol\ncue dawn date 2027-01-08 time 08:12:30 latitude 52\nrun up time 08:20 seconds 4"
+    write_file("a.show", tour_motors + show)
+    rows = run_command("timeline a.show").stdout
+    expect rows.lines()
+      .filter(row => row.contains(",dawn,hold,") or row.contains(",up,"))
+      .all(row => row.ends_with(",1"))
+  })
+}
+
 const quick_tour_motors = """
   motor latitude steps 16000 speed 4000 cable -90..90
   motor daily steps 24000 speed 4000 cable -400..400

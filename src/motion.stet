@@ -40,11 +40,11 @@ pub spec fn Move.mount(self, lamp: Int) -> Mount {
   }
 }
 
-// A lamp is open exactly when the show is lit and its beam clears the horizon.
+// A lamp is open exactly when the lighting allows it and its beam clears the horizon.
 pub spec fn Move.is_open(self, lamp: Int, tick: Int) -> Bool {
   require @has_lamp(lamp)
 
-  @lighting == :lit and @mount(lamp).is_clear(tick)
+  @lighting.allows(lamp) and @mount(lamp).is_clear(tick)
 }
 
 // One motor's part in a move.
@@ -150,20 +150,19 @@ pub proof fn height_keeps_within_swing(mount: Mount, ticks: Int, earlier: Int, l
   )
 }
 
-// Says that two tracks both stand still for a tick, a whole number of turns apart.
-pub spec fn Track.stands_like(self, other: Track) -> Bool {
+// Says that two tracks make the same steps in one tick, a whole number of turns apart.
+pub spec fn Track.steps_like(self, other: Track) -> Bool {
   @motor == other.motor
     and @ticks == 1
     and other.ticks == 1
-    and @start == @target
-    and other.start == other.target
+    and @target - @start == other.target - other.start
     and @target.floor_mod(@motor.turn) == other.target.floor_mod(@motor.turn)
 }
 
 pub proof fn winding_leaves_shutter(mount: Mount, other: Mount) {
-  require mount.latitude.stands_like(other.latitude), mount.daily.stands_like(other.daily)
-  require mount.precession.stands_like(other.precession), mount.obliquity == other.obliquity
-  require mount.pan.stands_like(other.pan), mount.tilt.stands_like(other.tilt)
+  require mount.latitude.steps_like(other.latitude), mount.daily.steps_like(other.daily)
+  require mount.precession.steps_like(other.precession), mount.obliquity == other.obliquity
+  require mount.pan.steps_like(other.pan), mount.tilt.steps_like(other.tilt)
 
   claim mount.is_clear(1) == other.is_clear(1)
 
@@ -175,10 +174,10 @@ pub proof fn winding_leaves_shutter(mount: Mount, other: Mount) {
 }
 
 proof fn winding_leaves_point(track: Track, other: Track) {
-  require track.stands_like(other)
+  require track.steps_like(other)
 
   claim circle_point(track.angle(1)) == circle_point(other.angle(1))
-  claim track.swing() == 0 and other.swing() == 0
+  claim track.swing() == other.swing()
 
   fixed.circle_repeats(track.angle(1))
   prove track.angle(1).floor_mod(1 << 32) == other.angle(1).floor_mod(1 << 32)

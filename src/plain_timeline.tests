@@ -1,5 +1,6 @@
 // The plain way to make a timeline, which runs every tick in turn. The fast one has to match it.
 import ./aim
+import ./fixed { Angle }
 import ./motor { Position }
 import ./plan { Leg }
 import ./projector { Lighting, Projector }
@@ -20,9 +21,11 @@ pub fn play<E>(show: Show, legs: [Leg], visit: fn(Projector, Span) fails E) {
       machine.begin_move(leg.targets, leg.cue?.jump_ticks else jump.ticks, lighting)
     }
 
+    lightings = leg.cue.map(cue => run_lightings(show, cue, machine)) else []
     for tick in leg.start + 1..=leg.arrival() {
       if leg.cue is some(cue) and cue.run is not none {
-        machine.begin_move(run_targets(show, cue, tick - leg.start, machine), 1, lighting)
+        done = tick - leg.start
+        machine.begin_move(run_targets(show, cue, done, machine), 1, lightings[done - 1])
       }
 
       machine.advance()
@@ -41,10 +44,33 @@ pub fn play<E>(show: Show, legs: [Leg], visit: fn(Projector, Span) fails E) {
   }
 }
 
+// Rehearses a cue's run with every lamp lit. A lamp that's shut at some tick is then kept shut at
+// each tick when its planet is no higher.
+fn run_lightings(show: Show, cue: Cue, take machine: Projector) -> List<Lighting> {
+  run = cue.run else return []
+  var heights = List<List<Int>>(), shut_at = List.filled(show.planets.size, List<Int>())
+  for tick in 1..=run.ticks {
+    machine.begin_move(run_targets(show, cue, tick, machine), 1, :lit)
+    machine.advance()
+    heights.push(aim.heights(show, run_angles(show, cue, tick)))
+    for index, lamp in machine.lamps {
+      if not lamp.is_open { shut_at[index].push(heights[tick - 1][index]) }
+    }
+  }
+
+  heights.map(now => {
+    Lighting.only(List.filled_by(now.size, lamp => shut_at[lamp].all(shut => shut < now[lamp])))
+  })
+}
+
+fn run_angles(show: Show, cue: Cue, tick: Int) -> List<Angle> {
+  aim.in_run(show, cue, tick) catch _ { panic("the run was accepted") }
+}
+
 // Of the positions that are on a tick's nearest step, each motor takes the closest, and then the
 // higher.
 fn run_targets(show: Show, cue: Cue, tick: Int, machine: Projector) -> List<Position> {
-  angles = aim.in_run(show, cue, tick) catch _ { panic("the run was accepted") }
+  angles = run_angles(show, cue, tick)
   List<Position>.filled_by(angles.size, axis => {
     (motor, from) = (machine.drives[axis].motor, machine.drives[axis].position)
     same_turn = from.floor_div(motor.turn) * motor.turn + motor.nearest_step(angles[axis])

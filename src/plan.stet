@@ -368,7 +368,7 @@ pub fn projector_at(show: Show, legs: [Leg], tick: Int) -> Projector {
 fn projector_in_run(show: Show, course: Course, from: [Position], tick: Int) -> Projector {
   require 1 <= tick <= course.ticks
   proved require course.is_true(show, from)
-  claim result.move == run_move(show, course.cue, from, tick) and result.ticks_done() == 1
+  claim result.move == run_move(show, course, from, tick) and result.ticks_done() == 1
 
   start = from.map(Int)
   before = course.before(show, tick, start).map(at => Position(at))
@@ -377,8 +377,7 @@ fn projector_in_run(show: Show, course: Course, from: [Position], tick: Int) -> 
   machine
 }
 
-// Plays a tick of a run, counted from the run's start. Each is a move of its own, so its shutters
-// go by its own steps.
+// Plays a tick of a run, counted from the run's start. Each is a move of its own.
 pub fn play_tick(edit machine: Projector, show: Show, course: Course, tick: Size) {
   proved require machine.ticks_done() == machine.move.ticks
 
@@ -389,12 +388,12 @@ pub fn play_tick(edit machine: Projector, show: Show, course: Course, tick: Size
       from,
       to: stepped(show, course.cue, tick, from),
       ticks: 1,
-      lighting: :lit,
+      lighting: course.lighting(show, tick),
     }
 
   positions = machine.drives.map(drive => Int(drive.position))
   prove positions == machine.move.to
-  targets = course.follow(show, tick, positions).map(at => Position(at))
-  machine.begin_move(targets, 1, :lit)
+  (targets, lighting) = course.play(show, tick, positions)
+  machine.begin_move(targets.map(at => Position(at)), 1, lighting)
   machine.advance()
 }

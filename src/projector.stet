@@ -26,7 +26,16 @@ pub type Lamp {
   clearance: Clearance = rounding_margin,
 }
 
-pub type Lighting = lit | dark
+// Which lamps may open in a move, if they clear the horizon.
+pub type Lighting = lit | dark | only(List<Bool>)
+
+pub fn Lighting.allows(self, lamp: Int) -> Bool {
+  match self {
+    :lit => true
+    :dark => false
+    :only(lamps) => lamps.get(lamp) == true
+  }
+}
 
 pub type Projector {
   pub readonly drives: List<Drive>,
@@ -166,13 +175,48 @@ fn set_shutters(
 
     height = beam_of(drives, lamp).dot(zenith)
     prove height == move.mount(lamp).height(drives[0].ticks_done)
-    lamps[lamp].is_open = lighting == :lit and height > lamps[lamp].clearance
+    lamps[lamp].is_open = lighting.allows(lamp) and height > lamps[lamp].clearance
   }
+}
+
+// Says which lamps would clear the horizon in a move of one tick, whatever the motors' limits.
+pub fn clear_lamps(motors: [Motor], from: [Int], to: [Int], obliquity: Angle) -> List<Bool> {
+  require motors.size >= 3, from.size == motors.size, to.size == motors.size
+
+  spec move = Move { motors, from, to, ticks: 1, obliquity, lighting: :lit }
+  claim result.size == (motors.size - 3) / 2
+  claim every lamp, is_clear in result { is_clear == move.is_open(lamp, 1) }
+
+  if motors.size == 3 { return [] }
+  angles = List.filled_by(motors.size, axis => motors[axis].angle_at(to[axis]))
+  swings = List.filled_by(motors.size, axis => motors[axis].radians((to[axis] - from[axis]).abs()))
+  prove every axis, angle in angles {
+    circle_point(angle) == circle_point(move.track(axis).angle(1))
+  }
+
+  prove every axis, swing in swings { swing == move.track(axis).swing() }
+  latitude = Rotation(angles[latitude_axis])
+  zenith = turned(
+    Direction { x: latitude.cos, y: 0, z: latitude.sin },
+    angles[daily_axis],
+    Rotation(obliquity),
+    angles[precession_axis],
+  )
+
+  ball_swing = swings[latitude_axis] + swings[daily_axis] + swings[precession_axis]
+  List.filled_by((motors.size - 3) / 2, lamp => {
+    (pan, tilt) = (pan_axis(lamp), tilt_axis(lamp))
+    height = Direction(angles[pan], angles[tilt]).dot(zenith)
+    swing = ball_swing + swings[pan] + swings[tilt]
+    prove height == move.mount(lamp).height(1)
+    prove swing == move.mount(lamp).swing()
+    height > rounding_margin + swing
+  })
 }
 
 // Returns for how many more ticks of this move, up to `limit`, every shutter stays as it is.
 pub fn Projector.steady_ticks(self, limit: Size) -> Size {
-  require 0 < @drives[0].ticks_done <= @drives[0].ticks - limit
+  require 0 < @drives[0].ticks_done <= @drives[0].ticks - limit, @lighting is :lit | :dark
   claim result <= limit
   claim every index in 0..@lamps.size { @is_steady(index, result + 1) }
 

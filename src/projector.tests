@@ -71,7 +71,7 @@ test "whole turns of every axis change no direction and no shutter" (
 
 test "a dark move shuts a lamp that's overhead" {
   var projector = one_lamp(0)
-  projector.begin_move([0, 0, 0, 0, 0], 1, each(Lighting.all))
+  projector.begin_move([0, 0, 0, 0, 0], 1, each(Lighting.lit, :dark))
   projector.advance()
   expect projector.lamps[0].is_open == (projector.lighting == :lit)
 }

@@ -1,6 +1,6 @@
 // Says where each motor and shutter is at each tick of a planned show, and proves the rules of
 // NOTES.md for that. The projector and the timeline claim to follow it. None of it is built.
-import ./course
+import ./course { Course }
 import ./drive
 import ./horizon { Pose, in_full, rounding_margin }
 import ./motion { Move }
@@ -45,21 +45,14 @@ pub spec fn Script.move_of(self, tick: Int) -> (Move, Int) {
   if tick > leg.start + leg.way.ticks() { return (hold, 1) }
   before = @legs[if index == 0 { @legs.size - 1 } else { index - 1 }]
   if leg.way is :run(run) {
-    return (run_move(@show, run.cue, before.targets, tick - leg.start), 1)
+    return (run_move(@show, run, before.targets, tick - leg.start), 1)
   }
 
   (Move { ..hold, from: before.targets, ticks: leg.way.ticks() }, tick - leg.start)
 }
 
-pub spec fn run_move(show: Show, cue: Cue, start: [Int], tick: Int) -> Move {
-  Move {
-    motors: motors_of(show),
-    from: course.path(show, cue, start, tick - 1),
-    to: course.path(show, cue, start, tick),
-    ticks: 1,
-    obliquity: show.lean,
-    lighting: :lit,
-  }
+pub spec fn run_move(show: Show, run: Course, start: [Int], tick: Int) -> Move {
+  Move { ..course.lit_move(show, run.cue, start, tick), lighting: run.lighting(show, tick) }
 }
 
 // A motor's position at the end of a tick. It's parked before the first.
@@ -192,7 +185,7 @@ pub proof fn revisits_are_exact(script: Script, tick: Int, other: Int) {
   (first, second) = (script.leg_of(tick), script.leg_of(other))
   (move, again) = (script.move_of(tick).0, script.move_of(other).0)
   prove script.show.cues[first].has_sky_of(script.show.cues[second])
-  prove every axis in 0..move.motors.size { move.track(axis).stands_like(again.track(axis)) }
+  prove every axis in 0..move.motors.size { move.track(axis).steps_like(again.track(axis)) }
   prove every lamp: Size {
     if script.has_lamp(lamp) { script.is_open(lamp, tick) == script.is_open(lamp, other) }
   } by {
@@ -238,6 +231,32 @@ pub proof fn timed_jumps_take_their_time(script: Script, index: Int, axis: Int, 
   motors_keep_pace(script, index, axis, leg.start + ticks)
 }
 
+// Rule 15. A lamp that's open at one tick of a run is open at every other at which its planet is as
+// high. So it never opens while the planet sinks, or shuts while it rises.
+pub proof fn lamps_never_blink(script: Script, index: Int, lamp: Int, done: Int, other: Int) {
+  require script.is_planned(), script.has_lamp(lamp), 0 <= index < script.show.cues.size
+  require script.show.cues[index].run is some(run)
+    and 1 <= done <= run.ticks
+    and 1 <= other <= run.ticks
+
+  spec cue = script.show.cues[index]
+  spec start = script.legs[index].start
+  claim if script.is_open(lamp, start + done)
+      and course.sky_height(script.show, cue, other, lamp)
+        >= course.sky_height(script.show, cue, done, lamp) {
+    script.is_open(lamp, start + other)
+  }
+
+  ticks_are_in_one_leg(script, index, start + done)
+  ticks_are_in_one_leg(script, index, start + other)
+  ticks_join(script, 4 + 2 * lamp, start + other)
+  leg = script.legs[index]
+  from = script.legs[if index == 0 { script.legs.size - 1 } else { index - 1 }].targets
+  if leg.way is :run(run) {
+    course.lit_beams_are_clear(run, script.show, from, leg.targets, other, lamp)
+  }
+}
+
 // The cue whose hold a tick is in.
 pub spec fn Script.held_cue(self, tick: Int) -> Cue? {
   if not @has_tick(tick) { return none }
@@ -263,10 +282,15 @@ proof fn ticks_join(script: Script, axis: Int, tick: Int) {
     run_tick_is_sound(script, index, axis, min(tick - leg.start, run.ticks))
   }
 
+  from = script.legs[if index == 0 { script.legs.size - 1 } else { index - 1 }].targets
+  prove leg.follows(script.show, from, leg.start)
+  prove move.track(axis).position(0) == move.from[axis]
   if tick > leg.start + 1 {
     ticks_are_in_one_leg(script, index, tick - 1)
-  } else if index > 0 {
-    ticks_are_in_one_leg(script, index - 1, tick - 1)
+  } else {
+    prove move.from[axis] == from[axis] and done == 1
+    if index > 0 { ticks_are_in_one_leg(script, index - 1, tick - 1) }
+    prove script.position(axis, tick - 1) == from[axis]
   }
 }
 

@@ -53,17 +53,24 @@ fn height(drawn: Drawn, lamp: Int, before: Row, after: Row, moved: Int) -> F64 {
   textbook_beam(angles, drawn.obliquity.to_radians()).2
 }
 
-// Returns how far a lamp's five axes turn in a tick, in radians.
-fn swing(drawn: Drawn, lamp: Int, before: Row, after: Row) -> F64 {
+// Returns how far a lamp's five axes turn together, in radians, given each axis's steps.
+fn swing(drawn: Drawn, lamp: Int, steps: fn(Int) -> Int) -> F64 {
   [0, 1, 2, 3 + 2 * lamp, 4 + 2 * lamp].sum(axis => {
-    tau * F64((after.positions[axis] - before.positions[axis]).abs()) / F64(drawn.gears[axis].turn)
+    tau * F64(steps(axis)) / F64(drawn.gears[axis].turn)
   })
 }
 
 fn check_harmless(drawn: Drawn) {
   rows = rows_of(drawn)
+  var longest_moves = List<Int>()
   for tick in 1..rows.size {
     (before, row) = (rows[tick - 1], rows[tick])
+    if row.is_run and before.is_hold {
+      ticks = rows[tick..].find_where(later => later.is_hold) else panic("a run ends in a hold")
+      longest_moves =
+        List.filled_by(drawn.gears.size, axis => needs(rows[tick - 1..tick + ticks], axis).0)
+    }
+
     for axis, gear in drawn.gears {
       expect gear.low * gear.turn <= 360 * row.positions[axis] <= gear.high * gear.turn
       expect (row.positions[axis] - before.positions[axis]).abs()
@@ -76,10 +83,12 @@ fn check_harmless(drawn: Drawn) {
         expect not is_open
       } else if is_open {
         expect last > 0.0 and height(drawn, lamp, before, row, tick % 31) > 0.0
+        expect last
+          > swing(drawn, lamp, axis => (row.positions[axis] - before.positions[axis]).abs())
       } else if row.is_hold {
         expect last < 2e-5
       } else if row.is_run {
-        expect last < 2e-5 + swing(drawn, lamp, before, row)
+        expect last < 2e-5 + swing(drawn, lamp, axis => longest_moves[axis] + 1)
       }
     }
   }

@@ -11,6 +11,7 @@ pub spec fn Course.is_true(self, show: Show, start: [Int]) -> Bool {
   start.size == show.axes.size
     and @sweeps.size == start.size
     and are_marks(show, @cue, start, @marks)
+    and are_skylines(show, @cue, start, @ticks, @skylines)
     and (every axis, sweep in @sweeps {
       covers(show, @cue, start, @ticks, axis, sweep, show.axes[axis].motor.speed)
     })
@@ -39,6 +40,22 @@ pub spec fn are_marks(show: Show, cue: Cue, start: [Int], marks: [List<Int>]) ->
   every index, mark in marks {
     every axis, steps in mark { steps == gone(show, cue, start, index * mark_ticks, axis) }
   }
+}
+
+// Says that in a run's first ticks, a beam clears the horizon if its planet is above its skyline.
+pub spec fn are_skylines(show: Show, cue: Cue, start: [Int], ticks: Int, skylines: [Int]) -> Bool {
+  every tick in 1..=ticks {
+    every lamp, skyline in skylines {
+      sky_height(show, cue, tick, lamp) <= skyline or not is_low(show, cue, start, tick, lamp)
+    }
+  }
+}
+
+// Says that a beam doesn't clear the horizon in a tick.
+pub spec fn is_low(show: Show, cue: Cue, start: [Int], tick: Int, lamp: Int) -> Bool {
+  opaque
+  move = lit_move(show, cue, start, tick)
+  move.has_lamp(lamp) and not move.is_open(lamp, 1)
 }
 
 // Says that the run goes from one place to another, and keeps on the cables.
@@ -88,6 +105,27 @@ pub proof fn tick_is_sound(
   claim course.is_sound(show, from, to, tick, axis)
 }
 
+// In such a run, the lighting alone decides each shutter.
+pub proof fn lit_beams_are_clear(
+  course: Course,
+  show: Show,
+  from: [Int],
+  to: [Int],
+  tick: Int,
+  lamp: Int,
+) {
+  require course.leads(show, from, to), 1 <= tick <= course.ticks
+
+  spec move = lit_move(show, course.cue, from, tick)
+  claim if move.has_lamp(lamp) and course.lighting(show, tick).allows(lamp) {
+    move.is_open(lamp, 1)
+  }
+
+  prove if course.lighting(show, tick).allows(lamp) {
+    not is_low(show, course.cue, from, tick, lamp)
+  }
+}
+
 // Says that each motor is at the same angle in both lists.
 pub spec fn are_alike(show: Show, start: [Int], other: [Int]) -> Bool {
   start.size == show.axes.size
@@ -107,6 +145,43 @@ pub proof fn winding_leaves_course(course: Course, show: Show, start: [Int], oth
     }
   } by {
     winding_leaves_path(show, course.cue, start, other, tick, axis)
+  }
+
+  prove every tick in 1..=course.ticks {
+    every lamp in 0..course.skylines.size {
+      is_low(show, course.cue, start, tick, lamp) == is_low(show, course.cue, other, tick, lamp)
+    }
+  } by {
+    winding_leaves_beam(show, course.cue, start, other, tick, lamp)
+  }
+}
+
+proof fn winding_leaves_beam(
+  show: Show,
+  cue: Cue,
+  start: [Int],
+  other: [Int],
+  tick: Int,
+  lamp: Int,
+) {
+  require are_alike(show, start, other), tick >= 1
+
+  claim is_low(show, cue, start, tick, lamp) == is_low(show, cue, other, tick, lamp)
+
+  (move, again) = (lit_move(show, cue, start, tick), lit_move(show, cue, other, tick))
+  prove every axis in 0..start.size { move.track(axis).steps_like(again.track(axis)) } by {
+    winding_leaves_path(show, cue, start, other, tick - 1, axis)
+    winding_leaves_path(show, cue, start, other, tick, axis)
+    motor.angles_move_together(
+      show.axes[axis].motor,
+      start[axis],
+      other[axis],
+      gone(show, cue, start, tick, axis),
+    )
+  }
+
+  if move.has_lamp(lamp) {
+    motion.winding_leaves_shutter(move.mount(lamp), again.mount(lamp))
   }
 }
 

@@ -121,6 +121,7 @@ spec fn is_run_stretch(
     and identical(leg, script.legs[script.leg_of(first)])
     and leg.way is :run(run)
     and identical(run.cue, course.cue)
+    and run.skylines == course.skylines
 }
 
 spec fn run_text(name: Str, machine: Projector, tick: Int) -> List<u8> {
@@ -153,7 +154,7 @@ proof fn run_ticks_join(
         from: before.to,
         to: stepped(show, course.cue, tick - leg.start, before.to),
         ticks: 1,
-        lighting: :lit,
+        lighting: course.lighting(show, tick - leg.start),
       },
       1,
     )
