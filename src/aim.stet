@@ -33,8 +33,14 @@ pub fn sky_angles(show: Show, when: Instant, latitude: F64) -> List<Angle> {
     show.home.precession_angle(when),
   ]
 
-  for planet in show.planets {
-    (pan, tilt) = show.home.sight(planet.orbit, when) else fail Collision { planet: planet.name }
+  if show.planets.is_empty() { return angles }
+  home = show.home.orbit.place_at(when)
+
+  // Finding all the places first lets the processor work on several at once.
+  places = show.planets.map(planet => planet.orbit.place_at(when))
+  angles.reserve(2 * places.size)
+  for index, planet in show.planets {
+    (pan, tilt) = show.home.sight(home, places[index]) else fail Collision { planet: planet.name }
     angles.extend([pan, tilt])
   }
 

@@ -36,8 +36,11 @@ pub fn degrees(angle: F64) -> Angle { fixed.angle_of_turns(angle / 360.0) }
 
 fn Orbit.turns_at(self, days: F64) -> F64 { @phase / 360.0 + days / @period }
 
-fn Orbit.position_at(self, days: F64) -> (F64, F64, F64) {
-  turns = @turns_at(days) - @node / 360.0
+pub type Place = (F64, F64, F64)
+
+pub fn Orbit.place_at(self, when: Instant) -> Place {
+  if @radius == 0.0 { return (0.0, 0.0, 0.0) }
+  turns = @turns_at(when.days_from_epoch()) - @node / 360.0
   from_node = tau * (turns - turns.floor())
   along = @radius * from_node.cos()
   across = @radius * from_node.sin()
@@ -69,12 +72,11 @@ pub fn Home.daily_angle(self, when: Instant) -> Angle {
 
 // Returns the longitude and latitude at which a planet is seen, or none if it's so near the home
 // world that rounding would decide them.
-pub fn Home.sight(self, planet: Orbit, when: Instant) -> (Angle, Angle)? {
-  (home_x, home_y, home_z) = @orbit.position_at(when.days_from_epoch())
-  (planet_x, planet_y, planet_z) = planet.position_at(when.days_from_epoch())
-  (x, y, z) = (planet_x - home_x, planet_y - home_y, planet_z - home_z)
+pub fn Home.sight(self, home: Place, planet: Place) -> (Angle, Angle)? {
+  (x, y, z) = (planet.0 - home.0, planet.1 - home.1, planet.2 - home.2)
   level = x.hypot(y)
-  if level.hypot(z) < 1e-9 * @orbit.radius { return none }
+  near = 1e-9 * @orbit.radius
+  if level < near and level.hypot(z) < near { return none }
   (fixed.angle_of_turns(y.atan2(x) / tau), fixed.angle_of_turns(z.atan2(level) / tau))
 }
 

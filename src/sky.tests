@@ -6,8 +6,12 @@ fn is_near(angle: Angle, expected: F64, error: F64) -> Bool {
   F64(Int(i32.wrap(angle -% degrees(expected))).abs()) * 360.0 / F64(1 << 32) <= error
 }
 
+fn sight_from_earth(planet: Orbit, when: Instant) -> (Angle, Angle)? {
+  earth.sight(earth.orbit.place_at(when), planet.place_at(when))
+}
+
 fn seen(planet: Orbit, date: Str) -> (Angle, Angle) {
-  earth.sight(planet, at(date, "12:00")) else panic("it's far from home")
+  sight_from_earth(planet, at(date, "12:00")) else panic("it's far from home")
 }
 
 // The second value is from example 12.b of Meeus's Astronomical Algorithms.
@@ -36,7 +40,7 @@ test "an inclined planet is highest a quarter turn after its node" {
   expect is_near(seen(planet, "2000-01-01").1, 90.0, 1e-6)
 }
 
-expect earth.sight(earth.orbit, at("2027-01-08", "21:00")) is none
+expect sight_from_earth(earth.orbit, at("2027-01-08", "21:00")) is none
 
 test "the ball's own pole is at 18 hours" {
   expect fixed.to_float(earth.star_direction(270.0, 90.0 - 23.44).z) > 0.999_999
