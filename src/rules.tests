@@ -272,6 +272,56 @@ test "each jump keeps an even pace, takes its slowest motor's time and is follow
   check_pace(Drawn(lamps, slowest: 200))
 }
 
+// Before each jump but the first, adds a cue that's within four hours of where the motors are.
+fn with_near_cues(visits: [Visit]) -> List<Visit> {
+  var all = List<Visit>()
+  for index, visit in visits {
+    all.push(visit)
+    if visits.get(index + 1)?.run is not none { continue }
+    minute = (visit.minute + Sim.below(481) - 240).floor_mod(1440)
+    all.push(Visit { ..visit, name: "near{index}", minute, run: none })
+  }
+
+  all
+}
+
+// Returns how many of the rows are in a hold or a run, before the next jump.
+fn until_jump(rows: [Row]) -> Int {
+  rows.find_where(row => not row.is_hold and not row.is_run) else rows.size
+}
+
+test "no jump to a cue passes up a way of at most an eighth of a turn that has room" (
+  lamps: Lamps,
+) {
+  set_time_limit(120s)
+  var drawn = Drawn.with_runs(lamps)
+  drawn.visits = with_near_cues(drawn.visits)
+  loose = rows_of(drawn)
+  for axis, edit gear in drawn.gears {
+    (_, lowest, highest) = needs(loose, axis)
+    gear.low = (360 * lowest).floor_div(gear.turn) - Sim.below(500)
+    gear.high = (360 * highest).ceil_div(gear.turn) + Sim.below(500)
+  }
+
+  rows = rows_of(drawn)
+  var start = 0
+  for tick in 1..rows.size {
+    if rows[tick].is_hold and start < tick - 1 and rows[tick].cue != "(park)" {
+      for axis, gear in drawn.gears {
+        steps = rows[tick].positions[axis] - rows[start].positions[axis]
+        turns = (2 * steps + gear.turn).floor_div(2 * gear.turn)
+        if turns == 0 or 8 * (steps - turns * gear.turn).abs() > gear.turn { continue }
+        expect rows[tick..tick + until_jump(rows[tick..])].any(row => {
+          degrees = 360 * (row.positions[axis] - turns * gear.turn)
+          degrees < gear.low * gear.turn or degrees > gear.high * gear.turn
+        })
+      }
+    }
+
+    if rows[tick].is_hold or rows[tick].is_run { start = tick }
+  }
+}
+
 test "a timed jump takes its own time instead" (lamps: Lamps) {
   set_time_limit(120s)
   check_pace(Drawn(lamps, slowest: 200).timed())

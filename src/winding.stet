@@ -76,6 +76,20 @@ pub spec fn is_route(motor: Motor, stops: [Stop], positions: [Position]) -> Bool
   }
 }
 
+// Rule 16. Says that no jump passes up a way of at most an eighth of a turn that has room. A place
+// has room for the runs after it just when some route goes through it.
+pub spec fn takes_short_ways(motor: Motor, stops: [Stop], positions: [Position]) -> Bool {
+  positions.size <= stops.size and every other: List<Position> {
+    every cue, position in positions {
+      if is_route(motor, stops, other)
+          and stops[cue].sweep is none
+          and 8 * (other[cue] - if cue == 0 { 0 } else { positions[cue - 1] }).abs() <= motor.turn {
+        position == other[cue]
+      }
+    }
+  }
+}
+
 // Says that each sweep leads from the angle before it to its own stop's.
 pub spec fn are_in_step(motor: Motor, stops: [Stop]) -> Bool {
   every cue, stop in stops {
@@ -89,6 +103,7 @@ pub spec fn are_in_step(motor: Motor, stops: [Stop]) -> Bool {
 pub fn route(motor: Motor, stops: [Stop]) -> List<Position> {
   proved require are_in_step(motor, stops)
   claim if succeeds { is_route(motor, stops, result) }
+  claim if succeeds { takes_short_ways(motor, stops, result) }
   claim if fails {
     every positions: List<Position> { not is_route(motor, stops, positions) }
   }
