@@ -17,8 +17,9 @@
 11. No run is played if a tick covers more than an eighth of a turn of the clock, the latitude, the precession or an orbit.
 12. A timed jump takes just the ticks that its own line gives it, even if nothing moves.
 13. Timing a jump changes no motor's position in any hold.
-14. A jump makes no whole turn that a run doesn't need, except to park. That comes before staying near park.
+14. A jump makes no whole turn that a run doesn't need, except to park. That comes before least travel, and before staying near park.
 15. Within a run, a lamp never opens while its planet only sinks, or shuts while it only rises. README.md gives the limit that rounding puts on this.
+16. No jump to a cue or a revisit passes up a way of at most an eighth of a turn, if the cable has room for it and for the runs directly after. That comes before least travel too.
 
 ## Other rules that a user would notice
 - The ball's axes are latitude, daily and precession, so it can't turn the compass points around the dome. It carries the mirrors, each with a pan and a tilt motor.
@@ -28,7 +29,7 @@
 - The star ball has no shutter in the timeline. A cup is taken to block the stars below the horizon, and the sun doesn't dim them.
 - The ball and the mirrors are all taken to be at the dome's center, so there's no parallax.
 - A jump goes straight to its cue. It doesn't play through the dates between. After a run of many turns, the cable stays wound until the show parks, or a later run needs it.
-- Each motor travels least, even where another route would shorten the show. Of two routes with equal travel that both keep rule 14, the one that stays nearer to park at its cues wins. A run's end counts as a cue.
+- Of the routes that keep rules 14 and 16, each motor takes the one that travels least, even where another would shorten the show. Of two with equal travel, the one that stays nearer to park at its cues wins. A run's end counts as a cue.
 - A hold, a run or a timed jump is rounded to whole ticks, and lasts at least one.
 - A timed jump that's too short is refused and never stretched, even if other turns would have made it in time. The message names the motor that needs longest, or the first of those in the timeline's order.
 - With `spin off`, a caption's date is the moment's, which may turn over at any reading of the clock. A frame within a run has no latitude in its caption.

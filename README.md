@@ -28,8 +28,11 @@ Three axes carry one another. All of them are at step 0, or *parked*, before and
 The precession axis leans from the daily one by the obliquity, and carries the ball and the mirrors.
 A mirror's angles are those of its beam.
 
-Each motor's turns are chosen for the whole show at once, so that it travels least from park to
-park. In a jump, every motor slows to arrive with the slowest one, or at the time that the show gives.
+In a jump to a cue or a revisit, a motor that's at most an eighth of a turn from its step takes that
+short way, if the cable has room for it and for the runs directly after. Nor does it make a whole
+turn that those runs don't need. Within those two rules, each motor's turns are chosen for the whole
+show at once, so that it travels least from park to park. In a jump, every motor slows to arrive
+with the slowest one, or at the time that the show gives.
 
 ## A show file
 Each line has a keyword, a name, and then settings in any order. `#` starts a comment. Angles are in
@@ -186,6 +189,9 @@ The rules are:
   will do if the angle is halfway between two, to within 2^-33 of a turn.
 - **Runs.** At every tick of a run, each motor is on the step nearest to that tick's angle, and has
   gone there the shorter way round, or the positive way on a tie. The run ends on its cue's steps.
+- **Short ways.** The route that's chosen for a motor passes up no way of at most an eighth of a turn
+  to a cue, if it leaves as much cable as the runs directly after ask for. It's only tested that the
+  timeline then takes those ways.
 - **Jumps that are too short.** A timed jump is refused as too short just when a motor couldn't
   arrive in time along the route that was chosen for it. The other way round may have been quicker.
 - **Cables that are too short.** In a show with no run, a cable is only called too short if it can't
@@ -232,9 +238,9 @@ proved are checked as the program runs.
 - `pictures` leaves every other file in its folder as it was, and counts just the leftovers.
 - A revisit has the same directions with its cables wound differently, and the same picture in
   examples.
-- No other choice of turns travels less, compared with trying them all on small shows. With no run,
-  none travels as little while staying nearer to park, unless it makes a whole turn. A jump to a cue
-  only makes one if the runs after it need the cable.
+- A jump to a cue only makes a whole turn if the runs after it need the cable. No other choice of
+  turns that keeps this rule and takes the short ways travels less, compared with trying them all on
+  small shows. With no run, none travels as little while staying nearer to park.
 - Timing a show's jumps changes no position or shutter in a hold or a run.
 - A show is accepted if its cables are long enough, and a mistake in one is named.
 

@@ -310,11 +310,13 @@ test "no jump to a cue passes up a way of at most an eighth of a turn that has r
       for axis, gear in drawn.gears {
         steps = rows[tick].positions[axis] - rows[start].positions[axis]
         turns = (2 * steps + gear.turn).floor_div(2 * gear.turn)
-        if turns == 0 or 8 * (steps - turns * gear.turn).abs() > gear.turn { continue }
-        expect rows[tick..tick + until_jump(rows[tick..])].any(row => {
-          degrees = 360 * (row.positions[axis] - turns * gear.turn)
-          degrees < gear.low * gear.turn or degrees > gear.high * gear.turn
+        if 8 * (steps - turns * gear.turn).abs() > gear.turn { continue }
+        has_room = rows[tick..tick + until_jump(rows[tick..])].all(row => {
+          position = row.positions[axis] - turns * gear.turn
+          gear.low * gear.turn <= 360 * position <= gear.high * gear.turn
         })
+
+        expect has_room == (turns == 0)
       }
     }
 

@@ -3,7 +3,8 @@
 // A cue fixes an axis's angle, but a long cable allows that angle at several positions, a whole
 // turn apart. Always taking the shorter way would wind the cable up until a long unwinding was
 // forced, so the whole show is planned at once, from park to park. A run leaves no choice, so the
-// jump before it has to land where there's cable for all of it.
+// jump before it has to land where there's cable for all of it. Nor does a very short way, which is
+// always taken if it has room.
 import ./motor { Motor, Position, angles_move_together }
 
 // What some ticks do to a motor, in steps from where it begins them.
@@ -90,6 +91,15 @@ pub spec fn takes_short_ways(motor: Motor, stops: [Stop], positions: [Position])
   }
 }
 
+// Says that these rooms, for the first stops, leave out no route.
+spec fn hold_every_route(motor: Motor, stops: [Stop], rooms: [Room]) -> Bool {
+  rooms.size <= stops.size and every positions: List<Position> {
+    every cue, room in rooms {
+      if is_route(motor, stops, positions) { room.has(positions[cue]) }
+    }
+  }
+}
+
 // Says that each sweep leads from the angle before it to its own stop's.
 pub spec fn are_in_step(motor: Motor, stops: [Stop]) -> Bool {
   every cue, stop in stops {
@@ -116,9 +126,11 @@ pub fn route(motor: Motor, stops: [Stop]) -> List<Position> {
   goes_up = best_directions(motor, stops, rooms)
   var positions = List<Position>(), position: Position = 0
   for cue, stop in stops {
-    invariant is_route(motor, stops[..cue], positions)
+    invariant is_route(motor, stops[..cue], positions) and takes_short_ways(motor, stops, positions)
     invariant if cue > 0 {
       position == positions[cue - 1] and rooms[cue - 1].has(position)
+    } else {
+      position == 0
     }
 
     prove if stop.sweep is some(sweep) { motor.same_angle(position + sweep.end, stop.step) } by {
@@ -126,7 +138,18 @@ pub fn route(motor: Motor, stops: [Stop]) -> List<Position> {
     }
 
     prefers_up = goes_up[cue * turn_count(motor) + turn_index(motor, position)]
+    spec from = position
     position = next_position(motor, position, stop, rooms[cue], prefers_up)
+    prove every other: List<Position> {
+      if is_route(motor, stops, other)
+          and stop.sweep is none
+          and 8 * (other[cue] - from).abs() <= motor.turn {
+        position == other[cue]
+      }
+    } by {
+      prove rooms[cue].has(other[cue]) and motor.same_angle(other[cue], stop.step)
+    }
+
     positions.push(position)
   }
 
@@ -146,6 +169,7 @@ fn rooms_for(motor: Motor, stops: [Stop]) -> List<Room> {
     every positions: List<Position> { not is_route(motor, stops, positions) }
   }
 
+  claim if succeeds { hold_every_route(motor, stops, result) }
   claim if fails {
     stops.any(stop => stop.sweep is not none or not motor.reaches(stop.step))
   }
@@ -154,11 +178,7 @@ fn rooms_for(motor: Motor, stops: [Stop]) -> List<Room> {
   for cue, stop in stops {
     invariant rooms.size == cue and if cue > 0 { room == rooms[cue - 1] } else { room.has(0) }
     invariant every done in 1..cue { rooms[done].follows(rooms[done - 1], stops[done], false) }
-
-    // No route is left out.
-    invariant every positions: List<Position> {
-      if cue > 0 and is_route(motor, stops, positions) { room.has(positions[cue - 1]) }
-    }
+    invariant hold_every_route(motor, stops, rooms)
 
     room = room_after(motor, room, stop) else fail OutOfReach { cue }
     rooms.push(room)
@@ -166,6 +186,7 @@ fn rooms_for(motor: Motor, stops: [Stop]) -> List<Room> {
 
   for cue in reverse 1..stops.size {
     invariant every done, each in rooms { each.suits(motor, stops[done]) }
+    invariant hold_every_route(motor, stops, rooms)
     invariant every done in 1..stops.size {
       rooms[done].follows(rooms[done - 1], stops[done], false)
     }
@@ -243,8 +264,9 @@ fn cost_through(motor: Motor, costs: [Cost], from: Position, to: Position) -> Co
   (travel + (to - from).abs(), twist + to.abs())
 }
 
-// A jump turns the preferred way to its stop's angle, or else to the nearest place that has room.
-// Any more whole turns would never save travel, since a later jump can make them.
+// A jump takes a way of at most an eighth of a turn, or else the preferred way to its stop's angle.
+// If there's no room there, it goes to the nearest place that has some, and makes no more whole
+// turns than that.
 fn next_position(
   motor: Motor,
   from: Position,
@@ -257,12 +279,21 @@ fn next_position(
   }
 
   claim if stop.sweep is some(sweep) { result == from + sweep.end }
+  claim every near: Position {
+    if stop.sweep is none
+        and room.has(near)
+        and motor.same_angle(near, stop.step)
+        and 8 * (near - from).abs() <= motor.turn {
+      result == near
+    }
+  }
 
   if stop.sweep is some(sweep) { return from + sweep.end }
   up = from + (stop.step - from).floor_mod(motor.turn)
   down = if up == from { from } else { up - motor.turn }
   prove motor.same_angle(up, stop.step) and motor.same_angle(down, stop.step)
-  (if prefers_up { up } else { down }).clamp(room.first, room.last)
+  goes_up = 8 * (up - from) <= motor.turn or (prefers_up and 8 * (from - down) > motor.turn)
+  (if goes_up { up } else { down }).clamp(room.first, room.last)
 }
 
 fn turn_index(motor: Motor, position: Position) -> Int { (position - motor.low) / motor.turn }

@@ -27,12 +27,25 @@ test "a cue that the cable can't reach is named" {
 expect jumps(in_degrees(0, 0), []).is_empty()
 expect jumps(in_degrees(-720, 720), [30, 30, 30]) == [30, 30, 30]
 
-// Tries every position on the cable for every cue. Returns none if there's no route.
+// Says that a jump keeps the two rules that come before least travel, given the stops after it.
+fn is_allowed(motor: Motor, from: Int, to: Int, later: [Stop] = []) -> Bool {
+  for near in from - motor.turn / 8..=from + motor.turn / 8 {
+    if (to - near) % motor.turn == 0 and motor.allows(near) and runs_fit(motor, near, later) {
+      return to == near
+    }
+  }
+
+  (to - from).abs() < motor.turn or not runs_fit(motor, to - motor.turn * (to - from).sign(), later)
+}
+
+// Tries every position that's allowed for every cue. Returns none if there's no route.
 fn least_travel(motor: Motor, from: Int, steps: [Position]) -> Int? {
   step = steps.first() else return from.abs()
   var travels = List<Int>()
   for to in motor.low..=motor.high {
-    if (to - step) % motor.turn == 0 and least_travel(motor, to, steps[1..]) is some(rest) {
+    if (to - step) % motor.turn == 0
+        and is_allowed(motor, from, to)
+        and least_travel(motor, to, steps[1..]) is some(rest) {
       travels.push((to - from).abs() + rest)
     }
   }
@@ -61,12 +74,13 @@ test "no route travels less" (below: Reach, above: Reach, cues: FewCues) {
   expect travel + from.abs() == least
 }
 
-// Tries every route whose moves are less than a turn, and returns the least of their costs.
+// Tries every route that's allowed, and returns the least of their costs.
 fn least_cost(motor: Motor, from: Int, steps: [Position]) -> (Int, Int)? {
   step = steps.first() else return (from.abs(), 0)
   var costs = List<(Int, Int)>()
   for to in max(motor.low, from - motor.turn + 1)..=min(motor.high, from + motor.turn - 1) {
     if (to - step) % motor.turn == 0
+        and is_allowed(motor, from, to)
         and least_cost(motor, to, steps[1..]) is some((travel, twist)) {
       costs.push((travel + (to - from).abs(), twist + to.abs()))
     }
@@ -111,7 +125,7 @@ fn straight(from: Int, end: Int) -> Stop {
 
 test "the jump before a run makes the whole turns that it needs, and no other jump does" {
   stops = [Stop { step: 20 }, Stop { step: 10 }, straight(10, 1400), Stop { step: 340 }]
-  expect route(in_degrees(-720, 720), stops) == [-340, -710, 690, 340]
+  expect route(in_degrees(-720, 720), stops) == [20, -710, 690, 700]
 }
 
 test "a run needs cable for its furthest point, and not just for its end" {
@@ -127,7 +141,7 @@ test "runs in a row share one winding, and the first that it can't last for is n
   expect route(in_degrees(-359, 339), stops) fails OutOfReach { cue: 2 }
 }
 
-// Tries every position on the cable for every jump. Returns none if there's no route.
+// Tries every position that's allowed for every jump. Returns none if there's no route.
 fn least_travel_with_runs(motor: Motor, from: Int, stops: [Stop]) -> Int? {
   stop = stops.first() else return from.abs()
   if stop.sweep is some(sweep) {
@@ -137,7 +151,10 @@ fn least_travel_with_runs(motor: Motor, from: Int, stops: [Stop]) -> Int? {
 
   var travels = List<Int>()
   for to in motor.low..=motor.high {
-    if (to - stop.step) % motor.turn != 0 { continue }
+    if (to - stop.step) % motor.turn != 0 or not is_allowed(motor, from, to, stops[1..]) {
+      continue
+    }
+
     rest = least_travel_with_runs(motor, to, stops[1..]) else continue
     travels.push((to - from).abs() + rest)
   }
@@ -187,6 +204,7 @@ test "with runs too, no route travels less, or gets further before it's refused"
       expect -below <= from + sweep.lowest and from + sweep.highest <= above
     } else {
       travel += (to - from).abs()
+      expect is_allowed(motor, from, to, stops[cue + 1..])
       expect (to - from).abs() < 10 or stops.get(cue + 1)?.sweep is not none
     }
 
@@ -225,4 +243,11 @@ test "a jump only makes a whole turn if the runs after it wouldn't fit with one 
 test "a cable that a run has wound stays wound, though unwinding would cost no travel" {
   stops = [Stop { step: 0 }, straight(0, 1090), Stop { step: 5 }, Stop { step: 5 }]
   expect route(in_degrees(0, 1440), stops) == [0, 1090, 1085, 1085]
+}
+
+test "a short way is passed up if the cable has no room for it, or for the runs directly after" {
+  expect jumps(in_degrees(-360, 29), [30]) == [-330]
+  stops = [Stop { step: 30 }, straight(30, 100), straight(130, 100)]
+  expect route(in_degrees(-360, 230), stops) == [30, 130, 230]
+  expect route(in_degrees(-360, 229), stops) == [-330, -230, -130]
 }
