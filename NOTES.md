@@ -2,6 +2,7 @@
 
 ## Open questions
 - May a hold next to a run keep a lamp shut? A hold's shutters go by the lamp at rest, so if a run begins or ends with a planet only just up, its lamp can be open in the hold and shut in the run. For now rule 15 only compares the ticks of one run.
+- Should `jump 0.00` take no ticks if nothing moves? That's what the cue sheet shows for such a jump. For now it takes one, as every timed jump takes at least one, and rule 17 leaves it out.
 
 ## Rules that must always hold
 1. No motor makes more steps in a tick than its speed allows.
@@ -20,6 +21,7 @@
 14. A jump makes no whole turn that a run doesn't need, except to park. That comes before least travel, and before staying near park.
 15. Within a run, a lamp never opens while its planet only sinks, or shuts while it only rises. README.md gives the limit that rounding puts on this.
 16. No jump to a cue or a revisit passes up a way of at most an eighth of a turn, if the cable has room for it and for the runs directly after. That comes before least travel too.
+17. A jump's or a hold's time, copied from the cue sheet, gives the same ticks. That goes for any jump of 1 to 1,000,000 ticks, which is all that `jump` can give.
 
 ## Other rules that a user would notice
 - The ball's axes are latitude, daily and precession, so it can't turn the compass points around the dome. It carries the mirrors, each with a pan and a tilt motor.

@@ -127,6 +127,10 @@ limit, these are refused:
 The cue sheet has a run's length under `jump s`, and `(run)` under `paced by`. A timed jump has
 `(timed)` there. A motor's `used` and `travel` count every tick.
 
+Seconds on the sheet have two decimals up to a rate of 100, three up to 1,000, four up to 10,000, and
+so on. So a hold's time, or a jump's of 1 to 1,000,000 ticks, gives the same ticks if it's copied
+into the show.
+
 A timeline's row has the tick, the cue, `jump`, `run` or `hold`, each motor's position in steps from
 park, and 1 for each lamp that's open. To play a row, set the shutters, and then step the motors to
 their positions within the tick, in any order.
@@ -241,6 +245,7 @@ proved are checked as the program runs.
 - A jump to a cue only makes a whole turn if the runs after it need the cable. No other choice of
   turns that keeps this rule and takes the short ways travels less, compared with trying them all on
   small shows. With no run, none travels as little while staying nearer to park.
+- At any rate, a jump's or a hold's time gives the same ticks when it's copied from the cue sheet.
 - Timing a show's jumps changes no position or shutter in a hold or a run.
 - A show is accepted if its cables are long enough, and a mistake in one is named.
 

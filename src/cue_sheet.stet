@@ -1,15 +1,14 @@
 // The summary of a plan that a presenter would keep at the console.
 import unicode
 import ./plan { Leg }
+import ./seconds
 import ./show { Show }
 
 pub fn cue_sheet(show: Show, legs: [Leg]) -> Text {
   ticks = plan.total_ticks(legs)
-  total = "The show takes {seconds(show, ticks)} s, or {ticks} ticks.\n"
+  total = "The show takes {seconds.text(ticks, show.rate)} s, or {ticks} ticks.\n"
   [cue_table(show, legs), motor_table(show, legs), total].join("\n")
 }
-
-fn seconds(show: Show, ticks: Int) -> Text { (F64(ticks) / F64(show.rate)).to_fixed(2) }
 
 fn cue_table(show: Show, legs: [Leg]) -> Text {
   var rows: List<List<Text>> = [
@@ -21,7 +20,7 @@ fn cue_table(show: Show, legs: [Leg]) -> Text {
       leg.name(),
       leg.cue.map(cue => "{cue.when}") else "",
       leg.cue.map(cue => "{cue.latitude}") else "",
-      seconds(show, leg.way.ticks()),
+      seconds.text(leg.way.ticks(), show.rate),
       match leg.way {
         :jump(jump) => match jump.paced_by {
           :slowest(axis) => show.axes[axis].name
@@ -30,8 +29,8 @@ fn cue_table(show: Show, legs: [Leg]) -> Text {
         }
         :run(_) => "(run)"
       },
-      seconds(show, leg.arrival()),
-      seconds(show, leg.hold_ticks),
+      seconds.text(leg.arrival(), show.rate),
+      seconds.text(leg.hold_ticks, show.rate),
     ])
   }
 

@@ -4,6 +4,7 @@ import time
 import ./calendar { Date, Instant, LocalTime, Spin }
 import ./fixed { Angle }
 import ./motor { Motor, Steps }
+import ./seconds
 import ./sky { Home, Orbit }
 import ./statement { Mistake, Name, Statement, whole_in }
 
@@ -326,6 +327,5 @@ fn read_hold(edit statement: Statement, rate: Int) -> Hold {
 }
 
 fn read_ticks(edit statement: Statement, name: Str, rate: Int, default: F64?) -> Int {
-  ticks = statement.number(name, 0.0, 1e6, default) * F64(rate)
-  max(ticks.round().to_int() else panic("the seconds are in range"), 1)
+  max(seconds.to_ticks(statement.number(name, 0.0, 1e6, default), rate), 1)
 }
