@@ -1,6 +1,6 @@
 import sim
 import ./drawn { Drawn, Lamps, between }
-import ./helpers { degree_motors }
+import ./helpers { degree_motors, tour_motors }
 import ./plain_picture
 import ./plan
 import ./show { Color }
@@ -89,6 +89,16 @@ test "a name is left out if its only room is over the N and off the top" {
     """)
   written = writing_in(show).map(((text, _)) => text)
   expect written.has("C") and not written.has("Sol")
+}
+
+test "a bright star's name is just right of it, though two faint neighbors come first" {
+  stars = [
+    "star Faint ra 100.3 dec 40.1 magnitude 6\nstar Dim ra 99.8 dec 39.9 magnitude 6\n",
+    "star Bright ra 100 dec 40 magnitude -1\ncue a date 2027-01-08 latitude 52",
+  ]
+
+  alone = writing_in(Show.parse(tour_motors + stars[1]))[7]
+  expect alone.0 == "Bright" and writing_in(Show.parse(tour_motors + stars.join(""))).has(alone)
 }
 
 // The date's letters are 14 pixels high.
