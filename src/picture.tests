@@ -172,6 +172,29 @@ test "every name is all in the picture, and clear of all other writing" (count: 
   check_all_is_legible(writing)
 }
 
+// The stars are all up, and crowd one patch of the sky. Many have the same magnitude, and 0 is -0.
+test "a star's name is placed as if no fainter star had one, nor a later one as bright" (
+  count: u8,
+) {
+  set_time_limit(120s)
+  magnitudes = List.filled_by(1 + count % 80, _ => sim.one_of([6.0, 0.0, between(-2, 9)]))
+  places = magnitudes.map(_ => "ra {between(95, 105)} dec {between(35, 45)}")
+  chosen = Sim.below(magnitudes.size)
+  [crowded, clear] = [true, false].map(names_all => {
+    var text = "cue a date 2027-01-08 latitude 52\n"
+    for index, magnitude in magnitudes {
+      is_ahead =
+        magnitude < magnitudes[chosen] or (magnitude == magnitudes[chosen] and index <= chosen)
+      written = if magnitude == 0.0 and index % 2 == 1 { "-0" } else { "{magnitude}" }
+      text += "star {if names_all or is_ahead { "s{index}" } else { "-" }} {places[index]} magnitude {written}\n"
+    }
+
+    writing_in(show_of(text))
+  }) else panic("there are two")
+
+  expect clear.size > 7 and clear.all(writing => crowded.has(writing))
+}
+
 fn check_against_plain(show: Show, ticks: [Int]) {
   legs = plan.legs_of(show)
   (painter, plain) = (Painter(show), plain_picture.Painter(show))
