@@ -139,7 +139,8 @@ A picture shows the dome from below, with north at the top and east on the left.
 motors' positions, so coarse gears show in it. In the caption, a cue's name of over 23 characters is
 written at the size of the date, and one of over 36 as its first 33 and `...`. File names, the cue
 sheet and the timeline have the whole name. A frame within a run has that tick's date and clock
-under its name, rounded down to the minute.
+under its name, rounded down to the minute. After the caption and the planets' names, stars' names
+get room brightest first, and in the file's order for equal magnitudes.
 
 `pictures` deletes nothing. Once it has saved its own, it counts the other files directly in the
 folder whose names begin with digits and `-` and end in `.png`. If there are any, it names the first
@@ -238,7 +239,8 @@ proved are checked as the program runs.
 - A picture has the same bytes as one that's drawn and compressed a pixel at a time, on examples and
   on drawn shows. Light is really estimated, and only worked out in full where the estimate could
   round the other way.
-- A caption or an object's name is all in the picture, and clear of other writing.
+- A caption or an object's name is all in the picture, and clear of other writing. No star's name
+  is moved or left out for a fainter one's.
 - `pictures` leaves every other file in its folder as it was, and counts just the leftovers.
 - A revisit has the same directions with its cables wound differently, and the same picture in
   examples.

@@ -22,7 +22,7 @@ pub type Painter {
   show: read Show,
   upper_half: List<Baseline>,  // The empty dome's rows. The lower half is their mirror image.
   star_batches: List<Batch>,
-  named_stars: List<u64>,  // A bit for each star of a batch that has a name.
+  named_stars: List<Size>,  // Their indexes, in the order in which their names get room.
   star_glows: List<Glow>,
 }
 
@@ -33,11 +33,20 @@ pub fn Painter.new(show: Show) -> Painter {
     star_batches: show.stars.chunks(batch_size).map(stars => {
       Batch(stars.map(star => show.home.star_direction(star.right_ascension, star.declination)))
     }),
-    named_stars: show.stars.chunks(batch_size).map(stars => {
-      masks.bitmask_x64(index => stars.get(index)?.name is not none)
-    }),
+    named_stars: brightest_first(show.stars),
     star_glows: show.stars.map(star => glow_of(star_spot(star, center))),
   }
+}
+
+// Returns the indexes of the stars that have names. Those of equal magnitude keep the file's order.
+fn brightest_first(stars: [Star]) -> List<Size> {
+  var named = List<Size>()
+  for index, star in stars {
+    if star.name is not none { named.push(index) }
+  }
+
+  named.sort_with((first, second) => stars[first].magnitude < stars[second].magnitude)
+  named
 }
 
 fn Painter.baseline(self, y: Int) -> read Baseline { @upper_half[min(y, side - 1 - y)] }
@@ -71,9 +80,10 @@ fn star_spot(star: Star, point: Point) -> Spot {
   Spot { center: point, radius, color: star.color.rgb, strength: 0.25 + 0.45 * brightness }
 }
 
-fn Painter.exact_star(self, compass: Compass, index: Size) -> Spot {
+// Returns none for a star that's below the horizon.
+fn Painter.exact_star(self, compass: Compass, index: Size) -> Spot? {
   direction = @star_batches[index / batch_size].direction(index % batch_size)
-  point = place(compass, direction) else panic("the star is above the horizon")
+  point = try place(compass, direction)
   star_spot(@show.stars[index], point)
 }
 
@@ -147,7 +157,10 @@ simd fn Painter.paint_band(self, edit band: Band, top: Size, scene: Scene, compa
   for position, mark in marks {
     if marks.get(position + 6) is some(later) { @star_glows.prefetch(later.index) }
     if mark.index < @star_glows.size {
-      band.add_spot(mark.center, @star_glows[mark.index], () => @exact_star(compass, mark.index))
+      band.add_spot(mark.center, @star_glows[mark.index], () => {
+        @exact_star(compass, mark.index) else panic("the star is above the horizon")
+      })
+
       continue
     }
 
@@ -182,13 +195,17 @@ fn Painter.compose(self, edit scene: Scene, machine: Projector, leg: Leg, tick: 
     labels.add(edit scene, disk.center, disk.radius, disk.color, name)
   }
 
-  @add_stars(edit scene, edit labels, compass)
+  @add_stars(edit scene, compass)
+  for index in @named_stars {
+    spot = @exact_star(compass, index) else continue
+    name = @show.stars[index].name else panic("the star has a name")
+    labels.add(edit scene, spot.center, spot.radius, star_lettering, name)
+  }
 }
 
-simd fn Painter.add_stars(self, edit scene: Scene, edit labels: Labels, compass: Compass) {
+simd fn Painter.add_stars(self, edit scene: Scene, compass: Compass) {
   for number, batch in @star_batches {
     placed = batch.place(compass)
-    named = @named_stars[number]
     var visible = placed.visible
     while visible != 0 {
       lane = masks.first_set_bit(visible)
@@ -197,11 +214,6 @@ simd fn Painter.add_stars(self, edit scene: Scene, edit labels: Labels, compass:
         Mark { index: u32(index), center: estimate },
         @star_glows[index].extent(estimate.y),
       )
-      if (named >> lane) & 1 == 1 and @show.stars[index].name is some(name) {
-        spot = @exact_star(compass, index)
-        labels.add(edit scene, spot.center, spot.radius, star_lettering, name)
-      }
-
       visible = masks.clear_first_set_bit(visible)
     }
   }

@@ -69,14 +69,20 @@ pub fn Painter.paint(self, machine: Projector, leg: Leg, tick: Int) -> Canvas {
     labels.add(edit picture, point, radius, planet.color.rgb, planet.name)
   }
 
+  var names = List<(F64, Point, F64, Str)>()
   for index, star in @show.stars {
     point = place(compass, @star_directions[index]) else continue
     brightness = (6.5 - star.magnitude).clamp(0.3, 9.0)
     radius = 1.5 + 0.07 * brightness * brightness + 0.2 * brightness
     picture.add_spot(point, radius, star.color.rgb, 0.25 + 0.45 * brightness)
-    if star.name is some(name) {
-      labels.add(edit picture, point, radius, star_lettering, name)
-    }
+    if star.name is some(name) { names.push((star.magnitude, point, radius, name)) }
+  }
+
+  // The brightest star that's left is named next, or the first of those.
+  while not names.is_empty() {
+    next = names.find_where(star => names.all(other => star.0 <= other.0)) else panic("there's one")
+    (_, point, radius, name) = names.remove(next)
+    labels.add(edit picture, point, radius, star_lettering, name)
   }
 
   picture

@@ -9,5 +9,5 @@ for STET_CORES in 1 4; do
   export STET_CORES
   test "$("$PROGRAM" timeline load.show | cksum)" = "4116138454 187368689"
   "$PROGRAM" pictures load.show "dome-$STET_CORES" --every 20000
-  test "$(cd "dome-$STET_CORES" && cksum * | cksum)" = "345208328 2372"
+  test "$(cd "dome-$STET_CORES" && cksum * | cksum)" = "3381932109 2372"
 done
