@@ -53,6 +53,14 @@ test "a seed always scatters the same stars" {
   expect stars[0] == stars[1] and stars[1] != stars[2]
 }
 
+fn stars_of(lines: Str) -> List<Star> { Show.parse(degree_motors + one_cue + lines).stars }
+
+test "a second scatter adds new stars" {
+  stars = stars_of("scatter 1500\nscatter 1500")
+  expect stars[1500] != stars[0]
+  expect stars == stars_of("scatter 3000")
+}
+
 test "what's missing from the whole show is named" {
   expect mistake_in(degree_motors) == "the show has no cues"
   expect mistake_in(one_cue) == "the show has no motor for latitude"
