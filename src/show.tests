@@ -61,6 +61,29 @@ test "a second scatter adds new stars" {
   expect stars == stars_of("scatter 3000")
 }
 
+data DrawnScatter { count: u8, seed: Bool? }
+
+test "the lines that share a seed make the stars of one line with their total, among any others" (
+  scatters: List<DrawnScatter>,
+) {
+  var text = "", seeds = List<Int>()
+  for scatter in scatters {
+    text += "scatter {scatter.count % 8}{scatter.seed.map(seed => " seed {Int(seed)}") else ""}\n"
+    seeds.grow_by(scatter.count % 8, Int(scatter.seed == true))
+  }
+
+  stars = stars_of(text)
+  expect stars.size == seeds.size
+  for seed in 0..2 {
+    var own = List<Star>()
+    for index, star in stars {
+      if seeds[index] == seed { own.push(star) }
+    }
+
+    expect own == stars_of("scatter {own.size} seed {seed}")
+  }
+}
+
 test "what's missing from the whole show is named" {
   expect mistake_in(degree_motors) == "the show has no cues"
   expect mistake_in(one_cue) == "the show has no motor for latitude"
