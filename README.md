@@ -57,7 +57,7 @@ degrees, and periods in days. [shows/tour.show](shows/tour.show) is a longer exa
 | `sun NAME` | `color white` | Gives the sun a lamp. |
 | `planet NAME` | `radius`, `period`, `phase 0`, `inclination 0`, `node 0`, `color white` | The phase is its mean longitude at noon on 2000-01-01. |
 | `star NAME` | `ra`, `dec`, `magnitude 2`, `color white` | Its coordinates in 2000. A star named `-` has no label. |
-| `scatter N` | `seed 0` | Invents N background stars. |
+| `scatter N` | `seed 0` | Invents N background stars. Lines with the same seed make the stars of one line with their total. |
 | `cue NAME` | `date`, `time 00:00`, `latitude`, `jump`, `hold 5` | The time is local mean time. The jump and the hold are in seconds. With no `jump`, it's as quick as the motors allow. |
 | `revisit NAME` | `jump`, `hold 5` | Jumps to an earlier cue, or to the end of an earlier run. |
 | `run NAME` | `seconds`, `date`, `time`, `latitude`, `spin on`, `hold 5` | Lets time pass. A date, time or latitude that's left out stays as it was. |

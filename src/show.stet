@@ -97,6 +97,7 @@ type Draft {
   motors: Map<Text, (Motor, Int)> = Map(),  // Each has the line that it's on.
   planets: Map<Text, Planet> = Map(),
   stars: List<Star> = [],
+  scatters: Map<Int, random.Rng> = Map(),  // Where each seed's stars have got to.
   cues: List<Cue> = [],
   cue_indexes: Map<Text, Size> = Map(),
 }
@@ -158,7 +159,7 @@ fn Draft.add(edit self, edit statement: Statement) {
       @planets[name] = Planet { name, orbit, color: read_color(edit statement) }
     }
     :star => @stars.push(read_star(edit statement))
-    :scatter => scatter(edit statement, edit @stars)
+    :scatter => scatter(edit statement, edit @scatters, edit @stars)
     :cue | :run => {
       if @cue_indexes.has(statement.subject) { fail duplicate(statement) }
       cue = if statement.keyword == :cue {
@@ -271,9 +272,10 @@ fn read_star(edit statement: Statement) -> Star {
 }
 
 // Invents background stars, spread evenly over the ball. As in a real sky, most are faint.
-fn scatter(edit statement: Statement, edit stars: List<Star>) {
+fn scatter(edit statement: Statement, edit scatters: Map<Int, random.Rng>, edit stars: List<Star>) {
   count = statement.whole_subject(0, 1_000_000)
-  var rng = random.new(statement.whole("seed", 0, Int.max_value(), 0))
+  seed = statement.whole("seed", 0, Int.max_value(), 0)
+  edit rng = scatters.get_or_insert(seed, random.new(seed))
   colors = [Color.white, :white, :white, :blue, :blue, :yellow, :orange]
   stars.reserve(count)
   for _ in 0..count {
