@@ -141,6 +141,7 @@ pub fn Course.new(show: Show, cue: Cue, ticks: RunTicks, start: [Int]) -> Course
   Course { cue, ticks, sweeps, marks, skylines }
 }
 
+// Takes in a tick, given each planet's height and whether its beam clears the horizon.
 fn raise(edit skylines: [Int], heights: [Int], are_clear: [Bool]) {
   require heights.size == skylines.size, are_clear.size == skylines.size
   claim every lamp, skyline in skylines {

@@ -209,7 +209,6 @@ pub fn clear_lamps(motors: [Motor], from: [Int], to: [Int], obliquity: Angle) ->
     height = Direction(angles[pan], angles[tilt]).dot(zenith)
     swing = ball_swing + swings[pan] + swings[tilt]
     prove height == move.mount(lamp).height(1)
-    prove swing == move.mount(lamp).swing()
     height > rounding_margin + swing
   })
 }

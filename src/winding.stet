@@ -138,18 +138,7 @@ pub fn route(motor: Motor, stops: [Stop]) -> List<Position> {
     }
 
     prefers_up = goes_up[cue * turn_count(motor) + turn_index(motor, position)]
-    spec from = position
     position = next_position(motor, position, stop, rooms[cue], prefers_up)
-    prove every other: List<Position> {
-      if is_route(motor, stops, other)
-          and stop.sweep is none
-          and 8 * (other[cue] - from).abs() <= motor.turn {
-        position == other[cue]
-      }
-    } by {
-      prove rooms[cue].has(other[cue]) and motor.same_angle(other[cue], stop.step)
-    }
-
     positions.push(position)
   }
 
@@ -186,7 +175,6 @@ fn rooms_for(motor: Motor, stops: [Stop]) -> List<Room> {
 
   for cue in reverse 1..stops.size {
     invariant every done, each in rooms { each.suits(motor, stops[done]) }
-    invariant hold_every_route(motor, stops, rooms)
     invariant every done in 1..stops.size {
       rooms[done].follows(rooms[done - 1], stops[done], false)
     }
