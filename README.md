@@ -103,14 +103,14 @@ the moment, but the clock only goes from the old time of day to the new: the sho
 forward for exactly 12 hours. So a year at noon draws the sun's figure of eight.
 
 In a run, a lamp is open while its planet is above one height, so it doesn't blink as the motors
-step. That's the lowest height at which the beam clears the horizon in every tick of that run. The
-lamp shuts early by at most its five motors' longest moves in any of those ticks, plus a step each
+step. That height is as low as it can be while the open beam clears the horizon in every tick. The
+lamp shuts early by at most its five motors' longest moves in any tick of that run, plus a step each
 and 5 seconds of arc. So a lamp that's only just up can be open in a hold, and shut in the run next
 to it.
 
 Rounding can still cause a blink if a planet's height changes by less than 0.002 seconds of arc in a
-tick. The real sky turns 150 times as far at the usual rate. Beyond about 100,000 turns from 2000,
-that limit grows, to about 0.3 at the limit on dates.
+tick. A run in real time, at 50 ticks a second, turns the sky 150 times as far. Beyond about 100,000
+turns from 2000 that limit grows, to about 0.3 at the limit on dates.
 
 No motor can unwind in a run, so the jump before it leaves enough cable, with extra whole turns if
 need be. Runs in a row share that one winding. Besides a collision at any tick, or a date past the
