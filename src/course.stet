@@ -172,6 +172,8 @@ fn follow(show: Show, cue: Cue, tick: Size, from: [Int]) -> (List<Int>, List<Ang
 
 // The same, for a run that has been accepted.
 fn Course.follow(self, show: Show, tick: Size, from: [Int]) -> (List<Int>, List<Angle>) {
+  claim result.0 == stepped(show, @cue, tick, from)
+
   follow(show, @cue, tick, from) catch _ { panic("the run has no collision") }
 }
 
