@@ -62,6 +62,9 @@ degrees, and periods in days. [shows/tour.show](shows/tour.show) is a longer exa
 | `revisit NAME` | `jump`, `hold 5` | Jumps to an earlier cue, or to the end of an earlier run. |
 | `run NAME` | `seconds`, `date`, `time`, `latitude`, `spin on`, `hold 5` | Lets time pass. A date, time or latitude that's left out stays as it was. |
 
+A hold, a run or a timed jump is rounded to whole ticks, and lasts at least one. So `jump 0.00` takes
+one tick even if nothing moves, though the cue sheet shows 0.00 for such a jump when it isn't timed.
+
 Names have ASCII letters, digits, `-` and `_`. The colors are white, blue, green, yellow, orange,
 red and violet.
 
@@ -82,7 +85,8 @@ still passes. It belongs to its own line, so a revisit doesn't take its cue's. T
 one, and a run may not.
 
 A jump that's too short for a motor is refused, as in `daily needs 19 steps in a tick, but its speed
-is 10`. Give it more seconds. Without the setting, the cue sheet shows the least that it can take.
+is 10`. It's never stretched, and no other turns are tried. Give it more seconds. Without the
+setting, the cue sheet shows the least that it can take.
 
 ## Runs
 A jump goes straight to its cue, so one from 17:00 to 07:00 may turn the sky backward through the
@@ -105,8 +109,8 @@ forward for exactly 12 hours. So a year at noon draws the sun's figure of eight.
 In a run, a lamp is open while its planet is above one height, so it doesn't blink as the motors
 step. That height is as low as it can be while the open beam clears the horizon in every tick. The
 lamp shuts early by at most its five motors' longest moves in any tick of that run, plus a step each
-and 5 seconds of arc. So a lamp that's only just up can be open in a hold, and shut in the run next
-to it.
+and 5 seconds of arc. A hold's shutters always go by the lamp at rest. So a lamp that's only just up
+can be open in a hold, even next to a run that keeps it shut.
 
 Rounding can still cause a blink if a planet's height changes by less than 0.002 seconds of arc in a
 tick. A run in real time, at 50 ticks a second, turns the sky 150 times as far. Beyond about 100,000

@@ -218,8 +218,8 @@ pub proof fn runs_follow_the_sky(script: Script, index: Int, axis: Int, done: In
   run_tick_is_sound(script, index, axis, done)
 }
 
-// Rule 12. A timed jump takes just its cue's ticks. After the last of them, each motor is where it
-// stays for the hold.
+// Rule 4 too. A timed jump takes just its cue's ticks. After the last of them, each motor is where
+// it stays for the hold.
 pub proof fn timed_jumps_take_their_time(script: Script, index: Int, axis: Int, ticks: Int) {
   require script.is_planned(), script.has_axis(axis), 0 <= index < script.show.cues.size
   require script.show.cues[index].jump_ticks is some(given) and ticks == given
@@ -231,7 +231,7 @@ pub proof fn timed_jumps_take_their_time(script: Script, index: Int, axis: Int, 
   motors_keep_pace(script, index, axis, leg.start + ticks)
 }
 
-// Rule 15. A lamp that's open at one tick of a run is open at every other at which its planet is as
+// Rule 13. A lamp that's open at one tick of a run is open at every other at which its planet is as
 // high. So it never opens while the planet sinks, or shuts while it rises.
 pub proof fn lamps_never_blink(script: Script, index: Int, lamp: Int, done: Int, other: Int) {
   require script.is_planned(), script.has_lamp(lamp), 0 <= index < script.show.cues.size

@@ -77,7 +77,7 @@ pub spec fn is_route(motor: Motor, stops: [Stop], positions: [Position]) -> Bool
   }
 }
 
-// Rule 16. Says that no jump passes up a way of at most an eighth of a turn that has room. A place
+// Rule 12. Says that no jump passes up a way of at most an eighth of a turn that has room. A place
 // has room for the runs after it just when some route goes through it.
 pub spec fn takes_short_ways(motor: Motor, stops: [Stop], positions: [Position]) -> Bool {
   positions.size <= stops.size and every other: List<Position> {
