@@ -1,9 +1,9 @@
-import ./helpers { degree_motors }
+import ./motors { degree_motors }
 import ./statement { Mistake }
 
 const dusk = "cue dusk date 2027-01-08 time 17:00 latitude 52\n"
 
-fn show_of(lines: Str) -> Show { Show.parse(degree_motors + "rate 1\n" + lines) }
+fn show_of(lines: Str) -> Show { Show.parse(degree_motors.then("rate 1\n" + lines)) }
 
 fn start_of(show: Show) -> List<Int> {
   angles = aim.at_cue(show, show.cues[0])

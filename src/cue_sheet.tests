@@ -1,10 +1,10 @@
 import sim
-import ./helpers { degree_motors }
+import ./motors { degree_motors }
 
 // With one step in a tick, the latitude takes as many ticks as it has steps to make.
 fn show_of(rate: Int, steps: Int, settings: Str) -> Show {
-  motors = degree_motors.replace("steps 360 speed 10", "steps {4 * steps} speed 1")
-  Show.parse(motors + "rate {rate}\ncue a date 2000-01-01 time 17:18 latitude 90 {settings}")
+  motors = degree_motors.set(:latitude, turn: 4 * steps, speed: 1)
+  Show.parse(motors.then("rate {rate}\ncue a date 2000-01-01 time 17:18 latitude 90 {settings}"))
 }
 
 fn sheet_of(show: Show) -> List<List<Text>> {

@@ -1,11 +1,9 @@
 // Draws whole shows, with any gearing and up to nine lamps. Each keeps the numbers that it was
 // written from, so that a test needn't trust the program's reading of them.
 import sim
+import ./motors { Gear }
 import ./plan
 import ./show { Show }
-
-// The cable's ends are in degrees.
-pub data Gear { name: Text, turn: Int, speed: Int, low: Int, high: Int }
 
 pub data Circle { radius: F64, period: F64, phase: F64, inclination: F64 = 0.0, node: F64 = 0.0 }
 
@@ -150,9 +148,7 @@ pub fn Drawn.show(self, more: Str = "") -> Show {
     }
   }
 
-  for gear in @gears {
-    text += "motor {gear.name} steps {gear.turn} speed {gear.speed} cable {gear.low}..{gear.high}\n"
-  }
+  for gear in @gears { text += gear.line() }
 
   for index, visit in @visits {
     jump = visit.jump.map(ticks => " jump {ticks}") else ""

@@ -1,6 +1,7 @@
 // Checks rule 6 for any period and date, against turns that are counted in whole numbers.
 import sim
 import time
+import ./motors { Motors, gear }
 import ./plan
 import ./show { Show }
 import ./statement { Mistake }
@@ -32,11 +33,12 @@ const finest = 1 << 24
 
 // Its cues are on lines 9 and up, at these seconds from noon on 2000-01-01.
 fn World.show(self, cues: [Int]) -> Show {
-  var text = "home period {@year}e-6 phase 0 precession {@precession}e-6\n"
-  text += "sun Sol\nplanet Flit radius 1e12 period {@planet}e-6\n"
-  for axis in ["latitude", "daily", "precession", "pan", "tilt"] {
-    text += "motor {axis} steps {finest} speed {finest} cable -360..360\n"
-  }
+  var text = Motors(axis => gear(axis, finest, finest, (-360, 360))).then("""
+    home period {@year}e-6 phase 0 precession {@precession}e-6
+    sun Sol
+    planet Flit radius 1e12 period {@planet}e-6
+
+    """)
 
   for index, seconds in cues {
     (days, clock) = ((seconds + 43_200).floor_div(86_400), (seconds + 43_200).floor_mod(86_400))

@@ -1,12 +1,16 @@
 import crc
-import ./helpers { degree_motors }
+import ./motors { degree_motors }
+
+fn cues_with(first_hold: Int) -> Text {
+  degree_motors.then("""
+    cue start date 2000-01-01 time 12:00 latitude 0 hold {first_hold}
+    cue north date 2000-01-01 time 14:00 latitude 45 hold 0
+    cue again date 2000-01-01 time 14:00 latitude 45 hold 0
+    """)
+}
 
 // The holds are ticks 4 to 53, 59 and 60, and the show is parked at 66.
-const three_cues = degree_motors + """
-  cue start date 2000-01-01 time 12:00 latitude 0 hold 1
-  cue north date 2000-01-01 time 14:00 latitude 45 hold 0
-  cue again date 2000-01-01 time 14:00 latitude 45 hold 0
-  """
+const three_cues = cues_with(first_hold: 1)
 
 // Returns the first and last tick of each shot.
 fn shots(interval: Int?, cues: Str = three_cues) -> List<(Int, Int)> {
@@ -23,7 +27,7 @@ expect shots(none) == [(4, 4), (59, 59), (60, 60)]
 expect shots(3) == [(3, 3), (6, 51), (54, 54), (57, 57), (60, 60), (63, 63), (66, 66)]
 expect shots(66) == [(66, 66)]
 expect shots(each(67, Int.max_value())).is_empty()
-expect shots(1, three_cues.replace("hold 1", "hold 3"))[3..6] == [(4, 67), (68, 131), (132, 153)]
+expect shots(1, cues_with(first_hold: 3))[3..6] == [(4, 67), (68, 131), (132, 153)]
 
 // This run is ticks 61 to 65, and its hold is 66 to 70.
 const with_run = three_cues + "\nrun later time 15:00 seconds 0.1 hold 0.1"

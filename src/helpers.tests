@@ -1,4 +1,5 @@
 import ./calendar { Date, LocalTime }
+import ./motors { Motors, gear }
 import ./plan
 import ./show { Show }
 import ./timeline
@@ -28,41 +29,20 @@ pub fn textbook_beam(axes: [F64], obliquity: F64) -> (F64, F64, F64) {
   )
 }
 
-// Five lines that give every axis a motor with a step for each degree.
-pub const degree_motors = """
-  motor latitude steps 360 speed 10 cable -90..90
-  motor daily steps 360 speed 30 cable -270..270
-  motor precession steps 360 speed 5 cable -180..180
-  motor pan steps 360 speed 20 cable -200..200
-  motor tilt steps 360 speed 2 cable -30..30
-
-  """
-
-// The first five motors of the example show.
-pub const tour_motors = """
-  motor latitude steps 16000 speed 16 cable -90..90
-  motor daily steps 24000 speed 32 cable -400..400
-  motor precession steps 16000 speed 8 cable -200..200
-  motor pan steps 12800 speed 32 cable -270..270
-  motor tilt steps 12800 speed 8 cable -30..30
-
-  """
-
 pub data DrawnMotor { turn: u8, speed: u8, below: u16, spare: u8 }
 pub data DrawnCue { year: i16, hour: u8, latitude: i8 }
 pub type DrawnCues = List<DrawnCue> where 1 <= it.size <= 6
 
 // Writes a show that ends by revisiting each cue. Its cables are all long enough for any angle.
-pub fn drawn_show(motors: [DrawnMotor; 5], cues: DrawnCues) -> Show {
-  var text = "sun Sol\nplanet Ash radius 1.3 period 500 inclination 70 node 20\n"
-  for index, name in ["latitude", "daily", "precession", "pan", "tilt"] {
-    drawn = motors[index]
+pub fn drawn_show(drawn_motors: [DrawnMotor; 5], cues: DrawnCues) -> Show {
+  motors = Motors(axis => {
+    drawn = drawn_motors[Int(axis)]
     below = Int(drawn.below) % 720
     above = max(480 - below, 0) + drawn.spare
-    text += "motor {name} steps {Int(drawn.turn) + 6} speed {drawn.speed % 20 + 1}"
-    text += " cable -{below}..{above}\n"
-  }
+    gear(axis, Int(drawn.turn) + 6, drawn.speed % 20 + 1, (-below, above))
+  })
 
+  var text = motors.then("sun Sol\nplanet Ash radius 1.3 period 500 inclination 70 node 20\n")
   for index, cue in cues {
     text += "cue c{index} date {cue.year}-0{cue.hour % 9 + 1}-15 time {(cue.hour % 24).zero_pad(2)}:00"
     text += " latitude {cue.latitude % 91} hold 0.04\n"

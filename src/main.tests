@@ -2,21 +2,23 @@
 import file_details
 import sim
 import server/scenarios { CommandResult, read_file_bytes, run_command, start_command, write_file }
-import ./helpers { degree_motors, tour_motors }
+import ./motors { degree_motors, tenth_motors, tour_motors }
 
-const small_show = degree_motors + """
-  rate 2
-  sun Sol color yellow
-  planet Ash radius 2 period 1000 phase 100 inclination 3 node 20
-  star Nail ra 40 dec 89 magnitude 1
-  scatter 5 seed 1
-  cue noon date 2000-01-01 time 12:00 latitude 40 hold 1
-  cue night date 2000-01-01 time 22:00 latitude 40 hold 0
-  revisit noon hold 0
-  """
+fn small_show(first_hold: Int = 1, second_cue: Str = "night") -> Text {
+  degree_motors.then("""
+    rate 2
+    sun Sol color yellow
+    planet Ash radius 2 period 1000 phase 100 inclination 3 node 20
+    star Nail ra 40 dec 89 magnitude 1
+    scatter 5 seed 1
+    cue noon date 2000-01-01 time 12:00 latitude 40 hold {first_hold}
+    cue {second_cue} date 2000-01-01 time 22:00 latitude 40 hold 0
+    revisit noon hold 0
+    """)
+}
 
 fn with_tool(scene: fn()) {
-  scenarios.run(main, autostart: false, files: [("small.show", small_show)], scene)
+  scenarios.run(main, autostart: false, files: [("small.show", small_show())], scene)
 }
 
 test "plan prints the cue sheet" with scenarios {
@@ -71,7 +73,7 @@ test "only a caption cuts a long name short" with scenarios {
   set_time_limit(120s)
   name = "midwinter-evening-over-amsterdam-seen-from-the-roof"
   with_tool(() => {
-    write_file("long.show", small_show.replace("night", name))
+    write_file("long.show", small_show(second_cue: name))
     expect run_command("plan long.show").stdout.contains("\n{name} ")
     expect run_command("timeline long.show").stdout.contains(",{name},")
     expect run_command("pictures long.show dome") == CommandResult {}
@@ -86,7 +88,7 @@ test "pictures says what an earlier run left in the folder" with scenarios {
     write_file("dome/cover.png", "mine")
     expect run_command("pictures small.show dome") == CommandResult {}
 
-    write_file("small.show", small_show.replace("hold 1", "hold 2"))
+    write_file("small.show", small_show(first_hold: 2))
     expect run_command("pictures small.show dome") == CommandResult {
       stderr: "planetarium: pictures left from another run: 2, such as 14-night.png\n",
     }
@@ -133,8 +135,8 @@ fn files_in(folder: Str) -> Map<Text, List<u8>> {
 }
 
 fn save_drawn_pictures(folders: [Str]) -> List<CommandResult> {
-  show = small_show.replace("hold 1", "hold {sim.one_of([1, 2, 40])}")
-  write_file("drawn.show", show.replace("night", sim.one_of(["night", "late-night"])))
+  show = small_show(sim.one_of([1, 2, 40]), sim.one_of(["night", "late-night"]))
+  write_file("drawn.show", show)
   options = sim.one_of(["", " --every 13", " --every 26", " --every {Int.max_value()}"])
   folders.map(folder => run_command("pictures drawn.show {folder}{options}"))
 }
@@ -175,7 +177,7 @@ test "pictures leaves all other files as they were, and counts those named like 
 
 test "a mistake in the show exits with 1, and other failures with 2" with scenarios {
   with_tool(() => {
-    write_file("bad.show", small_show + "\nrevisit dawn")
+    write_file("bad.show", small_show() + "\nrevisit dawn")
     expect run_command("plan bad.show") == CommandResult {
       exit_code: 1,
       stderr: "planetarium: line 14: no earlier cue is called \"dawn\"\n",
@@ -193,7 +195,7 @@ test "each command refuses a date that's too many turns away, and writes nothing
   command = each("plan far.show", "timeline far.show", "pictures far.show dome")
   far = "home period 0.000001\nsun Sol\ncue far date 999999-01-08 time 21:00 latitude 52 hold 0"
   with_tool(() => {
-    write_file("far.show", degree_motors + far)
+    write_file("far.show", degree_motors.then(far))
     expect run_command(command) == CommandResult {
       exit_code: 1,
       stderr: "planetarium: line 8: the date is more than 10000000 turns of the home world from 2000\n",
@@ -211,17 +213,6 @@ test "a reader that goes away ends the timeline with 141" with scenarios {
   })
 }
 
-fn motors(speed: Int) -> Text {
-  """
-    motor latitude steps 3600 speed {speed} cable -90..90
-    motor daily steps 3600 speed {speed} cable -270..270
-    motor precession steps 3600 speed {speed} cable -270..270
-    motor pan steps 3600 speed {speed} cable -270..270
-    motor tilt steps 3600 speed {speed} cable -30..30
-
-    """
-}
-
 fn check_output(command: Str, show: Str, stdout: Str) {
   with_tool(() => {
     write_file("a.show", show)
@@ -236,7 +227,7 @@ test "the sun's lamp shuts as it sets in a run" with scenarios {
     cue noon date 2027-06-21 time 12:00 latitude 52 hold 1
     run sunset time 22:00 seconds 5 hold 1
     """
-  check_output("timeline", motors(600) + show, """
+  check_output("timeline", tenth_motors.set_all(speed: 600).then(show), """
     tick,cue,phase,latitude,daily,precession,Sol.pan,Sol.tilt,Sol.open
     1,noon,jump,260,447,2,445,0,0
     2,noon,jump,520,895,4,891,0,0
@@ -270,7 +261,7 @@ test "the sun's lamp changes just once in a slow run" with scenarios {
     ("date 2027-03-10 time 18:07 latitude 40", "date 2027-03-31 spin off", "01"),
   )
   with_tool(() => {
-    write_file("a.show", tour_motors + "sun Sol\ncue a {cue}\nrun b {run} seconds 60")
+    write_file("a.show", tour_motors.then("sun Sol\ncue a {cue}\nrun b {run} seconds 60"))
     timeline = run_command("timeline a.show").stdout
     var shutters =
       timeline.lines().filter(row => row.contains(",run,")).map(row => row.last_bytes(1))
@@ -283,22 +274,13 @@ test "a sun that's barely up stays open into a run that's slow enough" with scen
   with_tool(() => {
     show =
       "sun Sol\ncue dawn date 2027-01-08 time 08:12:30 latitude 52\nrun up time 08:20 seconds 4"
-    write_file("a.show", tour_motors + show)
+    write_file("a.show", tour_motors.then(show))
     rows = run_command("timeline a.show").stdout
     expect rows.lines()
       .filter(row => row.contains(",dawn,hold,") or row.contains(",up,"))
       .all(row => row.ends_with(",1"))
   })
 }
-
-const quick_tour_motors = """
-  motor latitude steps 16000 speed 4000 cable -90..90
-  motor daily steps 24000 speed 4000 cable -400..400
-  motor precession steps 16000 speed 4000 cable -200..200
-  motor pan steps 12800 speed 4000 cable -270..270
-  motor tilt steps 12800 speed 4000 cable -30..30
-
-  """
 
 test "a setting sun stays shut in the ticks when no motor steps" with scenarios {
   show = """
@@ -307,7 +289,7 @@ test "a setting sun stays shut in the ticks when no motor steps" with scenarios 
     cue dusk date 2027-01-08 time 15:59:45 latitude 52 hold 0
     run sunset time 16:00 seconds 8 hold 0
     """
-  check_output("timeline", quick_tour_motors + show, """
+  check_output("timeline", tour_motors.set_all(speed: 4000).then(show), """
     tick,cue,phase,latitude,daily,precession,Sol.pan,Sol.tilt,Sol.open
     1,dusk,jump,2311,-806,17,-2574,0,0
     2,dusk,hold,2311,-806,17,-2574,0,1
@@ -341,7 +323,7 @@ test "one that's a little higher stays open" with scenarios {
     cue dusk date 2027-01-08 time 15:57 latitude 52 hold 0
     run lower time 15:57:15 seconds 8 hold 0
     """
-  check_output("timeline", quick_tour_motors + show, """
+  check_output("timeline", tour_motors.set_all(speed: 4000).then(show), """
     tick,cue,phase,latitude,daily,precession,Sol.pan,Sol.tilt,Sol.open
     1,dusk,jump,2311,-852,17,-2574,0,0
     2,dusk,hold,2311,-852,17,-2574,0,1
@@ -375,7 +357,7 @@ test "a night turns the sky forward, from a cable that's wound back for it" with
     run dawn date 2027-03-21 time 07:00 seconds 30
     revisit dusk hold 2
     """
-  check_output("plan", motors(10) + show, """
+  check_output("plan", tenth_motors.then(show), """
     cue                 date  latitude  jump s  paced by  arrives s  hold s
     dusk    2027-03-20 19:00        52    5.14  daily          5.14    5.00
     dawn    2027-03-21 07:00        52   30.00  (run)         40.14    5.00
@@ -401,7 +383,7 @@ test "the cue sheet counts a mirror's doubling back" with scenarios {
     cue autumn date 2026-11-01 time 02:00 latitude 52
     run loop date 2027-06-01 time 22:00 spin off seconds 40
     """
-  check_output("plan", motors(10) + show, """
+  check_output("plan", tenth_motors.then(show), """
     cue                 date  latitude  jump s  paced by  arrives s  hold s
     autumn  2026-11-01 02:00        52    2.80  Sol.pan        2.80    5.00
     loop    2027-06-01 22:00        52   40.00  (run)         47.80    5.00
@@ -431,7 +413,7 @@ test "runs go back in time, south and through a month, and a revisit jumps to on
     run month date 2027-02-08 spin off seconds 2 hold 0
     revisit back hold 2
     """
-  check_output("timeline", motors(900) + show, """
+  check_output("timeline", tenth_motors.set_all(speed: 900).then(show), """
     tick,cue,phase,latitude,daily,precession
     1,start,jump,260,767,2
     2,start,jump,520,1534,4
@@ -462,28 +444,24 @@ test "each command refuses a run that can't be played, and writes nothing" with 
   dusk = "cue dusk date 2027-01-08 time 17:00 latitude 52\n"
   (show, message) = each(
     (
-      motors(10) + "run dawn date 2027-01-09 time 07:00 latitude 52 seconds 30\n" + dusk,
+      tenth_motors.then("run dawn date 2027-01-09 time 07:00 latitude 52 seconds 30\n" + dusk),
       "line 6: a run needs a cue before it",
     ),
     (
-      motors(10) + dusk + "run later date 2027-02-27 seconds 1",
+      tenth_motors.then(dusk + "run later date 2027-02-27 seconds 1"),
       "line 7: the run is too quick to follow",
     ),
     (
-      motors(10) + dusk + "run dawn date 2027-01-09 time 07:00 seconds 1",
+      tenth_motors.then(dusk + "run dawn date 2027-01-09 time 07:00 seconds 1"),
       "line 7: daily needs 43 steps in a tick, but its speed is 10",
     ),
     (
-      motors(10).replace(
-        "daily steps 3600 speed 10 cable -270..270",
-        "daily steps 3600 speed 10 cable -400..300",
-      )
-        + dusk
-        + "run one date 2027-01-09 seconds 20\nrun two date 2027-01-10 seconds 20",
+      tenth_motors.set(:daily, cable: (-400, 300))
+        .then(dusk + "run one date 2027-01-09 seconds 20\nrun two date 2027-01-10 seconds 20"),
       "line 8: the cable of daily is too short for this run",
     ),
     (
-      motors(10) + dusk + "run far date 2028-01-08 seconds 1\nhome period 0.001",
+      tenth_motors.then(dusk + "run far date 2028-01-08 seconds 1\nhome period 0.001"),
       "line 7: the date is more than 10000000 turns of the home world from 2000",
     ),
   )
@@ -502,7 +480,7 @@ test "the motors spread their steps over a timed jump" with scenarios {
     cue noon date 2027-06-21 time 12:00 latitude 52 hold 1
     cue night date 2027-06-21 time 22:00 latitude 40 jump 4.5 hold 1
     """
-  check_output("timeline", motors(600) + show, """
+  check_output("timeline", tenth_motors.set_all(speed: 600).then(show), """
     tick,cue,phase,latitude,daily,precession,Sol.pan,Sol.tilt,Sol.open
     1,noon,jump,260,447,2,445,0,0
     2,noon,jump,520,895,4,891,0,0
@@ -536,7 +514,7 @@ test "the cue sheet marks a timed jump, and not a revisit of its cue" with scena
     revisit winter
     revisit equator jump 30 hold 2
     """
-  check_output("plan", motors(10) + show, """
+  check_output("plan", tenth_motors.then(show), """
     cue                  date  latitude  jump s  paced by  arrives s  hold s
     winter   2027-01-08 21:00        52   12.00  (timed)       12.00    5.00
     equator  2027-04-20 19:00         0   20.50  (timed)       37.50   10.00
@@ -565,7 +543,7 @@ test "a timed jump's time passes even if nothing moves" with scenarios {
     cue noon date 2027-06-21 time 12:00 latitude 52 hold 0.5
     revisit noon jump 1.5 hold 0.5
     """
-  check_output("timeline", motors(600) + show, """
+  check_output("timeline", tenth_motors.set_all(speed: 600).then(show), """
     tick,cue,phase,latitude,daily,precession,Sol.pan,Sol.tilt,Sol.open
     1,noon,jump,260,447,2,445,0,0
     2,noon,jump,520,895,4,891,0,0
@@ -582,13 +560,12 @@ test "a timed jump's time passes even if nothing moves" with scenarios {
 }
 
 test "a timed jump winds the cable for a run, and may last a million ticks" with scenarios {
-  daily = "daily steps 3600 speed 10 cable"
   show = """
     cue dusk date 2027-01-08 time 17:00 latitude 52 jump 15
     run day date 2027-01-09 seconds 20
     cue south date 2027-01-09 time 23:00 latitude -30 jump 20000
     """
-  check_output("plan", motors(10).replace("{daily} -270..270", "{daily} -400..300") + show, """
+  check_output("plan", tenth_motors.set(:daily, cable: (-400, 300)).then(show), """
     cue                 date  latitude    jump s  paced by  arrives s  hold s
     dusk    2027-01-08 17:00        52     15.00  (timed)       15.00    5.00
     day     2027-01-09 17:00        52     20.00  (run)         40.00    5.00
@@ -612,7 +589,7 @@ test "one minute later is a quarter of a degree forward, though that's further t
     run day date 2027-01-09 seconds 30
     cue later date 2027-01-09 time 17:01 latitude 52 jump 10
     """
-  check_output("plan", tour_motors.replace("-400..400", "-300..400") + show, """
+  check_output("plan", tour_motors.set(:daily, cable: (-300, 400)).then(show), """
     cue                 date  latitude  jump s  paced by  arrives s  hold s
     dusk    2027-01-08 17:00        52    2.90  latitude       2.90    5.00
     day     2027-01-09 17:00        52   30.00  (run)         37.90    5.00
@@ -634,7 +611,7 @@ test "the first jump takes the short way too" with scenarios {
     cue dusk date 2027-01-08 time 17:00 latitude 52 jump 10
     run day date 2027-01-09 seconds 30
     """
-  check_output("plan", tour_motors + show, """
+  check_output("plan", tour_motors.then(show), """
     cue                 date  latitude  jump s  paced by  arrives s  hold s
     dusk    2027-01-08 17:00        52   10.00  (timed)       10.00    5.00
     day     2027-01-09 17:00        52   30.00  (run)         45.00    5.00
@@ -650,8 +627,7 @@ test "the first jump takes the short way too" with scenarios {
     """)
 }
 
-const long_daily_cable = motors(10)
-  .replace("daily steps 3600 speed 10 cable -270..270", "daily steps 3600 speed 10 cable -300..450")
+const long_daily_cable = tenth_motors.set(:daily, cable: (-300, 450))
 
 test "a way of just an eighth of a turn is short" with scenarios {
   show = """
@@ -659,7 +635,7 @@ test "a way of just an eighth of a turn is short" with scenarios {
     run day date 2027-01-09 seconds 30
     cue later date 2027-01-09 time 19:59:30 latitude 52
     """
-  check_output("plan", long_daily_cable + show, """
+  check_output("plan", long_daily_cable.then(show), """
     cue                    date  latitude  jump s  paced by  arrives s  hold s
     dusk       2027-01-08 17:00        52    1.04  latitude       1.04    5.00
     day        2027-01-09 17:00        52   30.00  (run)         36.04    5.00
@@ -682,7 +658,7 @@ test "one that's a step longer is chosen by least travel" with scenarios {
     run day date 2027-01-09 seconds 30
     cue later date 2027-01-09 time 19:59:50 latitude 52
     """
-  check_output("plan", long_daily_cable + show, """
+  check_output("plan", long_daily_cable.then(show), """
     cue                    date  latitude  jump s  paced by  arrives s  hold s
     dusk       2027-01-08 17:00        52    1.04  latitude       1.04    5.00
     day        2027-01-09 17:00        52   30.00  (run)         36.04    5.00
@@ -704,7 +680,7 @@ test "the cue sheet's seconds have three decimals at a rate of 500" with scenari
     rate 500
     cue a date 2027-01-08 time 21:00 latitude 51
     """
-  check_output("plan", tour_motors + show, """
+  check_output("plan", tour_motors.then(show), """
     cue                 date  latitude  jump s  paced by  arrives s  hold s
     a       2027-01-08 21:00        51   0.284  latitude      0.284   5.000
     (park)                               0.284  latitude      5.568   0.002
@@ -724,7 +700,7 @@ test "they have four at 3,000, and a jump's can be copied" with scenarios {
     rate 3000
     cue a date 2027-01-08 time 21:00 latitude 51 jump 0.0473
     """
-  check_output("plan", tour_motors + show, """
+  check_output("plan", tour_motors.then(show), """
     cue                 date  latitude  jump s  paced by  arrives s  hold s
     a       2027-01-08 21:00        51  0.0473  (timed)      0.0473  5.0000
     (park)                              0.0473  latitude     5.0947  0.0003
@@ -751,7 +727,10 @@ test "each command refuses a jump that can't be timed so, and writes nothing" wi
     ),
   )
   with_tool(() => {
-    write_file("a.show", motors(10) + "cue dusk date 2027-01-08 time 17:00 latitude 52 {rest}")
+    write_file(
+      "a.show",
+      tenth_motors.then("cue dusk date 2027-01-08 time 17:00 latitude 52 {rest}"),
+    )
     expect run_command(command)
       == CommandResult { exit_code: 1, stderr: "planetarium: {message}\n" }
     expect not scenarios.main_host().edit_disk(disk => disk.is_folder("dome"))

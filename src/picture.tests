@@ -1,12 +1,12 @@
 import sim
 import ./drawn { Drawn, Lamps, between }
-import ./helpers { degree_motors, tour_motors }
+import ./motors { degree_motors, tour_motors }
 import ./plain_picture
 import ./plan
 import ./show { Color }
 
 fn show_of(statements: Str) -> Show {
-  Show.parse(degree_motors.replace("steps 360 ", "steps 3600 ") + statements)
+  Show.parse(degree_motors.set_all(turn: 3600).then(statements))
 }
 
 type Picture { bands: List<Band> }
@@ -31,10 +31,10 @@ fn painted(statements: Str) -> Picture {
 }
 
 // The sidereal time is 280.46 degrees.
-const epoch_noon = "cue a date 2000-01-01 time 12:00 latitude 45\n"
+fn epoch_noon(latitude: Int) -> Text { "cue a date 2000-01-01 time 12:00 latitude {latitude}\n" }
 
 test "the pole is to the north, a rising star to the left, and the noon sun to the south" {
-  picture = painted(epoch_noon + "star - ra 0 dec 90\nstar - ra 5 dec 0 color red\nsun Sol")
+  picture = painted(epoch_noon(45) + "star - ra 0 dec 90\nstar - ra 5 dec 0 color red\nsun Sol")
   expect picture.color_at(512, 512 - 235)[0] == 255
   expect picture.color_at(512 - 448, 512 + 30)[0] == 255
   expect picture.color_at(516, 512 + 355)[0] == 255
@@ -43,7 +43,7 @@ test "the pole is to the north, a rising star to the left, and the noon sun to t
 
 test "nothing below the horizon is drawn" {
   hidden = "star Low ra 0 dec -90\nplanet Ash radius 2 period 9 phase 100.46"
-  cue = epoch_noon.replace("45", "1")
+  cue = epoch_noon(1)
   expect painted(cue + hidden) == painted(cue)
 }
 
@@ -97,8 +97,8 @@ test "a bright star's name is just right of it, though two faint neighbors come 
     "star Bright ra 100 dec 40 magnitude -1\ncue a date 2027-01-08 latitude 52",
   ]
 
-  alone = writing_in(Show.parse(tour_motors + stars[1]))[7]
-  expect alone.0 == "Bright" and writing_in(Show.parse(tour_motors + stars.join(""))).has(alone)
+  alone = writing_in(Show.parse(tour_motors.then(stars[1])))[7]
+  expect alone.0 == "Bright" and writing_in(Show.parse(tour_motors.then(stars.join("")))).has(alone)
 }
 
 // The date's letters are 14 pixels high.

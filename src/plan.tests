@@ -1,8 +1,9 @@
 import math { tau }
-import ./helpers { DrawnCues, DrawnMotor, degree_motors, drawn_show, textbook_beam }
+import ./helpers { DrawnCues, DrawnMotor, drawn_show, textbook_beam }
+import ./motors { Motors, degree_motors, gear }
 import ./plain_timeline { play }
 
-fn legs_in(cues: Str) -> List<Leg> { legs_of(Show.parse(degree_motors + cues)) }
+fn legs_in(cues: Str) -> List<Leg> { legs_of(Show.parse(degree_motors.then(cues))) }
 
 test "each jump is paced by its slowest axis, and the show ends parked" {
   legs = legs_in("""
@@ -49,9 +50,9 @@ test "a cue that can't be shown is refused" {
 
 // A quarter of this motor's turn is 509.5 steps, so the cable's last step is as near as any.
 test "a cable that ends at the poles reaches both of them" {
-  motors = degree_motors.replace("latitude steps 360", "latitude steps 2038")
+  motors = degree_motors.set(:latitude, turn: 2038)
   show =
-    Show.parse(motors + "cue s date 2027-01-08 latitude -90\ncue n date 2027-01-08 latitude 90")
+    Show.parse(motors.then("cue s date 2027-01-08 latitude -90\ncue n date 2027-01-08 latitude 90"))
   expect legs_of(show).map(leg => leg.targets[0]) == [-509, 509, 0]
 }
 
@@ -59,11 +60,8 @@ test "a cable that ends at the poles reaches both of them" {
 test "a cue at a cable's end is refused just when its last step is over half a step short" {
   end = each(-90, -60, -30, 1, 30, 45, 60, 90)
   for turn in 2000..2360 {
-    motors = degree_motors.replace(
-      "latitude steps 360 speed 10 cable -90..90",
-      "latitude steps {turn} speed 10 cable {min(end, 0)}..{max(end, 0)}",
-    )
-    show = Show.parse(motors + "cue a date 2027-01-08 latitude {end}")
+    motors = degree_motors.set(:latitude, turn: turn, cable: (min(end, 0), max(end, 0)))
+    show = Show.parse(motors.then("cue a date 2027-01-08 latitude {end}"))
     if end.abs() * turn % 360 <= 180 {
       expect legs_of(show)[0].targets[0] == end * turn / 360
     } else {
@@ -121,9 +119,9 @@ test "the sun has no orbit to count, so real planets reach both ends of the cale
 
 // Five seconds are 5,787,037.037037 turns of this precession.
 test "a very fast precession is on its nearest step, seconds after the epoch" {
-  motors = degree_motors.replace("precession steps 360", "precession steps 1000000")
+  motors = degree_motors.set(:precession, turn: 1_000_000)
   world = "home period 0.000001 precession 0.00001\n"
-  show = Show.parse(motors + world + "cue a date 2000-01-01 time 12:00:05 latitude 0")
+  show = Show.parse(motors.then(world + "cue a date 2000-01-01 time 12:00:05 latitude 0"))
   expect legs_of(show)[0].targets[2] == 37_037
 }
 
@@ -138,7 +136,7 @@ test "a show that's too long to count is refused" {
 
 // Returns the altitude and azimuth of the first lamp at the first cue, in whole degrees.
 fn sighting(planet_and_cue: Str) -> (F64, F64) {
-  show = Show.parse(degree_motors.replace("steps 360 speed", "steps 36000 speed") + planet_and_cue)
+  show = Show.parse(degree_motors.set_all(turn: 36_000).then(planet_and_cue))
   var found = List<(F64, F64)>()
   play(show, legs_of(show), (machine, span) => {
     if not span.is_hold { return }
@@ -212,11 +210,8 @@ test "a revisit is exactly as it was, with three cables wound a whole turn furth
   hour: u8,
   latitude: i8,
 ) {
-  var text = "sun Sol\n"
-  for index, name in ["latitude", "daily", "precession", "pan", "tilt"] {
-    text += "motor {name} steps {Int(turns[index]) + 12} speed 50 cable -720..720\n"
-  }
-
+  motors = Motors(axis => gear(axis, Int(turns[Int(axis)]) + 12, 50, (-720, 720)))
+  var text = motors.then("sun Sol\n")
   for index, name in ["a", "b", "c"] {
     text += "cue {name} date {year + 8591 * index}-05-15 latitude {latitude % 91}"
     text += " time {(hour % 8 + 8 * index).zero_pad(2)}:00\n"

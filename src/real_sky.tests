@@ -1,8 +1,9 @@
 // Checks rules 6 and 10 from a show's text to the dome, against a sky that's worked out here.
 import math { pi, tau }
-import ./drawn { Circle, Drawn, Gear, Lamps, Visit, between }
+import ./drawn { Circle, Drawn, Lamps, Visit, between }
 import ./fixed { Direction }
 import ./helpers { printed_timeline, textbook_beam }
+import ./motors { Gear }
 import ./plan
 import ./projector { Compass }
 

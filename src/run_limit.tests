@@ -1,11 +1,11 @@
-import ./helpers { degree_motors }
+import ./motors { degree_motors }
 import ./plan
 
 // Its run has two ticks, and is on line 8.
 fn plan_of(world: Str, run: Str, latitude: Str = "0") -> List<plan.Leg> {
-  motors = degree_motors.replace("steps 360 speed ", "steps 360 speed 10")
+  motors = degree_motors.set_all(speed: 360)
   start = "rate 1\ncue a date 2027-01-01 time 12:00 latitude {latitude}\n"
-  plan.legs_of(Show.parse("{motors}{start}run b seconds 2 {run}\n{world}"))
+  plan.legs_of(Show.parse(motors.then("{start}run b seconds 2 {run}\n{world}")))
 }
 
 const too_quick = Mistake { line: 8, message: "the run is too quick to follow" }

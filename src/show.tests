@@ -1,4 +1,4 @@
-import ./helpers { degree_motors }
+import ./motors { Motors, degree_motors }
 
 const one_cue = "cue a date 2027-01-08 latitude 52\n"
 
@@ -8,20 +8,18 @@ fn mistake_in(text: Str) -> Text {
 }
 
 test "every kind of statement is read" {
-  show = Show.parse(
-    degree_motors + """
-      rate 20
-      home period 400 obliquity 30
-      motor Ember.tilt steps 1000 speed 7 cable -10..20
-      sun Sol color yellow
-      planet Ember radius 1.5 period 687 phase 10 inclination 2 node 50 color red
-      star Anvil ra 80 dec -20.5 magnitude 0.5 color blue
-      star - ra 1 dec 2
-      scatter 3 seed 9
-      cue dusk date 2027-01-08 time 17:30 latitude -33.5 hold 1.5
-      revisit dusk hold 0
-      """
-  )
+  show = Show.parse(degree_motors.then("""
+    rate 20
+    home period 400 obliquity 30
+    motor Ember.tilt steps 1000 speed 7 cable -10..20
+    sun Sol color yellow
+    planet Ember radius 1.5 period 687 phase 10 inclination 2 node 50 color red
+    star Anvil ra 80 dec -20.5 magnitude 0.5 color blue
+    star - ra 1 dec 2
+    scatter 3 seed 9
+    cue dusk date 2027-01-08 time 17:30 latitude -33.5 hold 1.5
+    revisit dusk hold 0
+    """))
   expect show.rate == 20 and show.home.obliquity == 30.0 and show.home.orbit.radius == 1.0
   expect show.axes.map(axis => axis.name).join(" ")
     == "latitude daily precession Sol.pan Sol.tilt Ember.pan Ember.tilt"
@@ -43,17 +41,18 @@ test "every kind of statement is read" {
 }
 
 test "what's left out has a default" {
-  show = Show.parse("\u{feff}" + degree_motors + one_cue)
+  show = Show.parse("\u{feff}" + degree_motors.then(one_cue))
   expect show.rate == 50 and show.home == sky.earth
   expect "{show.cues[0].when} {show.cues[0].hold_ticks}" == "2027-01-08 00:00 250"
 }
 
 test "a seed always scatters the same stars" {
-  stars = [1, 1, 2].map(seed => Show.parse("{degree_motors}{one_cue}scatter 9 seed {seed}").stars)
+  stars =
+    [1, 1, 2].map(seed => Show.parse(degree_motors.then("{one_cue}scatter 9 seed {seed}")).stars)
   expect stars[0] == stars[1] and stars[1] != stars[2]
 }
 
-fn stars_of(lines: Str) -> List<Star> { Show.parse(degree_motors + one_cue + lines).stars }
+fn stars_of(lines: Str) -> List<Star> { Show.parse(degree_motors.then(one_cue + lines)).stars }
 
 test "a second scatter adds new stars" {
   stars = stars_of("scatter 1500\nscatter 1500")
@@ -85,10 +84,10 @@ test "the lines that share a seed make the stars of one line with their total, a
 }
 
 test "what's missing from the whole show is named" {
-  expect mistake_in(degree_motors) == "the show has no cues"
+  expect mistake_in(degree_motors.then("")) == "the show has no cues"
   expect mistake_in(one_cue) == "the show has no motor for latitude"
-  expect mistake_in(degree_motors.replace("motor tilt", "#") + "sun Sol")
-    == "the show has no motor for Sol.tilt"
+  no_tilt = Motors { gears: degree_motors.gears[..Int(motors.Axis.tilt)] }
+  expect mistake_in(no_tilt.then("sun Sol")) == "the show has no motor for Sol.tilt"
 }
 
 test "a wrong line is named" {
@@ -120,23 +119,21 @@ test "a wrong line is named" {
     ("revisit a jump nan", "jump must be a number from 0 to 1000000"),
     ("run b time 18:00 seconds 20 jump 5", `run has no setting called "jump"`),
   )
-  expect mistake_in(degree_motors + one_cue + line)
+  expect mistake_in(degree_motors.then(one_cue + line))
     .starts_with("line {6 + line.lines().size}: {message}")
 }
 
-expect mistake_in(degree_motors + "run b seconds 1\n" + one_cue)
+expect mistake_in(degree_motors.then("run b seconds 1\n" + one_cue))
   == "line 6: a run needs a cue before it"
 
 test "a run starts from the line before it, and keeps what it leaves out" {
-  show = Show.parse(
-    degree_motors + """
-      cue dusk date 2027-01-08 time 17:00 latitude 52
-      run dawn date 2027-01-09 time 07:00 seconds 0.05
-      run south latitude -20 spin off seconds 0 hold 1
-      revisit dawn
-      run spring date 2027-04-09 seconds 20000.009
-      """
-  )
+  show = Show.parse(degree_motors.then("""
+    cue dusk date 2027-01-08 time 17:00 latitude 52
+    run dawn date 2027-01-09 time 07:00 seconds 0.05
+    run south latitude -20 spin off seconds 0 hold 1
+    revisit dawn
+    run spring date 2027-04-09 seconds 20000.009
+    """))
   expect show.cues.map(cue => {
     start = cue.run.map(run => "{run.since} {run.from_latitude} {run.ticks} {run.spin.name}")
     "{start else "jump"} to {cue.when} {cue.latitude} {cue.hold_ticks}"
@@ -151,23 +148,21 @@ test "a run starts from the line before it, and keeps what it leaves out" {
 }
 
 test "a run's latitude goes evenly, and ends just where it was written" {
-  run = Show.parse(degree_motors + one_cue + "run b latitude 0.1 seconds 0.08").cues[1]
+  run = Show.parse(degree_motors.then(one_cue + "run b latitude 0.1 seconds 0.08")).cues[1]
   expect [0, 1, 2, 3].map(tick => run.after_tick(tick).1.to_fixed(3))
     == ["52.000", "39.025", "26.050", "13.075"]
   expect run.after_tick(4).1 == 0.1
 }
 
 test "a jump's time is rounded as a run's is, and belongs to its own line" {
-  show = Show.parse(
-    degree_motors + """
-      cue dusk date 2027-01-08 latitude 52 jump 20.507
-      run south latitude -20 seconds 1
-      revisit dusk
-      revisit dusk jump 0
-      revisit south jump 0.05
-      cue dawn date 2027-01-09 latitude 52
-      revisit dawn jump 20000.009
-      """
-  )
+  show = Show.parse(degree_motors.then("""
+    cue dusk date 2027-01-08 latitude 52 jump 20.507
+    run south latitude -20 seconds 1
+    revisit dusk
+    revisit dusk jump 0
+    revisit south jump 0.05
+    cue dawn date 2027-01-09 latitude 52
+    revisit dawn jump 20000.009
+    """))
   expect show.cues.map(cue => cue.jump_ticks) == [1025, none, none, 1, 3, none, 1_000_000]
 }

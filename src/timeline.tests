@@ -1,5 +1,6 @@
 import ./drawn { Drawn, Lamps }
-import ./helpers { DrawnCues, DrawnMotor, degree_motors, drawn_show, printed_timeline }
+import ./helpers { DrawnCues, DrawnMotor, drawn_show, printed_timeline }
+import ./motors { degree_motors }
 import ./plain_timeline
 
 fn check_against_plain(show: Show, chunk_bytes: Size = 10_000) {
@@ -35,20 +36,21 @@ test "the example show matches the plain timeline" { check_against_plain(Show.pa
 test "so do shows with no lamps, long names and long positions" {
   lamps = each("", "sun Sol\nplanet Ash radius 2 period 700\n")
   name = "x".repeat(each(1, 70))
-  motors =
-    degree_motors.replace("steps 360 speed ", each("steps 360 speed ", "steps 9000000 speed 100"))
+  motors = each(degree_motors, degree_motors.set_all(turn: 9_000_000, speed: 10_010))
   check_against_plain(
     Show.parse(
-      motors + lamps + """
-        cue {name} date 2000-01-01 latitude 10 hold 19
-        cue south date 2000-03-01 time 10:00 latitude -70 hold 0
-        revisit {name} hold 1
-        """
+      motors.then(
+        lamps + """
+          cue {name} date 2000-01-01 latitude 10 hold 19
+          cue south date 2000-03-01 time 10:00 latitude -70 hold 0
+          revisit {name} hold 1
+          """
+      )
     )
   )
 }
 
 test "the rows keep their order, however the cores take turns" {
-  show = Show.parse(degree_motors + "sun Sol\ncue a date 2000-01-01 latitude 80 hold 0.2")
+  show = Show.parse(degree_motors.then("sun Sol\ncue a date 2000-01-01 latitude 80 hold 0.2"))
   simulate(() => check_against_plain(show, chunk_bytes: 1))
 }
