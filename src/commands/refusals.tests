@@ -1,58 +1,57 @@
 // The shows that can't be played, and what each command says of them.
 import server/scenarios { CommandResult, run_command, write_file }
 import ../main { with_tool }
-import ../motors { degree_motors, tenth_motors }
+import ../motors { Motors, degree_motors, tenth_motors }
 
-test "each command refuses a date that's too many turns away, and writes nothing" with scenarios {
-  command = each("plan far.show", "timeline far.show", "pictures far.show dome")
-  far = "home period 0.000001\nsun Sol\ncue far date 999999-01-08 time 21:00 latitude 52 hold 0"
-  with_tool(() => {
-    write_file("far.show", degree_motors.then(far))
-    expect run_command(command) == CommandResult {
-      exit_code: 1,
-      stderr: "planetarium: line 8: the date is more than 10000000 turns of the home world from 2000\n",
-    }
+const dusk = "cue dusk date 2027-01-08 time 17:00 latitude 52"
 
-    expect not scenarios.main_host().edit_disk(disk => disk.is_folder("dome"))
-  })
-}
-
-test "each command refuses a run that can't be played, and writes nothing" with scenarios {
+// Each command has to exit with 1 and just this message, and write nothing.
+fn check_refused(motors: Motors, show: Str, message: Str) {
   command = each("plan a.show", "timeline a.show", "pictures a.show dome")
-  dusk = "cue dusk date 2027-01-08 time 17:00 latitude 52\n"
-  (show, message) = each(
-    (
-      tenth_motors.then("run dawn date 2027-01-09 time 07:00 latitude 52 seconds 30\n" + dusk),
-      "line 6: a run needs a cue before it",
-    ),
-    (
-      tenth_motors.then(dusk + "run later date 2027-02-27 seconds 1"),
-      "line 7: the run is too quick to follow",
-    ),
-    (
-      tenth_motors.then(dusk + "run dawn date 2027-01-09 time 07:00 seconds 1"),
-      "line 7: daily needs 43 steps in a tick, but its speed is 10",
-    ),
-    (
-      tenth_motors.set(:daily, cable: (-400, 300))
-        .then(dusk + "run one date 2027-01-09 seconds 20\nrun two date 2027-01-10 seconds 20"),
-      "line 8: the cable of daily is too short for this run",
-    ),
-    (
-      tenth_motors.then(dusk + "run far date 2028-01-08 seconds 1\nhome period 0.001"),
-      "line 7: the date is more than 10000000 turns of the home world from 2000",
-    ),
-  )
   with_tool(() => {
-    write_file("a.show", show)
+    write_file("a.show", motors.then(show))
     expect run_command(command)
       == CommandResult { exit_code: 1, stderr: "planetarium: {message}\n" }
     expect not scenarios.main_host().edit_disk(disk => disk.is_folder("dome"))
   })
 }
 
-test "each command refuses a jump that can't be timed so, and writes nothing" with scenarios {
-  command = each("plan a.show", "timeline a.show", "pictures a.show dome")
+test "each command refuses a date that's too many turns away" with scenarios {
+  check_refused(
+    degree_motors,
+    "home period 0.000001\nsun Sol\ncue far date 999999-01-08 time 21:00 latitude 52 hold 0",
+    "line 8: the date is more than 10000000 turns of the home world from 2000",
+  )
+}
+
+test "each command refuses a run that can't be played" with scenarios {
+  (show, message) = each(
+    (
+      "run dawn date 2027-01-09 time 07:00 latitude 52 seconds 30\n{dusk}\n",
+      "line 6: a run needs a cue before it",
+    ),
+    ("{dusk}\nrun later date 2027-02-27 seconds 1", "line 7: the run is too quick to follow"),
+    (
+      "{dusk}\nrun dawn date 2027-01-09 time 07:00 seconds 1",
+      "line 7: daily needs 43 steps in a tick, but its speed is 10",
+    ),
+    (
+      "{dusk}\nrun far date 2028-01-08 seconds 1\nhome period 0.001",
+      "line 7: the date is more than 10000000 turns of the home world from 2000",
+    ),
+  )
+  check_refused(tenth_motors, show, message)
+}
+
+test "each command refuses runs in a row that a cable is too short for" with scenarios {
+  check_refused(
+    tenth_motors.set(:daily, cable: (-400, 300)),
+    "{dusk}\nrun one date 2027-01-09 seconds 20\nrun two date 2027-01-10 seconds 20",
+    "line 8: the cable of daily is too short for this run",
+  )
+}
+
+test "each command refuses a jump that can't take the time that it's given" with scenarios {
   (rest, message) = each(
     ("jump 15\nrun later time 18:00 seconds 20 jump 5", `line 7: run has no setting called "jump"`),
     ("jump 20000.02", "line 6: a jump may last at most 1000000 ticks"),
@@ -62,13 +61,5 @@ test "each command refuses a jump that can't be timed so, and writes nothing" wi
       "line 8: daily needs 19 steps in a tick, but its speed is 10",
     ),
   )
-  with_tool(() => {
-    write_file(
-      "a.show",
-      tenth_motors.then("cue dusk date 2027-01-08 time 17:00 latitude 52 {rest}"),
-    )
-    expect run_command(command)
-      == CommandResult { exit_code: 1, stderr: "planetarium: {message}\n" }
-    expect not scenarios.main_host().edit_disk(disk => disk.is_folder("dome"))
-  })
+  check_refused(tenth_motors, "{dusk} {rest}", message)
 }
