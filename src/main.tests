@@ -72,7 +72,9 @@ test "a mistake in the show exits with 1, and other failures with 2" with scenar
 
     expect run_command("plan x")
       == CommandResult { exit_code: 2, stderr: "planetarium: \"x\": no such file or folder\n" }
-    expect run_command("pictures small.show dome --every 0").exit_code == 2
+    no_interval = run_command("pictures small.show dome --every 0")
+    expect no_interval.exit_code == 2 and no_interval.stdout == ""
+    expect no_interval.stderr.contains("at least 1")
     expect run_command("dance small.show").exit_code == 2
     expect run_command("--help").stdout.contains("usage")
   })

@@ -63,3 +63,25 @@ test "each command refuses a jump that can't take the time that it's given" with
   )
   check_refused(tenth_motors, "{dusk} {rest}", message)
 }
+
+test "each command refuses a cue whose nearest step is just past a cable's end" with scenarios {
+  check_refused(
+    tenth_motors.set(:latitude, turn: 16_000, speed: 16, cable: (-60, 60)),
+    "cue oslo date 2027-01-08 latitude 60",
+    "line 6: the cable of latitude doesn't reach 60.01 degrees",
+  )
+}
+
+test "each command refuses a collision in the middle of a run" with scenarios {
+  show = """
+    rate 1
+    planet Twin radius 1 period 100 phase 100.46
+    cue before date 1999-12-30 time 12:00 latitude 0
+    run past date 2000-01-03 spin off seconds 4
+    """
+  check_refused(
+    tenth_motors.set_all(speed: 1800),
+    show,
+    "line 9: Twin collides with the home world",
+  )
+}

@@ -91,3 +91,32 @@ test "runs go back in time, south and through a month, and a revisit jumps to on
 
     """)
 }
+
+test "a run with no spin, on a world that spins backward, moves a mirror with its own motor"
+    with scenarios {
+  show = """
+    rate 1
+    motor Ash.tilt steps 1000 speed 50 cable -60..60
+    home obliquity 177
+    sun Sol
+    planet Ash radius 2 period 1000 phase 100 inclination 30 node 20
+    cue noon date 2027-06-22 time 12:00 latitude 10 hold 1
+    run midnight time 00:00 date 2027-06-30 spin off seconds 5 hold 1
+    """
+  check_output("timeline", tenth_motors.set_all(speed: 600).then(show), """
+    tick,cue,phase,latitude,daily,precession,Sol.pan,Sol.tilt,Ash.pan,Ash.tilt,Sol.open,Ash.open
+    1,noon,jump,50,-452,2,450,0,522,28,0,0
+    2,noon,jump,100,-904,4,901,0,1044,57,0,0
+    3,noon,hold,100,-904,4,901,0,1044,57,1,1
+    4,midnight,run,100,-559,4,915,0,1053,57,1,0
+    5,midnight,run,100,-214,4,930,0,1062,57,0,0
+    6,midnight,run,100,131,4,945,0,1072,56,0,0
+    7,midnight,run,100,476,4,960,0,1081,56,0,0
+    8,midnight,run,100,822,4,975,0,1090,56,0,0
+    9,midnight,hold,100,822,4,975,0,1090,56,0,0
+    10,(park),jump,50,411,2,487,0,545,28,0,0
+    11,(park),jump,0,0,0,0,0,0,0,0,0
+    12,(park),hold,0,0,0,0,0,0,0,0,0
+
+    """)
+}

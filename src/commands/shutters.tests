@@ -132,3 +132,29 @@ test "one that's a little higher stays open" with scenarios {
 
     """)
 }
+
+test "a hold's lamp is open at rest, even next to a run that keeps it shut" with scenarios {
+  show = """
+    rate 1
+    sun Sol
+    cue dawn date 2027-01-08 time 08:30 latitude 52 hold 2
+    run morning time 10:00 seconds 5 hold 1
+    """
+  check_output("timeline", tenth_motors.set_all(speed: 900).then(show), """
+    tick,cue,phase,latitude,daily,precession,Sol.pan,Sol.tilt,Sol.open
+    1,dawn,jump,260,-624,2,-364,0,0
+    2,dawn,jump,520,-1248,4,-727,0,0
+    3,dawn,hold,520,-1248,4,-727,0,1
+    4,dawn,hold,520,-1248,4,-727,0,1
+    5,morning,run,520,-1203,4,-727,0,0
+    6,morning,run,520,-1158,4,-727,0,1
+    7,morning,run,520,-1113,4,-727,0,1
+    8,morning,run,520,-1068,4,-727,0,1
+    9,morning,run,520,-1023,4,-726,0,1
+    10,morning,hold,520,-1023,4,-726,0,1
+    11,(park),jump,260,-512,2,-363,0,0
+    12,(park),jump,0,0,0,0,0,0
+    13,(park),hold,0,0,0,0,0,0
+
+    """)
+}

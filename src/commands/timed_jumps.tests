@@ -111,3 +111,27 @@ test "a timed jump winds the cable for a run, and may last a million ticks" with
 
     """)
 }
+
+test "a timed jump takes at least one tick, even with no seconds and nothing to move"
+    with scenarios {
+  show = """
+    cue a date 2027-01-08 time 21:00 latitude 52
+    revisit a hold 1
+    revisit a jump 0.00 hold 1
+    """
+  check_output("plan", tenth_motors.then(show), """
+    cue                 date  latitude  jump s  paced by  arrives s  hold s
+    a       2027-01-08 21:00        52    1.28  daily          1.28    5.00
+    a       2027-01-08 21:00        52    0.00  -              6.28    1.00
+    a       2027-01-08 21:00        52    0.02  (timed)        7.30    1.00
+    (park)                                1.28  daily          9.58    0.02
+    
+    motor               cable       used  travel
+    latitude      -90.0..90.0  0.0..52.0   104.0
+    daily       -270.0..270.0  0.0..63.2   126.4
+    precession  -270.0..270.0   0.0..0.4     0.8
+    
+    The show takes 9.60 s, or 480 ticks.
+
+    """)
+}

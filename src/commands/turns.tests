@@ -95,3 +95,28 @@ test "one that's a step longer is chosen by least travel" with scenarios {
 
     """)
 }
+
+test "the first jump goes the long way round if that saves unwinding later" with scenarios {
+  show = """
+    cue a date 2027-01-08 time 04:00 latitude 52
+    cue b date 2027-01-08 time 11:30 latitude 52
+    revisit a
+    revisit b
+    """
+  check_output("plan", tenth_motors.then(show), """
+    cue                 date  latitude  jump s  paced by  arrives s  hold s
+    a       2027-01-08 04:00        52    3.86  daily          3.86    5.00
+    b       2027-01-08 11:30        52    2.26  daily         11.12    5.00
+    a       2027-01-08 04:00        52    2.26  daily         18.38    5.00
+    b       2027-01-08 11:30        52    2.26  daily         25.64    5.00
+    (park)                                1.60  daily         32.24    0.02
+    
+    motor               cable         used  travel
+    latitude      -90.0..90.0    0.0..52.0   104.0
+    daily       -270.0..270.0  -192.5..0.0   610.6
+    precession  -270.0..270.0     0.0..0.4     0.8
+    
+    The show takes 32.26 s, or 1613 ticks.
+
+    """)
+}
