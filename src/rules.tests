@@ -41,6 +41,32 @@ fn rows_of(drawn: Drawn) -> List<Row> {
   rows
 }
 
+// What some rows need of a motor: its most steps in a tick of a run, and its cable's ends in steps.
+data Needs { run_speed: Int = 0, lowest: Int = 0, highest: Int = 0 }
+
+fn needs(rows: [Row], axis: Int) -> Needs {
+  var found = Needs {}
+  for tick in 1..rows.size {
+    position = rows[tick].positions[axis]
+    if rows[tick].is_run {
+      found.run_speed = max(found.run_speed, (position - rows[tick - 1].positions[axis]).abs())
+    }
+
+    found.lowest = min(found.lowest, position)
+    found.highest = max(found.highest, position)
+  }
+
+  found
+}
+
+// Returns the ends of the shortest cable that will do, in whole degrees.
+fn Needs.cable(self, turn: Int) -> (Int, Int) {
+  ((360 * @lowest).floor_div(turn), (360 * @highest).ceil_div(turn))
+}
+
+// This has a bit for each of a lamp's five axes.
+const all_moved = 0b11111
+
 // Each of the lamp's five axes is as it is in `after` if it has a bit in `moved`, or else as in
 // `before`.
 fn height(drawn: Drawn, lamp: Int, before: Row, after: Row, moved: Int) -> F64 {
@@ -67,8 +93,10 @@ fn check_harmless(drawn: Drawn) {
     (before, row) = (rows[tick - 1], rows[tick])
     if row.is_run and before.is_hold {
       ticks = rows[tick..].find_where(later => later.is_hold) else panic("a run ends in a hold")
-      longest_moves =
-        List.filled_by(drawn.gears.size, axis => needs(rows[tick - 1..tick + ticks], axis).0)
+      longest_moves = List.filled_by(
+        drawn.gears.size,
+        axis => needs(rows[tick - 1..tick + ticks], axis).run_speed,
+      )
     }
 
     for axis, gear in drawn.gears {
@@ -78,11 +106,14 @@ fn check_harmless(drawn: Drawn) {
     }
 
     for lamp, is_open in row.are_open {
-      last = height(drawn, lamp, before, row, 31)
+      last = height(drawn, lamp, before, row, all_moved)
       if row.cue == "(park)" {
         expect not is_open
       } else if is_open {
-        expect last > 0.0 and height(drawn, lamp, before, row, tick % 31) > 0.0
+        // The motors may step in any order, so there are 31 other sets of axes that could have
+        // moved so far. Trying each of them in every tick would be slow, so they take turns.
+        some_moved = tick % all_moved
+        expect last > 0.0 and height(drawn, lamp, before, row, some_moved) > 0.0
         expect last
           > swing(drawn, lamp, axis => (row.positions[axis] - before.positions[axis]).abs())
       } else if row.is_hold {
@@ -101,32 +132,16 @@ test "no row harms a motor, or lights the audience" (lamps: Lamps) {
   check_harmless(Drawn(lamps, slowest: 600))
 }
 
-// Returns the most steps that a motor makes in a tick of a run, and its lowest and highest
-// positions.
-fn needs(rows: [Row], axis: Int) -> (Int, Int, Int) {
-  var most = 0, lowest = 0, highest = 0
-  for tick in 1..rows.size {
-    position = rows[tick].positions[axis]
-    if rows[tick].is_run {
-      most = max(most, (position - rows[tick - 1].positions[axis]).abs())
-    }
-
-    (lowest, highest) = (min(lowest, position), max(highest, position))
-  }
-
-  (most, lowest, highest)
-}
-
 // The cables are also moved along by whole turns, so that the jumps have to wind them another way.
 test "nor does one in a show with runs, whose motors only just manage them" (lamps: Lamps) {
   set_time_limit(120s)
   var drawn = Drawn.with_runs(lamps)
   rows = rows_of(drawn)
   for axis, edit gear in drawn.gears {
-    (most, lowest, highest) = needs(rows, axis)
-    (low, high) = ((360 * lowest).floor_div(gear.turn), (360 * highest).ceil_div(gear.turn))
+    needed = needs(rows, axis)
+    (low, high) = needed.cable(gear.turn)
     shift = 360 * sim.one_of([0, -low / 360, -high / 360])
-    gear.speed = max(most, gear.turn.ceil_div(20))
+    gear.speed = max(needed.run_speed, gear.turn.ceil_div(20))
     (gear.low, gear.high) = (low + shift, high + shift)
   }
 
@@ -142,7 +157,7 @@ test "a motor that's a step too slow for a run is named" (lamps: Lamps) {
   set_time_limit(120s)
   var drawn = Drawn.with_runs(lamps)
   axis = Sim.below(drawn.gears.size)
-  (most, _, _) = needs(rows_of(drawn), axis)
+  most = needs(rows_of(drawn), axis).run_speed
   if most < 2 { return }
   drawn.gears[axis].speed = most - 1
   message = "{drawn.gears[axis].name} needs {most} steps in a tick, but its speed is {most - 1}"
@@ -155,14 +170,15 @@ test "the cue sheet's used cable and travel are the timeline's" (lamps: Lamps) {
   (rows, show) = (rows_of(drawn), drawn.show())
   sheet = cue_sheet(show, plan.legs_of(show))
   for axis, gear in drawn.gears {
-    (_, lowest, highest) = needs(rows, axis)
+    used = needs(rows, axis)
     var travel = 0
     for tick in 1..rows.size {
       travel += (rows[tick].positions[axis] - rows[tick - 1].positions[axis]).abs()
     }
 
-    degrees =
-      [lowest, highest, travel].map(steps => (360.0 * F64(steps) / F64(gear.turn)).to_fixed(1))
+    degrees = [used.lowest, used.highest, travel].map(
+      steps => (360.0 * F64(steps) / F64(gear.turn)).to_fixed(1)
+    )
     line =
       sheet.lines().first_where(line => line.starts_with("{gear.name} ")) else panic("it's listed")
     expect line.words().list()[2..].join(" ") == "{degrees[0]}..{degrees[1]} {degrees[2]}"
@@ -233,6 +249,58 @@ test "no row of a slow run lights the audience, or shuts a lamp too early" (lamp
   check_harmless(across_horizon(lamps))
 }
 
+// Before each jump but the first, adds a cue that's within four hours of where the motors are.
+fn with_near_cues(visits: [Visit]) -> List<Visit> {
+  var all = List<Visit>()
+  for index, visit in visits {
+    all.push(visit)
+    if visits.get(index + 1)?.run is not none { continue }
+    minute = (visit.minute + Sim.below(481) - 240).floor_mod(1440)
+    all.push(Visit { ..visit, name: "near{index}", minute, run: none })
+  }
+
+  all
+}
+
+// Returns how many of the rows are in a hold or a run, before the next jump.
+fn until_jump(rows: [Row]) -> Int {
+  rows.find_where(row => not row.is_hold and not row.is_run) else rows.size
+}
+
+test "no jump to a cue passes up a way of at most an eighth of a turn that has room" (
+  lamps: Lamps,
+) {
+  set_time_limit(120s)
+  var drawn = Drawn.with_runs(lamps)
+  drawn.visits = with_near_cues(drawn.visits)
+  loose = rows_of(drawn)
+  for axis, edit gear in drawn.gears {
+    (low, high) = needs(loose, axis).cable(gear.turn)
+    gear.low = low - Sim.below(500)
+    gear.high = high + Sim.below(500)
+  }
+
+  rows = rows_of(drawn)
+  var start = 0
+  for tick in 1..rows.size {
+    if rows[tick].is_hold and start < tick - 1 and rows[tick].cue != "(park)" {
+      for axis, gear in drawn.gears {
+        steps = rows[tick].positions[axis] - rows[start].positions[axis]
+        turns = (2 * steps + gear.turn).floor_div(2 * gear.turn)
+        if 8 * (steps - turns * gear.turn).abs() > gear.turn { continue }
+        has_room = rows[tick..tick + until_jump(rows[tick..])].all(row => {
+          position = row.positions[axis] - turns * gear.turn
+          gear.low * gear.turn <= 360 * position <= gear.high * gear.turn
+        })
+
+        expect has_room == (turns == 0)
+      }
+    }
+
+    if rows[tick].is_hold or rows[tick].is_run { start = tick }
+  }
+}
+
 // Returns the fewest ticks in which every motor can make a jump.
 fn fewest_ticks(drawn: Drawn, from: [Int], to: [Int]) -> Int {
   var fewest = 0
@@ -270,58 +338,6 @@ test "each jump keeps an even pace, takes its slowest motor's time and is follow
 ) {
   set_time_limit(120s)
   check_pace(Drawn(lamps, slowest: 200))
-}
-
-// Before each jump but the first, adds a cue that's within four hours of where the motors are.
-fn with_near_cues(visits: [Visit]) -> List<Visit> {
-  var all = List<Visit>()
-  for index, visit in visits {
-    all.push(visit)
-    if visits.get(index + 1)?.run is not none { continue }
-    minute = (visit.minute + Sim.below(481) - 240).floor_mod(1440)
-    all.push(Visit { ..visit, name: "near{index}", minute, run: none })
-  }
-
-  all
-}
-
-// Returns how many of the rows are in a hold or a run, before the next jump.
-fn until_jump(rows: [Row]) -> Int {
-  rows.find_where(row => not row.is_hold and not row.is_run) else rows.size
-}
-
-test "no jump to a cue passes up a way of at most an eighth of a turn that has room" (
-  lamps: Lamps,
-) {
-  set_time_limit(120s)
-  var drawn = Drawn.with_runs(lamps)
-  drawn.visits = with_near_cues(drawn.visits)
-  loose = rows_of(drawn)
-  for axis, edit gear in drawn.gears {
-    (_, lowest, highest) = needs(loose, axis)
-    gear.low = (360 * lowest).floor_div(gear.turn) - Sim.below(500)
-    gear.high = (360 * highest).ceil_div(gear.turn) + Sim.below(500)
-  }
-
-  rows = rows_of(drawn)
-  var start = 0
-  for tick in 1..rows.size {
-    if rows[tick].is_hold and start < tick - 1 and rows[tick].cue != "(park)" {
-      for axis, gear in drawn.gears {
-        steps = rows[tick].positions[axis] - rows[start].positions[axis]
-        turns = (2 * steps + gear.turn).floor_div(2 * gear.turn)
-        if 8 * (steps - turns * gear.turn).abs() > gear.turn { continue }
-        has_room = rows[tick..tick + until_jump(rows[tick..])].all(row => {
-          position = row.positions[axis] - turns * gear.turn
-          gear.low * gear.turn <= 360 * position <= gear.high * gear.turn
-        })
-
-        expect has_room == (turns == 0)
-      }
-    }
-
-    if rows[tick].is_hold or rows[tick].is_run { start = tick }
-  }
 }
 
 test "a timed jump takes its own time instead" (lamps: Lamps) {
