@@ -47,6 +47,6 @@ test "a jump's or a hold's time, copied from the sheet, gives the same ticks" (s
   check_copy(rate, ticks[0], sim.one_of([999_999, Sim.below(1_000_000), 0]) * rate + ticks[1])
 }
 
-test "so does a hold that floating point would miss by a tick" {
+test "a copied hold gives the same ticks, even where floating point would miss by one" {
   check_copy(999_999, 1, 999_998_500_001)
 }

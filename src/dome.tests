@@ -30,7 +30,7 @@ test "estimates are as near as the canvas needs" (lean: Angle, seed: u32) {
   check_estimates(leaning(lean), directions)
 }
 
-test "so are those at the zenith, the nadir and the horizon" {
+test "estimates are near enough at the zenith, the nadir and the horizon" {
   altitudes: List<Angle> = [1 << 30, (1 << 30) - 1, 3 << 30, 0, 1, 2, u32.max_value()]
   check_estimates(leaning(0), altitudes.map(altitude => Direction(12_345_678, altitude)))
 }

@@ -41,7 +41,7 @@ test "skipping ticks is the same as running them" (from: i8, to: i8, ticks: u8, 
   }
 }
 
-test "it can skip to the end of the longest move" {
+test "a drive can skip to the end of the longest move" {
   end = motor.max_cable_turns * motor.max_steps
   var drive = Drive.standing(Motor(motor.max_steps, 1, -end, end), -end)
   drive.head_for(end - 1, 2 * end)

@@ -73,7 +73,7 @@ test "cores that share the easels save each picture once, as it is when painted 
   }
 }
 
-test "a failure stops it, after all the earlier pictures are saved"
+test "a failed save stops the pictures, after all the earlier ones are saved"
     with Saved = Folder { faulty: true } {
   set_time_limit(120s)
   expect save_every_sixth(Show.parse(three_cues)) fails Refused { name: "54-north.png" }

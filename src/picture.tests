@@ -213,7 +213,7 @@ test "the example's pictures are the plain painter's, in a jump, at a cue and at
   check_against_plain(Show.parse(tour), [100, 2737, 6995])
 }
 
-test "so is one whose light runs off its edges, and whose caption is cut short" {
+test "a picture is the plain painter's, with light off its edges and its caption cut short" {
   set_time_limit(120s)
   name = "Wide_".repeat(13)
   show = show_of("""
@@ -244,7 +244,9 @@ fn drawn_stars() -> Text {
 }
 
 // The second picture is painted on the easel that the first one left.
-test "so are a drawn show's, at any tick and then at a cue" (lamps: Lamps) {
+test "a drawn show's pictures are the plain painter's, at any tick and then at a cue" (
+  lamps: Lamps,
+) {
   set_time_limit(120s)
   show = Drawn(lamps, slowest: 1000).show(drawn_stars())
   legs = plan.legs_of(show)
@@ -254,7 +256,7 @@ test "so are a drawn show's, at any tick and then at a cue" (lamps: Lamps) {
   ])
 }
 
-test "so is a frame within a run" (lamps: Lamps) {
+test "a frame within a run is the plain painter's" (lamps: Lamps) {
   set_time_limit(120s)
   show = Drawn.with_runs(lamps).show("scatter 50")
   run = plan.legs_of(show)[1]

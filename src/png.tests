@@ -95,7 +95,7 @@ test "any picture over any backdrop has the plain encoder's bytes" (seed: u32) {
   check_against_plain(pixels, backdrop)
 }
 
-test "so do a run of many rows, the widest codes and the most edges" {
+test "a run of many rows, the widest codes and the most edges have the plain encoder's bytes" {
   black = List.filled(40 * row_bytes, u8(0))
   check_against_plain(black, black)
   widest = List.filled_by(2 * row_bytes, at => u8(255 - at % 2))

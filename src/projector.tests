@@ -97,7 +97,7 @@ test "an open lamp is above the horizon whichever motors step first" (
   }
 }
 
-test "the shutters stay steady for exactly as long as it says" (
+test "the shutters stay as they are for exactly the steady ticks" (
   from: [i16; 7],
   to: [i16; 7],
   drift: u8,

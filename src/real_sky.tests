@@ -84,7 +84,9 @@ pub fn angles_in_run(drawn: Drawn, from: Visit, to: Visit, share: F64) -> List<F
   angles_at(drawn, days_to(from) + share * days, F64(from.minute) + share * minutes, latitude)
 }
 
-test "so it is in each row of a run, which it reaches the shorter way round" (lamps: Lamps) {
+test "in a run, every motor goes the shorter way to within half a step of the real sky" (
+  lamps: Lamps,
+) {
   set_time_limit(120s)
   drawn = Drawn.with_runs(lamps)
   text = printed_timeline(drawn.show()).utf8_lossy()
@@ -116,9 +118,7 @@ fn miss(direction: Direction, compass: Compass, expected: (F64, F64, F64)) -> F6
   north.hypot(east).hypot(fixed.to_float(direction.dot(compass.zenith)) - expected.2)
 }
 
-test "so a star or a planet is within its axes' half steps of its place on the dome" (
-  lamps: Lamps,
-) {
+test "a star or a planet is within its axes' half steps of its place on the dome" (lamps: Lamps) {
   drawn = Drawn(lamps, slowest: 100_000)
   (right_ascension, declination) = (between(0, 360), between(-90, 90))
   show = drawn.show("star Nail ra {right_ascension} dec {declination}")

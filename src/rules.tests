@@ -133,7 +133,7 @@ test "no row harms a motor, or lights the audience" (lamps: Lamps) {
 }
 
 // The cables are also moved along by whole turns, so that the jumps have to wind them another way.
-test "nor does one in a show with runs, whose motors only just manage them" (lamps: Lamps) {
+test "no row harms a motor or lights the audience, in runs that only just fit" (lamps: Lamps) {
   set_time_limit(120s)
   var drawn = Drawn.with_runs(lamps)
   rows = rows_of(drawn)
@@ -148,7 +148,7 @@ test "nor does one in a show with runs, whose motors only just manage them" (lam
   check_harmless(drawn)
 }
 
-test "nor does one in a show with timed jumps" (lamps: Lamps) {
+test "no row harms a motor or lights the audience, in a show with timed jumps" (lamps: Lamps) {
   set_time_limit(120s)
   check_harmless(Drawn(lamps, slowest: 100).timed())
 }
@@ -340,12 +340,12 @@ test "each jump keeps an even pace, takes its slowest motor's time and is follow
   check_pace(Drawn(lamps, slowest: 200))
 }
 
-test "a timed jump takes its own time instead" (lamps: Lamps) {
+test "a timed jump keeps an even pace, and takes the time that its line gives" (lamps: Lamps) {
   set_time_limit(120s)
   check_pace(Drawn(lamps, slowest: 200).timed())
 }
 
-test "one that's a tick too short is refused" (lamps: Lamps) {
+test "a timed jump that's a tick too short is refused" (lamps: Lamps) {
   var drawn = Drawn(lamps, slowest: 200)
   legs = plan.legs_of(drawn.show())
   index = Sim.below(drawn.visits.size)

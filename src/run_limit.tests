@@ -24,7 +24,7 @@ test "a tick may cover exactly an eighth of a turn, and not a second more" {
   expect plan_of(world, "{run} time {next}") fails too_quick
 }
 
-test "it may cover exactly 45 degrees of latitude, whatever their digits" {
+test "a tick may cover exactly 45 degrees of latitude, whatever their digits" {
   expect are_within(64.4, 19.4, 45) and not are_within(64.4, 19.399_999_999_999, 45)
   expect are_within(0.0, 45.0, 45) and not are_within(-1e-300, 45.0, 45)
   expect plan_of("", "latitude 25.6", latitude: "-64.4").size == 3

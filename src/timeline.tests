@@ -12,17 +12,17 @@ test "generated shows match the plain timeline" (motors: [DrawnMotor; 5], cues: 
   check_against_plain(drawn_show(motors, cues))
 }
 
-test "so do finely geared ones, in which most ticks are skipped" (lamps: Lamps) {
+test "finely geared shows match the plain timeline, though most ticks are skipped" (lamps: Lamps) {
   set_time_limit(120s)
   check_against_plain(Drawn(lamps, slowest: 1500).show(), chunk_bytes: 100_000)
 }
 
-test "so do shows with runs, wherever a chunk begins in one" (lamps: Lamps) {
+test "runs match the plain timeline, wherever a chunk begins in one" (lamps: Lamps) {
   set_time_limit(120s)
   check_against_plain(Drawn.with_runs(lamps).show())
 }
 
-test "so do shows with timed jumps, in which a motor may wait many ticks for a step" (
+test "timed jumps match the plain timeline, though a motor may wait many ticks for a step" (
   lamps: Lamps,
 ) {
   set_time_limit(120s)
@@ -33,7 +33,7 @@ const tour: Str = embed "../shows/tour.show"
 
 test "the example show matches the plain timeline" { check_against_plain(Show.parse(tour)) }
 
-test "so do shows with no lamps, long names and long positions" {
+test "shows with no lamps, long names and long positions match the plain timeline" {
   lamps = each("", "sun Sol\nplanet Ash radius 2 period 700\n")
   name = "x".repeat(each(1, 70))
   motors = each(degree_motors, degree_motors.set_all(turn: 9_000_000, speed: 10_010))

@@ -4,19 +4,19 @@ fn jumps(motor: Motor, steps: [Position]) -> List<Position> {
   route(motor, steps.map(step => Stop { step }))
 }
 
-test "it takes the short way across the end of a turn" {
+test "a route takes the short way across the end of a turn" {
   expect jumps(in_degrees(-270, 270), [10, 350, 20]) == [10, -10, 20]
 }
 
-test "it unwinds when the cable would run out" {
+test "a route unwinds when the cable would run out" {
   expect jumps(in_degrees(-180, 180), [170, 190]) == [170, -170]
 }
 
-test "it starts the long way round if that saves unwinding later" {
+test "a route starts the long way round if that saves unwinding later" {
   expect jumps(in_degrees(-270, 270), [170, 280, 170, 280]) == [-190, -80, -190, -80]
 }
 
-test "of two equally long routes, it takes the one that twists the cable less" {
+test "of two equally long routes, the one that twists the cable less is taken" {
   expect jumps(in_degrees(-720, 720), [120, 240]) == [120, -120]
 }
 
@@ -105,7 +105,7 @@ test "no equally short route stays nearer to park" (below: Reach, above: Reach, 
 }
 
 // Coarse gears give the most ties.
-test "nor does one in any show of four cues, with up to six steps in a turn" {
+test "no equally short route stays nearer to park, in any four cues on coarse gears" {
   for turn in 2..=6 {
     for (low, high) in [(-2 * turn, 2 * turn), (-turn, turn), (-1, 2 * turn), (-2 * turn, 1)] {
       for number in 0..turn.pow(4) {
@@ -184,7 +184,7 @@ fn stops_of(first: Tenth, drawn: DrawnStops) -> List<Stop> {
   stops
 }
 
-test "with runs too, no route travels less, or gets further before it's refused" (
+test "with runs, no route travels less, or gets further before it's refused" (
   below: Reach,
   above: Reach,
   first: Tenth,

@@ -23,7 +23,8 @@ test "the cue sheet's seconds have three decimals at a rate of 500" with scenari
     """)
 }
 
-test "they have four at 3,000, and a jump's can be copied" with scenarios {
+test "the cue sheet's seconds have four decimals at a rate of 3,000, and can be copied"
+    with scenarios {
   show = """
     rate 3000
     cue a date 2027-01-08 time 21:00 latitude 51 jump 0.0473

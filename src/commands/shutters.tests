@@ -99,7 +99,7 @@ test "a setting sun stays shut in the ticks when no motor steps" with scenarios 
     """)
 }
 
-test "one that's a little higher stays open" with scenarios {
+test "a sun that's a few minutes from setting stays open through a slow run" with scenarios {
   show = """
     rate 2
     sun Sol

@@ -3,7 +3,7 @@ import server/scenarios
 import ../main { check_output }
 import ../motors { tenth_motors, tour_motors }
 
-test "one minute later is a quarter of a degree forward, though that's further to park"
+test "a cue one minute later is a quarter of a degree forward, though further from park"
     with scenarios {
   show = """
     cue dusk date 2027-01-08 time 17:00 latitude 52
@@ -27,7 +27,7 @@ test "one minute later is a quarter of a degree forward, though that's further t
     """)
 }
 
-test "the first jump takes the short way too" with scenarios {
+test "the first jump takes a short way, though the run then ends far from park" with scenarios {
   show = """
     cue dusk date 2027-01-08 time 17:00 latitude 52 jump 10
     run day date 2027-01-09 seconds 30
@@ -50,7 +50,7 @@ test "the first jump takes the short way too" with scenarios {
 
 const long_daily_cable = tenth_motors.set(:daily, cable: (-300, 450))
 
-test "a way of just an eighth of a turn is short" with scenarios {
+test "a jump of exactly an eighth of a turn goes the short way" with scenarios {
   show = """
     cue dusk date 2027-01-08 time 17:00 latitude 52
     run day date 2027-01-09 seconds 30
@@ -73,7 +73,7 @@ test "a way of just an eighth of a turn is short" with scenarios {
     """)
 }
 
-test "one that's a step longer is chosen by least travel" with scenarios {
+test "a jump of one step over an eighth of a turn goes the way that travels least" with scenarios {
   show = """
     cue dusk date 2027-01-08 time 17:00 latitude 52
     run day date 2027-01-09 seconds 30
