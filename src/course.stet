@@ -5,7 +5,7 @@ import ./aim
 import ./fixed { Angle }
 import ./motion { Move }
 import ./motor
-import ./projector { Lighting }
+import ./projector { Lamp, Lighting }
 import ./show { Cue, RunTicks, Show }
 import ./winding { Sweep }
 
@@ -120,15 +120,15 @@ pub fn Course.new(show: Show, cue: Cue, ticks: RunTicks, start: [Int]) -> Course
       most_steps[axis] = max(most_steps[axis], steps.abs())
     }
 
-    are_clear = projector.clear_lamps(motors, positions, next, show.lean)
+    lamps = projector.lamps_in_tick(motors, positions, next, show.lean)
     prove every lamp in 0..skylines.size {
-      is_low(show, cue, start, done + 1, lamp) == (are_clear.get(lamp) == false)
+      is_low(show, cue, start, done + 1, lamp) == (lamps.get(lamp)?.is_open == false)
     }
 
-    if are_clear.has(false) {
+    if lamps.any(lamp => not lamp.is_open) {
       heights = aim.heights(show, angles)
       prove every lamp, height in heights { height == sky_height(show, cue, done + 1, lamp) }
-      raise(edit skylines, heights, are_clear)
+      raise(edit skylines, heights, lamps)
     }
 
     positions = next
@@ -141,15 +141,15 @@ pub fn Course.new(show: Show, cue: Cue, ticks: RunTicks, start: [Int]) -> Course
   Course { cue, ticks, sweeps, marks, skylines }
 }
 
-// Takes in a tick, given each planet's height and whether its beam clears the horizon.
-fn raise(edit skylines: [Int], heights: [Int], are_clear: [Bool]) {
-  require heights.size == skylines.size, are_clear.size == skylines.size
+// Takes in a tick, given each planet's height and its lamp as it would be if it were lit.
+fn raise(edit skylines: [Int], heights: [Int], lamps: [Lamp]) {
+  require heights.size == skylines.size, lamps.size == skylines.size
   claim every lamp, skyline in skylines {
-    skyline >= (old skylines)[lamp] and (are_clear[lamp] or skyline >= heights[lamp])
+    skyline >= (old skylines)[lamp] and (lamps[lamp].is_open or skyline >= heights[lamp])
   }
 
   for lamp, edit skyline in skylines {
-    if not are_clear[lamp] { skyline = max(skyline, heights[lamp]) }
+    if not lamps[lamp].is_open { skyline = max(skyline, heights[lamp]) }
   }
 }
 

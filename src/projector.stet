@@ -45,7 +45,7 @@ pub type Projector {
   pub readonly move: ProofOnly<Move>,  // The one that it's making, or has just finished.
 } where drives.size == 3 + 2 * lamps.size
   // All the motors have done the same share of one move.
-  claim follow(@drives, @move, @drives[0].ticks_done)
+  claim keep_to(@drives, @move, @drives[0].ticks_done)
 
   // From a move's first tick on, each shutter is as the move says.
   claim if @drives[0].ticks_done > 0 {
@@ -55,7 +55,8 @@ pub type Projector {
   claim have_clearances(@lamps, @move)
   claim @lean.vector() == circle_point(@move.obliquity) and @lighting == @move.lighting
 
-spec fn follow(drives: [Drive], move: Move, ticks_done: Int) -> Bool {
+// Says that each drive is on its track of a move, after this many ticks.
+spec fn keep_to(drives: [Drive], move: Move, ticks_done: Int) -> Bool {
   move.has_axis(0) and move.motors.size == drives.size and every axis, drive in drives {
     drive.ticks_done == ticks_done
       and move.track(axis) == Track {
@@ -101,20 +102,8 @@ pub fn Projector.begin_move(edit self, targets: [Position], ticks: Size, lightin
   @move = proof_only(Move { ..@move, from: @move.to, to: targets, ticks, lighting })
   for axis, target in targets { @drives[axis].head_for(target, ticks) }
   @lighting = lighting
-  prove follow(@drives, @move, 0)
-
-  // However the steps fall within a tick, a beam can't swing further than its five axes together.
-  ball_swing = swing_of(@drives[latitude_axis])
-    + swing_of(@drives[daily_axis])
-    + swing_of(@drives[precession_axis])
-  for lamp in 0..@lamps.size {
-    invariant every index in 0..lamp {
-      @lamps[index].clearance == rounding_margin + @move.mount(index).swing()
-    }
-
-    swing = ball_swing + swing_of(@drives[pan_axis(lamp)]) + swing_of(@drives[tilt_axis(lamp)])
-    @lamps[lamp].clearance = rounding_margin + swing
-  }
+  prove keep_to(@drives, @move, 0)
+  set_clearances(edit @lamps, axis => swing_of(@drives[axis]), @move)
 }
 
 // Returns the furthest that an axis turns in a tick of its move, in fixed-point radians.
@@ -141,7 +130,7 @@ pub fn Projector.advance(edit self) {
   }
 
   for edit drive in @drives { drive.advance() }
-  set_shutters(edit @lamps, @drives, @lean, @lighting, @move)
+  update_lamps(edit @lamps, @drives, @lean, @lighting, @move)
 }
 
 // Runs this many ticks, in the time of one.
@@ -150,68 +139,117 @@ pub fn Projector.advance_by(edit self, ticks: Size) {
   claim @move == old @move and @ticks_done() == old @ticks_done() + ticks
 
   for edit drive in @drives { drive = drive.after(ticks) }
-  set_shutters(edit @lamps, @drives, @lean, @lighting, @move)
+  update_lamps(edit @lamps, @drives, @lean, @lighting, @move)
 }
 
-fn set_shutters(
+// Sets the shutters for the tick that the drives have just made.
+fn update_lamps(
   edit lamps: [Lamp],
   drives: [Drive],
   lean: Rotation,
   lighting: Lighting,
   move: ProofOnly<Move>,
 ) {
-  proved require drives.size >= 3
-    and follow(drives, move, drives[0].ticks_done)
+  proved require drives.size == 3 + 2 * lamps.size
+    and keep_to(drives, move, drives[0].ticks_done)
     and have_clearances(lamps, move)
   proved require lean.vector() == circle_point(move.obliquity) and lighting == move.lighting
   claim have_clearances(lamps, move)
   claim every index, lamp in lamps { lamp.is_open == move.is_open(index, drives[0].ticks_done) }
 
-  zenith = zenith_of(drives, lean)
-  for lamp in 0..lamps.size {
-    invariant every index in 0..lamp {
-      lamps[index].is_open == move.is_open(index, drives[0].ticks_done)
-    }
-
-    height = beam_of(drives, lamp).dot(zenith)
-    prove height == move.mount(lamp).height(drives[0].ticks_done)
-    lamps[lamp].is_open = lighting.allows(lamp) and height > lamps[lamp].clearance
-  }
+  spec tick = drives[0].ticks_done
+  set_shutters(edit lamps, axis => drives[axis].angle(), lean, lighting, move, proof_only(tick))
 }
 
-// Says which lamps would clear the horizon in a move of one tick, whatever the motors' limits.
-pub fn clear_lamps(motors: [Motor], from: [Int], to: [Int], obliquity: Angle) -> List<Bool> {
+// Returns the lamps as they would be in a lit move of one tick, whatever the motors' speeds and
+// cables. A run is planned with this, before it's known that a projector can play it.
+pub fn lamps_in_tick(motors: [Motor], from: [Int], to: [Int], obliquity: Angle) -> List<Lamp> {
   require motors.size >= 3, from.size == motors.size, to.size == motors.size
+  proved require every axis, motor in motors { (to[axis] - from[axis]).abs() <= motor.turn }
 
   spec move = Move { motors, from, to, ticks: 1, obliquity, lighting: :lit }
   claim result.size == (motors.size - 3) / 2
-  claim every lamp, is_clear in result { is_clear == move.is_open(lamp, 1) }
+  claim every index, lamp in result { lamp.is_open == move.is_open(index, 1) }
 
   if motors.size == 3 { return [] }
-  angles = List.filled_by(motors.size, axis => motors[axis].angle_at(to[axis]))
-  swings = List.filled_by(motors.size, axis => motors[axis].radians((to[axis] - from[axis]).abs()))
-  prove every axis, angle in angles {
-    circle_point(angle) == circle_point(move.track(axis).angle(1))
-  }
-
-  prove every axis, swing in swings { swing == move.track(axis).swing() }
-  latitude = Rotation(angles[latitude_axis])
-  zenith = turned(
-    Direction { x: latitude.cos, y: 0, z: latitude.sin },
-    angles[daily_axis],
+  var lamps = List.filled((motors.size - 3) / 2, Lamp {})
+  set_clearances(
+    edit lamps,
+    axis => motors[axis].radians((to[axis] - from[axis]).abs()),
+    proof_only(move),
+  )
+  set_shutters(
+    edit lamps,
+    axis => motors[axis].angle_at(to[axis]),
     Rotation(obliquity),
-    angles[precession_axis],
+    :lit,
+    proof_only(move),
+    proof_only(1),
+  )
+  lamps
+}
+
+// This function and the next two are the shutter rule, for planning a run and for playing any move.
+//
+// However the steps fall within a tick, a beam can't swing further than its five axes together, so
+// that's how high it has to be. `swing` gives the furthest that an axis turns in a tick of the
+// move.
+fn set_clearances(edit lamps: [Lamp], swing: fn(Int) -> Int, move: ProofOnly<Move>) {
+  proved require move.has_axis(2 + 2 * lamps.size)
+    and every axis in 0..3 + 2 * lamps.size { swing(axis) == move.track(axis).swing() }
+  claim have_clearances(lamps, move)
+
+  ball_swing = swing(latitude_axis) + swing(daily_axis) + swing(precession_axis)
+  for lamp in 0..lamps.size {
+    invariant every index in 0..lamp {
+      lamps[index].clearance == rounding_margin + move.mount(index).swing()
+    }
+
+    mirror_swing = swing(pan_axis(lamp)) + swing(tilt_axis(lamp))
+    lamps[lamp].clearance = rounding_margin + ball_swing + mirror_swing
+  }
+}
+
+// `angle` gives where an axis points at the end of the tick.
+fn set_shutters(
+  edit lamps: [Lamp],
+  angle: fn(Int) -> Angle,
+  lean: Rotation,
+  lighting: Lighting,
+  move: ProofOnly<Move>,
+  tick: ProofOnly<Int>,
+) {
+  proved require move.has_axis(2 + 2 * lamps.size)
+    and have_clearances(lamps, move)
+    and every axis in 0..3 + 2 * lamps.size {
+      circle_point(angle(axis)) == circle_point(move.track(axis).angle(tick))
+    }
+
+  proved require lean.vector() == circle_point(move.obliquity) and lighting == move.lighting
+  claim have_clearances(lamps, move)
+  claim every index, lamp in lamps { lamp.is_open == move.is_open(index, tick) }
+
+  zenith = zenith_of(angle, lean)
+  prove zenith.vector() == horizon.zenith(
+    move.track(latitude_axis).angle(tick),
+    move.track(daily_axis).angle(tick),
+    move.track(precession_axis).angle(tick),
+    move.obliquity,
   )
 
-  ball_swing = swings[latitude_axis] + swings[daily_axis] + swings[precession_axis]
-  List.filled_by((motors.size - 3) / 2, lamp => {
-    (pan, tilt) = (pan_axis(lamp), tilt_axis(lamp))
-    height = Direction(angles[pan], angles[tilt]).dot(zenith)
-    swing = ball_swing + swings[pan] + swings[tilt]
-    prove height == move.mount(lamp).height(1)
-    height > rounding_margin + swing
-  })
+  for lamp in 0..lamps.size {
+    invariant every index in 0..lamp { lamps[index].is_open == move.is_open(index, tick) }
+
+    beam = beam_of(angle, lamp)
+    spec pose = move.mount(lamp).pose(tick)
+    prove beam.vector() == horizon.beam(pose.pan, pose.tilt)
+    height = beam.dot(zenith)
+    prove height == move.mount(lamp).height(tick)
+    lamps[lamp].is_open = lighting.allows(lamp) and lamps[lamp].is_clear_at(height)
+  }
 }
+
+fn Lamp.is_clear_at(self, height: Int) -> Bool { height > @clearance }
 
 // Returns for how many more ticks of this move, up to `limit`, every shutter stays as it is.
 pub fn Projector.steady_ticks(self, limit: Size) -> Size {
@@ -245,8 +283,8 @@ pub fn Projector.steady_ticks(self, limit: Size) -> Size {
         height = @beam_after(index, ahead).dot(zenith)
         spec mount = @move.mount(index)
         prove height == mount.height(@ticks_done() + ahead)
-        prove @is_unmoved(index, ahead) == ((height > lamp.clearance) == lamp.is_open)
-        if (height > lamp.clearance) != lamp.is_open { return ahead - 1 }
+        prove @is_unmoved(index, ahead) == (lamp.is_clear_at(height) == lamp.is_open)
+        if lamp.is_clear_at(height) != lamp.is_open { return ahead - 1 }
         known_until[index] = ahead + 1 + lamp.ticks_on_same_side(height, limit)
         prove every later in ahead..min(known_until[index], limit + 1) {
           @is_unmoved(index, later)
@@ -304,13 +342,7 @@ fn Projector.zenith_after(self, ticks: Size) -> Direction {
     @move.obliquity,
   )
 
-  latitude = Rotation(@drives[latitude_axis].angle_after(ticks))
-  turned(
-    Direction { x: latitude.cos, y: 0, z: latitude.sin },
-    @drives[daily_axis].angle_after(ticks),
-    @lean,
-    @drives[precession_axis].angle_after(ticks),
-  )
+  zenith_of(axis => @drives[axis].angle_after(ticks), @lean)
 }
 
 fn Projector.beam_after(self, lamp: Size, ticks: Size) -> Direction {
@@ -319,43 +351,43 @@ fn Projector.beam_after(self, lamp: Size, ticks: Size) -> Direction {
   spec pose = @move.mount(lamp).pose(@ticks_done() + ticks)
   claim result.vector() == horizon.beam(pose.pan, pose.tilt)
 
-  Direction(@drives[pan_axis(lamp)].angle_after(ticks), @drives[tilt_axis(lamp)].angle_after(ticks))
+  beam_of(axis => @drives[axis].angle_after(ticks), lamp)
 }
 
 // Returns where a lamp points, in the ball's frame.
 pub fn Projector.beam(self, lamp: Size) -> Direction {
   require lamp < @lamps.size
 
-  beam_of(@drives, lamp)
+  beam_of(axis => @drives[axis].angle(), lamp)
 }
 
 // The dome's directions, in the ball's frame. Turning these three onto the ball is much cheaper
 // than turning every star and beam onto the dome, and a tick only needs the zenith.
 pub data Compass { north: Direction, east: Direction, zenith: Direction }
 
-pub fn Projector.compass(self) -> Compass {
-  latitude = Rotation(@drives[latitude_axis].angle())
+pub fn Projector.compass(self) -> Compass { compass_of(axis => @drives[axis].angle(), @lean) }
+
+// In this and the rest, `angle` gives where each axis points.
+fn compass_of(angle: fn(Int) -> Angle, lean: Rotation) -> Compass {
+  latitude = Rotation(angle(latitude_axis))
   Compass {
-    north: onto_ball(@drives, @lean, Direction { x: -latitude.sin, y: 0, z: latitude.cos }),
-    east: onto_ball(@drives, @lean, Direction { x: 0, y: fixed.one, z: 0 }),
-    zenith: zenith_of(@drives, @lean),
+    north: onto_ball(angle, lean, Direction { x: -latitude.sin, y: 0, z: latitude.cos }),
+    east: onto_ball(angle, lean, Direction { x: 0, y: fixed.one, z: 0 }),
+    zenith: zenith_of(angle, lean),
   }
 }
 
-fn beam_of(drives: [Drive], lamp: Size) -> Direction {
-  Direction(drives[pan_axis(lamp)].angle(), drives[tilt_axis(lamp)].angle())
+fn beam_of(angle: fn(Int) -> Angle, lamp: Size) -> Direction {
+  Direction(angle(pan_axis(lamp)), angle(tilt_axis(lamp)))
 }
 
-fn zenith_of(drives: [Drive], lean: Rotation) -> Direction {
-  latitude = Rotation(drives[latitude_axis].angle())
-  onto_ball(drives, lean, Direction { x: latitude.cos, y: 0, z: latitude.sin })
+fn zenith_of(angle: fn(Int) -> Angle, lean: Rotation) -> Direction {
+  latitude = Rotation(angle(latitude_axis))
+  onto_ball(angle, lean, Direction { x: latitude.cos, y: 0, z: latitude.sin })
 }
 
 // Takes a direction whose z is along the daily axis, and whose y is east.
-fn onto_ball(drives: [Drive], lean: Rotation, direction: Direction) -> Direction {
-  turned(direction, drives[daily_axis].angle(), lean, drives[precession_axis].angle())
-}
-
-fn turned(direction: Direction, daily: Angle, lean: Rotation, precession: Angle) -> Direction {
-  direction.about_z(Rotation(daily)).about_x(lean.inverse()).about_z(Rotation(precession).inverse())
+fn onto_ball(angle: fn(Int) -> Angle, lean: Rotation, direction: Direction) -> Direction {
+  (daily, precession) = (Rotation(angle(daily_axis)), Rotation(angle(precession_axis)))
+  direction.about_z(daily).about_x(lean.inverse()).about_z(precession.inverse())
 }
