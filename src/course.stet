@@ -4,8 +4,8 @@ part proofs/course
 import ./aim
 import ./fixed { Angle }
 import ./motion { Move }
-import ./motor
-import ./projector { Lamp, Lighting }
+import ./motor { Position }
+import ./projector { Lamp, Lighting, Projector }
 import ./show { Cue, RunTicks, Show }
 import ./winding { Sweep }
 
@@ -113,7 +113,10 @@ pub fn Course.new(show: Show, cue: Cue, ticks: RunTicks, start: [Int]) -> Course
     invariant are_skylines(show, cue, start, done, skylines)
 
     if done % mark_ticks == 0 { marks.push(sweeps.map(sweep => sweep.end)) }
-    (next, angles) = follow(show, cue, done + 1, positions)
+    angles = aim.in_run(show, cue, done + 1)
+    next = step_toward(show, positions, angles)
+    prove next == stepped(show, cue, done + 1, positions)
+    prove every axis in 0..show.axes.size { nearest_step(show, cue, done + 1, axis) is not none }
     for axis in 0..start.size {
       steps = next[axis] - positions[axis]
       sweeps[axis] = sweeps[axis].then(Sweep.straight(steps))
@@ -153,37 +156,44 @@ fn raise(edit skylines: [Int], heights: [Int], lamps: [Lamp]) {
   }
 }
 
-// Returns where the motors are after a tick, given where they were before it, and the sky's angles.
-fn follow(show: Show, cue: Cue, tick: Size, from: [Int]) -> (List<Int>, List<Angle>) {
-  claim if succeeds {
-    result.0 == stepped(show, cue, tick, from)
-      and (aim.in_run(show, cue, tick) returns angles and result.1 == angles)
-      and every axis in 0..show.axes.size { nearest_step(show, cue, tick, axis) is not none }
-  }
-
-  angles = aim.in_run(show, cue, tick)
-  to = List.filled_by(show.axes.size, axis => {
+// Returns where the motors are after a tick, given where they were before it and its sky's angles.
+fn step_toward(show: Show, from: [Int], angles: [Angle]) -> List<Int> {
+  List.filled_by(show.axes.size, axis => {
     motor = show.axes[axis].motor
     motor.shorter_way(from[axis], motor.nearest_step(angles[axis]))
   })
-
-  (to, angles)
 }
 
-// The same, for a run that has been accepted.
-fn Course.follow(self, show: Show, tick: Size, from: [Int]) -> (List<Int>, List<Angle>) {
-  claim result.0 == stepped(show, @cue, tick, from)
+fn Course.angles_at(self, show: Show, tick: Size) -> List<Angle> {
+  claim aim.in_run(show, @cue, tick) returns angles and result == angles
 
-  follow(show, @cue, tick, from) catch _ { panic("the run has no collision") }
+  aim.in_run(show, @cue, tick) catch _ { panic("the run has no collision") }
 }
 
-// Returns where the motors are after a tick, and which lamps are open in it.
-pub fn Course.play(self, show: Show, tick: Size, from: [Int]) -> (List<Int>, Lighting) {
-  claim result.0 == stepped(show, @cue, tick, from) and result.1 == @lighting(show, tick)
+// Plays a tick, counted from the run's start. Each is a move of its own.
+pub fn Course.play(self, edit machine: Projector, show: Show, tick: Size) {
+  proved require machine.ticks_done() == machine.move.ticks
 
-  (to, angles) = @follow(show, tick, from)
+  spec from = (old machine).move.to
+  claim machine.ticks_done() == 1
+    and machine.move == Move {
+      ..(old machine).move,
+      from,
+      to: stepped(show, @cue, tick, from),
+      ticks: 1,
+      lighting: @lighting(show, tick),
+    }
+
+  positions = machine.drives.map(drive => Int(drive.position))
+  prove positions == machine.move.to
+  angles = @angles_at(show, tick)
+  targets = step_toward(show, positions, angles)
+  prove targets == stepped(show, @cue, tick, positions)
   heights = aim.heights(show, angles)
-  (to, :only(List.filled_by(@skylines.size, lamp => heights[lamp] > @skylines[lamp])))
+  lighting = Lighting.only(List.filled_by(@skylines.size, lamp => heights[lamp] > @skylines[lamp]))
+  prove lighting == @lighting(show, tick)
+  machine.begin_move(targets.map(at => Position(at)), 1, lighting)
+  machine.advance()
 }
 
 // Returns where the motors are just before a tick, given where the run begins.
@@ -197,7 +207,7 @@ pub fn Course.before(self, show: Show, tick: Int, start: [Int]) -> List<Int> {
   for next in mark * mark_ticks + 1..tick {
     invariant positions == path(show, @cue, start, next - 1)
 
-    positions = @follow(show, next, positions).0
+    positions = step_toward(show, positions, @angles_at(show, next))
   }
 
   positions

@@ -42,7 +42,7 @@ test "any tick is found from a mark as it is by following the whole run" {
   var positions = copy start
   for tick in 1..=300 {
     expect course.before(show, tick, start) == positions
-    positions = course.follow(show, tick, positions).0
+    positions = step_toward(show, positions, course.angles_at(show, tick))
   }
 }
 

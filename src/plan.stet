@@ -2,10 +2,9 @@
 part proofs/plan
 
 import ./aim { sky_angles }
-import ./course { Course, nearest_step, path, stepped }
+import ./course { Course, nearest_step, path }
 import ./date_limit
 import ./fixed { Angle }
-import ./motion { Move }
 import ./motor { Motor, Position }
 import ./projector { Projector }
 import ./rules { Script, run_move }
@@ -373,27 +372,6 @@ fn projector_in_run(show: Show, course: Course, from: [Position], tick: Int) -> 
   start = from.map(Int)
   before = course.before(show, tick, start).map(at => Position(at))
   var machine = Projector.standing(show.motors(), before, show.lean)
-  play_tick(edit machine, show, course, tick)
+  course.play(edit machine, show, tick)
   machine
-}
-
-// Plays a tick of a run, counted from the run's start. Each is a move of its own.
-pub fn play_tick(edit machine: Projector, show: Show, course: Course, tick: Size) {
-  proved require machine.ticks_done() == machine.move.ticks
-
-  spec from = (old machine).move.to
-  claim machine.ticks_done() == 1
-    and machine.move == Move {
-      ..(old machine).move,
-      from,
-      to: stepped(show, course.cue, tick, from),
-      ticks: 1,
-      lighting: course.lighting(show, tick),
-    }
-
-  positions = machine.drives.map(drive => Int(drive.position))
-  prove positions == machine.move.to
-  (targets, lighting) = course.play(show, tick, positions)
-  machine.begin_move(targets.map(at => Position(at)), 1, lighting)
-  machine.advance()
 }

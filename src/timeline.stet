@@ -254,7 +254,7 @@ fn add_run(
 
     if tick > first {
       proof run_ticks_join(script, show, leg, course, first, count, tick)
-      plan.play_tick(edit machine, show, course, tick - leg.start)
+      course.play(edit machine, show, tick - leg.start)
     }
 
     proof run_is_row(script, show, leg, course, machine, first, count, tick)
