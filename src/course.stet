@@ -97,60 +97,73 @@ pub fn Course.new(show: Show, cue: Cue, ticks: RunTicks, start: [Int]) -> Course
     identical(result.cue, cue) and result.ticks == ticks and result.is_true(show, start)
   }
 
+  // The sky is what takes the time, so one pass gathers all that depends on it.
   var positions = copy start, marks = List<List<Int>>()
-  var sweeps = List.filled(start.size, Sweep {}), most_steps = List.filled(start.size, 0)
+  var demands = List.filled(start.size, Demand {})
   var skylines = List.filled(show.planets.size, Int.min_value())
   motors = show.motors()
   for done in 0..ticks {
-    invariant positions == path(show, cue, start, done) and are_marks(show, cue, start, marks)
-    invariant marks.size == done.ceil_div(mark_ticks)
-      and sweeps.size == start.size
-      and most_steps.size == start.size
-    invariant every axis, sweep in sweeps {
-      covers(show, cue, start, done, axis, sweep, most_steps[axis])
-    }
-
+    invariant positions == path(show, cue, start, done)
+    invariant marks.size == done.ceil_div(mark_ticks) and are_marks(show, cue, start, marks)
+    invariant are_demands(show, cue, start, done, demands)
     invariant are_skylines(show, cue, start, done, skylines)
 
-    if done % mark_ticks == 0 { marks.push(sweeps.map(sweep => sweep.end)) }
+    if done % mark_ticks == 0 { marks.push(demands.map(demand => demand.sweep.end)) }
     angles = aim.in_run(show, cue, done + 1)
     next = step_toward(show, positions, angles)
     prove next == stepped(show, cue, done + 1, positions)
     prove every axis in 0..show.axes.size { nearest_step(show, cue, done + 1, axis) is not none }
-    for axis in 0..start.size {
-      steps = next[axis] - positions[axis]
-      sweeps[axis] = sweeps[axis].then(Sweep.straight(steps))
-      most_steps[axis] = max(most_steps[axis], steps.abs())
-    }
-
+    add_steps(edit demands, positions, next)
     lamps = projector.lamps_in_tick(motors, positions, next, show.lean)
     prove every lamp in 0..skylines.size {
       is_low(show, cue, start, done + 1, lamp) == (lamps.get(lamp)?.is_open == false)
     }
 
-    if lamps.any(lamp => not lamp.is_open) {
-      heights = aim.heights(show, angles)
-      prove every lamp, height in heights { height == sky_height(show, cue, done + 1, lamp) }
-      raise(edit skylines, heights, lamps)
-    }
-
+    raise_skylines(edit skylines, show, angles, lamps, proof_only(cue), proof_only(done + 1))
     positions = next
   }
 
-  for index, axis in show.axes {
-    if most_steps[index] > axis.motor.speed { fail axis.too_slow(cue, most_steps[index]) }
-  }
-
-  Course { cue, ticks, sweeps, marks, skylines }
+  check_speeds(show, cue, demands)
+  Course { cue, ticks, sweeps: demands.map(demand => demand.sweep), marks, skylines }
 }
 
-// Takes in a tick, given each planet's height and its lamp as it would be if it were lit.
-fn raise(edit skylines: [Int], heights: [Int], lamps: [Lamp]) {
-  require heights.size == skylines.size, lamps.size == skylines.size
+// What a run's ticks so far ask of a motor's cable, and of its speed.
+data Demand { sweep: Sweep = Sweep {}, most_steps: Int = 0 }
+
+fn add_steps(edit demands: [Demand], from: [Int], to: [Int]) {
+  for axis, edit demand in demands {
+    steps = to[axis] - from[axis]
+    demand.sweep = demand.sweep.then(Sweep.straight(steps))
+    demand.most_steps = max(demand.most_steps, steps.abs())
+  }
+}
+
+fn check_speeds(show: Show, cue: Cue, demands: [Demand]) {
+  for index, axis in show.axes {
+    steps = demands[index].most_steps
+    if steps > axis.motor.speed { fail axis.too_slow(cue, steps) }
+  }
+}
+
+// Takes in a tick, given its sky's angles and the lamps as they would be if they were lit.
+fn raise_skylines(
+  edit skylines: [Int],
+  show: Show,
+  angles: [Angle],
+  lamps: [Lamp],
+  cue: ProofOnly<Cue>,
+  tick: ProofOnly<Size>,
+) {
+  require skylines.size == show.planets.size, lamps.size == skylines.size
+  proved require aim.in_run(show, cue, tick) returns sky and sky == angles
   claim every lamp, skyline in skylines {
-    skyline >= (old skylines)[lamp] and (lamps[lamp].is_open or skyline >= heights[lamp])
+    skyline >= (old skylines)[lamp]
+      and (lamps[lamp].is_open or skyline >= sky_height(show, cue, tick, lamp))
   }
 
+  if lamps.all(lamp => lamp.is_open) { return }
+  heights = aim.heights(show, angles)
+  prove every lamp, height in heights { height == sky_height(show, cue, tick, lamp) }
   for lamp, edit skyline in skylines {
     if not lamps[lamp].is_open { skyline = max(skyline, heights[lamp]) }
   }

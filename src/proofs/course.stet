@@ -36,6 +36,12 @@ pub spec fn covers(
   }
 }
 
+spec fn are_demands(show: Show, cue: Cue, start: [Int], ticks: Int, demands: [Demand]) -> Bool {
+  demands.size == start.size and every axis, demand in demands {
+    covers(show, cue, start, ticks, axis, demand.sweep, demand.most_steps)
+  }
+}
+
 pub spec fn are_marks(show: Show, cue: Cue, start: [Int], marks: [List<Int>]) -> Bool {
   every index, mark in marks {
     every axis, steps in mark { steps == gone(show, cue, start, index * mark_ticks, axis) }
