@@ -2,6 +2,7 @@
 import cores
 import ./picture { Easel, Painter }
 import ./plan { Leg }
+import ./playback
 import ./show { Show }
 import ./statement { whole_in }
 
@@ -76,7 +77,7 @@ pub fn each_picture<E: Copy>(
       (take shot) => {
         var easel = Easels.borrow() else Easel()
         leg = legs[plan.leg_at(legs, shot.first_tick)]
-        machine = plan.projector_at(show, legs, shot.first_tick)
+        machine = playback.projector_at(show, legs, shot.first_tick)
         painter.paint(edit easel, machine, leg, shot.first_tick)
         for tick in shot.first_tick..=shot.last_tick by shot.interval {
           save(file_name(legs, tick), easel.png())

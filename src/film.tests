@@ -67,7 +67,7 @@ test "cores that share the easels save each picture once, as it is when painted 
     for tick in 6..=66 by 6 {
       var easel = Easel()
       leg = legs[plan.leg_at(legs, tick)]
-      painter.paint(edit easel, plan.projector_at(show, legs, tick), leg, tick)
+      painter.paint(edit easel, playback.projector_at(show, legs, tick), leg, tick)
       expect Saved.list().get("{tick.zero_pad(2)}-{leg.name()}.png") == crc.crc32(0, easel.png())
     }
   }

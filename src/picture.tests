@@ -3,6 +3,7 @@ import ./drawn { Drawn, Lamps, between }
 import ./motors { degree_motors, tour_motors }
 import ./plain_picture
 import ./plan
+import ./playback
 import ./show { Color }
 
 fn show_of(statements: Str) -> Show {
@@ -19,7 +20,7 @@ fn Picture.color_at(self, x: Int, y: Int) -> [u8] {
 fn painted(statements: Str) -> Picture {
   show = show_of(statements)
   legs = plan.legs_of(show)
-  machine = plan.projector_at(show, legs, legs[0].end())
+  machine = playback.projector_at(show, legs, legs[0].end())
   painter = Painter(show)
   var scene = Scene {}, bands = List.filled(side / band_height, Band())
   painter.compose(edit scene, machine, legs[0], legs[0].end())
@@ -68,7 +69,7 @@ fn writing_in(show: Show, is_hold: Bool = true) -> List<(Text, Area)> {
 
 fn writing_at(show: Show, tick: Int) -> List<(Text, Area)> {
   legs = plan.legs_of(show)
-  machine = plan.projector_at(show, legs, tick)
+  machine = playback.projector_at(show, legs, tick)
   var scene = Scene {}
   Painter(show).compose(edit scene, machine, legs[plan.leg_at(legs, tick)], tick)
   scene.others.filter_map(figure => {
@@ -200,7 +201,7 @@ fn check_against_plain(show: Show, ticks: [Int]) {
   (painter, plain) = (Painter(show), plain_picture.Painter(show))
   var easel = Easel()
   for tick in ticks {
-    (machine, leg) = (plan.projector_at(show, legs, tick), legs[plan.leg_at(legs, tick)])
+    (machine, leg) = (playback.projector_at(show, legs, tick), legs[plan.leg_at(legs, tick)])
     painter.paint(edit easel, machine, leg, tick)
     expect easel.png() == plain.paint(machine, leg, tick).png()
   }

@@ -1,4 +1,4 @@
-// Turns a show's cues into positions for each motor, and plays them on the projector.
+// Turns a show's cues into positions for each motor, and says when each is reached.
 part proofs/plan
 
 import ./aim { sky_angles }
@@ -6,8 +6,6 @@ import ./course { Course, nearest_step, path }
 import ./date_limit
 import ./fixed { Angle }
 import ./motor { Motor, Position }
-import ./projector { Projector }
-import ./rules { Script, run_move }
 import ./run_limit
 import ./show { Axis, Cue, Hold, JumpTicks, Show }
 import ./statement { Mistake }
@@ -328,50 +326,4 @@ pub fn leg_at(legs: [Leg], tick: Int) -> Size {
   claim result == legs.size or tick <= legs[result].end()
 
   legs.partition_point(leg => leg.end() < tick)
-}
-
-// Returns the projector as it is after a tick, without running the ticks before it.
-pub fn projector_at(show: Show, legs: [Leg], tick: Int) -> Projector {
-  require tick >= 1
-  proved require is_plan(show, legs)
-
-  spec script = Script { show, legs }
-  claim script.has_tick(tick) and (result.move, result.ticks_done()) == script.move_of(tick)
-  claim every axis, drive in result.drives { drive.position == script.position(axis, tick) }
-  claim every index, lamp in result.lamps { lamp.is_open == script.is_open(index, tick) }
-
-  index = leg_at(legs, tick)
-  leg = legs[index]
-  proof rules.ticks_are_in_one_leg(script, index, tick)
-
-  if leg.way is :run(course) and not leg.is_hold(tick) {
-    from = legs[(index - 1).floor_mod(legs.size)].targets
-    prove course.leads(show, from, leg.targets)
-    return projector_in_run(show, course, from, tick - leg.start)
-  }
-
-  // A hold is a move that goes nowhere, which sets the shutters for standing still. The first leg
-  // starts where the last one ends, at park.
-  (from, ticks, ticks_done) = if leg.is_hold(tick) {
-    (index, 1, 1)
-  } else {
-    ((index - 1).floor_mod(legs.size), leg.way.ticks(), tick - leg.start)
-  }
-
-  var machine = Projector.standing(show.motors(), legs[from].targets, show.lean)
-  machine.begin_move(leg.targets, ticks, if leg.cue is none { :dark } else { :lit })
-  machine.advance_by(ticks_done)
-  machine
-}
-
-fn projector_in_run(show: Show, course: Course, from: [Position], tick: Int) -> Projector {
-  require 1 <= tick <= course.ticks
-  proved require course.is_true(show, from)
-  claim result.move == run_move(show, course, from, tick) and result.ticks_done() == 1
-
-  start = from.map(Int)
-  before = course.before(show, tick, start).map(at => Position(at))
-  var machine = Projector.standing(show.motors(), before, show.lean)
-  course.play(edit machine, show, tick)
-  machine
 }

@@ -2,6 +2,7 @@ import math { tau }
 import ./helpers { DrawnCues, DrawnMotor, drawn_show, textbook_beam }
 import ./motors { Motors, degree_motors, gear }
 import ./plain_timeline { play }
+import ./playback { projector_at }
 
 fn legs_in(cues: Str) -> List<Leg> { legs_of(Show.parse(degree_motors.then(cues))) }
 
@@ -228,16 +229,4 @@ test "a revisit is exactly as it was, with three cables wound a whole turn furth
 
   expect again.compass() == first.compass() and again.beam(0) == first.beam(0)
   expect again.lamps == first.lamps
-}
-
-test "any tick is the same as it is in a whole run" (motors: [DrawnMotor; 5], cues: DrawnCues) {
-  show = drawn_show(motors, cues)
-  legs = legs_of(show)
-  play(show, legs, (machine, span) => {
-    for tick in [span.first_tick, span.first_tick + span.ticks - 1] {
-      found = projector_at(show, legs, tick)
-      expect found.drives == machine.drives and found.lamps == machine.lamps
-      expect found.compass() == machine.compass()
-    }
-  })
 }

@@ -5,6 +5,7 @@ import ./fixed { Direction }
 import ./helpers { printed_timeline, textbook_beam }
 import ./motors { Gear }
 import ./plan
+import ./playback
 import ./projector { Compass }
 
 // Counts from noon on 2000-01-01. Its years begin in March, which puts a leap day last.
@@ -59,7 +60,7 @@ test "at a cue, every motor is within half a step of the real sky" (lamps: Lamps
   show = drawn.show()
   legs = plan.legs_of(show)
   for index, visit in drawn.visits {
-    machine = plan.projector_at(show, legs, legs[index].end())
+    machine = playback.projector_at(show, legs, legs[index].end())
     for axis, angle in true_angles(drawn, visit) {
       turn = F64(drawn.gears[axis].turn)
       error = F64(machine.drives[axis].position) / turn - angle / tau
@@ -136,7 +137,7 @@ test "a star or a planet is within its axes' half steps of its place on the dome
   ball_error = half_steps[0] + half_steps[1] + half_steps[2] + 4e-6
   legs = plan.legs_of(show)
   for index, visit in drawn.visits {
-    machine = plan.projector_at(show, legs, legs[index].end())
+    machine = playback.projector_at(show, legs, legs[index].end())
     angles = true_angles(drawn, visit)
     expect miss(star, machine.compass(), textbook_beam(angles[..3] + on_ball, lean)) <= ball_error
     for lamp in 0..lamps {
@@ -158,7 +159,7 @@ test "on any world, the sun is where the clock says, apart from the equation of 
   show = drawn.show()
   legs = plan.legs_of(show)
   for index, visit in drawn.visits {
-    machine = plan.projector_at(show, legs, legs[index].end())
+    machine = playback.projector_at(show, legs, legs[index].end())
     (sun, compass) = (machine.beam(0), machine.compass())
     north = fixed.to_float(sun.dot(compass.north))
     east = fixed.to_float(sun.dot(compass.east))

@@ -4,6 +4,7 @@ import ./course { Course }
 import ./drive
 import ./horizon { Pose, in_full, rounding_margin }
 import ./motion { Move }
+import ./motor { Position }
 import ./plan { Leg, is_plan, motors_of }
 import ./show { Cue, Show }
 
@@ -26,6 +27,13 @@ pub spec fn Script.leg_of(self, tick: Int) -> Int {
   @legs.find_where(leg => tick <= leg.end()) else @legs.size - 1
 }
 
+// Where the motors are as a leg begins. The first begins where the last one ends, at park.
+pub spec fn Script.positions_before(self, index: Int) -> List<Position> {
+  require 0 <= index < @legs.size
+
+  @legs[if index == 0 { @legs.size - 1 } else { index - 1 }].targets
+}
+
 // The move that a tick is in, and how many of its ticks are then done. Each tick of a hold is a
 // move that goes nowhere, and each tick of a run is a move of its own.
 pub spec fn Script.move_of(self, tick: Int) -> (Move, Int) {
@@ -43,12 +51,10 @@ pub spec fn Script.move_of(self, tick: Int) -> (Move, Int) {
   }
 
   if tick > leg.start + leg.way.ticks() { return (hold, 1) }
-  before = @legs[if index == 0 { @legs.size - 1 } else { index - 1 }]
-  if leg.way is :run(run) {
-    return (run_move(@show, run, before.targets, tick - leg.start), 1)
-  }
+  from = @positions_before(index)
+  if leg.way is :run(run) { return (run_move(@show, run, from, tick - leg.start), 1) }
 
-  (Move { ..hold, from: before.targets, ticks: leg.way.ticks() }, tick - leg.start)
+  (Move { ..hold, from, ticks: leg.way.ticks() }, tick - leg.start)
 }
 
 pub spec fn run_move(show: Show, run: Course, start: [Int], tick: Int) -> Move {
@@ -251,7 +257,7 @@ pub proof fn lamps_never_blink(script: Script, index: Int, lamp: Int, done: Int,
   ticks_are_in_one_leg(script, index, start + other)
   ticks_join(script, 4 + 2 * lamp, start + other)
   leg = script.legs[index]
-  from = script.legs[if index == 0 { script.legs.size - 1 } else { index - 1 }].targets
+  from = script.positions_before(index)
   if leg.way is :run(run) {
     course.lit_beams_are_clear(run, script.show, from, leg.targets, other, lamp)
   }
@@ -282,7 +288,7 @@ proof fn ticks_join(script: Script, axis: Int, tick: Int) {
     run_tick_is_sound(script, index, axis, min(tick - leg.start, run.ticks))
   }
 
-  from = script.legs[if index == 0 { script.legs.size - 1 } else { index - 1 }].targets
+  from = script.positions_before(index)
   prove leg.follows(script.show, from, leg.start)
   prove move.track(axis).position(0) == move.from[axis]
   if tick > leg.start + 1 {
@@ -315,7 +321,7 @@ proof fn run_tick_is_sound(script: Script, index: Int, axis: Int, done: Int) {
   require script.legs[index].way is :run(_), 1 <= done <= script.legs[index].way.ticks()
 
   spec leg = script.legs[index]
-  spec from = script.legs[if index == 0 { script.legs.size - 1 } else { index - 1 }].targets
+  spec from = script.positions_before(index)
   claim leg.way is :run(run) and run.is_sound(script.show, from, leg.targets, done, axis)
 
   if leg.way is :run(run) {

@@ -7,6 +7,7 @@ import ./buffer { Buffer }
 import ./course { Course, stepped }
 import ./motion { Move }
 import ./plan { Leg }
+import ./playback
 import ./projector { Projector }
 import ./ramp { Ramp }
 import ./rules { Script }
@@ -140,7 +141,7 @@ fn add_rows(edit out: Buffer, show: Show, legs: [Leg], first: Int, last: Int) {
 
     index = plan.leg_at(legs, tick)
     leg = legs[index]
-    machine = plan.projector_at(show, legs, tick)
+    machine = playback.projector_at(show, legs, tick)
     count = min(if leg.is_hold(tick) { leg.end() } else { leg.arrival() }, last) + 1 - tick
     proof rules.ticks_are_in_one_leg(script, index, tick)
     proof rows_join(script, first, tick, tick + count)
