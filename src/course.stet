@@ -6,7 +6,7 @@ import ./fixed { Angle }
 import ./motion { Move }
 import ./motor { Position }
 import ./projector { Lamp, Lighting, Projector }
-import ./show { Cue, RunTicks, Show }
+import ./show { ApproachTicks, Cue, Show }
 import ./winding { Sweep }
 
 // A run's positions would fill the memory, so they're worked out again when they're played. Only
@@ -17,7 +17,7 @@ const mark_ticks = 128
 // What a run does to the motors and the shutters, however the cables are wound when it begins.
 pub data Course {
   cue: Cue,
-  ticks: RunTicks,
+  ticks: ApproachTicks,
   sweeps: List<Sweep>,
   marks: List<List<Int>>,  // Each has every motor's steps from where it began.
   // A lamp is open just while its planet is above its skyline, which is the highest that the planet
@@ -91,7 +91,7 @@ pub spec fn lit_move(show: Show, cue: Cue, start: [Int], tick: Int) -> Move {
 }
 
 // Takes the steps that the motors begin on. Refuses a run that a motor can't keep up with.
-pub fn Course.new(show: Show, cue: Cue, ticks: RunTicks, start: [Int]) -> Course {
+pub fn Course.new(show: Show, cue: Cue, ticks: ApproachTicks, start: [Int]) -> Course {
   require start.size == show.axes.size
   claim if succeeds {
     identical(result.cue, cue) and result.ticks == ticks and result.is_true(show, start)

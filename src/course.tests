@@ -12,7 +12,7 @@ fn start_of(show: Show) -> List<Int> {
 
 // Takes a show whose second cue is a run.
 fn course_of(show: Show) -> Course {
-  run = show.cues[1].run else panic("it's a run")
+  :run(run) = show.cues[1].approach else panic("it's a run")
   Course(show, show.cues[1], run.ticks, start_of(show))
 }
 

@@ -91,7 +91,7 @@ pub fn Painter.paint(self, machine: Projector, leg: Leg, tick: Int) -> Canvas {
 // The tick is left to the file's name, so that a revisited cue's picture is the same to the byte.
 fn add_caption(edit picture: Canvas, edit labels: Labels, leg: Leg, tick: Int) {
   is_hold = tick > leg.arrival()
-  title = "{if is_hold or leg.cue?.run is not none { "" } else { "to " }}{leg.name()}"
+  title = "{if is_hold or leg.cue?.approach is some(:run(_)) { "" } else { "to " }}{leg.name()}"
   match leg.name().size {
     0..=23 => labels.write(edit picture, 20, 20, 3, lettering, title)
     24..=36 => labels.write(edit picture, 20, 20, 2, lettering, title)
@@ -106,7 +106,7 @@ fn add_caption(edit picture: Canvas, edit labels: Labels, leg: Leg, tick: Int) {
     labels.write(edit picture, 20, 78, 2, lettering, "latitude {cue.latitude}")
   }
 
-  if not is_hold and leg.cue is some(cue) and cue.run is some(run) {
+  if not is_hold and leg.cue is some(cue) and cue.approach is :run(run) {
     when = run.since.toward(cue.when, run.spin, tick - leg.start, run.ticks)
     labels.write(edit picture, 20, 54, 2, lettering, "{when.to_minute()}")
   }

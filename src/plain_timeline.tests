@@ -18,12 +18,13 @@ pub fn play<E>(show: Show, legs: [Leg], visit: fn(Projector, Span) fails E) {
   for leg in legs {
     lighting: Lighting = if leg.cue is none { :dark } else { :lit }
     if leg.way is :jump(jump) and jump.ticks > 0 {
-      machine.begin_move(leg.targets, leg.cue?.jump_ticks else jump.ticks, lighting)
+      ticks = if leg.cue?.approach is some(:timed_jump(given)) { given } else { jump.ticks }
+      machine.begin_move(leg.targets, ticks, lighting)
     }
 
     lightings = leg.cue.map(cue => run_lightings(show, cue, machine)) else []
     for tick in leg.start + 1..=leg.arrival() {
-      if leg.cue is some(cue) and cue.run is not none {
+      if leg.cue is some(cue) and cue.approach is :run(_) {
         done = tick - leg.start
         machine.begin_move(run_targets(show, cue, done, machine), 1, lightings[done - 1])
       }
@@ -47,7 +48,7 @@ pub fn play<E>(show: Show, legs: [Leg], visit: fn(Projector, Span) fails E) {
 // Rehearses a cue's run with every lamp lit. A lamp that's shut at some tick is then kept shut at
 // each tick when its planet is no higher.
 fn run_lightings(show: Show, cue: Cue, take machine: Projector) -> List<Lighting> {
-  run = cue.run else return []
+  :run(run) = cue.approach else return []
   var heights = List<List<Int>>(), shut_at = List.filled(show.planets.size, List<Int>())
   for tick in 1..=run.ticks {
     machine.begin_move(run_targets(show, cue, tick, machine), 1, :lit)
@@ -83,7 +84,7 @@ fn run_targets(show: Show, cue: Cue, tick: Int, machine: Projector) -> List<Posi
 pub fn rows(show: Show, legs: [Leg]) -> Text {
   var text = ""
   play(show, legs, (machine, span) => {
-    moving = if span.leg.cue?.run is none { "jump" } else { "run" }
+    moving = if span.leg.cue?.approach is some(:run(_)) { "run" } else { "jump" }
     var state = ",{span.leg.name()},{if span.is_hold { "hold" } else { moving }}"
     for drive in machine.drives { state.add(",{drive.position}") }
     for lamp in machine.lamps { state.add(",{Int(lamp.is_open)}") }

@@ -7,7 +7,7 @@ import ./date_limit
 import ./fixed { Angle }
 import ./motor { Motor, Position }
 import ./run_limit
-import ./show { Axis, Cue, Hold, JumpTicks, Show }
+import ./show { Approach, Axis, Cue, Hold, Show }
 import ./statement { Mistake }
 import ./winding { Stop, Sweep }
 
@@ -84,20 +84,20 @@ pub spec fn Pace.suits(
   motors: [Motor],
   from: [Position],
   to: [Position],
-  given: JumpTicks?,
+  approach: Approach,
 ) -> Bool {
   can_arrive(motors, from, to, @ticks) and match @paced_by {
-    :slowest(axis) => given is none
+    :slowest(axis) => approach is :quickest_jump
       and axis < motors.size
       and (to[axis] - from[axis]).abs() > (@ticks - 1) * motors[axis].speed
-    :setting => given is some(ticks) and @ticks == ticks
-    :nothing => given is none and @ticks == 0
+    :setting => approach is :timed_jump(ticks) and @ticks == ticks
+    :nothing => approach is :quickest_jump and @ticks == 0
   }
 }
 
 fn quickest_pace(show: Show, from: [Position], to: [Position]) -> Pace {
   require from.size == show.axes.size, to.size == show.axes.size
-  claim result.suits(motors_of(show), from, to, none)
+  claim result.suits(motors_of(show), from, to, :quickest_jump)
 
   var found = Pace { ticks: 0, paced_by: :nothing }
   for axis, each in show.axes {
@@ -111,13 +111,14 @@ fn quickest_pace(show: Show, from: [Position], to: [Position]) -> Pace {
 // Refuses a timed jump that a motor can't keep up with, and no other.
 fn pace_to(show: Show, cue: Cue, from: [Position], to: [Position]) -> Pace {
   require from.size == show.axes.size, to.size == show.axes.size
+  proved require cue.approach is not :run(_)
 
   spec motors = motors_of(show)
-  claim if succeeds { result.suits(motors, from, to, cue.jump_ticks) }
-  claim fails == (cue.jump_ticks is some(given) and not can_arrive(motors, from, to, given))
+  claim if succeeds { result.suits(motors, from, to, cue.approach) }
+  claim fails == (cue.approach is :timed_jump(given) and not can_arrive(motors, from, to, given))
 
   quickest = quickest_pace(show, from, to)
-  ticks = cue.jump_ticks else return quickest
+  :timed_jump(ticks) = cue.approach else return quickest
   if quickest.paced_by is :slowest(axis) and ticks < quickest.ticks {
     fail show.axes[axis].too_slow(cue, (to[axis] - from[axis]).abs().ceil_div(ticks))
   }
@@ -135,8 +136,7 @@ pub spec fn Leg.follows(self, show: Show, from: [Position], start: Int) -> Bool 
     and @targets.size == show.axes.size
     and (every axis, motor in motors_of(show) { motor.low <= @targets[axis] <= motor.high })
     and match @way {
-      :jump(jump) =>
-        @cue?.run is none and jump.suits(motors_of(show), from, @targets, @cue?.jump_ticks)
+      :jump(jump) => jump.suits(motors_of(show), from, @targets, @cue?.approach else :quickest_jump)
       :run(course) =>
         @cue is some(cue) and is_course_of(show, cue, course) and course.leads(show, from, @targets)
     }
@@ -144,7 +144,7 @@ pub spec fn Leg.follows(self, show: Show, from: [Position], start: Int) -> Bool 
 
 pub spec fn is_course_of(show: Show, cue: Cue, course: Course) -> Bool {
   identical(course.cue, cue)
-    and cue.run is some(run)
+    and cue.approach is :run(run)
     and course.ticks == run.ticks
     and run_limit.can_follow(show, cue, run)
 }
@@ -237,6 +237,8 @@ pub fn legs_of(show: Show) -> List<Leg> {
 }
 
 fn way_to(show: Show, cue: Cue, goal: Goal, from: [Position], to: [Position]) -> Way {
+  proved require goal.is_for(show, cue)
+
   if goal.course is some(course) { :run(course) } else { :jump(pace_to(show, cue, from, to)) }
 }
 
@@ -265,7 +267,7 @@ fn goal_of(show: Show, cue: Cue, before: read Goal?) -> Goal {
     before is some(goal) and result.follows(show, goal)
   }
 
-  run = cue.run else return Goal { angles: aim.at_cue(show, cue), course: none }
+  :run(run) = cue.approach else return Goal { angles: aim.at_cue(show, cue), course: none }
   run_limit.check(show, cue, run)
   angles = before?.angles else panic("a run has a cue before it")
   start =

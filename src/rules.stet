@@ -203,13 +203,14 @@ pub proof fn revisits_are_exact(script: Script, tick: Int, other: Int) {
 // tick's sky, and has gone there the shorter way round, or the positive way on a tie.
 pub proof fn runs_follow_the_sky(script: Script, index: Int, axis: Int, done: Int) {
   require script.is_planned(), script.has_axis(axis), 0 <= index < script.show.cues.size
-  require script.show.cues[index].run is some(run) and 1 <= done <= run.ticks
+  require script.show.cues[index].approach is :run(run) and 1 <= done <= run.ticks
 
   spec tick = script.legs[index].start + done
   spec steps = script.position(axis, tick) - script.position(axis, tick - 1)
   spec motor = script.show.axes[axis].motor
   claim script.legs[index].way is :run(_)
-    and script.show.cues[index].run?.ticks == script.legs[index].way.ticks()
+    and (script.show.cues[index].approach is :run(given)
+      and given.ticks == script.legs[index].way.ticks())
   claim course.is_on_sky(
     script.show,
     script.show.cues[index],
@@ -228,7 +229,7 @@ pub proof fn runs_follow_the_sky(script: Script, index: Int, axis: Int, done: In
 // it stays for the hold.
 pub proof fn timed_jumps_take_their_time(script: Script, index: Int, axis: Int, ticks: Int) {
   require script.is_planned(), script.has_axis(axis), 0 <= index < script.show.cues.size
-  require script.show.cues[index].jump_ticks is some(given) and ticks == given
+  require script.show.cues[index].approach is :timed_jump(given) and ticks == given
 
   spec leg = script.legs[index]
   claim leg.way is :jump(_) and leg.arrival() == leg.start + ticks
@@ -241,7 +242,7 @@ pub proof fn timed_jumps_take_their_time(script: Script, index: Int, axis: Int, 
 // high. So it never opens while the planet sinks, or shuts while it rises.
 pub proof fn lamps_never_blink(script: Script, index: Int, lamp: Int, done: Int, other: Int) {
   require script.is_planned(), script.has_lamp(lamp), 0 <= index < script.show.cues.size
-  require script.show.cues[index].run is some(run)
+  require script.show.cues[index].approach is :run(run)
     and 1 <= done <= run.ticks
     and 1 <= other <= run.ticks
 

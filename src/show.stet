@@ -40,23 +40,23 @@ pub data Cue {
   when: LocalTime,
   latitude: F64,
   hold_ticks: Hold,
-  run: Frozen<Run>? = none,       // A cue with no run is reached by a jump.
-  jump_ticks: JumpTicks? = none,  // How long that takes, if it's timed.
-} where run is none or jump_ticks is none
+  approach: Approach,
+}
 
-// For a run, or a timed jump.
+// How a cue is reached. A jump that isn't timed is as quick as the motors allow.
+pub type Approach = quickest_jump | timed_jump(ApproachTicks) | run(Frozen<Run>)
+
 const most_ticks = 1_000_000
 
-pub type RunTicks = Int where 1 <= it <= most_ticks
-pub type JumpTicks = Int where 1 <= it <= most_ticks
+pub type ApproachTicks = Int where 1 <= it <= most_ticks
 
 // How time passes on the way to a cue, from the time and latitude of the one before.
-pub data Run { since: LocalTime, from_latitude: F64, ticks: RunTicks, spin: Spin }
+pub data Run { since: LocalTime, from_latitude: F64, ticks: ApproachTicks, spin: Spin }
 
 // Returns the instant and the latitude after a tick of the cue's run. At the last, they're exactly
 // the cue's own.
 pub fn Cue.after_tick(self, tick: Int) -> (Instant, F64) {
-  if @run is some(run) and tick < run.ticks {
+  if @approach is :run(run) and tick < run.ticks {
     share = F64(tick) / F64(run.ticks)
     latitude = run.from_latitude + (@latitude - run.from_latitude) * share
     return (run.since.toward(@when, run.spin, tick, run.ticks), latitude)
@@ -92,7 +92,7 @@ pub spec fn Show.has_one_sky_per_name(self) -> Bool {
 
 // What's been read so far.
 type Draft {
-  rate: Int? = none,
+  given_rate: Int? = none,
   home: Home? = none,
   motors: Map<Text, (Motor, Int)> = Map(),  // Each has the line that it's on.
   planets: Map<Text, Planet> = Map(),
@@ -110,6 +110,8 @@ type Draft {
 
 const default_rate = 50
 
+fn Draft.rate(self) -> Int { @given_rate else default_rate }
+
 pub fn Show.parse(text: Str) -> Show {
   claim if succeeds { result.has_one_sky_per_name() }
 
@@ -124,7 +126,7 @@ pub fn Show.parse(text: Str) -> Show {
   if draft.cues.is_empty() { fail Mistake { line: none, message: "the show has no cues" } }
   home = draft.home else sky.earth
   Show {
-    rate: draft.rate else default_rate,
+    rate: draft.rate(),
     home,
     lean: sky.degrees(home.obliquity),
     axes,
@@ -137,11 +139,11 @@ pub fn Show.parse(text: Str) -> Show {
 fn Draft.add(edit self, edit statement: Statement) {
   match statement.keyword {
     :rate => {
-      if @rate is not none or not @cues.is_empty() {
+      if @given_rate is not none or not @cues.is_empty() {
         fail statement.mistake("the rate may only be given once, before the cues")
       }
 
-      @rate = statement.whole_subject(1, 1_000_000)
+      @given_rate = statement.whole_subject(1, 1_000_000)
     }
     :home => {
       if @home is not none { fail statement.mistake("home may only be given once") }
@@ -163,11 +165,10 @@ fn Draft.add(edit self, edit statement: Statement) {
     :cue | :run => {
       if @cue_indexes.has(statement.subject) { fail duplicate(statement) }
       cue = if statement.keyword == :cue {
-        untimed = read_cue(edit statement, @rate else default_rate)
-        Cue { ..untimed, jump_ticks: read_jump(edit statement, @rate else default_rate) }
+        read_cue(edit statement, @rate())
       } else {
         before = @cues.last() else fail statement.mistake("a run needs a cue before it")
-        read_run(edit statement, @rate else default_rate, before)
+        read_run(edit statement, @rate(), before)
       }
 
       @cue_indexes[cue.name] = @cues.size
@@ -177,9 +178,7 @@ fn Draft.add(edit self, edit statement: Statement) {
       index = @cue_indexes.get(statement.subject)
         else fail statement.mistake("no earlier cue is called \"{statement.subject}\"")
 
-      hold_ticks = read_hold(edit statement, @rate else default_rate)
-      jump_ticks = read_jump(edit statement, @rate else default_rate)
-      @cues.push(Cue { ..@cues[index], line: statement.line, hold_ticks, run: none, jump_ticks })
+      @cues.push(read_revisit(edit statement, @rate(), @cues[index]))
     }
   }
 }
@@ -289,38 +288,69 @@ fn scatter(edit statement: Statement, edit scatters: Map<Int, random.Rng>, edit 
   }
 }
 
-// Whatever is left out is as at the cue `before`, if there is one.
-fn read_cue(edit statement: Statement, rate: Int, before: read Cue? = none) -> Cue {
-  date = before?.when.date
-  clock = before?.when.clock else time.TimeOfDay.from_ms_since_midnight(0)
+fn read_cue(edit statement: Statement, rate: Int) -> Cue {
+  midnight = time.TimeOfDay.from_ms_since_midnight(0)
   Cue {
     name: statement.name(),
     line: statement.line,
-    when: LocalTime {
-      date: statement.setting<Date>("date", "a date such as 2027-01-08", date, Date.parse),
-      clock: statement.setting("time", "a time such as 21:30", clock, calendar.parse_clock),
-    },
-    latitude: statement.number("latitude", -90.0, 90.0, before?.latitude),
+    when: read_when(edit statement, none, midnight),
+    latitude: read_latitude(edit statement, none),
     hold_ticks: read_hold(edit statement, rate),
+    approach: read_jump(edit statement, rate),
   }
 }
 
-fn read_run(edit statement: Statement, rate: Int, before: Cue) -> Cue {
-  cue = read_cue(edit statement, rate, before)
-  ticks = RunTicks.of(read_ticks(edit statement, "seconds", rate, none))
-    else fail statement.mistake("a run may last at most {most_ticks} ticks")
-
-  spin = statement.setting<Spin>("spin", "on or off", :on, Spin.from_name)
-  run = Run { since: before.when, from_latitude: before.latitude, ticks, spin }
-  Cue { ..cue, run: Frozen.of(run) }
+fn read_revisit(edit statement: Statement, rate: Int, first: Cue) -> Cue {
+  Cue {
+    ..first,
+    line: statement.line,
+    hold_ticks: read_hold(edit statement, rate),
+    approach: read_jump(edit statement, rate),
+  }
 }
 
-fn read_jump(edit statement: Statement, rate: Int) -> JumpTicks? {
-  if not statement.has("jump") { return none }
-  ticks = JumpTicks.of(read_ticks(edit statement, "jump", rate, none))
-    else fail statement.mistake("a jump may last at most {most_ticks} ticks")
+// Whatever is left out is as at the cue before.
+fn read_run(edit statement: Statement, rate: Int, before: Cue) -> Cue {
+  Cue {
+    name: statement.name(),
+    line: statement.line,
+    when: read_when(edit statement, before.when.date, before.when.clock),
+    latitude: read_latitude(edit statement, before.latitude),
+    hold_ticks: read_hold(edit statement, rate),
+    approach: :run(Frozen.of(Run {
+      since: before.when,
+      from_latitude: before.latitude,
+      ticks: read_approach_ticks(edit statement, "seconds", rate, "a run"),
+      spin: statement.setting<Spin>("spin", "on or off", :on, Spin.from_name),
+    })),
+  }
+}
 
-  ticks
+// `date` and `clock` are the defaults.
+fn read_when(edit statement: Statement, date: Date?, clock: time.TimeOfDay) -> LocalTime {
+  LocalTime {
+    date: statement.setting<Date>("date", "a date such as 2027-01-08", date, Date.parse),
+    clock: statement.setting("time", "a time such as 21:30", clock, calendar.parse_clock),
+  }
+}
+
+fn read_latitude(edit statement: Statement, default: F64?) -> F64 {
+  statement.number("latitude", -90.0, 90.0, default)
+}
+
+fn read_jump(edit statement: Statement, rate: Int) -> Approach {
+  if not statement.has("jump") { return :quickest_jump }
+  :timed_jump(read_approach_ticks(edit statement, "jump", rate, "a jump"))
+}
+
+fn read_approach_ticks(
+  edit statement: Statement,
+  name: Str,
+  rate: Int,
+  kind: Str,
+) -> ApproachTicks {
+  ApproachTicks.of(read_ticks(edit statement, name, rate, none))
+    else fail statement.mistake("{kind} may last at most {most_ticks} ticks")
 }
 
 // Every cue stands still for at least a tick, so that its shutters don't depend on the jump to it.

@@ -135,8 +135,12 @@ test "a run starts from the line before it, and keeps what it leaves out" {
     run spring date 2027-04-09 seconds 20000.009
     """))
   expect show.cues.map(cue => {
-    start = cue.run.map(run => "{run.since} {run.from_latitude} {run.ticks} {run.spin.name}")
-    "{start else "jump"} to {cue.when} {cue.latitude} {cue.hold_ticks}"
+    start = match cue.approach {
+      :run(run) => "{run.since} {run.from_latitude} {run.ticks} {run.spin.name}"
+      :quickest_jump | :timed_jump(_) => "jump"
+    }
+
+    "{start} to {cue.when} {cue.latitude} {cue.hold_ticks}"
   })
     == [
       "jump to 2027-01-08 17:00 52 250",
@@ -164,5 +168,6 @@ test "a jump's time is rounded as a run's is, and belongs to its own line" {
     cue dawn date 2027-01-09 latitude 52
     revisit dawn jump 20000.009
     """))
-  expect show.cues.map(cue => cue.jump_ticks) == [1025, none, none, 1, 3, none, 1_000_000]
+  times = show.cues.map(cue => if cue.approach is :timed_jump(ticks) { ticks } else { none })
+  expect times == [1025, none, none, 1, 3, none, 1_000_000]
 }

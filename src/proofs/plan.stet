@@ -9,7 +9,11 @@ spec fn steps_for(show: Show, angles: [Angle]) -> List<Int> {
 spec fn Goal.is_for(self, show: Show, cue: Cue) -> Bool {
   sky_angles(show, cue.when.instant(), cue.latitude) returns angles
     and angles == @angles
-    and if @course is some(course) { is_course_of(show, cue, course) } else { cue.run is none }
+    and if @course is some(course) {
+      is_course_of(show, cue, course)
+    } else {
+      cue.approach is not :run(_)
+    }
 }
 
 // Says that its run leads from the steps of the goal before to its own.
