@@ -2,9 +2,8 @@
 // still or go backward, as a wheel does in a film.
 import big { Integer }
 import ./calendar { seconds_in_day }
-import ./date_limit { seconds_in }
+import ./cycle { cycles_of, seconds_in }
 import ./show { Cue, Run, Show }
-import ./sky
 import ./statement { Mistake }
 
 pub fn check(show: Show, cue: Cue, run: Run) {
@@ -17,11 +16,8 @@ pub fn can_follow(show: Show, cue: Cue, run: Run) -> Bool {
   seconds = (cue.when.seconds_from_epoch() - run.since.seconds_from_epoch()).abs()
   8 * run.since.clock_seconds_to(cue.when, run.spin).abs() <= run.ticks * seconds_in_day
     and are_within(run.from_latitude, cue.latitude, 45 * run.ticks)
-    and seconds <= seconds_in(run.ticks, show.home.orbit.period)
-    and seconds <= seconds_in(run.ticks, show.home.orbit.period, show.home.precession)
-    and show.planets.all(planet => {
-      planet.orbit == sky.sun or seconds <= seconds_in(run.ticks, planet.orbit.period)
-    })
+    and cycles_of(show)
+      .all(cycle => 8 * seconds <= seconds_in(run.ticks, cycle.period, cycle.periods))
 }
 
 // It goes by the numbers' decimal digits, since in floating point 64.4 - 19.4 is more than 45.
