@@ -1,3 +1,5 @@
+import ./plain_winding { Score, best_score, may_go, runs_fit }
+
 fn in_degrees(low: Position, high: Position) -> Motor { Motor(360, 1, low, high) }
 
 fn jumps(motor: Motor, steps: [Position]) -> List<Position> {
@@ -27,97 +29,6 @@ test "a cue that the cable can't reach is named" {
 expect jumps(in_degrees(0, 0), []).is_empty()
 expect jumps(in_degrees(-720, 720), [30, 30, 30]) == [30, 30, 30]
 
-// Says that a jump keeps the two rules that come before least travel, given the stops after it.
-fn is_allowed(motor: Motor, from: Int, to: Int, later: [Stop] = []) -> Bool {
-  for near in from - motor.turn / 8..=from + motor.turn / 8 {
-    if (to - near) % motor.turn == 0 and motor.allows(near) and runs_fit(motor, near, later) {
-      return to == near
-    }
-  }
-
-  (to - from).abs() < motor.turn or not runs_fit(motor, to - motor.turn * (to - from).sign(), later)
-}
-
-// Tries every position that's allowed for every cue. Returns none if there's no route.
-fn least_travel(motor: Motor, from: Int, steps: [Position]) -> Int? {
-  step = steps.first() else return from.abs()
-  var travels = List<Int>()
-  for to in motor.low..=motor.high {
-    if (to - step) % motor.turn == 0
-        and is_allowed(motor, from, to)
-        and least_travel(motor, to, steps[1..]) is some(rest) {
-      travels.push((to - from).abs() + rest)
-    }
-  }
-
-  travels.min()
-}
-
-type Reach = Int where 0 <= it <= 20
-type Tenth = Int where 0 <= it < 10
-type FewCues = List<Tenth> where it.size <= 6
-
-test "no route travels less" (below: Reach, above: Reach, cues: FewCues) {
-  motor = Motor(10, 1, -below, above)
-  steps: List<Position> = cues.map(step => Position(step))
-  least = least_travel(motor, 0, steps) else {
-    expect jumps(motor, steps) fails OutOfReach { .. }
-    return
-  }
-
-  var travel = 0, from = 0
-  for to in jumps(motor, steps) {
-    travel += (to - from).abs()
-    from = to
-  }
-
-  expect travel + from.abs() == least
-}
-
-// Tries every route that's allowed, and returns the least of their costs.
-fn least_cost(motor: Motor, from: Int, steps: [Position]) -> (Int, Int)? {
-  step = steps.first() else return (from.abs(), 0)
-  var costs = List<(Int, Int)>()
-  for to in max(motor.low, from - motor.turn + 1)..=min(motor.high, from + motor.turn - 1) {
-    if (to - step) % motor.turn == 0
-        and is_allowed(motor, from, to)
-        and least_cost(motor, to, steps[1..]) is some((travel, twist)) {
-      costs.push((travel + (to - from).abs(), twist + to.abs()))
-    }
-  }
-
-  costs.min()
-}
-
-fn check_tie(motor: Motor, steps: [Position]) {
-  least = least_cost(motor, 0, steps) else return
-  var travel = 0, twist = 0, from = 0
-  for to in jumps(motor, steps) {
-    expect (to - from).abs() < motor.turn
-    (travel, twist, from) = (travel + (to - from).abs(), twist + to.abs(), to)
-  }
-
-  expect (travel + from.abs(), twist) == least
-}
-
-test "no equally short route stays nearer to park" (below: Reach, above: Reach, cues: FewCues) {
-  check_tie(Motor(10, 1, -below, above), cues.map(step => Position(step)))
-}
-
-// Coarse gears give the most ties.
-test "no equally short route stays nearer to park, in any four cues on coarse gears" {
-  for turn in 2..=6 {
-    for (low, high) in [(-2 * turn, 2 * turn), (-turn, turn), (-1, 2 * turn), (-2 * turn, 1)] {
-      for number in 0..turn.pow(4) {
-        check_tie(
-          Motor(turn, 1, low, high),
-          List<Position>.filled_by(4, cue => number / turn.pow(cue) % turn),
-        )
-      }
-    }
-  }
-}
-
 // A run that goes straight, after a stop at this step.
 fn straight(from: Int, end: Int) -> Stop {
   Stop { step: (from + end).floor_mod(360), sweep: Frozen.of(Sweep.straight(end)) }
@@ -141,25 +52,65 @@ test "runs in a row share one winding, and the first that it can't last for is n
   expect route(in_degrees(-359, 339), stops) fails OutOfReach { cue: 2 }
 }
 
-// Tries every position that's allowed for every jump. Returns none if there's no route.
-fn least_travel_with_runs(motor: Motor, from: Int, stops: [Stop]) -> Int? {
-  stop = stops.first() else return from.abs()
-  if stop.sweep is some(sweep) {
-    if from + sweep.lowest < motor.low or from + sweep.highest > motor.high { return none }
-    return least_travel_with_runs(motor, from + sweep.end, stops[1..])
+test "a cable that a run has wound stays wound, though unwinding would cost no travel" {
+  stops = [Stop { step: 0 }, straight(0, 1090), Stop { step: 5 }, Stop { step: 5 }]
+  expect route(in_degrees(0, 1440), stops) == [0, 1090, 1085, 1085]
+}
+
+test "a short way is passed up if the cable has no room for it, or for the runs directly after" {
+  expect jumps(in_degrees(-360, 29), [30]) == [-330]
+  stops = [Stop { step: 30 }, straight(30, 100), straight(130, 100)]
+  expect route(in_degrees(-360, 230), stops) == [30, 130, 230]
+  expect route(in_degrees(-360, 229), stops) == [-330, -230, -130]
+}
+
+type Reach = Int where 0 <= it <= 20
+type Tenth = Int where 0 <= it < 10
+type FewCues = List<Tenth> where it.size <= 6
+
+// Checks that the route keeps the rules and scores as well as the search's best, or else that it's
+// refused at the first stop that the search can't get to.
+fn check_route(motor: Motor, stops: [Stop]) {
+  positions = route(motor, stops) catch OutOfReach { cue } {
+    expect best_score(motor, 0, stops[..cue]) is not none
+    expect best_score(motor, 0, stops[..=cue]) is none
+    return
   }
 
-  var travels = List<Int>()
-  for to in motor.low..=motor.high {
-    if (to - stop.step) % motor.turn != 0 or not is_allowed(motor, from, to, stops[1..]) {
-      continue
+  var score = Score {}, from = 0
+  for cue, to in positions {
+    expect may_go(motor, from, to, stops[cue..])
+    if stops[cue].sweep is none and stops.get(cue + 1)?.sweep is none {
+      expect (to - from).abs() < motor.turn
     }
 
-    rest = least_travel_with_runs(motor, to, stops[1..]) else continue
-    travels.push((to - from).abs() + rest)
+    score = score.plus(from, to)
+    from = to
   }
 
-  travels.min()
+  expect score.plus(from, 0) == best_score(motor, 0, stops)
+}
+
+test "no route travels less, or as little while it stays nearer to park" (
+  below: Reach,
+  above: Reach,
+  cues: FewCues,
+) {
+  check_route(Motor(10, 1, -below, above), cues.map(step => Stop { step }))
+}
+
+// Coarse gears give the most ties.
+test "no equally short route stays nearer to park, in any four cues on coarse gears" {
+  for turn in 2..=6 {
+    for (low, high) in [(-2 * turn, 2 * turn), (-turn, turn), (-1, 2 * turn), (-2 * turn, 1)] {
+      for number in 0..turn.pow(4) {
+        check_route(
+          Motor(turn, 1, low, high),
+          List.filled_by(4, cue => Stop { step: number / turn.pow(cue) % turn }),
+        )
+      }
+    }
+  }
 }
 
 type DrawnStop = jump(Tenth) | run(out: Reach, back: Reach, is_up: Bool)
@@ -184,42 +135,13 @@ fn stops_of(first: Tenth, drawn: DrawnStops) -> List<Stop> {
   stops
 }
 
-test "with runs, no route travels less, or gets further before it's refused" (
+test "with runs, no route scores better, or gets further before it's refused" (
   below: Reach,
   above: Reach,
   first: Tenth,
   drawn: DrawnStops,
 ) {
-  (motor, stops) = (Motor(10, 1, -below, above), stops_of(first, drawn))
-  positions = route(motor, stops) catch OutOfReach { cue } {
-    expect least_travel_with_runs(motor, 0, stops[..cue]) is not none
-    expect least_travel_with_runs(motor, 0, stops[..=cue]) is none
-    return
-  }
-
-  var travel = 0, from = 0
-  for cue, to in positions {
-    if stops[cue].sweep is some(sweep) {
-      expect to == from + sweep.end
-      expect -below <= from + sweep.lowest and from + sweep.highest <= above
-    } else {
-      travel += (to - from).abs()
-      expect is_allowed(motor, from, to, stops[cue + 1..])
-      expect (to - from).abs() < 10 or stops.get(cue + 1)?.sweep is not none
-    }
-
-    from = to
-  }
-
-  expect travel + from.abs() == least_travel_with_runs(motor, 0, stops)
-}
-
-// Says that the runs at the start of these stops stay on the cable, if they begin at `from`.
-fn runs_fit(motor: Motor, from: Int, stops: [Stop]) -> Bool {
-  sweep = stops.first()?.sweep else return true
-  motor.low <= from + sweep.lowest
-    and from + sweep.highest <= motor.high
-    and runs_fit(motor, from + sweep.end, stops[1..])
+  check_route(Motor(10, 1, -below, above), stops_of(first, drawn))
 }
 
 test "a jump only makes a whole turn if the runs after it wouldn't fit with one fewer" (
@@ -238,16 +160,4 @@ test "a jump only makes a whole turn if the runs after it wouldn't fit with one 
 
     from = to
   }
-}
-
-test "a cable that a run has wound stays wound, though unwinding would cost no travel" {
-  stops = [Stop { step: 0 }, straight(0, 1090), Stop { step: 5 }, Stop { step: 5 }]
-  expect route(in_degrees(0, 1440), stops) == [0, 1090, 1085, 1085]
-}
-
-test "a short way is passed up if the cable has no room for it, or for the runs directly after" {
-  expect jumps(in_degrees(-360, 29), [30]) == [-330]
-  stops = [Stop { step: 30 }, straight(30, 100), straight(130, 100)]
-  expect route(in_degrees(-360, 230), stops) == [30, 130, 230]
-  expect route(in_degrees(-360, 229), stops) == [-330, -230, -130]
 }
