@@ -6,8 +6,11 @@ import ./statement { Mistake }
 
 const most_turns = 10_000_000
 
+// Returns how many seconds from the epoch a date may be, for a turn of so many periods.
+fn last_second(period: F64, periods: F64) -> Int { seconds_in(most_turns, period, periods) }
+
 spec fn is_within_turns(cue: Cue, period: F64, periods: F64) -> Bool {
-  cue.when.seconds_from_epoch().abs() <= seconds_in(most_turns, period, periods)
+  cue.when.seconds_from_epoch().abs() <= last_second(period, periods)
 }
 
 pub spec fn is_kept(show: Show) -> Bool {
@@ -24,7 +27,7 @@ pub fn check(show: Show) {
   claim succeeds == is_kept(show)
 
   cycles = cycles_of(show)
-  last_seconds = cycles.map(cycle => seconds_in(most_turns, cycle.period, cycle.periods))
+  last_seconds = cycles.map(cycle => last_second(cycle.period, cycle.periods))
   for cue in show.cues {
     seconds = cue.when.seconds_from_epoch().abs()
     for index, cycle in cycles {
