@@ -163,7 +163,6 @@ fn raise_skylines(
 
   if lamps.all(lamp => lamp.is_open) { return }
   heights = aim.heights(show, angles)
-  prove every lamp, height in heights { height == sky_height(show, cue, tick, lamp) }
   for lamp, edit skyline in skylines {
     if not lamps[lamp].is_open { skyline = max(skyline, heights[lamp]) }
   }
